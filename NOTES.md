@@ -1,0 +1,44 @@
+# Notes
+
+## Open questions
+The brief is silent on these. Each says what the app does for now.
+
+- **Who wins a tie?** Equal weights share a place, so a season can have joint winners.
+- **Can a steward's slip be put right?** Yes, but narrowly, so that it can't serve as a fourth weighing: once, within an hour, by the steward who made it, and not after the grower's next declaration or closing. Everyone still sees the first figure.
+- **Can closing be moved?** Only until the season's first declaration. After that, growers have gambled against the date, so not even a storm moves it.
+- **What if a declared tomato is lost or splits?** A steward enters 0 g. That spends the attempt, and frees the grower to declare their next.
+- **Does "everyone" include visitors?** No. It means everyone who is signed in, and anyone may join.
+
+## Rules that must always hold
+
+### Who may do what
+- A **visitor** can only join, sign in or reset a password.
+- A **grower** sees every season, weight and attempt. They enter a season and declare attempts, for nobody but themselves.
+- A **steward** is a grower who also enters other growers' weights.
+- An **organizer** is a steward who also opens seasons, invites people, gives out roles and disables accounts. Only organizers see email addresses.
+
+### The contest
+1. Nobody gets a fourth attempt in a season.
+2. Only the grower can declare their attempt, and declaring gives up their standing weight at once.
+3. A declaration is never withdrawn or rewritten, by anyone.
+4. Only a steward enters a weight, only for a declared attempt, and never for their own. That goes for organizers too.
+5. A grower's latest attempt is the one that counts, even when it's lighter.
+6. An attempt that hasn't been weighed counts as zero, and stays zero after closing.
+7. A grower can't declare again while their last attempt is waiting to be weighed.
+8. A weight, once entered, is never replaced, apart from the one correction described above.
+9. From the moment of closing, nothing about a season changes.
+10. Only an organizer opens or edits a season, and only one is open at a time.
+11. Closing doesn't move once anyone has declared.
+12. Nobody is marked as stuck while they can still get a new weight, or as able to pass the leader when they can't.
+
+## Other rules that a user would notice
+- A grower can enter at any time before closing, and is on the board from then on. An entry can't be taken back.
+- Weights are whole grams, from 0 to 20,000, which is more than twice the world record.
+- A grower whose figure is zero has no place, and can't lead or win.
+- "Stuck" means that all three attempts have been weighed. A stuck grower can still win, if those ahead gamble and come in lighter.
+- "Could pass" means that a rival leads, alone or jointly, and the grower has an attempt left or one waiting to be weighed.
+- A declaration is refused if the grower's own figure or the weight to beat has changed since their screen showed it. They can look and press again.
+- The time until closing is rounded down, and comes from the server's clock.
+- A season closes within 366 days of being opened or edited, so that a mistyped year can't block the next one.
+- No two people have the same name, since stewards go by names at the scale.
+- A disabled account's attempts stay on the board, and still count.
