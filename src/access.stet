@@ -4,6 +4,9 @@ import calls
 import server/backend { Tx }
 import ./roles { Role }
 
+pub fn may_weigh(rank: Int) -> Bool { rank >= Role.steward.rank() }
+pub fn may_organize(rank: Int) -> Bool { rank >= Role.organizer.rank() }
+
 pub fn check_organizer(tx: Tx) {
-  if tx.role < Role.admin.rank() { fail calls.forbidden("Only an organizer can do that.") }
+  if not may_organize(tx.role) { fail calls.forbidden("Only an organizer can do that.") }
 }

@@ -4,53 +4,54 @@ import server/two_worlds
 import ./account { joined, signed_in }
 import ./main { play }
 import ./people { invited }
+import ./seasons { closing_in }
 
-// This fails if a user can see or change what's another's, or use what's only for staff. It finds
-// each export by itself, so keep it when you replace the example. If the app is meant to share
-// something, list that here.
+// This fails if a user can change what's another's, or use what's only for a higher role. It finds
+// each export by itself. The contest is there for everyone to read, so its queries are listed.
 test "each route keeps users apart" with scenarios {
   set_time_limit(5m)
-  access_test.run(play, set_up_users, [
+  access_test.run(play_a_season, set_up_users, [
     :shared("/_calls/account/join"),
     :shared("/_calls/reset/*"),
     :shared("/_calls/seasons/list"),
   ])
 }
 
-// The test above lets a `:shared` route send anything. This one plays a scene twice, changing only
-// a secret, and fails if any route then sends an outsider something different. Copy it for each
-// thing that your app hides, such as a private title or a bid.
-test "only staff can tell what a member's email address is" with scenarios {
+// This plays a scene twice, changing only the address, and fails if any route then sends an
+// outsider something different.
+test "only organizers can tell what someone's email address is" with scenarios {
   set_time_limit(5m)
   two_worlds.run(play, worlds => {
-    (admin, (bo, _)) = (signed_in("admin"), invited("bo"))
+    (organizer, (bo, _), (sam, _)) = (signed_in("admin"), invited("bo"), invited("sam", :steward))
     _ = worlds.secretly_either(
-      owner: admin,
-      outsiders: [bo, anonymous()],
-      () => admin.post_call(Server.people.invite("Ann", "ann@example.com", :member)),
-      () => admin.post_call(Server.people.invite("Ann", "amy@example.com", :member)),
+      owner: organizer,
+      outsiders: [bo, sam, anonymous()],
+      () => organizer.post_call(Server.people.invite("Ann", "ann@example.com", :steward)),
+      () => organizer.post_call(Server.people.invite("Ann", "amy@example.com", :steward)),
     )
   })
 }
 
-// List what a lower role may use after `except`, so that a route that's added later is refused too.
-const only_for_admins = """
-  /_calls/people/* except /_calls/people/list /_calls/people/invite /_calls/people/withdraw
-  /_calls/people/set_disabled
-  """
+fn play_a_season(scene: fn()) {
+  play(() => {
+    signed_in("admin").send(Server.seasons.open(closing_in(240h)))
+    scene()
+  })
+}
 
-// This is called for each of two users, on one server. If the test can't make an export work, it
-// prints a line to add here, and a release waits for that.
+const only_for_organizers = "/_calls/people/* /_calls/seasons/* except /_calls/seasons/list"
+
+// This is called for each of two users, on one server.
 fn set_up_users(name: Str) -> Customer {
-  (user, signed_out, admin) = (joined(name), joined("old-{name}"), signed_in("admin"))
+  (grower, signed_out, organizer) = (joined(name), joined("old-{name}"), signed_in("admin"))
   expect signed_out.post("/_calls/sign_out", "").status() == 204
-  ((clerk, _), (leaver, leaver_id)) =
-    (invited("clerk-{name}", :staff), invited("left-{name}", :staff))
+  (steward, _) = invited("steward-{name}", :steward)
+  (leaver, leaver_id) = invited("left-{name}", :steward)
   Customer {
-    people: [user],
-    staff: [copy admin, copy clerk],  // They may see every user's data.
+    people: [grower],
+    staff: [copy organizer, copy steward],
     staff_only: ["/_calls/people/*", "/_calls/seasons/open"],
-    refused: [(signed_out, "/_calls/account/my_name"), (clerk, only_for_admins)],
-    leavers: [(leaver, admin.new_call(Server.people.set_disabled(leaver_id, true)))],
+    refused: [(signed_out, "/_calls/account/me"), (steward, only_for_organizers)],
+    leavers: [(leaver, organizer.new_call(Server.people.set_disabled(leaver_id, true)))],
   }
 }

@@ -1,5 +1,6 @@
 // What the server saves, and the rules that it follows. Rows are held in memory, and each change is
 // synced to a log on disk before the reply is sent.
+import unicode
 import server/members
 import server/saved_state
 import server/store
@@ -7,7 +8,14 @@ import ./roles { Role }
 
 // A form shows the message that follows each `where`.
 pub type UserName = Text
-  where not it.is_blank() and it.char_count() <= 100, "Enter a name of up to 100 characters."
+  where not it.is_blank() and it.char_count() <= 40, "Enter a name of up to 40 characters."
+
+// Stewards go by names at the scale, so no two people can have the same one.
+pub data NameIndexes { spelling: store.Index<Text> }
+
+pub NameIndexes is store.Indexes<Text, UserName> {
+  fn add_keys(edit self, _id: Text, name: UserName) { @spelling.add_unique(unicode.name_key(name)) }
+}
 
 pub type SeasonName = Text
   where not it.is_blank() and it.char_count() <= 60, "Enter a name of up to 60 characters."
@@ -24,8 +32,9 @@ pub fn Season.is_open(self, now: Moment) -> Bool {
 
 // Everyone who is signed in may see all of these rows. Email addresses aren't among them.
 pub type State {
-  pub names: store.Table<Text, UserName> = store.Table(),  // by user id
-  pub seasons: store.Table<Int, Season> = store.Table(),   // by number, counting from 1
+  // by user id
+  pub names: store.Table<Text, UserName, store.InMemory, NameIndexes> = store.Table(),
+  pub seasons: store.Table<Int, Season> = store.Table(),  // by number, counting from 1
 }
 
 pub State is store.Tables
@@ -37,30 +46,32 @@ pub const store_options: saved_state.Options = saved_state.Options {
   members: members.Options {
     token_transport: :cookie,
     names: :confirmed_emails,
-    // So that an admin who leaves can be removed by another. Any admin can then demote or disable
-    // the rest, so say that in your README.
-    top_role: Role.admin.rank(),
+    // So that an organizer who leaves can be removed by another.
+    top_role: Role.organizer.rank(),
   },
 }
 
 pub State is saved_state.Stored {
   keeps_members = true
   keeps_jobs = true
-  staff_role = Role.staff.rank()  // The lowest rank for an export that takes `Staff`.
+
+  // An export that takes `Staff` is for organizers. Stewards compete, so they mustn't be able to
+  // disable a rival's account.
+  staff_role = Role.organizer.rank()
 
   // This runs after every change, whichever mutation, job or sign-up made it. If a rule is broken,
-  // nothing is saved. To add a rule, copy one of these, and test it in state.tests.
+  // nothing is saved. state.tests breaks each one on purpose.
   fn rules(before: State, after: State, edit tx: saved_state.Tx) {
-    // A new table won't compile until it's listed here. Give it a rule, or write `name: _`.
     State { names, seasons } = after
 
     only_own_name = names.all_changes(before.names, (member_id, _, _) => member_id == tx.user_id)
     tx.guard_rule(
-      "only staff can set someone else's name",
-      only_own_name or tx.role >= Role.staff.rank(),
+      "only an organizer can set someone else's name",
+      only_own_name or tx.role >= Role.organizer.rank(),
     )
 
-    by_organizer = seasons.all_changes(before.seasons, (_, _, _) => tx.role >= Role.admin.rank())
+    by_organizer =
+      seasons.all_changes(before.seasons, (_, _, _) => tx.role >= Role.organizer.rank())
     kept_by_organizer = tx.keeps_rule("only an organizer opens or edits a season", by_organizer)
     proved require kept_by_organizer
 

@@ -14,7 +14,7 @@ fn sample_state() -> State {
 // Returns whether the rules let this person make this edit to the sample.
 fn is_allowed(
   user_id: Str,
-  role: Role = :member,
+  role: Role = :grower,
   at: Moment = in_season,
   make_edit: fn(edit State),
 ) -> Bool {
@@ -25,10 +25,10 @@ fn is_allowed(
   tx.broken_rule is none
 }
 
-test "only staff can set someone else's name" {
+test "only an organizer can set someone else's name" {
   expect is_allowed("ann", db => db.names.put("ann", "Ann"))
-  expect not is_allowed("bo", db => db.names.put("ann", "Ann"))
-  expect is_allowed("bo", :staff, db => db.names.put("ann", "Ann"))
+  expect not is_allowed("bo", each(Role.grower, Role.steward), db => db.names.put("ann", "Ann"))
+  expect is_allowed("bo", :organizer, db => db.names.put("ann", "Ann"))
 }
 
 // ## Seasons
@@ -36,17 +36,17 @@ test "only staff can set someone else's name" {
 const autumn = Season { name: "Autumn", closes_at: closing + 240h }
 
 test "only an organizer opens or edits a season" {
-  role = each(Role.member, Role.staff, Role.admin)
-  expect is_allowed("ann", role, closing, db => db.seasons.put(2, autumn)) == (role is :admin)
+  role = each(Role.grower, Role.steward, Role.organizer)
+  expect is_allowed("ann", role, closing, db => db.seasons.put(2, autumn)) == (role is :organizer)
   expect is_allowed("ann", role, db => db.seasons.put(1, Season { ..autumn, closes_at: closing }))
-    == (role is :admin)
+    == (role is :organizer)
 }
 
 test "a season opens after the last has closed" {
-  expect not is_allowed("ann", :admin, db => db.seasons.put(each(0, 2, 3), autumn))
+  expect not is_allowed("ann", :organizer, db => db.seasons.put(each(0, 2, 3), autumn))
 }
 
 test "a season is never removed, or edited after closing" {
-  expect not is_allowed("ann", :admin, each(in_season, closing), db => db.seasons.remove(1))
-  expect not is_allowed("ann", :admin, closing, db => db.seasons.put(1, autumn))
+  expect not is_allowed("ann", :organizer, each(in_season, closing), db => db.seasons.remove(1))
+  expect not is_allowed("ann", :organizer, closing, db => db.seasons.put(1, autumn))
 }
