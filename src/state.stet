@@ -4,7 +4,9 @@ import unicode
 import server/members
 import server/saved_state
 import server/store
+import ./attempt { Attempt, AttemptKey }
 import ./roles { Role }
+import ./rules
 
 // A form shows the message that follows each `where`.
 pub type UserName = Text
@@ -30,11 +32,16 @@ pub fn Season.is_open(self, now: Moment) -> Bool {
   now < @closes_at
 }
 
+// A grower's place on a season's board.
+pub data Entry { at: Moment }
+
 // Everyone who is signed in may see all of these rows. Email addresses aren't among them.
 pub type State {
   // by user id
   pub names: store.Table<Text, UserName, store.InMemory, NameIndexes> = store.Table(),
-  pub seasons: store.Table<Int, Season> = store.Table(),  // by number, counting from 1
+  pub seasons: store.Table<Int, Season> = store.Table(),         // by number, counting from 1
+  pub entries: store.Table<(Int, Text), Entry> = store.Table(),  // by season and grower
+  pub attempts: store.Table<AttemptKey, Attempt> = store.Table(),
 }
 
 pub State is store.Tables
@@ -62,7 +69,8 @@ pub State is saved_state.Stored {
   // This runs after every change, whichever mutation, job or sign-up made it. If a rule is broken,
   // nothing is saved. state.tests breaks each one on purpose.
   fn rules(before: State, after: State, edit tx: saved_state.Tx) {
-    State { names, seasons } = after
+    // A new table won't compile until it's listed here, as a reminder to give it rules.
+    State { names, seasons: _, entries: _, attempts: _ } = after
 
     only_own_name = names.all_changes(before.names, (member_id, _, _) => member_id == tx.user_id)
     tx.guard_rule(
@@ -70,28 +78,69 @@ pub State is saved_state.Stored {
       only_own_name or tx.role >= Role.organizer.rank(),
     )
 
-    by_organizer =
-      seasons.all_changes(before.seasons, (_, _, _) => tx.role >= Role.organizer.rank())
-    kept_by_organizer = tx.keeps_rule("only an organizer opens or edits a season", by_organizer)
-    proved require kept_by_organizer
+    // The rest are also proved, for every mutation.
+    organized = tx.keeps_rule(
+      "only an organizer opens or edits a season",
+      rules.organizers_run_seasons(before, after, tx),
+    )
+    proved require organized
 
-    one_at_a_time = seasons.all_changes(before.seasons, (number, old_season, _) => {
-      old_season is not none or is_next_season(before, number, tx.now)
-    })
+    one_season = tx.keeps_rule(
+      "a season opens after the last has closed",
+      rules.seasons_take_turns(before, after, tx),
+    )
+    proved require one_season
 
-    kept_one_at_a_time = tx.keeps_rule("a season opens after the last has closed", one_at_a_time)
-    proved require kept_one_at_a_time
+    final = tx.keeps_rule(
+      "a season stays, and nothing in it changes after closing",
+      rules.closed_is_final(before, after, tx),
+    )
+    proved require final
 
-    closed_is_final = seasons.all_changes(before.seasons, (_, old_season, new_season) => {
-      new_season is not none and old_season?.is_open(tx.now) != false
-    })
+    fixed_closing = tx.keeps_rule(
+      "closing doesn't move once anyone has declared",
+      rules.closing_stays_put(before, after),
+    )
+    proved require fixed_closing
 
-    kept_closed_is_final =
-      tx.keeps_rule("a season is never removed, or edited after closing", closed_is_final)
-    proved require kept_closed_is_final
+    own_entry = tx.keeps_rule(
+      "growers enter themselves, and stay entered",
+      rules.growers_enter_themselves(before, after, tx),
+    )
+    proved require own_entry
+
+    three = tx.keeps_rule("nobody gets a fourth attempt", rules.no_fourth_attempt(before, after))
+    proved require three
+
+    own_attempt = tx.keeps_rule(
+      "only the grower declares their attempt",
+      rules.growers_declare_their_own(before, after, tx),
+    )
+    proved require own_attempt
+
+    in_turn = tx.keeps_rule(
+      "an attempt is declared after the last was weighed",
+      rules.attempts_take_turns(before, after),
+    )
+    proved require in_turn
+
+    declared =
+      tx.keeps_rule("a declaration is never withdrawn", rules.declarations_stand(before, after))
+    proved require declared
+
+    impartial = tx.keeps_rule(
+      "only a steward other than the grower enters a weight",
+      rules.other_stewards_weigh(before, after, tx),
+    )
+    proved require impartial
+
+    weighed = tx.keeps_rule("a weighing stays on record", rules.weighings_stand(before, after))
+    proved require weighed
+
+    prompt = tx.keeps_rule(
+      "a weight is corrected once at most, and promptly",
+      rules.corrections_are_prompt(before, after, tx),
+    )
+    proved require prompt
   }
-}
-
-fn is_next_season(db: State, number: Int, now: Moment) -> Bool {
-  number == 1 or (number > 1 and db.seasons.get(number - 1)?.is_open(now) == false)
 }

@@ -1,13 +1,35 @@
 // These tests break each rule in `State.rules` on purpose. The mutations never do, so nothing else
 // would notice if a rule were weakened or removed. The same works for a rule that you add.
 
+import ../share/contest { Grams }
+import ./attempt { Correction, Declaration, Weighing }
+
 const closing = Moment.epoch() + 240h
 const in_season = closing - 1ms
 
-// Season 1 is open until `closing`.
+const entry = Entry { at: in_season }
+const declared = Attempt { declaration: Declaration { variety: "Domingo", at: in_season - 2h } }
+
+fn weighed_by(steward_id: Str, grams: Grams = 900, at: Moment = in_season - 10m) -> Attempt {
+  Attempt { ..declared, weighing: Weighing { grams, steward_id, at } }
+}
+
+fn corrected(attempt: Attempt, grams: Grams = 950) -> Attempt {
+  Attempt { ..attempt, correction: Correction { grams, at: in_season } }
+}
+
+// Season 1 is open until `closing`, and Sam has done all of its weighing. Ann has one weight, Bo's
+// first attempt is waiting, Cy has had all three, and Di hasn't begun. Ed's weight was corrected,
+// and Flo's is an hour old.
 fn sample_state() -> State {
   var sample = State {}
   sample.seasons.insert(1, Season { name: "Summer", closes_at: closing })
+  for id in ["ann", "bo", "cy", "di", "ed", "flo"] { sample.entries.insert((1, id), entry) }
+  sample.attempts.insert((1, "ann", 1), weighed_by("sam"))
+  sample.attempts.insert((1, "bo", 1), declared)
+  for number in 1..=3 { sample.attempts.insert((1, "cy", number), weighed_by("sam")) }
+  sample.attempts.insert((1, "ed", 1), corrected(weighed_by("sam")))
+  sample.attempts.insert((1, "flo", 1), weighed_by("sam", at: in_season - 1h))
   sample
 }
 
@@ -23,6 +45,10 @@ fn is_allowed(
   make_edit(edit after)
   saved_state.run_rules(before, after, edit tx)
   tx.broken_rule is none
+}
+
+fn may_put(user_id: Str, role: Role, key: AttemptKey, attempt: Attempt) -> Bool {
+  is_allowed(user_id, role, db => db.attempts.put(key, attempt))
 }
 
 test "only an organizer can set someone else's name" {
@@ -46,7 +72,75 @@ test "a season opens after the last has closed" {
   expect not is_allowed("ann", :organizer, db => db.seasons.put(each(0, 2, 3), autumn))
 }
 
-test "a season is never removed, or edited after closing" {
-  expect not is_allowed("ann", :organizer, each(in_season, closing), db => db.seasons.remove(1))
-  expect not is_allowed("ann", :organizer, closing, db => db.seasons.put(1, autumn))
+test "a season stays, and nothing in it changes after closing" {
+  expect not is_allowed("ann", :organizer, db => db.seasons.remove(1))
+
+  at = each(in_season, closing)
+  renamed = Season { name: "June", closes_at: closing }
+  expect is_allowed("ann", :organizer, at, db => db.seasons.put(1, renamed)) == (at < closing)
+  expect is_allowed("gus", :grower, at, db => db.entries.put((1, "gus"), entry)) == (at < closing)
+  expect is_allowed("di", :grower, at, db => db.attempts.put((1, "di", 1), declared))
+    == (at < closing)
+  expect is_allowed("sam", :steward, at, db => db.attempts.put((1, "bo", 1), weighed_by("sam")))
+    == (at < closing)
+}
+
+test "closing doesn't move once anyone has declared" {
+  moved = Season { name: "Summer", closes_at: closing + each(-1h, 1h) }
+  expect not is_allowed("ann", :organizer, db => db.seasons.put(1, moved))
+}
+
+// ## Entering and declaring
+
+test "growers enter themselves, and stay entered" {
+  expect not is_allowed("ann", :organizer, db => db.entries.put((1, "gus"), entry))
+  expect not is_allowed("di", db => db.entries.remove((1, "di")))
+  expect not is_allowed("di", db => db.entries.put((2, "di"), entry))
+}
+
+test "nobody gets a fourth attempt" {
+  expect not may_put("cy", each(Role.grower, Role.organizer), (1, "cy", each(0, 4)), declared)
+}
+
+test "only the grower declares their attempt" {
+  expect may_put("ann", :grower, (1, "ann", 2), declared)
+  expect not may_put("sam", :organizer, (1, "ann", 2), declared)
+  expect not may_put("gus", :grower, (1, "gus", 1), declared)
+}
+
+test "an attempt is declared after the last was weighed" {
+  expect not may_put("bo", :grower, (1, "bo", 2), declared)
+  expect not may_put("ann", :grower, (1, "ann", 3), declared)
+}
+
+test "a declaration is never withdrawn" {
+  expect not is_allowed(each("bo", "sam"), :organizer, db => db.attempts.remove((1, "bo", 1)))
+  rewritten = Attempt { declaration: Declaration { variety: "Big Zac", at: in_season } }
+  expect not may_put("bo", :grower, (1, "bo", 1), rewritten)
+}
+
+// ## Weighing
+
+test "only a steward other than the grower enters a weight" {
+  expect may_put("ann", each(Role.steward, Role.organizer), (1, "bo", 1), weighed_by("ann"))
+  expect not may_put("ann", :grower, (1, "bo", 1), weighed_by("ann"))
+  expect not may_put("ann", :steward, (1, "bo", 1), weighed_by("sam"))
+  expect not may_put("bo", :organizer, (1, "bo", 1), weighed_by(each("bo", "sam")))
+  expect not may_put("di", :steward, (1, "di", 1), weighed_by("sam"))
+}
+
+test "a weighing stays on record" {
+  expect not may_put("sam", :organizer, (1, "ann", 1), weighed_by("sam", 901))
+  expect not may_put("sam", :organizer, (1, "ann", 1), declared)
+}
+
+test "a weight is corrected once at most, and promptly" {
+  correction = corrected(weighed_by("sam"), 960)
+  expect may_put("sam", :steward, each((1, "ann", 1), (1, "cy", 3)), correction)
+  expect not may_put("sam", :grower, (1, "ann", 1), correction)
+  expect not may_put("bo", :organizer, (1, "ann", 1), correction)
+  expect not may_put("sam", :steward, each((1, "ed", 1), (1, "cy", 2), (1, "bo", 1)), correction)
+  expect not may_put("sam", :steward, (1, "ed", 1), weighed_by("sam"))
+  late = corrected(weighed_by("sam", at: in_season - 1h))
+  expect not may_put("sam", :steward, (1, "flo", 1), late)
 }

@@ -1,0 +1,107 @@
+// The tests that `State.rules` puts every change to. They share no checks with the mutations, so a
+// slip in one of those can't also loosen its rule.
+import server/saved_state { Tx }
+import ../share/contest { correction_window }
+import ./roles { Role }
+import ./state { State }
+
+// ## Seasons
+
+pub fn organizers_run_seasons(before: State, after: State, tx: Tx) -> Bool {
+  after.seasons.all_changes(before.seasons, (_, _, _) => tx.role >= Role.organizer.rank())
+}
+
+pub fn seasons_take_turns(before: State, after: State, tx: Tx) -> Bool {
+  after.seasons.all_changes(before.seasons, (number, old_season, _) => {
+    old_season is not none
+      or number == 1
+      or (number > 1 and before.seasons.get(number - 1)?.is_open(tx.now) == false)
+  })
+}
+
+pub fn closed_is_final(before: State, after: State, tx: Tx) -> Bool {
+  seasons_stay = after.seasons.all_changes(before.seasons, (_, old_season, new_season) => {
+    new_season is not none and old_season?.is_open(tx.now) != false
+  })
+
+  seasons_stay
+    and after.entries.all_changes(before.entries, (key, _, _) => is_open(before, key.0, tx.now))
+    and after.attempts.all_changes(before.attempts, (key, _, _) => is_open(before, key.0, tx.now))
+}
+
+fn is_open(db: State, season: Int, now: Moment) -> Bool {
+  db.seasons.get(season)?.is_open(now) == true
+}
+
+pub fn closing_stays_put(before: State, after: State) -> Bool {
+  after.seasons.all_changes(before.seasons, (number, old_season, new_season) => {
+    old_season is none
+      or old_season?.closes_at == new_season?.closes_at
+      or after.attempts.count_under(number) == 0
+  })
+}
+
+// ## Entering and declaring
+
+pub fn growers_enter_themselves(before: State, after: State, tx: Tx) -> Bool {
+  after.entries.all_changes(before.entries, ((_, grower_id), old_entry, _) => {
+    old_entry is none and grower_id == tx.user_id
+  })
+}
+
+pub fn no_fourth_attempt(before: State, after: State) -> Bool {
+  after.attempts.all_changes(before.attempts, ((_, _, number), old_attempt, _) => {
+    old_attempt is not none or 1 <= number <= 3
+  })
+}
+
+pub fn growers_declare_their_own(before: State, after: State, tx: Tx) -> Bool {
+  after.attempts.all_changes(before.attempts, ((season, grower_id, _), old_attempt, _) => {
+    old_attempt is not none or (grower_id == tx.user_id and after.entries.has((season, grower_id)))
+  })
+}
+
+pub fn attempts_take_turns(before: State, after: State) -> Bool {
+  after.attempts.all_changes(before.attempts, ((season, grower_id, number), old_attempt, _) => {
+    old_attempt is not none
+      or number == 1
+      or (number > 1 and before.attempts.get((season, grower_id, number - 1))?.weighing is not none)
+  })
+}
+
+pub fn declarations_stand(before: State, after: State) -> Bool {
+  after.attempts.all_changes(before.attempts, (_, old_attempt, new_attempt) => {
+    old_attempt is none or old_attempt?.declaration == new_attempt?.declaration
+  })
+}
+
+// ## Weighing
+
+pub fn other_stewards_weigh(before: State, after: State, tx: Tx) -> Bool {
+  after.attempts.all_changes(before.attempts, ((_, grower_id, _), old_attempt, new_attempt) => {
+    is_untouched = old_attempt?.weighing == new_attempt?.weighing
+      and old_attempt?.correction == new_attempt?.correction
+    is_untouched
+      or (old_attempt is not none
+        and tx.role >= Role.steward.rank()
+        and tx.user_id != grower_id
+        and new_attempt?.weighing?.steward_id == tx.user_id)
+  })
+}
+
+pub fn weighings_stand(before: State, after: State) -> Bool {
+  after.attempts.all_changes(before.attempts, (_, old_attempt, new_attempt) => {
+    old_attempt?.weighing is none or old_attempt?.weighing == new_attempt?.weighing
+  })
+}
+
+pub fn corrections_are_prompt(before: State, after: State, tx: Tx) -> Bool {
+  after.attempts.all_changes(before.attempts, (key, old_attempt, new_attempt) => {
+    if old_attempt?.correction == new_attempt?.correction { return true }
+    (season, grower_id, number) = key
+    weighing = old_attempt?.weighing else return false
+    old_attempt?.correction is none
+      and tx.now < weighing.at + correction_window
+      and (number >= 3 or not after.attempts.has((season, grower_id, number + 1)))
+  })
+}
