@@ -1,0 +1,54 @@
+// One grower's attempts in one season, and the figure that they come to.
+import ../share/contest { Grams, max_attempts }
+import ./attempt { Attempt }
+import ./state { State }
+
+// The attempts are in the order that they were declared.
+pub data Scorecard { attempts: List<Attempt> = [] } where attempts.size <= max_attempts
+
+pub fn scorecard_of(db: State, season: Int, grower_id: Str) -> Scorecard {
+  spec used = result.attempts.size
+  claim every i in 0..used {
+    db.attempts.get((season, grower_id, i + 1)) == result.attempts[i]
+  }
+
+  claim used == 3 or not db.attempts.has((season, grower_id, used + 1))
+
+  var attempts = List<Attempt>()
+  for number in 1..=max_attempts {
+    attempts.push(db.attempts.get((season, grower_id, number)) else break)
+  }
+
+  Scorecard { attempts }
+}
+
+// The weight that counts. Earlier attempts have no part in it, however heavy they were.
+pub fn Scorecard.figure(self) -> Grams {
+  claim result == match @attempts.last() {
+    some(Attempt { weighing: some(_), correction: some(correction), .. }) => correction.grams
+    some(Attempt { weighing: some(weighing), .. }) => weighing.grams
+    else => 0
+  }
+
+  @attempts.last()?.grams() else 0
+}
+
+pub fn Scorecard.attempts_left(self) -> Int {
+  claim result + @attempts.size == 3 and result >= 0
+
+  max_attempts - @attempts.size
+}
+
+// Whether the latest attempt has been declared and not weighed.
+pub fn Scorecard.is_waiting(self) -> Bool {
+  claim result == (@attempts.size > 0 and @attempts[@attempts.size - 1].weighing is none)
+
+  @attempts.last() is some(latest) and latest.weighing is none
+}
+
+// Whether there's another tomato to come, if the season is open.
+pub fn Scorecard.has_more_to_weigh(self) -> Bool {
+  claim result == (@attempts.size < 3 or @attempts[2].weighing is none)
+
+  @attempts_left() > 0 or @is_waiting()
+}

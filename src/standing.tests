@@ -1,0 +1,41 @@
+import ./scorecard { card }
+
+// Describes each grower, as in "2 stuck".
+fn marks(field: [Scorecard], is_open: Bool = true) -> List<Text> {
+  List.filled_by(field.size, own => {
+    standing = standing_of(field, own, is_open)
+    var words = if standing.place is some(place) { "{place}" } else { "-" }
+    if standing.is_leading { words.add(" leading") }
+    if standing.is_stuck { words.add(" stuck") }
+    if standing.could_pass { words.add(" could pass") }
+    if standing.is_out { words.add(" out") }
+    words
+  })
+}
+
+test "a stuck grower isn't out while everyone ahead could still gamble" {
+  field = [card([1_500]), card([2_000, 800, 1_200]), card([1, 2, 900]), card([1, 1_900, none])]
+  expect marks(field) == ["1 leading", "2 stuck", "3 stuck out", "- could pass"]
+}
+
+test "at closing everyone is stuck, and an unweighed attempt has no place" {
+  field = [card([1_500, none]), card([700]), card([])]
+  expect marks(field, is_open: false) == ["- stuck out", "1 leading stuck", "- stuck out"]
+}
+
+test "joint leaders share first place, and either could pass the other" {
+  field = [card([900]), card([1, 2, 900]), card([899])]
+  expect marks(field) == ["1 leading could pass", "1 leading stuck", "3 could pass"]
+}
+
+test "nobody leads, or has anyone to pass, until there's a weight above zero" {
+  expect marks([card([]), card([none]), card([0])]) == ["-", "-", "-"]
+  expect marks([card([0])], is_open: false) == ["- stuck"]
+}
+
+test "the leader's weight to beat is the runner-up's" {
+  field = [card([800]), card([1_500]), card([2_000, 1_100])]
+  expect standing_of(field, 1, true).best_rival == 1_100
+  expect standing_of(field, 0, true).best_rival == 1_500
+  expect standing_of([card([800])], 0, true).best_rival == 0
+}
