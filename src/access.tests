@@ -2,9 +2,10 @@ import server/access_test { Customer }
 import server/scenarios { anonymous }
 import server/two_worlds
 import ./account { joined, signed_in }
+import ./entries { declaring, enter_latest }
 import ./main { play }
 import ./people { invited }
-import ./seasons { closing_in }
+import ./seasons { play_a_season }
 
 // This fails if a user can change what's another's, or use what's only for a higher role. It finds
 // each export by itself. The contest is there for everyone to read, so its queries are listed.
@@ -14,6 +15,7 @@ test "each route keeps users apart" with scenarios {
     :shared("/_calls/account/join"),
     :shared("/_calls/reset/*"),
     :shared("/_calls/seasons/list"),
+    :shared("/_calls/board/*"),
   ])
 }
 
@@ -32,18 +34,13 @@ test "only organizers can tell what someone's email address is" with scenarios {
   })
 }
 
-fn play_a_season(scene: fn()) {
-  play(() => {
-    signed_in("admin").send(Server.seasons.open(closing_in(240h)))
-    scene()
-  })
-}
-
 const only_for_organizers = "/_calls/people/* /_calls/seasons/* except /_calls/seasons/list"
 
 // This is called for each of two users, on one server.
 fn set_up_users(name: Str) -> Customer {
   (grower, signed_out, organizer) = (joined(name), joined("old-{name}"), signed_in("admin"))
+  enter_latest(grower)
+  grower.send(declaring(grower))
   expect signed_out.post("/_calls/sign_out", "").status() == 204
   (steward, _) = invited("steward-{name}", :steward)
   (leaver, leaver_id) = invited("left-{name}", :steward)

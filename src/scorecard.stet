@@ -6,6 +6,11 @@ import ./state { State }
 // The attempts are in the order that they were declared.
 pub data Scorecard { attempts: List<Attempt> = [] } where attempts.size <= max_attempts
 
+// Returns the ids of the growers who have entered.
+pub fn entrants(db: State, season: Int) -> List<Text> {
+  db.entries.all().under(season).keys().map(((_, grower_id)) => grower_id)
+}
+
 pub fn scorecard_of(db: State, season: Int, grower_id: Str) -> Scorecard {
   spec used = result.attempts.size
   claim every i in 0..used {

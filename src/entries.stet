@@ -1,0 +1,50 @@
+// What a grower does: entering a season, and declaring an attempt. Nothing takes either back.
+import calls { Seen }
+import server/backend { Tx }
+import ./access
+import ./attempt { Attempt, Declaration }
+import ./scorecard { entrants, scorecard_of }
+import ./standing { Standing, standing_of }
+import ./state { Entry, State }
+
+pub type Variety = attempt.Variety
+
+// What a grower's decision to declare depends on. The page sends back the one that it showed, so a
+// screen that's out of date can't spend a further attempt, or give up a weight that now leads.
+pub data Stake { season: Int, attempt_number: Int, grams: Int, best_rival: Int }
+
+pub fn stake_of(season: Int, attempts_used: Int, current: Standing) -> Stake {
+  Stake {
+    season,
+    attempt_number: attempts_used + 1,
+    grams: current.grams,
+    best_rival: current.best_rival,
+  }
+}
+
+// Entering twice does no harm.
+export mutation enter(edit db: State, edit tx: Tx, season: Int) {
+  _ = access.open_season(db, season, tx.now)
+  if not db.entries.has((season, tx.user_id)) {
+    db.entries.insert((season, tx.user_id), Entry { at: tx.now })
+  }
+}
+
+export mutation declare(edit db: State, edit tx: Tx, seen: Seen<Stake>, variety: Variety) {
+  season = seen.value.season
+  number = access.next_attempt(db, tx, season)
+  seen.check_unchanged(
+    current_stake(db, season, tx.user_id),
+    message: "The board has changed, so nothing was declared. Look again before you decide.",
+  )
+
+  declaration = Declaration { variety, at: tx.now }
+  db.attempts.insert((season, tx.user_id, number), Attempt { declaration })
+}
+
+fn current_stake(db: State, season: Int, grower_id: Str) -> Stake {
+  grower_ids = entrants(db, season)
+  field = grower_ids.map(id => scorecard_of(db, season, id))
+  own = grower_ids.find_where(id => id == grower_id) else panic("they've entered")
+  stake_of(season, field[own].attempts.size, standing_of(field, own, true))
+}
