@@ -2,6 +2,9 @@
 // signed in may read the whole contest.
 import calls
 import server/backend { Tx }
+import ../share/contest { correction_window, grams_text, max_attempts }
+import ./account
+import ./attempt { Attempt, AttemptKey }
 import ./roles { Role }
 import ./scorecard { Scorecard, scorecard_of }
 import ./state { Season, State }
@@ -11,6 +14,10 @@ pub fn may_organize(rank: Int) -> Bool { rank >= Role.organizer.rank() }
 
 pub fn check_organizer(tx: Tx) {
   if not may_organize(tx.role) { fail calls.forbidden("Only an organizer can do that.") }
+}
+
+pub fn check_steward(rank: Int) {
+  if not may_weigh(rank) { fail calls.forbidden("Only a steward can enter a weight.") }
 }
 
 pub fn season(db: State, number: Int) -> Season {
@@ -60,4 +67,60 @@ pub fn next_attempt(db: State, tx: Tx, season_number: Int) -> Int {
   own_card = scorecard_of(db, season_number, tx.user_id)
   if declaration_refusal(own_card) is some(reason) { fail calls.invalid(reason) }
   own_card.attempts.size + 1
+}
+
+// ## Weighing
+// The steward's desk asks for these refusals too, so it offers only what the server would allow.
+
+pub fn weighing_refusal(db: State, steward_id: Str, key: AttemptKey, saved: Attempt) -> Text? {
+  if key.1 == steward_id { return "Another steward has to weigh yours." }
+  weighing = try saved.weighing
+  weight = grams_text(saved.grams() else weighing.grams)
+  "{account.name_of(db, weighing.steward_id)} has already entered {weight} for that attempt."
+}
+
+pub fn correction_refusal(
+  db: State,
+  steward_id: Str,
+  key: AttemptKey,
+  saved: Attempt,
+  now: Moment,
+) -> Str? {
+  (season_number, grower_id, number) = key
+  weighing = saved.weighing else return "That attempt hasn't been weighed yet."
+  if weighing.steward_id != steward_id or grower_id == steward_id {
+    return "Only the steward who entered a weight can correct it."
+  }
+
+  if saved.correction is not none { return "That weight has already been corrected once." }
+  if now >= weighing.at + correction_window {
+    return "A weight can only be corrected within an hour."
+  }
+
+  if number < max_attempts and db.attempts.has((season_number, grower_id, number + 1)) {
+    return "The grower has declared again, so that weight no longer counts."
+  }
+
+  none
+}
+
+pub fn attempt_to_weigh(db: State, tx: Tx, key: AttemptKey) -> Attempt {
+  saved = attempt_for_steward(db, tx, key)
+  if weighing_refusal(db, tx.user_id, key, saved) is some(reason) { fail calls.forbidden(reason) }
+  saved
+}
+
+pub fn attempt_to_correct(db: State, tx: Tx, key: AttemptKey) -> Attempt {
+  saved = attempt_for_steward(db, tx, key)
+  if correction_refusal(db, tx.user_id, key, saved, tx.now) is some(reason) {
+    fail calls.forbidden(reason)
+  }
+
+  saved
+}
+
+fn attempt_for_steward(db: State, tx: Tx, key: AttemptKey) -> Attempt {
+  check_steward(tx.role)
+  _ = open_season(db, key.0, tx.now)
+  db.attempts.get(key) else fail calls.not_found("That attempt hasn't been declared.")
 }

@@ -6,6 +6,7 @@ import ./entries { declaring, enter_latest }
 import ./main { play }
 import ./people { invited }
 import ./seasons { play_a_season }
+import ./weighing { latest_attempt, weigh_in }
 
 // This fails if a user can change what's another's, or use what's only for a higher role. It finds
 // each export by itself. The contest is there for everyone to read, so its queries are listed.
@@ -40,14 +41,15 @@ const only_for_organizers = "/_calls/people/* /_calls/seasons/* except /_calls/s
 fn set_up_users(name: Str) -> Customer {
   (grower, signed_out, organizer) = (joined(name), joined("old-{name}"), signed_in("admin"))
   enter_latest(grower)
-  grower.send(declaring(grower))
   expect signed_out.post("/_calls/sign_out", "").status() == 204
   (steward, _) = invited("steward-{name}", :steward)
   (leaver, leaver_id) = invited("left-{name}", :steward)
+  weigh_in(steward, grower, [9_000])
+  steward.send(Server.weighing.correct(latest_attempt(grower), 900))
   Customer {
     people: [grower],
     staff: [copy organizer, copy steward],
-    staff_only: ["/_calls/people/*", "/_calls/seasons/open"],
+    staff_only: ["/_calls/people/*", "/_calls/seasons/open", "/_calls/weighing/*"],
     refused: [(signed_out, "/_calls/account/me"), (steward, only_for_organizers)],
     leavers: [(leaver, organizer.new_call(Server.people.set_disabled(leaver_id, true)))],
   }

@@ -1,0 +1,82 @@
+// What a steward does: entering the weight of a declared attempt, and correcting a slip.
+import calls
+import server/backend { Now, Tx, User }
+import ../share/contest { Grams, correction_window }
+import ./access
+import ./account
+import ./attempt { AttemptKey, Correction, Weighing }
+import ./board { ShownAttempt }
+import ./state { State }
+
+// A declaration never changes and is weighed only once, so this is all that a steward need have
+// seen. A screen that's out of date can't put its weight on a later attempt.
+pub data AttemptId { season: Int, grower_id: Text, number: Int }
+
+fn AttemptId.key(self) -> AttemptKey { (@season, @grower_id, @number) }
+
+pub data Waiting { key id: AttemptId, grower: Text, attempt: ShownAttempt, refusal: Text? }
+pub data Correctable { key id: AttemptId, grower: Text, grams: Int, until: Moment }
+
+// The attempts that are waiting, longest first, and the weights that this steward can still
+// correct, newest first. Both are empty unless a season is open.
+pub data Desk {
+  closes_at: Moment? = none,
+  waiting: List<Waiting> = [],
+  correctable: List<Correctable> = [],
+}
+
+export query desk(user: User, db: State, now: Now) -> Desk {
+  access.check_steward(user.role)
+  season = db.seasons.size()
+  latest = db.seasons.get(season) else return Desk {}
+  if not latest.is_open(now) { return Desk {} }
+
+  var found = Desk { closes_at: latest.closes_at }
+  for (key, saved) in db.attempts.all().under(season).to_list() {
+    id = AttemptId { season, grower_id: key.1, number: key.2 }
+    grower = account.name_of(db, id.grower_id)
+    match saved.weighing {
+      none => {
+        refusal = access.weighing_refusal(db, user.id, key, saved)
+        attempt = board.shown_attempt(db, id.number, saved)
+        found.waiting.push(Waiting { id, grower, attempt, refusal })
+      }
+      some(weighing) if access.correction_refusal(db, user.id, key, saved, now) is none => {
+        until = min(weighing.at + correction_window, latest.closes_at)
+        found.correctable.push(Correctable { id, grower, grams: weighing.grams, until })
+      }
+      else => {}
+    }
+  }
+
+  found.waiting.sort_by(waiting => waiting.attempt.declared_at)
+  found.correctable.sort_by(correctable => -correctable.until.micros())
+  found
+}
+
+export mutation weigh(edit db: State, edit tx: Tx, id: AttemptId, grams: Grams) {
+  // The rules would all hold if every weight were refused, or another were saved in its place.
+  claim succeeds
+    == (tx.role >= 1
+      and tx.user_id != id.grower_id
+      and (old db).seasons.get(id.season)?.is_open(tx.now) == true
+      and (old db).attempts.get(id.key()) is some(declared)
+      and declared.weighing is none)
+  claim if succeeds { db.attempts.get(id.key())?.weighing?.grams == grams }
+
+  var saved = access.attempt_to_weigh(db, tx, id.key())
+  saved.weighing = Weighing { grams, steward_id: tx.user_id, at: tx.now }
+  db.attempts.put(id.key(), saved)
+}
+
+export mutation correct(edit db: State, edit tx: Tx, id: AttemptId, grams: Grams) {
+  claim if succeeds { db.attempts.get(id.key())?.grams() == grams }
+
+  var saved = access.attempt_to_correct(db, tx, id.key())
+  if saved.grams() == grams {
+    fail calls.invalid("That's the weight that you entered.", field: "grams")
+  }
+
+  saved.correction = Correction { grams, at: tx.now }
+  db.attempts.put(id.key(), saved)
+}

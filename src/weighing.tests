@@ -1,0 +1,178 @@
+import tasks
+import server/scenarios { TestClient, kill, start, wait }
+import ./account { signed_in }
+import ./entries { declaring, enter_latest, entered, latest_board, own_row }
+import ./people { invited }
+import ./seasons { closing_in, play_a_season }
+
+with scenarios
+
+pub fn steward(name: Str) -> TestClient { invited(name, :steward).0 }
+
+pub fn latest_attempt(grower: TestClient) -> AttemptId {
+  row = own_row(grower)
+  AttemptId {
+    season: latest_board(grower).season,
+    grower_id: row.grower_id,
+    number: row.attempts.size,
+  }
+}
+
+// Has the grower declare an attempt for each weight in turn, and the steward enter it.
+pub fn weigh_in(by: TestClient, grower: TestClient, weights: [Grams]) {
+  for grams in weights {
+    grower.send(declaring(grower))
+    by.send(Server.weighing.weigh(latest_attempt(grower), grams))
+  }
+}
+
+test "each attempt wipes out the last, and a fourth is refused until next season" {
+  play_a_season(() => {
+    (sam, ann) = (steward("sam"), entered("ann"))
+    weigh_in(sam, ann, [1_500])
+    ann.send(declaring(ann))
+    expect own_row(ann).standing.grams == 0
+    sam.send(Server.weighing.weigh(latest_attempt(ann), 1_900))
+    weigh_in(sam, ann, [700])
+    expect own_row(ann).standing.grams == 700 and own_row(ann).stake is none
+    enter_latest(ann)
+    expect ann.send(declaring(ann)) fails e
+      and e.message == "You've used all three attempts. There's no fourth."
+
+    wait(241h)
+    signed_in("admin").send(Server.seasons.open(closing_in(24h, "Autumn")))
+    enter_latest(ann)
+    weigh_in(sam, ann, [400])
+    expect own_row(ann).attempts_left == 2
+    expect ann.send(Server.board.of_season(1)).rows[0].standing.grams == 700
+  })
+}
+
+test "a grower can't weigh, and a steward or an organizer can't weigh their own" {
+  play_a_season(() => {
+    (sam, ann) = (steward("sam"), entered("ann"))
+    for official in [copy sam, signed_in("admin")] {
+      enter_latest(official)
+      official.send(declaring(official))
+      weighing = Server.weighing.weigh(latest_attempt(official), 5_000)
+      expect official.send(weighing) fails e and e.message == "Another steward has to weigh yours."
+      expect ann.send(weighing) fails e and e.message == "Only a steward can enter a weight."
+    }
+
+    expect ann.send(Server.weighing.desk()) fails e and e.kind is :forbidden
+    expect sam.send(Server.weighing.desk()).waiting.map(it => it.refusal is none) == [false, true]
+  })
+}
+
+test "a steward who has lost the role can't weigh or correct" {
+  play_a_season(() => {
+    ((sam, sam_id), ann, bo) = (invited("sam", :steward), entered("ann"), entered("bo"))
+    weigh_in(sam, ann, [900])
+    bo.send(declaring(bo))
+    signed_in("admin").send(Server.people.set_role(sam_id, :grower))
+    expect sam.send(Server.weighing.weigh(latest_attempt(bo), 1)) fails e and e.kind is :forbidden
+    expect sam.send(Server.weighing.correct(latest_attempt(ann), 1)) fails e
+      and e.kind is :forbidden
+  })
+}
+
+test "a weight needs a declaration, and a late one doesn't land on the next attempt" {
+  play_a_season(() => {
+    (sam, ann) = (steward("sam"), entered("ann"))
+    first = AttemptId { ..latest_attempt(ann), number: 1 }
+    expect sam.send(Server.weighing.weigh(first, 900)) fails e and e.kind is :not_found
+    weigh_in(sam, ann, [900])
+    ann.send(declaring(ann))
+    expect signed_in("admin").send(Server.weighing.weigh(first, 950)) fails e
+      and e.message == "sam has already entered 900 g for that attempt."
+    expect own_row(ann).is_waiting
+  })
+}
+
+test "an attempt that's unweighed at closing counts as zero, even if the server was down" {
+  play_a_season(() => {
+    (sam, ann, bo) = (steward("sam"), entered("ann"), entered("bo"))
+    weigh_in(sam, ann, [2_000])
+    weigh_in(sam, bo, [300])
+    ann.send(declaring(ann))
+    kill()
+    wait(241h)
+    start([])
+    expect sam.send(Server.weighing.weigh(latest_attempt(ann), 2_100)) fails e
+      and e.message == "Summer has closed, and its results are final."
+    expect latest_board(ann).rows
+        .map(row => (row.name, row.standing.grams, row.standing.is_leading))
+      == [("bo", 300, true), ("ann", 0, false)]
+    expect sam.send(Server.weighing.desk()) == Desk {}
+  })
+}
+
+test "of three stewards who weigh one attempt at once, just one is heard" {
+  play_a_season(() => {
+    (stewards, ann) = (["sam", "tess", "uma"].map(name => steward(name)), entered("ann"))
+    ann.send(declaring(ann))
+    id = latest_attempt(ann)
+    simulate(only: [], () => {
+      replies = tasks.map_index(3, i => stewards[i].post_call(Server.weighing.weigh(id, 900 + i)))
+      expect replies.count(reply => reply.status() == 200) == 1
+      expect replies[own_row(ann).standing.grams - 900].status() == 200
+    })
+  })
+}
+
+test "a declaration is refused if it was decided on a board that has since changed" {
+  play_a_season(() => {
+    (sam, ann, bo) = (steward("sam"), entered("ann"), entered("bo"))
+    weigh_in(sam, bo, [2_000])
+
+    // Sent again after it's been weighed, this would spend her second attempt.
+    first = declaring(ann)
+    weigh_in(sam, ann, [0])
+    expect ann.send(first) fails e and e.code == "changed_elsewhere"
+
+    // She decides while she's behind, and then Bo's gamble hands her the lead.
+    weigh_in(sam, ann, [1_800])
+    while_behind = declaring(ann)
+    bo.send(declaring(bo))
+    expect ann.send(while_behind) fails e and e.code == "changed_elsewhere"
+    expect own_row(ann).standing.is_leading
+  })
+}
+
+// ## Corrections
+
+test "the steward who made a slip can correct it, once" {
+  play_a_season(() => {
+    (sam, ann) = (steward("sam"), entered("ann"))
+    weigh_in(sam, ann, [9_000])
+    id = latest_attempt(ann)
+    expect signed_in("admin").send(Server.weighing.desk()).correctable.is_empty()
+    expect signed_in("admin").send(Server.weighing.correct(id, 900)) fails e
+      and e.message == "Only the steward who entered a weight can correct it."
+    expect sam.send(Server.weighing.correct(id, 9_000)) fails e and e.field == "grams"
+
+    wait(59m)
+    expect sam.send(Server.weighing.desk()).correctable.map(it => it.grams) == [9_000]
+    sam.send(Server.weighing.correct(id, 900))
+    expect own_row(ann).standing.grams == 900
+    expect own_row(ann).attempts[0].weighing?.corrected_from == 9_000
+    expect sam.send(Server.weighing.correct(id, 901)) fails e
+      and e.message == "That weight has already been corrected once."
+  })
+}
+
+test "a weight can't be corrected after an hour, or after the grower's next declaration" {
+  play_a_season(() => {
+    (sam, ann, bo) = (steward("sam"), entered("ann"), entered("bo"))
+    weigh_in(sam, ann, [900])
+    weigh_in(sam, bo, [800])
+    bos_first = latest_attempt(bo)
+    bo.send(declaring(bo))
+    expect sam.send(Server.weighing.correct(bos_first, 850)) fails e
+      and e.message == "The grower has declared again, so that weight no longer counts."
+    wait(1h)
+    expect sam.send(Server.weighing.correct(latest_attempt(ann), 950)) fails e
+      and e.message == "A weight can only be corrected within an hour."
+    expect sam.send(Server.weighing.desk()).correctable.is_empty()
+  })
+}
