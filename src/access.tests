@@ -46,6 +46,7 @@ fn set_up_users(name: Str) -> Customer {
   (leaver, leaver_id) = invited("left-{name}", :steward)
   weigh_in(steward, grower, [9_000])
   steward.send(Server.weighing.correct(latest_attempt(grower), 900))
+  grower.send(declaring(grower))
   Customer {
     people: [grower],
     staff: [copy organizer, copy steward],

@@ -1,5 +1,5 @@
 // Joining, signing in, and a user's own account.
-import calls
+import calls { Edit }
 import error
 import unicode
 import server/backend { Password, Session, User }
@@ -12,6 +12,10 @@ import ./state { database, State }
 pub type UserName = state.UserName
 
 pub fn name_of(db: State, user_id: Str) -> Text { db.names.get(user_id) else "" }
+
+fn own_name(db: State, user: User) -> UserName {
+  db.names.get(user.id) else panic("every account is given a name")
+}
 
 pub fn owner_of_name(db: State, name: Str) -> Text? {
   db.names.find(it => it.spelling, unicode.name_key(name))?.0
@@ -27,20 +31,22 @@ pub fn set_name(edit db: State, user_id: Str, name: UserName) {
   db.names.put(user_id, name)
 }
 
-pub data Me { id: Text, name: Text, role: Role, may_weigh: Bool, may_organize: Bool }
+pub data Me { id: Text, name: UserName, role: Role, may_weigh: Bool, may_organize: Bool }
 
 export query me(user: User, db: State) -> Me {
   Me {
     id: user.id,
-    name: name_of(db, user.id),
+    name: own_name(db, user),
     role: roles.with_rank(user.role),
     may_weigh: access.may_weigh(user.role),
     may_organize: access.may_organize(user.role),
   }
 }
 
-export mutation rename(user: User, edit db: State, name: UserName) {
-  set_name(edit db, user.id, name)
+export mutation rename(user: User, edit db: State, name: Edit<UserName>) -> UserName {
+  new_name = name.over(own_name(db, user))
+  set_name(edit db, user.id, new_name)
+  new_name
 }
 
 // The page calls this twice: the first call mails a code, and the second brings it. Without that, a

@@ -1,5 +1,5 @@
 // Scenes get their users from `joined`, `signed_in` and `join_by_form`, and from people.tests.
-import test_tabs { BrowserTab, open_tab }
+import test_tabs { BrowserTab, css, open_tab }
 import server/scenarios {
   Checkpoint, Reply, TestClient, anonymous, as_user, becomes_true, checkpoint, last_as_reply,
 }
@@ -32,6 +32,10 @@ pub fn mailed_code(name: Str, since: Checkpoint) -> Text {
 pub fn signed_in(name: Str) -> TestClient {
   signing_in = Server.account.sign_in("{name}@example.com", "a-password")
   as_user(name).with_login(anonymous().post_call(signing_in))
+}
+
+pub fn rename_to(user: TestClient, name: UserName) {
+  _ = user.send(Server.account.rename(Edit.of(user.send(Server.account.me()).name, name)))
 }
 
 pub fn join_by_form(tab: BrowserTab, name: Str) {
@@ -84,9 +88,9 @@ test "nobody joins without the code that was mailed to their address" with scena
 test "nobody can take a name that someone else has, however it's spelled" with scenarios {
   play(() => {
     (ann, bo) = (joined("ann"), joined("bo"))
-    ann.send(Server.account.rename("Ann Lee"))
-    ann.send(Server.account.rename("Ann LEE"))
-    expect bo.send(Server.account.rename(" ann lee")) fails e and e.field == "name"
+    rename_to(ann, "Ann Lee")
+    rename_to(ann, "Ann LEE")
+    expect rename_to(bo, " ann lee") fails e and e.field == "name"
     inviting = Server.people.invite("Ann Lee", "cy@example.com", :grower)
     expect signed_in("admin").send(inviting) fails e and e.field == "name"
     expect bo.send(Server.account.me()).name == "bo"
@@ -96,12 +100,29 @@ test "nobody can take a name that someone else has, however it's spelled" with s
 test "someone whose name is taken can choose another, and join with the same code"
     with scenarios, test_tabs {
   play(() => {
-    joined("ann").send(Server.account.rename("bo"))
+    rename_to(joined("ann"), "bo")
     tab = open_tab("/")
     join_by_form(tab, "bo")
     expect tab.is_visible("Someone already has that name. Add an initial or a place.")
     tab.type("Name", "Bo K.")
     tab.click("Join")
     expect signed_in("bo").send(Server.account.me()).name == "Bo K."
+  })
+}
+
+test "a user changes their name, and signs out" with scenarios, test_tabs {
+  play(() => {
+    (tab, _) = (joined("ann").open_tab("/"), joined("bo"))
+    tab.click("Your account")
+    tab.click("Name and password")
+    tab.type("Your name on the board", "Bo")
+    tab.click("Change name")
+    expect tab.has_text(css("main"), "Someone already has that name.")
+    tab.type("Your name on the board", "Ann Lee")
+    tab.click("Change name")
+    expect tab.has_text(css(".shell > header"), "Ann Lee")
+    tab.click("Your account")
+    tab.click("Sign out")
+    expect tab.is_visible("Sign in")
   })
 }

@@ -1,4 +1,4 @@
-import test_tabs { open_tab }
+import test_tabs { css }
 import server/scenarios { TestClient, anonymous, checkpoint }
 import ./account { mailed_code, signed_in }
 import ./main { play }
@@ -22,17 +22,21 @@ fn id_of(organizer: TestClient, name: Str) -> Text {
 test "an organizer invites a steward, demotes them, and disables them" with scenarios, test_tabs {
   play(() => {
     (office, since) = (signed_in("admin").open_tab("/people"), checkpoint())
+    office.click("Invite someone")
     office.type("Their name", "ann")
     office.type("Their email", "ann@example.com")
     office.type("Their role", "steward")
     office.click("Invite")
+    expect office.texts(css("tbody .badge")) == ["Steward", "Invited", "Organizer"]
     anonymous().send(Server.reset.set_password(mailed_code("ann", since), "a-password"))
 
     ann = signed_in("ann")
     expect ann.send(Server.account.me()).may_weigh
-    office.click("Make ann@example.com grower")
+    office.click("Change ann")
+    office.click("Make grower")
     expect not ann.send(Server.account.me()).may_weigh
-    office.click("Disable ann@example.com")
+    office.click("Change ann")
+    office.click("Disable account")
     expect ann.send(Server.account.me()) fails e and e.kind is :signed_out
   })
 }

@@ -1,18 +1,67 @@
 // What the screens share.
+import avatar { Avatar }
+import icons { Icon }
+import router
+import widgets/menus
+import widgets/toasts
+import ../../src/account { Me }
 import ./sign_in { SignInAgain }
+import ./tomato { Tomato }
 
-// Goes around every screen.
+// Goes around every screen, including a visitor's.
 pub view Layout(children: view()) {
   <title>"Three Weighings"</title>
   if Server.session_ended { <SignInAgain/> }
 
-  // Put any header in here too. An invisible screen keeps its typing and its scroll position.
+  // An invisible screen keeps its typing and its scroll position.
   <div class.signed-out={Server.session_ended}>
-    <main class="flow narrow">children()</main>
+    children()
+    <toasts.ToastList/>
   </div>
 
   // The last title wins, and the screen's may be private.
   if Server.session_ended { <title>"Sign in again"</title> }
+}
+
+// Goes around the screens that need an account.
+pub view Shell(children: view()) in Layout {
+  live me = await Server.account.me()
+
+  // This brings other people's weighings, and the countdown.
+  task live { await Server.follow_changes() }
+
+  <div class="shell">
+    <header>
+      <a class="brand" href="/"><Tomato/>"Three Weighings"</a>
+      <nav aria-label="Main">
+        <a href="/" aria-current={current_if("")}><Icon name={icons.trophy}/>"Contest"</a>
+        if @me.may_organize {
+          <a href="/people" aria-current={current_if("people")}>
+            <Icon name={icons.users}/>"People"
+          </a>
+        }
+      </nav>
+      <AccountMenu me={@me}/>
+    </header>
+    children()
+  </div>
+}
+
+fn current_if(section: Str) -> Literal? {
+  if (router.segments().first() else "") == section { "page" } else { none }
+}
+
+view AccountMenu(me: Me) {
+  <div class="row">
+    <menus.Menu class="ghost" aria-label="Your account">
+      view label() {
+        <Avatar name={me.name}/>
+        <span class="wide-only">{me.name}</span>
+      }
+      <menus.MenuLink href="/account">"Name and password"</menus.MenuLink>
+      <menus.MenuItem on.click={Server.sign_out("/")}>"Sign out"</menus.MenuItem>
+    </menus.Menu>
+  </div>
 }
 
 // An input and its label. If what's typed is refused, Stet puts the reason after the label, inside

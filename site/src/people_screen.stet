@@ -1,72 +1,105 @@
-// The staff's list of accounts. For anyone else the query is refused, and they get the error page.
+// The organizers' list of accounts. For anyone else the query is refused.
+import icons { Icon }
+import extra/data_table
+import widgets/dialog
+import widgets/menus
+import widgets/toasts
 import ../../src/people { Person }
 import ../../src/roles { Role }
-import ./layout { Field, Layout }
+import ./layout { Field, Shell }
 
-view PeopleScreen() at "/people" in Layout {
-  live everyone = await Server.people.list()
+const columns = [
+  data_table.column("name", "Name"),
+  data_table.column("email", "Email"),
+  data_table.column("role", "Role"),
+  data_table.actions_column("Actions"),
+]
 
-  <title>"People"</title>
-  <nav><a href="/account">"Back"</a></nav>
-  <h1>"People"</h1>
-  <ul class="list">
-    for person in @everyone { <PersonRow person={person}/> }
-  </ul>
-  <h2>"Invite someone"</h2>
-  <form
-    class="card"
-    on.submit={
-      await Server.people.invite(form)
-      form.reset()
-    }
-  >
-    <Field label="Their name" name="name" required autocomplete="off"/>
-    <Field label="Their email" name="email" type="email" required autocomplete="off"/>
-    <label>
-      "Their role"
-      <select name="role">
-        for role in Role.all key role {
-          <option value={role}>{role.name}</option>
-        }
-      </select>
-    </label>
-    <button class="primary">"Invite"</button>
-  </form>
+table title_of(role: Role) -> Str {
+  :grower    => "Grower"
+  :steward   => "Steward"
+  :organizer => "Organizer"
 }
 
-view PersonRow(person: Person) {
-  <li tabindex="-1">
-    <div>
-      "{person.name} ({person.email})"
-      <small>
-        {person.role.name}
-        if person.is_invited { ", invited" }
-      </small>
-    </div>
-    if person.may_change {
-      for role in Role.all.filter(it => it != person.role) key role {
-        <button
-          aria-label="Make {person.email} {role.name}"
-          on.click={await Server.people.set_role(person.id, role)}
-        >
-          "Make {role.name}"
-        </button>
+view PeopleScreen() at "/people" in Shell {
+  live everyone = await Server.people.list()
+  live table = data_table.table(@everyone, person => person.id, columns, default_sort: "name")
+  var is_inviting = false
+
+  <title>"People"</title>
+  <main class="flow">
+    <header>
+      <hgroup>
+        <h1>"People"</h1>
+        <p>"Nobody can weigh their own tomato, so a steward who competes needs another."</p>
+      </hgroup>
+      <button class="primary" on.click={@is_inviting = true}>"Invite someone"</button>
+    </header>
+    <data_table.Search table={@table}/>
+    <data_table.Table table={@table} label="People">
+      view cell(person, field) {
+        match field {
+          "role" => <RoleBadges person={person}/>
+          "actions" => if person.may_change { <PersonMenu person={person}/> }
+          else => "{@table.cell_text(person, field)}"
+        }
       }
-      verb = if person.is_disabled { "Enable" } else { "Disable" }
-      <button
-        aria-label="{verb} {person.email}"
-        on.click={await Server.people.set_disabled(person.id, not person.is_disabled)}
-      >
-        {verb}
-      </button>
-      if person.is_invited {
-        <button
-          aria-label="Delete {person.email}"
-          on.click={await Server.people.withdraw(person.id)}
-        >
-          "Delete"
-        </button>
-      }
+    </data_table.Table>
+    <data_table.Footer table={@table}/>
+    if @is_inviting { <InviteDialog on.close={@is_inviting = false}/> }
+  </main>
+}
+
+view RoleBadges(person: Person) {
+  <span class="marks">
+    <span class="badge" class.success={person.role is not :grower}>{title_of(person.role)}</span>
+    if person.is_invited { <span class="badge warning">"Invited"</span> }
+    if person.is_disabled { <span class="badge danger">"Disabled"</span> }
+  </span>
+}
+
+view PersonMenu(person: Person) {
+  <menus.Menu class="ghost icon" aria-label="Change {person.name}">
+    view label() { <Icon name={icons.ellipsis}/> }
+    for role in Role.all if role != person.role key role {
+      <menus.MenuItem on.click={await Server.people.set_role(person.id, role)}>
+        "Make {role.name}"
+      </menus.MenuItem>
     }
-  </li>
+    <menus.MenuItem on.click={await Server.people.set_disabled(person.id, not person.is_disabled)}>
+      if person.is_disabled { "Enable account" } else { "Disable account" }
+    </menus.MenuItem>
+    if person.is_invited {
+      <menus.MenuItem on.click={await Server.people.withdraw(person.id)}>
+        "Withdraw invitation"
+      </menus.MenuItem>
+    }
+  </menus.Menu>
+}
+
+view InviteDialog(on.close) {
+  <dialog.Dialog aria-label="Invite someone" on.close={on.close()}>
+    <form
+      on.submit={
+        await Server.people.invite(form)
+        toasts.show("The invitation is on its way.", kind: :success)
+        await on.close()
+      }
+    >
+      <h2>"Invite someone"</h2>
+      <Field label="Their name" name="name" required autocomplete="off"/>
+      <Field label="Their email" name="email" type="email" required autocomplete="off"/>
+      <label>
+        "Their role"
+        <select name="role">
+          for role in Role.all key role { <option value={role}>{title_of(role)}</option> }
+        </select>
+      </label>
+      <p class="muted">"An organizer can demote or disable any other, including you."</p>
+      <footer>
+        <button type="button" on.click={on.close()}>"Cancel"</button>
+        <button class="primary">"Invite"</button>
+      </footer>
+    </form>
+  </dialog.Dialog>
 }
