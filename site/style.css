@@ -2,7 +2,9 @@
 
 @palette { color: #c7351f; gray: warm }
 
-:root { --font-heading: "Iowan Old Style", "Palatino Linotype", Palatino, Georgia, "Liberation Serif", serif; --radius: 0.75rem }
+:root { --font-heading: "Iowan Old Style", "Palatino Linotype", Palatino, Georgia, "Liberation Serif", serif; --radius: 0.625rem; --font-size: 0.9375rem }
+
+h2 { font: 700 1.3rem / 1.25 var(--font-heading) }
 
 /* A dark green panel, ruled like panes of glass. */
 .glasshouse {
@@ -12,7 +14,8 @@
     radial-gradient(90% 130% at 75% 0%, #35684a, #17382a);
 }
 
-.marks { display: inline-flex; flex-wrap: wrap; gap: 0.25rem }
+.marks { display: inline-flex; flex-wrap: wrap; gap: 0.25rem 0.5rem; align-items: center }
+tr:has(.is-you) { --row-background: color-mix(in oklab, var(--primary) 7%, var(--background)) }
 
 .sign-in { width: 100%; max-width: 24rem; margin-inline: auto }
 .signed-out { visibility: hidden }

@@ -1,4 +1,5 @@
 // A season's standings, which are the same for everyone who looks.
+import fields
 import server/backend { Now }
 import ./access
 import ./account
@@ -26,6 +27,8 @@ pub data Row {
   is_waiting: Bool,
   stake: Stake?,  // This is none if they can't declare now.
 }
+
+pub Row is fields.Fields
 
 pub data Board {
   key season: Int,

@@ -45,6 +45,6 @@ test "a grower sees the seasons, but can't open one" with scenarios, test_tabs {
     ann = joined("ann")
     expect ann.send(Server.seasons.open(closing_in(1h))) fails e and e.kind is :forbidden
     signed_in("admin").send(Server.seasons.open(closing_in(1h)))
-    expect ann.open_tab("/").texts(css("li")) == ["Summer"]
+    expect ann.open_tab("/seasons").texts(css("li")) == ["Summer"]
   })
 }

@@ -2,7 +2,7 @@
 import ../../src/seasons
 import ./layout { Shell }
 
-view SeasonsScreen() at "/" in Shell {
+view SeasonsScreen() at "/seasons" in Shell {
   live all_seasons = await Server.seasons.list()
 
   <h1>"Seasons"</h1>

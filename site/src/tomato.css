@@ -1,4 +1,4 @@
-.tomato { --skin: #e0402a; --leaf: #3f8a3a; display: block; flex: none; width: var(--tomato-size, 1.75rem); height: auto; overflow: visible }
+.tomato { --skin: #e0402a; --leaf: #4f9d45; display: block; flex: none; width: var(--tomato-size, 1.75rem); height: auto; overflow: visible }
 .tomato path { fill: none; stroke-linecap: round; stroke-linejoin: round }
 .tomato .fruit { fill: var(--skin) }
 .tomato .ribs { stroke: #000; stroke-opacity: 0.1; stroke-width: 3 }

@@ -1,7 +1,7 @@
 .welcome { display: grid; grid-template-columns: 1fr 1fr; min-height: 100dvh }
 .pitch { display: grid; align-content: center; gap: 1rem; padding: clamp(1.5rem, 6vw, 6rem) }
-.pitch h1 { font-size: clamp(2rem, 4.2vw, 3.5rem); line-height: 1.1 }
-.pitch p { max-width: 28rem; font-size: 1.15rem }
+.pitch h1 { margin: 0; font-size: clamp(2rem, 4.2vw, 3.5rem); line-height: 1.1 }
+.pitch p { margin: 0; max-width: 28rem; font-size: 1.15rem }
 .trio { --tomato-size: clamp(3rem, 8vw, 7.5rem); display: flex; gap: 1rem; align-items: end; margin-bottom: 1rem }
 .trio > :global(:nth-child(2)) { --tomato-size: clamp(4.5rem, 12vw, 11rem) }
 .trio > :global(:first-child) { opacity: 0.7 }

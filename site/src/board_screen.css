@@ -1,0 +1,4 @@
+.unopened { --tomato-size: 5rem }
+
+.panels { display: grid; gap: 1.5rem 2rem; align-items: start; margin-top: 1.75rem }
+.panels > * { min-width: 0 }

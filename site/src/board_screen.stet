@@ -1,0 +1,48 @@
+// A season's board. The first screen shows the newest season's.
+import ../../src/account { Me }
+import ../../src/board { Board }
+import ./headline { Headline }
+import ./layout { Shell }
+import ./standings { Standings }
+import ./tomato { Tomato }
+import ./welcome { HowItWorks }
+
+view ContestScreen() at "/" in Shell {
+  live me = await Server.account.me()
+  live latest = await Server.board.latest()
+
+  if @latest is some(shown) {
+    <BoardView board={shown} me={@me} key={shown.season}/>
+  } else {
+    <NoSeason/>
+  }
+}
+
+view SeasonScreen(season: Int) at "/seasons/{season}" in Shell {
+  live me = await Server.account.me()
+  live shown = await Server.board.of_season(season)
+
+  <BoardView board={@shown} me={@me}/>
+}
+
+view BoardView(board: Board, me: Me) {
+  <title>"{board.name} · Three Weighings"</title>
+  <main class="flow">
+    <Headline board={board}/>
+    <div class="panels">
+      <div class="standings stack"><Standings board={board} own_id={me.id}/></div>
+    </div>
+    <section><h2>"How it works"</h2><HowItWorks/></section>
+  </main>
+}
+
+view NoSeason() {
+  <main class="flow">
+    <div class="empty unopened">
+      <Tomato ripeness={:green}/>
+      <h1>"Still ripening"</h1>
+      <p>"The contest starts when an organizer opens the first season."</p>
+    </div>
+    <section><h2>"How it works"</h2><HowItWorks/></section>
+  </main>
+}

@@ -1,0 +1,106 @@
+import test_tabs { BrowserTab, css }
+import server/scenarios { TestClient, becomes_true, wait }
+import ./account { joined }
+import ./entries { declaring, enter_latest, entered, own_row }
+import ./main { play }
+import ./seasons { play_a_season }
+import ./weighing { steward, weigh_in }
+
+with scenarios, test_tabs
+
+pub data Club { sam: TestClient, ann: TestClient, bo: TestClient, cy: TestClient }
+
+// Ann leads with an attempt left. Cy is stuck behind her, and Di behind Cy. Bo has given up the
+// heaviest weight so far and is waiting for a steward. Ed trails, and Flo hasn't begun.
+pub fn mid_season() -> Club {
+  club = Club { sam: steward("Sam"), ann: entered("Ann"), bo: entered("Bo"), cy: entered("Cy") }
+  weigh_in(club.sam, club.cy, [1_100, 1_480, 1_250])
+  weigh_in(club.sam, entered("Di"), [700, 990, 400])
+  weigh_in(club.sam, entered("Ed"), [900])
+  weigh_in(club.sam, club.bo, [1_720])
+  weigh_in(club.sam, club.ann, [1_020, 1_600])
+  club.bo.send(declaring(club.bo, "Domingo"))
+  _ = entered("Flo")
+  club
+}
+
+fn column(tab: BrowserTab, selector: Str) -> List<Text> { tab.texts(css("tbody {selector}")) }
+
+test "the board shows each weight, the attempts left, and who is stuck or could pass" {
+  play_a_season(() => {
+    tab = mid_season().cy.open_tab("/")
+    expect column(tab, ".name") == ["Ann", "Cy", "Ed", "Di", "Bo", "Flo"]
+    expect column(tab, ".is-you .name") == ["Cy"]
+    expect column(tab, ".place") == ["1", "2", "3", "4", "–", "–"]
+    expect column(tab, ".weight") == ["1,600 g", "1,250 g", "900 g", "400 g", "0 g", "–"]
+    expect column(tab, ".left") == ["1 left", "0 left", "2 left", "0 left", "1 left", "3 left"]
+    expect column(tab, "del") == ["1,020", "1,100", "1,480", "700", "990", "1,720"]
+    expect column(tab, ".marks") == [
+      "Leader",
+      "Stuck",
+      "Could pass",
+      "Stuck Can't win",
+      "Could pass Awaiting a steward",
+      "Could pass",
+    ]
+    expect tab.is_visible("6 growers · 3 could still pass the leader · 2 stuck")
+    expect ["ripe", "green", "given_up", "unpicked"].map(
+      it => tab.count(css("tbody [data-ripeness={it}]"))
+    ) == [4, 1, 6, 7]
+  })
+}
+
+test "the headline has the days left, the weight to beat and a bench that's drawn to scale" {
+  play_a_season(() => {
+    tab = mid_season().ann.open_tab("/")
+    expect tab.texts(css(".closing dd")) == ["10 days", "Mar 11, 2027, 10:00 AM"]
+    expect tab.texts(css(".lead dd")) == ["1,600 g", "Ann"]
+    expect tab.texts(css(".bench strong")) == ["1,600 g", "1,250 g", "900 g", "400 g"]
+    expect tab.texts(css(".bench span")) == ["1st · Ann", "2nd · Cy", "3rd · Ed", "4th · Di"]
+    expect tab.attribute(css(".bench li:nth-child(3) div.fruit"), "style") == "width: 75%;"
+    expect tab.attribute(css(".bench li:nth-child(4) div.fruit"), "style") == "width: 50%;"
+  })
+}
+
+test "an open screen follows other people's gambles, and closes by itself" {
+  play_a_season(() => {
+    club = mid_season()
+    wait(240h + 30m)
+    tab = club.cy.open_tab("/")
+    club.ann.send(declaring(club.ann))
+    expect becomes_true(5s, () => tab.texts(css(".lead dd")) == ["1,250 g", "Cy"])
+    expect tab.texts(css(".closing .figure")) == ["29 minutes"]
+
+    wait(30m)
+    expect becomes_true(5s, () => tab.is_visible("The results are final"))
+    expect column(tab, ".name") == ["Cy", "Ed", "Di", "Ann", "Bo", "Flo"]
+    expect column(tab, ".marks")
+      == ["Winner", "", "", "Unweighed at closing", "Unweighed at closing", ""]
+  })
+}
+
+test "joint leaders are both named" {
+  play_a_season(() => {
+    sam = steward("Sam")
+    for name in ["Bo", "Ann"] { weigh_in(sam, entered(name), [900]) }
+    tab = sam.open_tab("/")
+    expect tab.texts(css(".lead dd")) == ["900 g", "Ann and Bo"]
+    expect column(tab, ".place") == ["1", "1"]
+  })
+}
+
+test "a season with no growers says so, and has no winner" {
+  play_a_season(() => {
+    ann = joined("Ann")
+    expect ann.open_tab("/").is_visible("Nobody has entered.")
+    expect ann.open_tab("/seasons/2").is_visible("There's no such season.")
+    wait(241h)
+    expect ann.open_tab("/seasons/1").is_visible("Nobody had a weight at closing")
+  })
+}
+
+test "before the first season, the first screen says what it's waiting for" {
+  play(() => {
+    expect joined("Ann").open_tab("/").is_visible("Still ripening")
+  })
+}
