@@ -17,6 +17,7 @@ test "each route keeps users apart" with scenarios {
     :shared("/_calls/reset/*"),
     :shared("/_calls/seasons/list"),
     :shared("/_calls/board/*"),
+    :shared("/_calls/stewards/for_me"),
   ])
 }
 

@@ -92,8 +92,11 @@ test "joint leaders are both named" {
 test "a season with no growers says so, and has no winner" {
   play_a_season(() => {
     ann = joined("Ann")
-    expect ann.open_tab("/").is_visible("Nobody has entered.")
-    expect ann.open_tab("/seasons/2").is_visible("There's no such season.")
+    tab = ann.open_tab("/")
+    expect tab.is_visible("Nobody has entered.")
+    tab.visit("/seasons/2")
+    expect tab.is_visible("There's no such season.")
+    tab.close()
     wait(241h)
     expect ann.open_tab("/seasons/1").is_visible("Nobody had a weight at closing")
   })

@@ -1,9 +1,11 @@
 import calls { ExportCall }
 import tasks
-import server/scenarios { TestClient, anonymous, kill, start, wait }
-import ./account { joined }
-import ./board { Board, Row }
+import test_tabs { BrowserTab, css }
+import server/scenarios { TestClient, anonymous, becomes_true, kill, start, wait }
+import ./account { joined, signed_in }
+import ./board { Board, Row, mid_season }
 import ./seasons { play_a_season }
+import ./weighing { latest_attempt, steward, weigh_in }
 
 with scenarios
 
@@ -99,5 +101,146 @@ test "a declaration is saved once, even if the server crashes or its disk fails"
     kill()
     start([])
     expect own_row(ann).attempts.map(shown => shown.variety) == ["Domingo"]
+  })
+}
+
+// ## Through the page
+
+fn prospects(tab: BrowserTab) -> Text { tab.texts(css(".prospects")).join("") }
+
+test "a newcomer enters, and declares their first attempt" with test_tabs {
+  play_a_season(() => {
+    ann = joined("Ann")
+    tab = ann.open_tab("/")
+    tab.click("Enter this season")
+    expect prospects(tab) == "Nobody has a weight, so any tomato would lead."
+    tab.click("Declare attempt 1 of 3")
+    expect tab.texts(css("dialog dd")) == ["Nothing", "None", "2"]
+    expect tab.is_visible("Take it to Organizer.")
+    tab.type("Variety (optional)", "Big Zac")
+    tab.click("Declare")
+    expect prospects(tab).starts_with("Attempt 1 is declared.")
+    expect tab.count(css(".own button")) == 0
+    expect own_row(ann).attempts[0].variety == "Big Zac"
+
+    // The dialog mustn't come back by itself when she's free to declare again.
+    signed_in("admin").send(Server.weighing.weigh(latest_attempt(ann), 900))
+    expect becomes_true(5s, () => tab.is_visible("Declare attempt 2 of 3"))
+    expect tab.count(css("dialog")) == 0
+  })
+}
+
+test "the leader is shown what they'd give up, and can think better of it" with test_tabs {
+  play_a_season(() => {
+    ann = mid_season().ann
+    tab = ann.open_tab("/")
+    expect tab.texts(css(".own .figure > *")) == ["1,600 g", "1st of 6"]
+    expect prospects(tab) == "You lead by 350 g, and 3 rivals could still pass you."
+    tab.click("Declare attempt 3 of 3")
+    expect tab.texts(css("dialog dd")) == ["1,600 g", "1,250 g", "0"]
+    expect tab.is_visible("You're in the lead, and this gives it up.")
+    tab.press("enter")
+    expect own_row(ann).standing.grams == 1_600 and tab.count(css("dialog")) == 0
+
+    tab.click("Declare attempt 3 of 3")
+    tab.click("Give up 1,600 g and declare")
+    expect tab.texts(css(".own .figure > *")) == ["0 g"]
+  })
+}
+
+test "a guess is placed among the rivals, without the weight that it would replace" with test_tabs {
+  play_a_season(() => {
+    tab = mid_season().ann.open_tab("/")
+    for (guess, outcome) in [
+      ("1700", "You'd be 1st, and up 100 g."),
+      ("1300", "You'd be 1st, and down 300 g."),
+      ("900", "You'd be joint 2nd, and down 700 g."),
+      ("399", "You'd be 4th, and down 1,201 g."),
+      ("0", "You'd have no place."),
+    ] {
+      tab.type(css(".what-if input"), guess)
+      expect tab.texts(css("output")) == [outcome]
+    }
+  })
+}
+
+// This closes the tab, which would otherwise follow the board through a long wait.
+fn told_to(name: Str) -> Text {
+  tab = signed_in(name).open_tab("/")
+  told = prospects(tab)
+  tab.close()
+  told
+}
+
+test "each grower is told their prospects, and then their result" with test_tabs {
+  play_a_season(() => {
+    _ = mid_season()
+    told = ["Cy", "Di", "Ed"].map(name => told_to(name))
+    expect told == [
+      "You're stuck with this figure. You can still win if everyone ahead gambles and comes in lighter.",
+      "You're stuck with this figure. So is someone ahead of you, which means that you can't win.",
+      "It would take 1,601 g to lead.",
+    ]
+
+    wait(241h)
+    results = ["Ann", "Ed", "Bo", "Flo"].map(name => told_to(name))
+    expect results == [
+      "You won!",
+      "You finished 3rd.",
+      "Your last attempt wasn't weighed by closing, so it counted as zero.",
+      "You had no weight at closing.",
+    ]
+    expect not signed_in("Sam").open_tab("/").is_visible("Enter this season")
+  })
+}
+
+test "a grower who gains the lead while they're confirming is stopped once" with test_tabs {
+  play_a_season(() => {
+    (sam, ann, bo) = (steward("Sam"), entered("Ann"), entered("Bo"))
+    weigh_in(sam, ann, [1_500])
+    weigh_in(sam, bo, [1_400])
+    tab = bo.open_tab("/")
+    tab.click("Declare attempt 2 of 3")
+    ann.send(declaring(ann))
+    expect becomes_true(5s, () => tab.is_visible("You're in the lead, and this gives it up."))
+    wait(1s)
+    tab.click("Give up 1,400 g and declare")
+    expect tab.has_text(css("dialog"), "changed") and own_row(bo).standing.grams == 1_400
+    tab.click("Give up 1,400 g and declare")
+    expect own_row(bo).is_waiting
+  })
+}
+
+test "a declaration spends one attempt, whatever the network does" with test_tabs {
+  play_a_season(() => {
+    ann = entered("Ann")
+    tab = ann.open_tab("/")
+    tab.click("Declare attempt 1 of 3")
+    tab.set_network(each(:lost_request(1), :lost_reply(1), :repeat(5s)))
+    tab.click("Declare")
+    wait(45s)
+    expect own_row(ann).attempts_left == 2
+    expect prospects(tab).starts_with("Attempt 1 is declared.")
+    expect not tab.has_text(css("body"), "has to be weighed")
+  })
+}
+
+test "a dialog that was overtaken by another device doesn't offer the next attempt" with test_tabs {
+  play_a_season(() => {
+    ann = entered("Ann")
+    tab = ann.open_tab("/")
+    tab.click("Declare attempt 1 of 3")
+    weigh_in(signed_in("admin"), ann, [900])
+    expect becomes_true(5s, () => tab.is_visible("Declare attempt 2 of 3"))
+    expect tab.count(css("dialog")) == 0
+  })
+}
+
+test "an organizer who is the only steward is warned before declaring" with test_tabs {
+  play_a_season(() => {
+    tab = signed_in("admin").open_tab("/")
+    tab.click("Enter this season")
+    tab.click("Declare attempt 1 of 3")
+    expect tab.has_text(css("dialog"), "No steward can weigh yours yet.")
   })
 }

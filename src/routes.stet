@@ -9,6 +9,7 @@ import ./people
 import ./reset
 import ./seasons
 import ./state { database }
+import ./stewards
 import ./weighing
 
 // To keep one user from filling the server, add `calls_per_tenant` (`stet doc OVERLOAD`).
@@ -26,6 +27,7 @@ pub fn add(edit router: backend.Router) {
   people.add_routes(edit router)
   reset.add_routes(edit router)
   seasons.add_routes(edit router)
+  stewards.add_routes(edit router)
   weighing.add_routes(edit router)
   backend.add_sign_out(edit router, database)
   router.background(() => account_mail.send_codes(database))

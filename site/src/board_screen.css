@@ -2,3 +2,8 @@
 
 .panels { display: grid; gap: 1.5rem 2rem; align-items: start; margin-top: 1.75rem }
 .panels > * { min-width: 0 }
+
+@media (min-width: 64rem) {
+  .panels { grid-template-columns: 1fr 20rem }
+  .standings { grid-area: 1 / 1 }
+}

@@ -3,6 +3,7 @@ import ../../src/account { Me }
 import ../../src/board { Board }
 import ./headline { Headline }
 import ./layout { Shell }
+import ./own_season { OwnSeason }
 import ./standings { Standings }
 import ./tomato { Tomato }
 import ./welcome { HowItWorks }
@@ -30,6 +31,7 @@ view BoardView(board: Board, me: Me) {
   <main class="flow">
     <Headline board={board}/>
     <div class="panels">
+      <aside class="side stack"><OwnSeason board={board} own_id={me.id}/></aside>
       <div class="standings stack"><Standings board={board} own_id={me.id}/></div>
     </div>
     <section><h2>"How it works"</h2><HowItWorks/></section>

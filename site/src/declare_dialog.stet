@@ -1,0 +1,62 @@
+// Asks a grower to confirm a declaration, with all that it costs in front of them.
+import calls
+import locale
+import widgets/dialog
+import ../../share/contest { grams_text, max_attempts }
+import ../../src/entries { Stake }
+import ./layout { Field }
+import ../../src/stewards
+
+pub view DeclareDialog(stake: Stake, closes_at: Moment, on.close) {
+  live decision = calls.deciding_on(stake)
+
+  <dialog.AlertDialog aria-label="Declare an attempt" on.close={on.close()}>
+    <form
+      on.submit={
+        await Server.entries.declare(@decision.seen, form)
+        await on.close()
+      }
+    >
+      <h2>"Declare attempt {stake.attempt_number} of {max_attempts}?"</h2>
+      <dl class="stats">
+        <div><dt>"You give up"</dt><dd>{grams_or(stake.grams, "Nothing")}</dd></div>
+        <div><dt>"Best rival"</dt><dd>{grams_or(stake.best_rival, "None")}</dd></div>
+        <div><dt>"Attempts after"</dt><dd>"{max_attempts - stake.attempt_number}"</dd></div>
+      </dl>
+      if stake.grams > 0 and stake.grams >= stake.best_rival {
+        <p class="alert warning">"You're in the lead, and this gives it up."</p>
+      }
+      <p>
+        <strong>"A declaration can't be withdrawn. "</strong>
+        "The new weight counts even if it's lighter, and it's zero unless a steward enters it before {locale.date_time(closes_at)}."
+      </p>
+      <Stewards/>
+      <Field label="Variety (optional)" name="variety" autocomplete="off"/>
+      <footer>
+        // A stray Enter mustn't spend an attempt, so the focus starts here.
+        <button type="button" autofocus on.click={on.close()}>"Not yet"</button>
+        <button class="primary">
+          if stake.grams > 0 { "Give up {grams_text(stake.grams)} and declare" } else { "Declare" }
+        </button>
+      </footer>
+    </form>
+  </dialog.AlertDialog>
+}
+
+fn grams_or(grams: Int, if_zero: Str) -> Text {
+  if grams > 0 { grams_text(grams) } else { if_zero }
+}
+
+view Stewards() {
+  live names = Server.stewards.for_me()
+
+  if @names is some(found) {
+    if found.is_empty() {
+      <p class="alert danger">
+        "No steward can weigh yours yet. Ask an organizer to appoint one first."
+      </p>
+    } else {
+      <p class="muted stewards">"Take it to {locale.list(found, :disjunction)}."</p>
+    }
+  }
+}

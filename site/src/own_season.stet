@@ -1,0 +1,79 @@
+// The viewer's own part in a season: where they stand, and the choice that they have.
+import ../../share/contest { Grams, grams_text, max_attempts }
+import ../../share/ranking { ordinal, place_among }
+import ../../src/board { Board, Row }
+import ./declare_dialog { DeclareDialog }
+import ./prospects
+import ./standings { weight_text }
+import ../../src/entries
+
+pub view OwnSeason(board: Board, own_id: Str) {
+  live own = board.rows.first_where(row => row.grower_id == own_id)
+  live rivals = board.rows.filter(row => row.grower_id != own_id)
+
+  if @own is some(row) {
+    <OwnCard board={board} row={row} rivals={@rivals}/>
+  } else if board.minutes_left is not none {
+    <div class="card stack own">
+      <h2>"Growing this season?"</h2>
+      <p>"Entering puts you on the board with three attempts. It doesn't spend one."</p>
+      <button class="primary" on.click={await Server.entries.enter(board.season)}>
+        "Enter this season"
+      </button>
+    </div>
+  }
+}
+
+view OwnCard(board: Board, row: Row, rivals: List<Row>) {
+  // This is a number, so that the dialog for one attempt never turns into the dialog for the next.
+  var confirming: Int? = none
+
+  <div class="card stack own">
+    <h2>"Your season"</h2>
+    if not row.attempts.is_empty() {
+      <p class="figure">
+        <strong>{weight_text(row)}</strong>
+        if row.standing.place is some(place) {
+          <span class="muted">"{ordinal(place)} of {board.rows.size}"</span>
+        }
+      </p>
+    }
+    <p class="prospects" role="status">
+      {prospects.describe(row, rivals, board.minutes_left is not none)}
+    </p>
+    if row.stake is some(stake) {
+      <WhatIf own_grams={stake.grams} figures={rivals.map(rival => Int(rival.standing.grams))}/>
+      <button class="primary" on.click={@confirming = stake.attempt_number}>
+        "Declare attempt {stake.attempt_number} of {max_attempts}"
+      </button>
+      if @confirming == stake.attempt_number {
+        <DeclareDialog stake={stake} closes_at={board.closes_at} on.close={@confirming = none}/>
+      }
+    }
+  </div>
+}
+
+// This is worked out on the device, so no rival can learn what's on the vine.
+view WhatIf(own_grams: Int, figures: List<Int>) {
+  var guess: Grams? = none
+
+  <div class="what-if">
+    <label>
+      "What if the next one weighs"
+      <span class="input">
+        <input inputmode="numeric" autocomplete="off" value={edit @guess}/>"g"
+      </span>
+    </label>
+    <output>
+      if @guess is some(grams) { {outcome_text(own_grams, figures, grams)} }
+    </output>
+  </div>
+}
+
+fn outcome_text(own_grams: Int, figures: [Int], grams: Int) -> Text {
+  place = place_among(figures, grams) else return "You'd have no place."
+  placing = if figures.has(grams) { "joint {ordinal(place)}" } else { ordinal(place) }
+  if own_grams == 0 or grams == own_grams { return "You'd be {placing}." }
+  direction = if grams > own_grams { "up" } else { "down" }
+  "You'd be {placing}, and {direction} {grams_text((grams - own_grams).abs())}."
+}
