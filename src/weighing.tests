@@ -1,5 +1,6 @@
 import tasks
-import server/scenarios { TestClient, kill, start, wait }
+import test_tabs { css }
+import server/scenarios { TestClient, becomes_true, kill, start, wait }
 import ./account { signed_in }
 import ./entries { declaring, enter_latest, entered, latest_board, own_row }
 import ./people { invited }
@@ -174,5 +175,86 @@ test "a weight can't be corrected after an hour, or after the grower's next decl
     expect sam.send(Server.weighing.correct(latest_attempt(ann), 950)) fails e
       and e.message == "A weight can only be corrected within an hour."
     expect sam.send(Server.weighing.desk()).correctable.is_empty()
+  })
+}
+
+// ## Through the page
+
+test "the scale lists the longest wait first, and offers no form for a steward's own"
+    with test_tabs {
+  play_a_season(() => {
+    (sam, ann, bo) = (steward("Sam"), entered("Ann"), entered("Bo"))
+    enter_latest(sam)
+    weigh_in(sam, bo, [500])
+    for grower in [bo, copy sam, ann] {
+      grower.send(declaring(grower, "Domingo"))
+      wait(1h)
+    }
+
+    tab = sam.open_tab("/scale")
+    expect tab.texts(css(".waiting strong")) == ["Bo", "Sam", "Ann"]
+    expect tab.texts(css(".waiting small"))[0] == "Attempt 2 · Domingo · declared 3 hours ago"
+    expect tab.texts(css(".waiting-count")) == ["2 waiting"]
+    expect tab.is_visible("Another steward has to weigh yours.") and not tab.is_visible("Weigh Sam")
+  })
+}
+
+test "a steward enters a weight, notices a slip and corrects it" with test_tabs {
+  play_a_season(() => {
+    (tab, ann) = (steward("Sam").open_tab("/scale"), entered("Ann"))
+    ann.send(declaring(ann))
+    expect becomes_true(5s, () => tab.is_visible("Weigh Ann"))
+    wait(1s)
+    tab.type("Weight for Ann", "12840")
+    tab.click("Weigh Ann")
+    expect own_row(ann).is_waiting
+    tab.click("Enter 12,840 g")
+    expect tab.is_visible("Ann is on the board with 12,840 g.")
+    expect tab.texts(css(".weighed .who > *"))
+      == ["Ann, 12,840 g", "Attempt 1 · can be corrected until 10:00 AM"]
+
+    tab.click("Correct Ann")
+    tab.type("Right weight for Ann", "1284")
+    tab.click("Save")
+    tab.click("Correct to 1,284 g")
+    expect own_row(ann).standing.grams == 1_284 and not tab.is_visible("Just weighed")
+  })
+}
+
+test "a weight that makes no sense is explained, and isn't saved" with test_tabs {
+  play_a_season(() => {
+    (sam, ann) = (steward("Sam"), entered("Ann"))
+    ann.send(declaring(ann))
+    tab = sam.open_tab("/scale")
+    tab.type("Weight for Ann", each("20001", "-5", "1.284", "heavy"))
+    tab.click("Weigh Ann")
+    expect tab.count(css(".field-error")) == 1 and tab.count(css("dialog")) == 0
+    expect own_row(ann).is_waiting
+  })
+}
+
+test "a steward whose weight is overtaken is told who got there first" with test_tabs {
+  play_a_season(() => {
+    (sam, tess, ann) = (steward("Sam"), steward("Tess"), entered("Ann"))
+    ann.send(declaring(ann))
+    tab = sam.open_tab("/scale")
+    tab.type("Weight for Ann", "900")
+    tab.click("Weigh Ann")
+    tab.set_network(:late_request(2s))
+    tab.click("Enter 900 g")
+    tess.send(Server.weighing.weigh(latest_attempt(ann), 905))
+    expect becomes_true(
+      10s,
+      () => tab.is_visible("Tess has already entered 905 g for that attempt."),
+    )
+  })
+}
+
+test "a grower has no link to the scale, and is told why if they go there" with test_tabs {
+  play_a_season(() => {
+    tab = entered("Ann").open_tab("/")
+    expect tab.count(css("a[href='/scale']")) == 0
+    tab.visit("/scale")
+    expect tab.is_visible("Only a steward can enter a weight.")
   })
 }

@@ -7,6 +7,7 @@ import ./account_screen
 import ./board_screen
 import ./people_screen
 import ./reset_screens
+import ./scale_screen
 import ./seasons_screen
 import ./welcome { Welcome }
 

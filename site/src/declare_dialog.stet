@@ -47,16 +47,15 @@ fn grams_or(grams: Int, if_zero: Str) -> Text {
   if grams > 0 { grams_text(grams) } else { if_zero }
 }
 
-view Stewards() {
+// Says whom the viewer can take a tomato to.
+pub view Stewards() {
   live names = Server.stewards.for_me()
 
   if @names is some(found) {
     if found.is_empty() {
-      <p class="alert danger">
-        "No steward can weigh yours yet. Ask an organizer to appoint one first."
-      </p>
+      <p class="alert danger">"No steward can weigh yours yet. Ask an organizer to appoint one."</p>
     } else {
-      <p class="muted stewards">"Take it to {locale.list(found, :disjunction)}."</p>
+      <p class="muted">"Take it to {locale.list(found, :disjunction)}."</p>
     }
   }
 }

@@ -2,11 +2,13 @@
 import avatar { Avatar }
 import icons { Icon }
 import router
+import widgets/dialog
 import widgets/menus
 import widgets/toasts
 import ../../src/account { Me }
 import ./sign_in { SignInAgain }
 import ./tomato { Tomato }
+import ../../src/weighing
 
 // Goes around every screen, including a visitor's.
 pub view Layout(children: view()) {
@@ -16,6 +18,7 @@ pub view Layout(children: view()) {
   // An invisible screen keeps its typing and its scroll position.
   <div class.signed-out={Server.session_ended}>
     children()
+    <dialog.ConfirmDialog/>
     <toasts.ToastList/>
   </div>
 
@@ -35,6 +38,7 @@ pub view Shell(children: view()) in Layout {
       <a class="brand" href="/"><Tomato/>"Three Weighings"</a>
       <nav aria-label="Main">
         <a href="/" aria-current={current_if("")}><Icon name={icons.trophy}/>"Contest"</a>
+        if @me.may_weigh { <ScaleLink/> }
         if @me.may_organize {
           <a href="/people" aria-current={current_if("people")}>
             <Icon name={icons.users}/>"People"
@@ -49,6 +53,22 @@ pub view Shell(children: view()) in Layout {
 
 fn current_if(section: Str) -> Literal? {
   if (router.segments().first() else "") == section { "page" } else { none }
+}
+
+// An attempt that no steward notices becomes a zero, so the count shows on every screen.
+view ScaleLink() {
+  live desk = Server.weighing.desk()
+  live count = @desk.map(found => found.waiting.count(waiting => waiting.refusal is none)) else 0
+
+  <a href="/scale" aria-current={current_if("scale")}>
+    <Icon name={icons.scale}/>
+    <span>
+      "Scale"
+      if @count > 0 {
+        <span class="waiting-count">"{@count}"<span class="sr-only">" waiting"</span></span>
+      }
+    </span>
+  </a>
 }
 
 view AccountMenu(me: Me) {

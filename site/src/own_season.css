@@ -5,6 +5,5 @@
 .figure strong { font: 700 2.25rem / 1 var(--font-heading) }
 
 .what-if { padding: 0.75rem; border-radius: var(--radius); background: var(--muted) }
-.what-if label { grid-template-columns: 1fr 6.5rem; gap: 0.5rem; align-items: center }
 .what-if input { min-width: 0; text-align: end }
 .what-if output:not(:empty) { display: block; margin-top: 0.5rem; font-weight: 600 }

@@ -2,7 +2,7 @@
 import ../../share/contest { Grams, grams_text, max_attempts }
 import ../../share/ranking { ordinal, place_among }
 import ../../src/board { Board, Row }
-import ./declare_dialog { DeclareDialog }
+import ./declare_dialog { DeclareDialog, Stewards }
 import ./prospects
 import ./standings { weight_text }
 import ../../src/entries
@@ -41,6 +41,7 @@ view OwnCard(board: Board, row: Row, rivals: List<Row>) {
     <p class="prospects" role="status">
       {prospects.describe(row, rivals, board.minutes_left is not none)}
     </p>
+    if row.is_waiting and not row.standing.is_stuck { <Stewards/> }
     if row.stake is some(stake) {
       <WhatIf own_grams={stake.grams} figures={rivals.map(rival => Int(rival.standing.grams))}/>
       <button class="primary" on.click={@confirming = stake.attempt_number}>
@@ -59,9 +60,9 @@ view WhatIf(own_grams: Int, figures: List<Int>) {
 
   <div class="what-if">
     <label>
-      "What if the next one weighs"
+      "What if the next one weighs…"
       <span class="input">
-        <input inputmode="numeric" autocomplete="off" value={edit @guess}/>"g"
+        <input inputmode="numeric" autocomplete="off" value={edit @guess}/><span>"g"</span>
       </span>
     </label>
     <output>
