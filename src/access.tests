@@ -51,7 +51,9 @@ fn set_up_users(name: Str) -> Customer {
   Customer {
     people: [grower],
     staff: [copy organizer, copy steward],
-    staff_only: ["/_calls/people/*", "/_calls/seasons/open", "/_calls/weighing/*"],
+    staff_only: [
+      "/_calls/people/*", "/_calls/seasons/open", "/_calls/seasons/update", "/_calls/weighing/*",
+    ],
     refused: [(signed_out, "/_calls/account/me"), (steward, only_for_organizers)],
     leavers: [(leaver, organizer.new_call(Server.people.set_disabled(leaver_id, true)))],
   }

@@ -1,7 +1,8 @@
 // The seasons. An organizer opens one, and it closes by the clock.
-import calls
-import server/backend { Now, Tx, User }
+import calls { Edit }
+import server/backend { Now, Tx }
 import ./access
+import ./board
 import ./state { Season, State }
 
 pub type SeasonName = state.SeasonName
@@ -9,19 +10,40 @@ pub type SeasonName = state.SeasonName
 // What an organizer chooses about a season.
 pub data Details { name: SeasonName, closes_at: Moment }
 
-pub data ListedSeason { key number: Int, details: Details, is_open: Bool }
+pub data ListedSeason {
+  key number: Int,
+  details: Details,
+  is_open: Bool,
+  is_closing_fixed: Bool,
+  grower_count: Int,
+  leaders: List<Text>,  // After closing, these are the winners.
+  top_grams: Int,
+}
 
 // A season can't be ended early, so a mistyped year would otherwise block every later one.
 const longest_season = 366 * 24h
 
 // Gives the newest first.
-export query list(_user: User, db: State, now: Now) -> List<ListedSeason> {
-  db.seasons.all().reversed().to_list().map(((number, season)) => ListedSeason {
-    number,
-    details: Details { name: season.name, closes_at: season.closes_at },
-    is_open: season.is_open(now),
+export query list(db: State, now: Now) -> List<ListedSeason> {
+  db.seasons.all().reversed().to_list().map(((number, season)) => {
+    rows = board.board_of(db, number, now).rows
+    ListedSeason {
+      number,
+      details: details_of(season),
+      is_open: season.is_open(now),
+      is_closing_fixed: is_closing_fixed(db, number),
+      grower_count: rows.size,
+      leaders: rows.filter(row => row.standing.is_leading).map(row => row.name),
+      top_grams: rows.first()?.standing.grams else 0,
+    }
   })
 }
+
+fn details_of(season: Season) -> Details {
+  Details { name: season.name, closes_at: season.closes_at }
+}
+
+fn is_closing_fixed(db: State, number: Int) -> Bool { db.attempts.count_under(number) > 0 }
 
 export mutation open(edit db: State, edit tx: Tx, details: Details) {
   access.check_organizer(tx)
@@ -35,6 +57,22 @@ export mutation open(edit db: State, edit tx: Tx, details: Details) {
 
   check_closing(details.closes_at, tx.now)
   db.seasons.insert(count + 1, Season { name: details.name, closes_at: details.closes_at })
+}
+
+export mutation update(edit db: State, edit tx: Tx, number: Int, change: Edit<Details>) -> Details {
+  access.check_organizer(tx)
+  saved = access.open_season(db, number, tx.now)
+  details = change.over(details_of(saved))
+  if details.closes_at != saved.closes_at {
+    if is_closing_fixed(db, number) {
+      fail calls.invalid("Someone has declared an attempt, so closing can't move any more.")
+    }
+
+    check_closing(details.closes_at, tx.now)
+  }
+
+  db.seasons.put(number, Season { name: details.name, closes_at: details.closes_at })
+  details
 }
 
 fn check_closing(closes_at: Moment, now: Moment) {

@@ -4,6 +4,7 @@ import ../../src/board { Board }
 import ./headline { Headline }
 import ./layout { Shell }
 import ./own_season { OwnSeason }
+import ./season_forms { OpenSeason }
 import ./standings { Standings }
 import ./tomato { Tomato }
 import ./welcome { HowItWorks }
@@ -15,7 +16,7 @@ view ContestScreen() at "/" in Shell {
   if @latest is some(shown) {
     <BoardView board={shown} me={@me} key={shown.season}/>
   } else {
-    <NoSeason/>
+    <NoSeason may_open={@me.may_organize}/>
   }
 }
 
@@ -38,12 +39,13 @@ view BoardView(board: Board, me: Me) {
   </main>
 }
 
-view NoSeason() {
+view NoSeason(may_open: Bool) {
   <main class="flow">
     <div class="empty unopened">
       <Tomato ripeness={:green}/>
       <h1>"Still ripening"</h1>
       <p>"The contest starts when an organizer opens the first season."</p>
+      if may_open { <OpenSeason/> }
     </div>
     <section><h2>"How it works"</h2><HowItWorks/></section>
   </main>

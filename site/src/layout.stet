@@ -39,6 +39,9 @@ pub view Shell(children: view()) in Layout {
       <nav aria-label="Main">
         <a href="/" aria-current={current_if("")}><Icon name={icons.trophy}/>"Contest"</a>
         if @me.may_weigh { <ScaleLink/> }
+        <a href="/seasons" aria-current={current_if("seasons")}>
+          <Icon name={icons.calendar}/>"Seasons"
+        </a>
         if @me.may_organize {
           <a href="/people" aria-current={current_if("people")}>
             <Icon name={icons.users}/>"People"

@@ -1,12 +1,63 @@
-// Every season, newest first.
-import ../../src/seasons
+// Every season and its winner, newest first. Organizers open and edit seasons here.
+import locale
+import ../../share/contest { grams_text }
+import ../../src/seasons { ListedSeason }
 import ./layout { Shell }
+import ./season_forms { EditSeason, OpenSeason }
+import ./tomato { Tomato }
+import ../../src/account
 
 view SeasonsScreen() at "/seasons" in Shell {
+  live me = await Server.account.me()
   live all_seasons = await Server.seasons.list()
 
-  <h1>"Seasons"</h1>
-  <ul class="list">
-    for season in @all_seasons { <li>{season.details.name}</li> }
-  </ul>
+  <title>"Seasons"</title>
+  <main class="flow">
+    <header>
+      <hgroup><h1>"Seasons"</h1><p>"Everyone starts each one with three attempts."</p></hgroup>
+      if @me.may_organize and not @all_seasons.any(season => season.is_open) { <OpenSeason/> }
+    </header>
+    if @all_seasons.is_empty() { <p class="empty">"There hasn't been a season yet."</p> }
+    <ul class="seasons">
+      for season in @all_seasons {
+        <SeasonCard season={season} may_edit={@me.may_organize and season.is_open}/>
+      }
+    </ul>
+  </main>
+}
+
+view SeasonCard(season: ListedSeason, may_edit: Bool) {
+  var is_editing = false
+
+  <li class="card stack">
+    <hgroup>
+      <h2><a href="/seasons/{season.number}">{season.details.name}</a></h2>
+      <p>
+        if season.is_open { "Closes " } else { "Closed " }
+        "{locale.moment_date(season.details.closes_at)} · "
+        {season.grower_count.with_noun("grower", "growers")}
+      </p>
+    </hgroup>
+    <div class="top">
+      <Tomato ripeness={if season.is_open { :green } else { :ripe }}/>
+      if season.leaders.is_empty() {
+        <p class="muted">
+          if season.is_open { "No leader yet" } else { "No winner" }
+        </p>
+      } else {
+        <p>
+          <strong>{grams_text(season.top_grams)}</strong>
+          <span>
+            if season.is_open { "Led by " } else { "Won by " } {locale.list(season.leaders)}
+          </span>
+        </p>
+      }
+      if may_edit {
+        <button class="end" on.click={@is_editing = true}>"Edit"</button>
+        if @is_editing {
+          <EditSeason season={season} on.close={@is_editing = false}/>
+        }
+      }
+    </div>
+  </li>
 }
