@@ -12,4 +12,9 @@ pub type Grams = Int where 0 <= it <= max_grams, "Enter whole grams, from 0 to 2
 
 pub fn grams_text(grams: Int) -> Text { "{grams.with_commas()} g" }
 
+pub fn change_text(from_grams: Int, to_grams: Int) -> Text {
+  direction = if to_grams > from_grams { "up" } else { "down" }
+  "{direction} {grams_text((to_grams - from_grams).abs())}"
+}
+
 expect grams_text(1_284) == "1,284 g"

@@ -9,7 +9,10 @@ import ./scorecard { Scorecard, entrants, scorecard_of }
 import ./standing { Standing, standing_of }
 import ./state { State }
 
-pub data ShownWeighing { grams: Int, steward: Text, at: Moment, corrected_from: Int? }
+pub data ShownCorrection { first_grams: Int, at: Moment }
+
+// `grams` is the official weight, after any correction.
+pub data ShownWeighing { grams: Int, steward: Text, at: Moment, correction: ShownCorrection? }
 
 pub data ShownAttempt {
   key number: Int,
@@ -86,7 +89,10 @@ pub fn shown_attempt(db: State, number: Int, saved: Attempt) -> ShownAttempt {
       grams: saved.grams() else weighing.grams,
       steward: account.name_of(db, weighing.steward_id),
       at: weighing.at,
-      corrected_from: saved.correction.map(_ => weighing.grams),
+      correction: saved.correction.map(it => ShownCorrection {
+        first_grams: weighing.grams,
+        at: it.at,
+      }),
     }),
   }
 }

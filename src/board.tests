@@ -4,7 +4,7 @@ import ./account { joined }
 import ./entries { declaring, enter_latest, entered, own_row }
 import ./main { play }
 import ./seasons { play_a_season }
-import ./weighing { steward, weigh_in }
+import ./weighing { latest_attempt, steward, weigh_in }
 
 with scenarios, test_tabs
 
@@ -76,6 +76,52 @@ test "an open screen follows other people's gambles, and closes by itself" {
     expect column(tab, ".name") == ["Cy", "Ed", "Di", "Ann", "Bo", "Flo"]
     expect column(tab, ".marks")
       == ["Winner", "", "", "Unweighed at closing", "Unweighed at closing", ""]
+  })
+}
+
+test "the news has the six latest steps, and what each gamble won or lost" {
+  play_a_season(() => {
+    (sam, ann, bo) = (steward("Sam"), entered("Ann"), entered("Bo"))
+    weigh_in(sam, bo, [9_000])
+    sam.send(Server.weighing.correct(latest_attempt(bo), 900))
+    wait(1m)
+    weigh_in(sam, ann, [1_200])
+    wait(1m)
+    weigh_in(sam, bo, [750])
+    wait(1m)
+    ann.send(declaring(ann))
+    expect sam.open_tab("/").texts(css(".news p")) == [
+      "Ann gave up 1,200 g to declare attempt 2",
+      "Bo weighed in at 750 g, down 150 g",
+      "Bo gave up 900 g to declare attempt 2",
+      "Ann weighed in at 1,200 g",
+      "Ann declared attempt 1",
+      "Bo had 9,000 g corrected to 900 g",
+    ]
+  })
+}
+
+test "anyone can see who weighed a rival's attempts, and what was corrected" {
+  play_a_season(() => {
+    (sam, ann) = (steward("Sam"), entered("Ann"))
+    ann.send(declaring(ann))
+    wait(2h)
+    sam.send(Server.weighing.weigh(latest_attempt(ann), 9_000))
+    wait(5m)
+    sam.send(Server.weighing.correct(latest_attempt(ann), 900))
+    wait(24h)
+    ann.send(declaring(ann, "Domingo"))
+    tab = joined("Bo").open_tab("/")
+    tab.click("Ann")
+    expect tab.texts(css("dialog article div > *")) == [
+      "Attempt 1: 900 g, given up",
+      "Declared Mar 1, 2027, 9:00 AM",
+      "Weighed by Sam, Mar 1, 2027, 11:00 AM",
+      "Corrected from 9,000 g at 11:05 AM",
+      "Attempt 2: not weighed",
+      "Domingo",
+      "Declared Mar 2, 2027, 11:05 AM",
+    ]
   })
 }
 

@@ -4,6 +4,6 @@
 .panels > * { min-width: 0 }
 
 @media (min-width: 64rem) {
-  .panels { grid-template-columns: 1fr 20rem }
-  .standings { grid-area: 1 / 1 }
+  .panels { grid-template-columns: 1fr 20rem; grid-template-rows: auto 1fr }
+  .standings { grid-area: 1 / 1 / span 2 }
 }

@@ -3,6 +3,7 @@ import ../../src/account { Me }
 import ../../src/board { Board }
 import ./headline { Headline }
 import ./layout { Shell }
+import ./news { News }
 import ./own_season { OwnSeason }
 import ./season_forms { OpenSeason }
 import ./standings { Standings }
@@ -32,8 +33,9 @@ view BoardView(board: Board, me: Me) {
   <main class="flow">
     <Headline board={board}/>
     <div class="panels">
-      <aside class="side stack"><OwnSeason board={board} own_id={me.id}/></aside>
+      <OwnSeason board={board} own_id={me.id}/>
       <div class="standings stack"><Standings board={board} own_id={me.id}/></div>
+      <aside class="stack"><News rows={board.rows}/></aside>
     </div>
     <section><h2>"How it works"</h2><HowItWorks/></section>
   </main>

@@ -37,7 +37,7 @@ view Closing(board: Board) {
 }
 
 // This rounds down, so nobody thinks that they have longer than they do.
-pub fn time_left_text(minutes: Int) -> Text {
+fn time_left_text(minutes: Int) -> Text {
   (days, hours) = (minutes / (24 * 60), minutes / 60)
   if days >= 2 { return "{days} days" }
   if hours >= 2 { return "{hours} hours" }

@@ -1,5 +1,5 @@
 // The viewer's own part in a season: where they stand, and the choice that they have.
-import ../../share/contest { Grams, grams_text, max_attempts }
+import ../../share/contest { Grams, change_text, max_attempts }
 import ../../share/ranking { ordinal, place_among }
 import ../../src/board { Board, Row }
 import ./declare_dialog { DeclareDialog, Stewards }
@@ -75,6 +75,5 @@ fn outcome_text(own_grams: Int, figures: [Int], grams: Int) -> Text {
   place = place_among(figures, grams) else return "You'd have no place."
   placing = if figures.has(grams) { "joint {ordinal(place)}" } else { ordinal(place) }
   if own_grams == 0 or grams == own_grams { return "You'd be {placing}." }
-  direction = if grams > own_grams { "up" } else { "down" }
-  "You'd be {placing}, and {direction} {grams_text((grams - own_grams).abs())}."
+  "You'd be {placing}, and {change_text(own_grams, grams)}."
 }

@@ -3,6 +3,7 @@ import icons { Icon }
 import extra/data_table
 import ../../share/contest { grams_text, max_attempts }
 import ../../src/board { Board, Row, ShownAttempt }
+import ./record_dialog { RecordDialog }
 import ./tomato { Tomato }
 
 // The order is the point of this table, so it can't be sorted another way.
@@ -16,6 +17,7 @@ const columns = [
 pub view Standings(board: Board, own_id: Str) {
   live is_open = board.minutes_left is not none
   live table = data_table.table(board.rows, row => row.grower_id, columns)
+  var opened_id: Text? = none
 
   <hgroup>
     <h2>
@@ -26,7 +28,11 @@ pub view Standings(board: Board, own_id: Str) {
   <data_table.Table table={@table} label="Standings" empty="Nobody has entered." class="in-pane">
     view cell(row, field) {
       match field {
-        "name" => <Grower row={row} is_you={row.grower_id == own_id}/>
+        "name" => <Grower
+          row={row}
+          is_you={row.grower_id == own_id}
+          on.open={@opened_id = row.grower_id}
+        />
         "weight" => <strong class="weight">{weight_text(row)}</strong>
         "attempts" => <Attempts row={row} is_open={@is_open}/>
         else => <Marks row={row} is_open={@is_open}/>
@@ -34,6 +40,9 @@ pub view Standings(board: Board, own_id: Str) {
     }
   </data_table.Table>
   if @table.page_count > 1 { <data_table.Footer table={@table}/> }
+  if board.rows.first_where(row => row.grower_id == @opened_id) is some(opened) {
+    <RecordDialog row={opened} on.close={@opened_id = none}/>
+  }
 }
 
 fn tally_text(rows: [Row]) -> Text {
@@ -46,18 +55,18 @@ pub fn weight_text(row: Row) -> Text {
   if row.attempts.is_empty() { "–" } else { grams_text(row.standing.grams) }
 }
 
-view Grower(row: Row, is_you: Bool) {
+view Grower(row: Row, is_you: Bool, on.open) {
   <span class="grower" class.is-you={is_you}>
     <span class="place" class.first={row.standing.is_leading}>
       if row.standing.place is some(place) { "{place}" } else { "–" }
     </span>
-    <span class="name">{row.name}</span>
+    <button class="link name" aria-haspopup="dialog" on.click={on.open()}>{row.name}</button>
     if is_you { <small class="muted">"you"</small> }
   </span>
 }
 
 // A tomato for each of the three attempts, with its weight beneath.
-pub view Attempts(row: Row, is_open: Bool) {
+view Attempts(row: Row, is_open: Bool) {
   <span class="attempts">
     for i in 0..max_attempts {
       <span class="attempt">
@@ -91,7 +100,7 @@ view UsedAttempt(attempt: ShownAttempt, is_latest: Bool, is_open: Bool) {
   }
 }
 
-pub view Marks(row: Row, is_open: Bool) {
+view Marks(row: Row, is_open: Bool) {
   live standing = row.standing
 
   <span class="marks">

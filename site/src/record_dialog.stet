@@ -1,0 +1,44 @@
+// The full record of one grower's season: when each attempt was declared, and who weighed it.
+import locale
+import widgets/dialog
+import ../../share/contest { grams_text }
+import ../../src/board { Row, ShownAttempt }
+import ./tomato { Tomato }
+
+pub view RecordDialog(row: Row, on.close) {
+  <dialog.Dialog aria-label="{row.name}'s record" on.close={on.close()}>
+    <div class="stack record">
+      <h2>{row.name}</h2>
+      if row.attempts.is_empty() { <p class="muted">"No attempts have been declared."</p> }
+      for attempt in row.attempts {
+        <AttemptRecord attempt={attempt} counts={attempt.number == row.attempts.size}/>
+      }
+      <button on.click={on.close()}>"Close"</button>
+    </div>
+  </dialog.Dialog>
+}
+
+view AttemptRecord(attempt: ShownAttempt, counts: Bool) {
+  <article>
+    <Tomato
+      ripeness={if attempt.weighing is none { :green } else if counts { :ripe } else { :given_up }}
+    />
+    <div>
+      <h3>
+        "Attempt {attempt.number}: "
+        {attempt.weighing.map(weighing => grams_text(weighing.grams)) else "not weighed"}
+        if not counts { <span class="muted">", given up"</span> }
+      </h3>
+      if not attempt.variety.is_blank() { <p>{attempt.variety}</p> }
+      <p class="muted">"Declared {locale.date_time(attempt.declared_at)}"</p>
+      if attempt.weighing is some(weighing) {
+        <p class="muted">"Weighed by {weighing.steward}, {locale.date_time(weighing.at)}"</p>
+        if weighing.correction is some(correction) {
+          <p class="muted">
+            "Corrected from {grams_text(correction.first_grams)} at {locale.moment_time(correction.at)}"
+          </p>
+        }
+      }
+    </div>
+  </article>
+}
