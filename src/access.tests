@@ -43,8 +43,11 @@ fn set_up_users(name: Str) -> Customer {
   (grower, signed_out, organizer) = (joined(name), joined("old-{name}"), signed_in("admin"))
   enter_latest(grower)
   expect signed_out.post("/_calls/sign_out", "").status() == 204
-  (steward, _) = invited("steward-{name}", :steward)
-  (leaver, leaver_id) = invited("left-{name}", :steward)
+
+  // The test knows a user's data by their name. Stewards serve every grower, so they get numbers.
+  number = access_test.names.find(name) else panic("the test uses those names")
+  (steward, _) = invited("steward{number}", :steward)
+  (leaver, leaver_id) = invited("leaver{number}", :steward)
   weigh_in(steward, grower, [9_000])
   steward.send(Server.weighing.correct(latest_attempt(grower), 900))
   grower.send(declaring(grower))

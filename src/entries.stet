@@ -6,6 +6,7 @@ import ./attempt { Attempt, Declaration }
 import ./scorecard { entrants, scorecard_of }
 import ./standing { Standing, standing_of }
 import ./state { Entry, State }
+import ./steward_mail
 
 pub type Variety = attempt.Variety
 
@@ -40,6 +41,7 @@ export mutation declare(edit db: State, edit tx: Tx, seen: Seen<Stake>, variety:
 
   declaration = Declaration { variety, at: tx.now }
   db.attempts.insert((season, tx.user_id, number), Attempt { declaration })
+  steward_mail.announce(edit tx, season, number)
 }
 
 fn current_stake(db: State, season: Int, grower_id: Str) -> Stake {

@@ -9,6 +9,7 @@ import ./people
 import ./reset
 import ./seasons
 import ./state { database }
+import ./steward_mail
 import ./stewards
 import ./weighing
 
@@ -32,6 +33,7 @@ pub fn add(edit router: backend.Router) {
   backend.add_sign_out(edit router, database)
   router.background(() => account_mail.send_codes(database))
   router.background(() => account_mail.send_links(database))
+  router.background(() => steward_mail.send_notices())
 }
 
 // Says who sent each request.

@@ -12,7 +12,7 @@ export query for_me(user: User) -> List<Text> {
 }
 
 // Someone who can't sign in is no help, whatever their role.
-fn can_weigh_for(member: Member, grower_id: Str) -> Bool {
+pub fn can_weigh_for(member: Member, grower_id: Str) -> Bool {
   access.may_weigh(member.role)
     and member.id != grower_id
     and not (member.disabled or member.invited)
