@@ -14,6 +14,9 @@ h2 { font: 700 1.3rem / 1.25 var(--font-heading) }
     radial-gradient(90% 130% at 75% 0%, #35684a, #17382a);
 }
 
+/* A dialog is drawn next to its button, and would otherwise take on that place's alignment. */
+dialog.in-place { margin: auto; text-align: start }
+
 form > p { margin: 0 }
 .waiting-count { margin-inline-start: 0.4em; padding: 0.05em 0.5em; border-radius: 1em; background: var(--primary); color: var(--primary-foreground); font-size: 0.85em; font-weight: 700 }
 .marks { display: inline-flex; flex-wrap: wrap; gap: 0.25rem 0.5rem; align-items: center }

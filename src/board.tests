@@ -125,6 +125,17 @@ test "anyone can see who weighed a rival's attempts, and what was corrected" {
   })
 }
 
+test "a field that's too long for one page goes on to the next" {
+  play_a_season(() => {
+    sam = steward("Sam")
+    for number in 1..=26 { weigh_in(sam, entered("Grower{number}"), [number]) }
+    tab = sam.open_tab("/")
+    expect column(tab, ".name").size == 25 and tab.count(css(".bench li")) == 5
+    tab.click("Next page")
+    expect column(tab, ".name") == ["Grower1"] and column(tab, ".place") == ["26"]
+  })
+}
+
 test "joint leaders are both named" {
   play_a_season(() => {
     sam = steward("Sam")

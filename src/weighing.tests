@@ -213,7 +213,7 @@ test "a steward enters a weight, notices a slip and corrects it" with test_tabs 
     expect tab.texts(css(".weighed .who > *"))
       == ["Ann, 12,840 g", "Attempt 1 · can be corrected until 10:00 AM"]
 
-    tab.click("Correct Ann")
+    tab.click("Fix a slip for Ann")
     tab.type("Right weight for Ann", "1284")
     tab.click("Save")
     tab.click("Correct to 1,284 g")

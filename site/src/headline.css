@@ -8,10 +8,10 @@ dt, dd { margin: 0; color: #cfe0cb; font-size: 0.875rem; overflow-wrap: anywhere
 
 .bench { display: grid; flex: 1.3 1 30rem; grid-auto-columns: minmax(0, 9rem); grid-auto-flow: column; grid-template-rows: auto auto; justify-content: center; min-width: 0; margin: 0; padding: 0; list-style: none }
 .bench li { display: grid; grid-row: span 2; grid-template-rows: subgrid; grid-template-columns: minmax(0, 1fr); margin: 0 }
-.fruit { --tomato-size: 100%; box-sizing: border-box; place-self: end center; padding-inline: 4%; transition: width 0.6s }
+.fruit { --tomato-size: 100%; place-self: end center; scale: 0.92; transform-origin: bottom; transition: width 0.6s }
 .tag { display: grid; align-content: start; padding: 0.5rem 0.25rem 0; border-top: 0.5rem solid #c9a26b; text-align: center; font-size: 0.8125rem }
 .tag strong { font-size: 1rem; font-variant-numeric: tabular-nums }
-.tag span { overflow: hidden; color: #cfe0cb; text-overflow: ellipsis; white-space: nowrap }
+.tag span { display: -webkit-box; overflow: hidden; color: #cfe0cb; line-height: 1.3; overflow-wrap: anywhere; -webkit-box-orient: vertical; -webkit-line-clamp: 2 }
 .leading strong { color: #ffd479 }
 
 @media (max-width: 40rem) {

@@ -115,8 +115,8 @@ view CorrectableRow(weighed: Correctable) {
         <button type="button" class="ghost" on.click={@is_correcting = false}>"Cancel"</button>
       </form>
     } else {
-      <button aria-label="Correct {weighed.grower}" on.click={@is_correcting = true}>
-        "Correct"
+      <button aria-label="Fix a slip for {weighed.grower}" on.click={@is_correcting = true}>
+        "Fix a slip"
       </button>
     }
   </li>

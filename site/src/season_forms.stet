@@ -11,7 +11,7 @@ pub view OpenSeason() {
 
   <button class="primary" on.click={@is_showing = true}>"Open a season"</button>
   if @is_showing {
-    <dialog.Dialog aria-label="New season" on.close={@is_showing = false}>
+    <dialog.Dialog class="in-place" aria-label="New season" on.close={@is_showing = false}>
       <form
         on.submit={
           await Server.seasons.open(form)

@@ -1,6 +1,6 @@
 // The table of every grower in a season.
 import icons { Icon }
-import extra/data_table
+import extra/data_table { Query }
 import ../../share/contest { grams_text, max_attempts }
 import ../../src/board { Board, Row, ShownAttempt }
 import ./record_dialog { RecordDialog }
@@ -11,8 +11,10 @@ const columns = [
   data_table.column("name", "Grower", sortable: false, cell_class: "wrap"),
   data_table.column("weight", "Weight", numeric: true, cell_class: "card-top", has_data: false),
   data_table.column("attempts", "Attempts", has_data: false),
-  data_table.column("outlook", "Outlook", cell_class: "wrap", has_data: false),
+  data_table.column("status", "Status", cell_class: "wrap", has_data: false),
 ]
+
+const first_page = Query {}
 
 pub view Standings(board: Board, own_id: Str) {
   live is_open = board.minutes_left is not none
@@ -39,7 +41,7 @@ pub view Standings(board: Board, own_id: Str) {
       }
     }
   </data_table.Table>
-  if @table.page_count > 1 { <data_table.Footer table={@table}/> }
+  if board.rows.size > first_page.page_size { <data_table.Footer table={@table}/> }
   if board.rows.first_where(row => row.grower_id == @opened_id) is some(opened) {
     <RecordDialog row={opened} on.close={@opened_id = none}/>
   }

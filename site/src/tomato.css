@@ -7,7 +7,7 @@
 .tomato .stalk { stroke: var(--leaf); stroke-width: 6 }
 
 .tomato[data-ripeness=green] { --skin: #a9c94d }
-.tomato[data-ripeness=given_up] { filter: grayscale(1); opacity: 0.35 }
+.tomato[data-ripeness=given_up] { --skin: #a39a92; --leaf: #7d8578; opacity: 0.6 }
 
 .tomato[data-ripeness=unpicked] { --skin: transparent; --leaf: #6aa563 }
 .tomato[data-ripeness=unpicked] .fruit { stroke: var(--leaf); stroke-width: 5; stroke-dasharray: 9 11 }

@@ -4,7 +4,6 @@
 .pitch p { margin: 0; max-width: 28rem; font-size: 1.15rem }
 .trio { --tomato-size: clamp(3rem, 8vw, 7.5rem); display: flex; gap: 1rem; align-items: end; margin-bottom: 1rem }
 .trio > :global(:nth-child(2)) { --tomato-size: clamp(4.5rem, 12vw, 11rem) }
-.trio > :global(:first-child) { opacity: 0.7 }
 .door { display: grid; grid-template-columns: minmax(0, 24rem); place-content: center; gap: 2rem; padding: 2rem 1rem }
 
 .steps { display: grid; grid-template-columns: repeat(auto-fit, minmax(15rem, 1fr)); gap: 1rem 2rem; margin: 0; padding: 0; list-style: none }
