@@ -29,7 +29,7 @@ The brief is silent on these. Each says what the app does for now.
 9. From the moment of closing, nothing about a season changes.
 10. Only an organizer opens or edits a season, and only one is open at a time.
 11. Closing doesn't move once anyone has declared.
-12. Nobody is marked as stuck while they can still get a new weight, or as able to pass the leader when they can't.
+12. Nobody is marked as stuck while they have a weighing to come, or as able to pass the leader when they have none.
 
 ## Other rules that a user would notice
 - A grower can enter at any time before closing, and is on the board from then on. An entry can't be taken back.

@@ -32,6 +32,15 @@ export mutation enter(edit db: State, edit tx: Tx, season: Int) {
 }
 
 export mutation declare(edit db: State, edit tx: Tx, seen: Seen<Stake>, variety: Variety) {
+  // One press spends one attempt at most, and only the one that the grower was shown.
+  claim if succeeds {
+    key = (seen.value.season, old tx.user_id, seen.value.attempt_number)
+    db.attempts.differs_only_at(old db.attempts, key)
+      and not (old db).attempts.has(key)
+      and db.attempts.get(key) is some(added)
+      and added.grams() is none
+  }
+
   season = seen.value.season
   number = access.next_attempt(db, tx, season)
   seen.check_unchanged(

@@ -61,3 +61,10 @@ test "an organizer can disable another, even the first, but not themselves" with
     expect ann.send(Server.people.set_disabled(ann_id, true)) fails e and e.kind is :forbidden
   })
 }
+
+test "a second organizer from the settings doesn't clash with the first one's name" {
+  var db = State {}
+  expect placeholder_name(db) == "Organizer"
+  db.names.put("first", "organizer")
+  expect placeholder_name(db) == "Organizer 2"
+}

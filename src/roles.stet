@@ -10,6 +10,9 @@ pub table Role.rank(self) -> Int {
   :organizer => 5
 }
 
+// The rules compare ranks, so they'd let a grower weigh if these were out of order.
+claim Role.grower.rank() < Role.steward.rank() < Role.organizer.rank()
+
 pub fn with_rank(rank: Int) -> Role {
   Role.all.filter(role => role.rank() <= rank).max_by(role => role.rank()) else :grower
 }

@@ -1,7 +1,6 @@
-// The tests that `State.rules` puts every change to. They share no checks with the mutations, so a
-// slip in one of those can't also loosen its rule.
+// The tests that `State.rules` puts every change to. They spell out their own limits, and don't
+// call access.stet, so that a slip in a mutation's checks can't also loosen its rule.
 import server/saved_state { Tx }
-import ../share/contest { correction_window }
 import ./roles { Role }
 import ./state { State }
 
@@ -101,7 +100,7 @@ pub fn corrections_are_prompt(before: State, after: State, tx: Tx) -> Bool {
     (season, grower_id, number) = key
     weighing = old_attempt?.weighing else return false
     old_attempt?.correction is none
-      and tx.now < weighing.at + correction_window
+      and tx.now < weighing.at + 1h
       and (number >= 3 or not after.attempts.has((season, grower_id, number + 1)))
   })
 }

@@ -38,6 +38,12 @@ pub fn standing_of(field: [Scorecard], own: Size, is_open: Bool) -> Standing {
   // A grower who beats the weight to beat has beaten everyone.
   claim every i in 0..field.size { i == own or field[i].figure() <= result.best_rival }
 
+  // Nobody who has to live with their figure is given false hope.
+  claim if not is_open
+      or (field[own].attempts.size == 3 and field[own].attempts[2].grams() is not none) {
+    result.is_stuck and not result.could_pass
+  }
+
   grams = field[own].figure()
   best_rival = heaviest_rival(field, own)
   is_stuck = is_stuck_with(field[own], is_open)

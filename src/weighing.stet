@@ -6,6 +6,7 @@ import ./access
 import ./account
 import ./attempt { AttemptKey, Correction, Weighing }
 import ./board { ShownAttempt }
+import ./roles { Role }
 import ./state { State }
 
 // A declaration never changes and is weighed only once, so this is all that a steward need have
@@ -57,12 +58,14 @@ export query desk(user: User, db: State, now: Now) -> Desk {
 export mutation weigh(edit db: State, edit tx: Tx, id: AttemptId, grams: Grams) {
   // The rules would all hold if every weight were refused, or another were saved in its place.
   claim succeeds
-    == (tx.role >= 1
+    == (tx.role >= Role.steward.rank()
       and tx.user_id != id.grower_id
       and (old db).seasons.get(id.season)?.is_open(tx.now) == true
       and (old db).attempts.get(id.key()) is some(declared)
       and declared.weighing is none)
-  claim if succeeds { db.attempts.get(id.key())?.weighing?.grams == grams }
+  claim if succeeds {
+    db.attempts.get(id.key())?.weighing == Weighing { grams, steward_id: tx.user_id, at: tx.now }
+  }
 
   var saved = access.attempt_to_weigh(db, tx, id.key())
   saved.weighing = Weighing { grams, steward_id: tx.user_id, at: tx.now }
