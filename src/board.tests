@@ -74,6 +74,7 @@ test "an open screen follows other people's gambles, and closes by itself" {
     wait(30m)
     expect becomes_true(5s, () => tab.is_visible("The results are final"))
     expect column(tab, ".name") == ["Cy", "Ed", "Di", "Ann", "Bo", "Flo"]
+    expect column(tab, "tr:nth-child(4) .attempt small") == ["1,020", "1,600", "0"]
     expect column(tab, ".marks")
       == ["Winner", "", "", "Unweighed at closing", "Unweighed at closing", ""]
   })
@@ -133,6 +134,14 @@ test "a field that's too long for one page goes on to the next" {
     expect column(tab, ".name").size == 25 and tab.count(css(".bench li")) == 5
     tab.click("Next page")
     expect column(tab, ".name") == ["Grower1"] and column(tab, ".place") == ["26"]
+  })
+}
+
+test "among the zeros, those who are waiting for a steward come first" {
+  play_a_season(() => {
+    (_, zed) = (entered("Ann"), entered("Zed"))
+    zed.send(declaring(zed))
+    expect column(zed.open_tab("/"), ".name") == ["Zed", "Ann"]
   })
 }
 

@@ -194,6 +194,19 @@ test "each grower is told their prospects, and then their result" with test_tabs
   })
 }
 
+test "joint leaders are told that they share the lead, and then the win" with test_tabs {
+  play_a_season(() => {
+    sam = steward("Sam")
+    weigh_in(sam, entered("Ann"), [900])
+    weigh_in(sam, entered("Bo"), [1, 2, 900])
+    expect told_to("Ann") == "You share the lead, and nobody who has entered so far can pass you."
+    expect told_to("Bo")
+      == "You're stuck with this figure. You share the lead, and 1 rival could still pass you."
+    wait(241h)
+    expect told_to("Bo") == "You shared the win!"
+  })
+}
+
 test "a grower who gains the lead while they're confirming is stopped once" with test_tabs {
   play_a_season(() => {
     (sam, ann, bo) = (steward("Sam"), entered("Ann"), entered("Bo"))

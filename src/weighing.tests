@@ -1,3 +1,4 @@
+import json
 import tasks
 import test_tabs { css }
 import server/scenarios { TestClient, becomes_true, kill, start, wait }
@@ -62,6 +63,19 @@ test "a grower can't weigh, and a steward or an organizer can't weigh their own"
 
     expect ann.send(Server.weighing.desk()) fails e and e.kind is :forbidden
     expect sam.send(Server.weighing.desk()).waiting.map(it => it.refusal is none) == [false, true]
+  })
+}
+
+test "the server itself refuses a weight that's out of range" {
+  play_a_season(() => {
+    (sam, ann) = (steward("sam"), entered("ann"))
+    ann.send(declaring(ann))
+    id = json.fill(`{"season": 1, "grower_id": ?, "number": 1}`, own_row(ann).grower_id)
+    statuses = ["-1", "20001", "1.5", "20000"].map(grams => {
+      sam.post("/_calls/weighing/weigh", "\{\"id\": {id}, \"grams\": {grams}}").status()
+    })
+
+    expect statuses == [400, 400, 400, 200]
   })
 }
 
@@ -175,6 +189,18 @@ test "a weight can't be corrected after an hour, or after the grower's next decl
     expect sam.send(Server.weighing.correct(latest_attempt(ann), 950)) fails e
       and e.message == "A weight can only be corrected within an hour."
     expect sam.send(Server.weighing.desk()).correctable.is_empty()
+  })
+}
+
+test "closing cuts the hour for a correction short" {
+  play_a_season(() => {
+    (sam, ann) = (steward("sam"), entered("ann"))
+    wait(240h + 30m)
+    weigh_in(sam, ann, [900])
+    expect sam.send(Server.weighing.desk()).correctable[0].until == latest_board(ann).closes_at
+    wait(30m)
+    expect sam.send(Server.weighing.correct(latest_attempt(ann), 950)) fails e
+      and e.message == "Summer has closed, and its results are final."
   })
 }
 
