@@ -28,5 +28,6 @@ tr:has(.is-you) { --row-background: color-mix(in oklab, var(--primary) 7%, var(-
 .sign-in-again[open] { display: grid; gap: 1rem }
 .sign-in-again > .row { order: -1 }
 .sign-in-again::backdrop { background: var(--background) }
+main.narrow > form.card { max-width: none }
 main.alone { padding-block: 4rem }
 fieldset[name=code] { display: contents }

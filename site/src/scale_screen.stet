@@ -122,11 +122,14 @@ view CorrectableRow(weighed: Correctable) {
   </li>
 }
 
+// A refusal's reason goes after the label, and so stays out of the field's box.
 view GramsField(...input) {
   <div class="grams">
-    <span class="input">
-      <input name="grams" inputmode="numeric" autocomplete="off" required .../>
-      <span>"g"</span>
-    </span>
+    <label>
+      <span class="input">
+        <input name="grams" inputmode="numeric" autocomplete="off" required .../>
+        <span>"g"</span>
+      </span>
+    </label>
   </div>
 }
