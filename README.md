@@ -5,7 +5,7 @@ A heaviest tomato contest. Each grower gets three official weighings a season, a
 ## Starting it
     ADMIN_EMAIL=you@example.com ADMIN_PASSWORD=a-long-password stet run --watch
 
-Open http://127.0.0.1:8081 and sign in with those. You're the organizer, so set your name, open a season, and appoint stewards under People. Growers create their own accounts. With no mail settings, codes and invitations are printed instead of sent. It needs Node 22.15 or later.
+Open http://127.0.0.1:8081 and sign in with those. You're the organizer, so set your name, open a season, and appoint stewards under People. Growers create their own accounts. `stet run` prints codes and invitations instead of mailing them. The built server does that only with SMTP=log. It needs Node 22.15 or later.
 
     stet prove --thorough             # proves the claims
     stet test --thorough --scripts    # runs the tests, and opens the built app in Chromium
