@@ -30,6 +30,7 @@ The brief is silent on these. Each says what the app does for now.
 10. Only an organizer opens or edits a season, and only one is open at a time.
 11. Closing doesn't move once anyone has declared.
 12. Nobody is marked as stuck while they have a weighing to come, or as able to pass the leader when they have none.
+13. Nobody is marked Can't win while a gamble or a correction could still make them a winner.
 
 ## Other rules that a user would notice
 - A grower can enter at any time before closing, and is on the board from then on. An entry can't be taken back.

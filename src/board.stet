@@ -54,7 +54,7 @@ pub fn board_of(db: State, number: Int, now: Moment) -> Board {
   grower_ids = entrants(db, number)
   field = grower_ids.map(id => scorecard_of(db, number, id))
   var rows = List.filled_by(field.size, own => {
-    row_of(db, number, grower_ids[own], field[own], standing_of(field, own, is_open))
+    row_of(db, number, grower_ids[own], field[own], standing_of(field, own, is_open, now))
   })
 
   rows.sort_by(row => (-row.standing.grams, not row.is_waiting, row.name.lower_ascii()))

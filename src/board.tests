@@ -11,7 +11,8 @@ with scenarios, test_tabs
 pub data Club { sam: TestClient, ann: TestClient, bo: TestClient, cy: TestClient }
 
 // Ann leads with an attempt left. Cy is stuck behind her, and Di behind Cy. Bo has given up the
-// heaviest weight so far and is waiting for a steward. Ed trails, and Flo hasn't begun.
+// heaviest weight so far and is waiting for a steward. Ed trails, and Flo hasn't begun. Every
+// weight can still be corrected for an hour.
 pub fn mid_season() -> Club {
   club = Club { sam: steward("Sam"), ann: entered("Ann"), bo: entered("Bo"), cy: entered("Cy") }
   weigh_in(club.sam, club.cy, [1_100, 1_480, 1_250])
@@ -28,13 +29,19 @@ fn column(tab: BrowserTab, selector: Str) -> List<Text> { tab.texts(css("tbody {
 
 test "the board shows each weight, the attempts left, and who is stuck or could pass" {
   play_a_season(() => {
-    tab = mid_season().cy.open_tab("/")
+    club = mid_season()
+    var tab = club.cy.open_tab("/")
     expect column(tab, ".name") == ["Ann", "Cy", "Ed", "Di", "Bo", "Flo"]
     expect column(tab, ".is-you .name") == ["Cy"]
     expect column(tab, ".place") == ["1", "2", "3", "4", "–", "–"]
     expect column(tab, ".weight") == ["1,600 g", "1,250 g", "900 g", "400 g", "0 g", "–"]
     expect column(tab, ".left") == ["1 left", "0 left", "2 left", "0 left", "1 left", "3 left"]
     expect column(tab, "del") == ["1,020", "1,100", "1,480", "700", "990", "1,720"]
+    expect column(tab, ".marks")[3] == "Stuck"
+    tab.close()
+
+    wait(1h)
+    tab = club.cy.open_tab("/")
     expect column(tab, ".marks") == [
       "Leader",
       "Stuck",
@@ -47,6 +54,33 @@ test "the board shows each weight, the attempts left, and who is stuck or could 
     expect ["ripe", "green", "given_up", "unpicked"].map(
       it => tab.count(css("tbody [data-ripeness={it}]"))
     ) == [4, 1, 6, 7]
+  })
+}
+
+test "nobody is marked Can't win while a correction could give them the lead" {
+  play_a_season(() => {
+    (sam, ann, bo) = (steward("Sam"), entered("Ann"), entered("Bo"))
+    weigh_in(sam, ann, [1, 2, 1_200])
+    wait(1h)
+    weigh_in(sam, bo, [1, 2, 9_000])
+    tab = ann.open_tab("/")
+    expect column(tab, ".marks") == ["Leader Stuck", "Stuck"]
+    sam.send(Server.weighing.correct(latest_attempt(bo), 900))
+    expect becomes_true(5s, () => column(tab, ".name") == ["Ann", "Bo"])
+    expect column(tab, ".marks") == ["Leader Stuck", "Stuck Can't win"]
+  })
+}
+
+test "an open screen adds Can't win when the hour for a correction is up" {
+  play_a_season(() => {
+    (sam, ann, bo) = (steward("Sam"), entered("Ann"), entered("Bo"))
+    weigh_in(sam, bo, [1, 2, 1_200])
+    wait(1h)
+    weigh_in(sam, ann, [1, 2, 130])
+    wait(59m)
+    tab = ann.open_tab("/")
+    expect column(tab, ".marks") == ["Leader Stuck", "Stuck"]
+    expect becomes_true(65s, () => column(tab, ".marks") == ["Leader Stuck", "Stuck Can't win"])
   })
 }
 

@@ -44,7 +44,7 @@ export mutation declare(edit db: State, edit tx: Tx, seen: Seen<Stake>, variety:
   season = seen.value.season
   number = access.next_attempt(db, tx, season)
   seen.check_unchanged(
-    current_stake(db, season, tx.user_id),
+    current_stake(db, season, tx.user_id, tx.now),
     message: "The board has changed, so nothing was declared. Look again before you decide.",
   )
 
@@ -53,9 +53,9 @@ export mutation declare(edit db: State, edit tx: Tx, seen: Seen<Stake>, variety:
   steward_mail.announce(edit tx, season, number)
 }
 
-fn current_stake(db: State, season: Int, grower_id: Str) -> Stake {
+fn current_stake(db: State, season: Int, grower_id: Str, now: Moment) -> Stake {
   grower_ids = entrants(db, season)
   field = grower_ids.map(id => scorecard_of(db, season, id))
   own = grower_ids.find_where(id => id == grower_id) else panic("they've entered")
-  stake_of(season, field[own].attempts.size, standing_of(field, own, true))
+  stake_of(season, field[own].attempts.size, standing_of(field, own, true, now))
 }

@@ -175,6 +175,10 @@ fn told_to(name: Str) -> Text {
 test "each grower is told their prospects, and then their result" with test_tabs {
   play_a_season(() => {
     _ = mid_season()
+    expect told_to("Di")
+      == "You're stuck with this figure. You can only win if a steward corrects a weight."
+
+    wait(1h)
     told = ["Cy", "Di", "Ed"].map(name => told_to(name))
     expect told == [
       "You're stuck with this figure. You can still win if everyone ahead gambles and comes in lighter.",
@@ -199,11 +203,40 @@ test "joint leaders are told that they share the lead, and then the win" with te
     sam = steward("Sam")
     weigh_in(sam, entered("Ann"), [900])
     weigh_in(sam, entered("Bo"), [1, 2, 900])
+    wait(1h)
     expect told_to("Ann") == "You share the lead, and nobody who has entered so far can pass you."
     expect told_to("Bo")
       == "You're stuck with this figure. You share the lead, and 1 rival could still pass you."
     wait(241h)
     expect told_to("Bo") == "You shared the win!"
+  })
+}
+
+test "nobody is told that they're safe, or beaten, while a correction could undo it"
+    with test_tabs {
+  play_a_season(() => {
+    (sam, ann, bo) = (steward("Sam"), entered("Ann"), entered("Bo"))
+    lead = "You lead by 900 g, and nobody who has entered so far can pass you"
+    weigh_in(sam, ann, [900])
+    wait(1h)
+    weigh_in(sam, bo, [1, 2, 0])
+    expect told_to("Ann") == "{lead} unless a steward corrects a weight."
+    expect told_to("Bo")
+      == "You're stuck with this figure. You can only win if a steward corrects a weight."
+    wait(1h)
+    expect told_to("Ann") == "{lead}."
+    expect told_to("Bo") == "You're stuck with this figure. A zero can't win."
+  })
+}
+
+test "a leader is warned while a correction of their own weight could cost the lead"
+    with test_tabs {
+  play_a_season(() => {
+    sam = steward("Sam")
+    weigh_in(sam, entered("Bo"), [1, 2, 800])
+    wait(1h)
+    weigh_in(sam, entered("Ann"), [900])
+    expect told_to("Ann").ends_with("can pass you unless a steward corrects a weight.")
   })
 }
 

@@ -1,5 +1,5 @@
 // One grower's attempts in one season, and the figure that they come to.
-import ../share/contest { Grams, max_attempts }
+import ../share/contest { Grams, correction_window, max_attempts }
 import ./attempt { Attempt }
 import ./state { State }
 
@@ -56,4 +56,16 @@ pub fn Scorecard.has_more_to_weigh(self) -> Bool {
   claim result == (@attempts.size < 3 or @attempts[2].weighing is none)
 
   @attempts_left() > 0 or @is_waiting()
+}
+
+// Whether a steward could still correct the figure, if the season is open.
+pub fn Scorecard.is_correctable(self, now: Moment) -> Bool {
+  claim result == match @attempts.last() {
+    some(Attempt { weighing: some(weighing), correction: none, .. }) => now < weighing.at + 1h
+    else => false
+  }
+
+  latest = @attempts.last() else return false
+  weighing = latest.weighing else return false
+  latest.correction is none and now < weighing.at + correction_window
 }

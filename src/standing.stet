@@ -10,11 +10,12 @@ pub data Standing {
   is_leading: Bool,   // After closing, this means that they've won.
   is_stuck: Bool,
   could_pass: Bool,
-  is_out: Bool,  // They're stuck behind someone who is stuck too, so no gamble can help them.
+  is_correctable: Bool,  // A steward could still change their figure, even if they're stuck.
+  is_out: Bool,          // No gamble or correction could make them a winner.
 }
 
 // Returns the standing of the grower whose card is `field[own]`.
-pub fn standing_of(field: [Scorecard], own: Size, is_open: Bool) -> Standing {
+pub fn standing_of(field: [Scorecard], own: Size, is_open: Bool, now: Moment) -> Standing {
   require own < field.size
   spec mine = field[own].figure()
   spec can_weigh_again = is_open and field[own].has_more_to_weigh()
@@ -28,11 +29,13 @@ pub fn standing_of(field: [Scorecard], own: Size, is_open: Bool) -> Standing {
     == (can_weigh_again
       and any i in 0..field.size { i != own and field[i].figure() >= max(mine, 1) })
 
-  // Nobody who is told that they're out can win: someone ahead has no weighing left to lose it by.
+  claim result.is_correctable == (is_open and field[own].is_correctable(now))
+
+  // Nobody who is told that they're out can win: their figure can't change, and nor can that of
+  // someone ahead.
   claim if result.is_out {
-    not can_weigh_again and any card in field {
-      card.figure() > mine and not (is_open and card.has_more_to_weigh())
-    }
+    not can_change(field[own], is_open, now)
+      and any card in field { card.figure() > mine and not can_change(card, is_open, now) }
   }
 
   // A grower who beats the weight to beat has beaten everyone.
@@ -47,6 +50,7 @@ pub fn standing_of(field: [Scorecard], own: Size, is_open: Bool) -> Standing {
   grams = field[own].figure()
   best_rival = heaviest_rival(field, own)
   is_stuck = is_stuck_with(field[own], is_open)
+  is_beaten = field.any(card => card.figure() > grams and is_final(card, is_open, now))
   Standing {
     grams,
     place: ranking.place_among(field.map(card => card.figure()), grams),
@@ -54,12 +58,21 @@ pub fn standing_of(field: [Scorecard], own: Size, is_open: Bool) -> Standing {
     is_leading: grams > 0 and grams >= best_rival,
     is_stuck,
     could_pass: not is_stuck and best_rival > 0 and best_rival >= grams,
-    is_out: is_stuck and field.any(card => card.figure() > grams and is_stuck_with(card, is_open)),
+    is_correctable: is_open and field[own].is_correctable(now),
+    is_out: is_final(field[own], is_open, now) and is_beaten,
   }
+}
+
+spec fn can_change(card: Scorecard, is_open: Bool, now: Moment) -> Bool {
+  is_open and (card.has_more_to_weigh() or card.is_correctable(now))
 }
 
 fn is_stuck_with(card: Scorecard, is_open: Bool) -> Bool {
   not is_open or not card.has_more_to_weigh()
+}
+
+fn is_final(card: Scorecard, is_open: Bool, now: Moment) -> Bool {
+  not is_open or (is_stuck_with(card, is_open) and not card.is_correctable(now))
 }
 
 fn heaviest_rival(field: [Scorecard], own: Size) -> Grams {

@@ -1,9 +1,14 @@
+import ./attempt { Correction }
 import ./scorecard { card }
 
+// `card` has everything weighed at the epoch.
+const just_in_time = Moment.epoch() + 1h - 1ms
+const an_hour_on = Moment.epoch() + 1h
+
 // Describes each grower, as in "2 stuck".
-fn marks(field: [Scorecard], is_open: Bool = true) -> List<Text> {
+fn marks(field: [Scorecard], is_open: Bool = true, now: Moment = an_hour_on) -> List<Text> {
   List.filled_by(field.size, own => {
-    standing = standing_of(field, own, is_open)
+    standing = standing_of(field, own, is_open, now)
     var words = if standing.place is some(place) { "{place}" } else { "-" }
     if standing.is_leading { words.add(" leading") }
     if standing.is_stuck { words.add(" stuck") }
@@ -16,6 +21,19 @@ fn marks(field: [Scorecard], is_open: Bool = true) -> List<Text> {
 test "a stuck grower isn't out while everyone ahead could still gamble" {
   field = [card([1_500]), card([2_000, 800, 1_200]), card([1, 2, 900]), card([1, 1_900, none])]
   expect marks(field) == ["1 leading", "2 stuck", "3 stuck out", "- could pass"]
+}
+
+test "a stuck grower isn't out while their weight or the leader's could be corrected" {
+  var field = [card([1, 2, 9_000]), card([1, 2, 1_200])]
+  expect marks(field, now: just_in_time) == ["1 leading stuck", "2 stuck"]
+  expect marks(field, now: an_hour_on) == ["1 leading stuck", "2 stuck out"]
+  expect marks(field, is_open: false, now: just_in_time) == ["1 leading stuck", "2 stuck out"]
+
+  first = each(0, 1)
+  field[first].attempts[2].correction = Correction { grams: 2_001 - first, at: Moment.epoch() }
+  expect marks(field, now: just_in_time) == ["1 leading stuck", "2 stuck"]
+  field[1 - first].attempts[2].correction = Correction { grams: 2_000 + first, at: Moment.epoch() }
+  expect marks(field, now: just_in_time) == ["1 leading stuck", "2 stuck out"]
 }
 
 test "at closing everyone is stuck, and an unweighed attempt has no place" {
@@ -35,7 +53,7 @@ test "nobody leads, or has anyone to pass, until there's a weight above zero" {
 
 test "the leader's weight to beat is the runner-up's" {
   field = [card([800]), card([1_500]), card([2_000, 1_100])]
-  expect standing_of(field, 1, true).best_rival == 1_100
-  expect standing_of(field, 0, true).best_rival == 1_500
-  expect standing_of([card([800])], 0, true).best_rival == 0
+  expect standing_of(field, 1, true, an_hour_on).best_rival == 1_100
+  expect standing_of(field, 0, true, an_hour_on).best_rival == 1_500
+  expect standing_of([card([800])], 0, true, an_hour_on).best_rival == 0
 }

@@ -11,7 +11,12 @@ pub fn describe(own: Row, rivals: [Row], is_open: Bool) -> Text {
     return "Attempt {own.attempts.size} is declared. Pick it and get it to a steward before closing, or it counts as zero."
   }
 
-  position = if standing.is_leading { lead_text(standing, rivals) } else { chase_text(standing) }
+  position = if standing.is_leading {
+    lead_text(standing, rivals)
+  } else {
+    chase_text(standing, rivals)
+  }
+
   if standing.is_stuck { "You're stuck with this figure. {position}" } else { position }
 }
 
@@ -29,20 +34,31 @@ fn lead_text(standing: Standing, rivals: [Row]) -> Text {
   margin = standing.grams - standing.best_rival
   lead = if margin == 0 { "You share the lead" } else { "You lead by {grams_text(margin)}" }
   threats = rivals.count(rival => rival.standing.could_pass)
-  if threats == 0 {
-    return "{lead}, and nobody who has entered so far can pass you."
+  if threats > 0 {
+    return "{lead}, and {threats.with_noun("rival", "rivals")} could still pass you."
   }
 
-  "{lead}, and {threats.with_noun("rival", "rivals")} could still pass you."
+  safe = "{lead}, and nobody who has entered so far can pass you"
+  could_fall = standing.is_correctable and standing.best_rival > 0
+  could_be_overturned = could_fall or rivals.any(rival => rival.standing.is_correctable)
+  if could_be_overturned { "{safe} unless a steward corrects a weight." } else { "{safe}." }
 }
 
-fn chase_text(standing: Standing) -> Text {
+fn chase_text(standing: Standing, rivals: [Row]) -> Text {
   if standing.is_out {
     return "So is someone ahead of you, which means that you can't win."
   }
 
-  if standing.is_stuck and standing.grams == 0 { return "A zero can't win." }
+  if standing.is_stuck and standing.grams == 0 and not standing.is_correctable {
+    return "A zero can't win."
+  }
+
   if standing.is_stuck {
+    is_blocked = rivals.any(it => it.standing.is_stuck and it.standing.grams > standing.grams)
+    if is_blocked or standing.grams == 0 {
+      return "You can only win if a steward corrects a weight."
+    }
+
     return "You can still win if everyone ahead gambles and comes in lighter."
   }
 
