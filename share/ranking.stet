@@ -1,4 +1,5 @@
 // Places, which the board shows and the page's "what if" works out too.
+import ./contest { Grams }
 
 // Returns the place that this figure would have among those. Equal figures share a place, and zero
 // has none.
@@ -8,6 +9,9 @@ pub fn place_among(figures: [Int], grams: Int) -> Int? {
 
   if grams > 0 { 1 + figures.count(figure => figure > grams) } else { none }
 }
+
+// Returns the least weight that would lead alone, or none if the best rival has the most there is.
+pub fn grams_to_lead(best_rival: Grams) -> Grams? { Grams.of(best_rival + 1) }
 
 pub fn ordinal(place: Int) -> Text {
   suffix = match (place % 100, place % 10) {

@@ -240,6 +240,16 @@ test "a leader is warned while a correction of their own weight could cost the l
   })
 }
 
+test "a grower isn't told to beat the most that a steward can enter" with test_tabs {
+  play_a_season(() => {
+    (sam, _, bo) = (steward("Sam"), entered("Ann"), entered("Bo"))
+    weigh_in(sam, bo, [19_999])
+    expect told_to("Ann") == "It would take 20,000 g to lead."
+    weigh_in(sam, bo, [20_000])
+    expect told_to("Ann") == "It would take 20,000 g to share the lead."
+  })
+}
+
 test "a grower who gains the lead while they're confirming is stopped once" with test_tabs {
   play_a_season(() => {
     (sam, ann, bo) = (steward("Sam"), entered("Ann"), entered("Bo"))

@@ -31,15 +31,17 @@ pub fn standing_of(field: [Scorecard], own: Size, is_open: Bool, now: Moment) ->
 
   claim result.is_correctable == (is_open and field[own].is_correctable(now))
 
-  // Nobody who is told that they're out can win: their figure can't change, and nor can that of
-  // someone ahead.
-  claim if result.is_out {
-    not can_change(field[own], is_open, now)
-      and any card in field { card.figure() > mine and not can_change(card, is_open, now) }
-  }
+  // A grower is out just when their figure can't change, and is either zero or lighter than another
+  // that can't change.
+  claim result.is_out
+    == (not can_change(field[own], is_open, now)
+      and (mine == 0
+        or any card in field { card.figure() > mine and not can_change(card, is_open, now) }))
 
-  // A grower who beats the weight to beat has beaten everyone.
+  // No rival is heavier than the best rival, and unless that's zero, some rival has that weight.
   claim every i in 0..field.size { i == own or field[i].figure() <= result.best_rival }
+  claim result.best_rival == 0
+    or any i in 0..field.size { i != own and field[i].figure() == result.best_rival }
 
   // Nobody who has to live with their figure is given false hope.
   claim if not is_open
@@ -59,7 +61,7 @@ pub fn standing_of(field: [Scorecard], own: Size, is_open: Bool, now: Moment) ->
     is_stuck,
     could_pass: not is_stuck and best_rival > 0 and best_rival >= grams,
     is_correctable: is_open and field[own].is_correctable(now),
-    is_out: is_final(field[own], is_open, now) and is_beaten,
+    is_out: is_final(field[own], is_open, now) and (grams == 0 or is_beaten),
   }
 }
 
@@ -85,4 +87,20 @@ fn heaviest_rival(field: [Scorecard], own: Size) -> Grams {
   }
 
   heaviest
+}
+
+// The weight that the page says it would take to lead is the least that would pass every rival. It
+// gives none only if no weight would.
+pub proof fn names_the_least_weight_that_leads(
+  field: [Scorecard],
+  own: Size,
+  now: Moment,
+  grams: Grams,
+) {
+  require own < field.size
+
+  claim if standing_of(field, own, true, now) returns current {
+    leads_alone = grams > 0 and every i in 0..field.size { i == own or field[i].figure() < grams }
+    leads_alone == (ranking.grams_to_lead(current.best_rival) is some(needed) and grams >= needed)
+  }
 }

@@ -48,7 +48,13 @@ test "joint leaders share first place, and either could pass the other" {
 
 test "nobody leads, or has anyone to pass, until there's a weight above zero" {
   expect marks([card([]), card([none]), card([0])]) == ["-", "-", "-"]
-  expect marks([card([0])], is_open: false) == ["- stuck"]
+  expect marks([card([0])], is_open: false) == ["- stuck out"]
+}
+
+test "a zero that can't change is out, even with nobody ahead" {
+  field = [card([900, 800, 0]), card([])]
+  expect marks(field, now: just_in_time) == ["- stuck", "-"]
+  expect marks(field, now: an_hour_on) == ["- stuck out", "-"]
 }
 
 test "the leader's weight to beat is the runner-up's" {

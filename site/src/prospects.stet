@@ -1,6 +1,6 @@
 // Puts a grower's position into words.
 import ../../share/contest { grams_text }
-import ../../share/ranking { ordinal }
+import ../../share/ranking { grams_to_lead, ordinal }
 import ../../src/board { Row }
 import ../../src/standing { Standing }
 
@@ -45,12 +45,9 @@ fn lead_text(standing: Standing, rivals: [Row]) -> Text {
 }
 
 fn chase_text(standing: Standing, rivals: [Row]) -> Text {
+  if standing.is_out and standing.grams == 0 { return "A zero can't win." }
   if standing.is_out {
     return "So is someone ahead of you, which means that you can't win."
-  }
-
-  if standing.is_stuck and standing.grams == 0 and not standing.is_correctable {
-    return "A zero can't win."
   }
 
   if standing.is_stuck {
@@ -63,5 +60,8 @@ fn chase_text(standing: Standing, rivals: [Row]) -> Text {
   }
 
   if standing.best_rival == 0 { return "Nobody has a weight, so any tomato would lead." }
-  "It would take {grams_text(standing.best_rival + 1)} to lead."
+  match grams_to_lead(standing.best_rival) {
+    some(needed) => "It would take {grams_text(needed)} to lead."
+    none => "It would take {grams_text(standing.best_rival)} to share the lead."
+  }
 }
