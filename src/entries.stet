@@ -25,6 +25,10 @@ pub fn stake_of(season: Int, attempts_used: Int, current: Standing) -> Stake {
 
 // Entering twice does no harm.
 export mutation enter(edit db: State, edit tx: Tx, season: Int) {
+  claim succeeds == ((old db).seasons.get(season)?.is_open(tx.now) == true)
+  claim if succeeds { db.entries.has((season, tx.user_id)) }
+  claim identical(db, State { ..old db, entries: db.entries })
+
   _ = access.open_season(db, season, tx.now)
   if not db.entries.has((season, tx.user_id)) {
     db.entries.insert((season, tx.user_id), Entry { at: tx.now })
@@ -35,10 +39,9 @@ export mutation declare(edit db: State, edit tx: Tx, seen: Seen<Stake>, variety:
   // One press spends one attempt at most, and only the one that the grower was shown.
   claim if succeeds {
     key = (seen.value.season, old tx.user_id, seen.value.attempt_number)
-    db.attempts.differs_only_at(old db.attempts, key)
+    db.changes_only_attempt(old db, key)
       and not (old db).attempts.has(key)
-      and db.attempts.get(key) is some(added)
-      and added.grams() is none
+      and db.attempts.get(key) == Attempt { declaration: Declaration { variety, at: old tx.now } }
   }
 
   season = seen.value.season

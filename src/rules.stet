@@ -104,3 +104,16 @@ pub fn corrections_are_prompt(before: State, after: State, tx: Tx) -> Bool {
       and (number >= 3 or not after.attempts.has((season, grower_id, number + 1)))
   })
 }
+
+// ## All the rows, for `State.invariants`
+
+pub fn attempts_are_in_order(before: State, after: State) -> Bool {
+  after.entries.all_changes(before.entries, (_, _, new_entry) => new_entry is not none)
+    and after.attempts.all_changes(before.attempts, (key, old_attempt, new_attempt) => {
+      (season, grower_id, number) = key
+      has_its_place = after.entries.has((season, grower_id))
+        and 1 <= number <= 3
+        and (number == 1 or after.attempts.has((season, grower_id, number - 1)))
+      new_attempt is not none and (old_attempt is not none or has_its_place)
+    })
+}

@@ -46,6 +46,12 @@ pub type State {
 
 pub State is store.Tables
 
+// Whether every other attempt, and every other table, is as it was.
+pub spec fn State.changes_only_attempt(self, was: State, key: AttemptKey) -> Bool {
+  @attempts.differs_only_at(was.attempts, key)
+    and identical(self, State { ..was, attempts: @attempts })
+}
+
 pub const database = saved_state.Database<State>.new()
 
 // Users sign in with an email address that they've shown is theirs. Their session is in a cookie.
@@ -143,4 +149,30 @@ pub State is saved_state.Stored {
     )
     proved require prompt
   }
+
+  // These are true of all the rows, so a start tests them too, whoever saved those rows.
+  fn invariants(before: State, after: State, edit checks: saved_state.Checks) {
+    in_order = checks.keeps_rule(
+      "an entrant's attempts are numbered from 1 to 3, with no gap",
+      rules.attempts_are_in_order(before, after),
+    )
+    proved require in_order
+
+    proved require if before.is_valid() and checks.have_passed() { after.is_valid() }
+  }
 }
+
+// The board finds attempts by counting up from each entrant's first, so it would miss any that
+// broke this.
+pub spec fn State.is_valid(self) -> Bool {
+  every key: AttemptKey {
+    (season, grower_id, number) = key
+    if @attempts.row(key) is not none {
+      @entries.row((season, grower_id)) is not none
+        and 1 <= number <= 3
+        and (number == 1 or @attempts.row((season, grower_id, number - 1)) is not none)
+    }
+  }
+}
+
+pub proof fn new_state_is_valid() { claim State {}.is_valid() }

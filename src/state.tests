@@ -144,3 +144,19 @@ test "a weight is corrected once at most, and promptly" {
   late = corrected(weighed_by("sam", at: in_season - 1h))
   expect not may_put("sam", :steward, (1, "flo", 1), late)
 }
+
+// ## All the rows
+
+// Returns whether a server would start on the sample, once something outside the rules has edited
+// it.
+fn may_start(make_edit: fn(edit State)) -> Bool {
+  var saved = sample_state()
+  make_edit(edit saved)
+  rules.attempts_are_in_order(State {}, saved)
+}
+
+test "saved attempts that the board would miss are refused" {
+  expect may_start(db => db.attempts.put((1, "ann", 2), declared))
+  missed = each((1, "ann", 3), (1, "cy", 4), (1, "di", 0), (1, "gus", 1), (2, "ann", 1))
+  expect not may_start(db => db.attempts.put(missed, declared))
+}

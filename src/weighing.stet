@@ -4,7 +4,7 @@ import server/backend { Now, Tx, User }
 import ../share/contest { Grams, correction_window }
 import ./access
 import ./account
-import ./attempt { AttemptKey, Correction, Weighing }
+import ./attempt { Attempt, AttemptKey, Correction, Weighing }
 import ./board { ShownAttempt }
 import ./roles { Role }
 import ./state { State }
@@ -64,7 +64,13 @@ export mutation weigh(edit db: State, edit tx: Tx, id: AttemptId, grams: Grams) 
       and (old db).attempts.get(id.key()) is some(declared)
       and declared.weighing is none)
   claim if succeeds {
-    db.attempts.get(id.key())?.weighing == Weighing { grams, steward_id: tx.user_id, at: tx.now }
+    weighing = Weighing { grams, steward_id: tx.user_id, at: tx.now }
+    (old db).attempts.get(id.key()) is some(declared)
+      and db.attempts.get(id.key()) == Attempt { ..declared, weighing }
+  }
+
+  claim if succeeds {
+    db.changes_only_attempt(old db, (id.season, id.grower_id, id.number))
   }
 
   var saved = access.attempt_to_weigh(db, tx, id.key())
@@ -73,7 +79,28 @@ export mutation weigh(edit db: State, edit tx: Tx, id: AttemptId, grams: Grams) 
 }
 
 export mutation correct(edit db: State, edit tx: Tx, id: AttemptId, grams: Grams) {
+  // The rules would all hold if every correction were refused, and a slip would then decide a
+  // season.
+  claim succeeds
+    == (tx.role >= Role.steward.rank()
+      and tx.user_id != id.grower_id
+      and (old db).seasons.get(id.season)?.is_open(tx.now) == true
+      and (old db).attempts.get(id.key())
+        is some(Attempt { weighing: some(first), correction: none, .. })
+      and first.steward_id == tx.user_id
+      and first.grams != grams
+      and tx.now < first.at + 1h
+      and (id.number >= 3 or not (old db).attempts.has((id.season, id.grower_id, id.number + 1))))
+  claim if succeeds {
+    (old db).attempts.get(id.key()) is some(weighed)
+      and db.attempts.get(id.key())
+        == Attempt { ..weighed, correction: Correction { grams, at: tx.now } }
+  }
+
   claim if succeeds { db.attempts.get(id.key())?.grams() == grams }
+  claim if succeeds {
+    db.changes_only_attempt(old db, (id.season, id.grower_id, id.number))
+  }
 
   var saved = access.attempt_to_correct(db, tx, id.key())
   if saved.grams() == grams {

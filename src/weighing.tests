@@ -192,6 +192,23 @@ test "a weight can't be corrected after an hour, or after the grower's next decl
   })
 }
 
+test "of a correction and the grower's next declaration at once, just one is heard" {
+  play_a_season(() => {
+    (sam, ann) = (steward("sam"), entered("ann"))
+    weigh_in(sam, ann, [900])
+    sent = [
+      sam.new_call(Server.weighing.correct(latest_attempt(ann), 9_000)),
+      ann.new_call(declaring(ann)),
+    ]
+    simulate(only: [], () => {
+      statuses = tasks.map_index(2, i => sent[i].send().status())
+      row = own_row(ann)
+      outcome = (statuses, row.attempts.map(it => it.weighing?.grams))
+      expect outcome == ([200, 400], [9_000]) or outcome == ([403, 200], [900, none])
+    })
+  })
+}
+
 test "closing cuts the hour for a correction short" {
   play_a_season(() => {
     (sam, ann) = (steward("sam"), entered("ann"))
