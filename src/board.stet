@@ -5,9 +5,10 @@ import ./access
 import ./account
 import ./attempt { Attempt }
 import ./entries { Stake }
+import ./ledger
 import ./scorecard { Scorecard, entrants, scorecard_of }
 import ./standing { Standing, standing_of }
-import ./state { State }
+import ./state { Season, State }
 
 pub data ShownCorrection { first_grams: Int, at: Moment }
 
@@ -43,12 +44,25 @@ pub data Board {
 
 // Gives the newest season's board, or none if there has never been a season.
 export query latest(db: State, now: Now) -> Board? {
+  claim if db.seasons.has(db.seasons.size()) { succeeds and result is not none }
+  claim if succeeds and db.is_valid() and result is some(shown) {
+    shown.is_true_of(db, db.seasons.size(), now)
+  }
+
   if db.seasons.size() > 0 { board_of(db, db.seasons.size(), now) } else { none }
 }
 
-export query of_season(db: State, now: Now, season: Int) -> Board { board_of(db, season, now) }
+export query of_season(db: State, now: Now, season: Int) -> Board {
+  claim succeeds == db.seasons.has(season)
+  claim if succeeds and db.is_valid() { result.is_true_of(db, season, now) }
+
+  board_of(db, season, now)
+}
 
 pub fn board_of(db: State, number: Int, now: Moment) -> Board {
+  claim succeeds == db.seasons.has(number)
+  claim if succeeds and db.is_valid() { result.is_true_of(db, number, now) }
+
   season = access.season(db, number)
   is_open = season.is_open(now)
   grower_ids = entrants(db, number)
@@ -57,7 +71,25 @@ pub fn board_of(db: State, number: Int, now: Moment) -> Board {
     row_of(db, number, grower_ids[own], field[own], standing_of(field, own, is_open, now))
   })
 
+  prove if db.is_valid() { standing.is_whole_field(db, number, grower_ids, field) }
+  prove if db.is_valid() {
+    every i in 0..rows.size { rows[i].is_true_of(db, number, now) }
+  } by {
+    prove every i in 0..rows.size {
+      rows[i].standing.is_true_of(db, number, grower_ids[i], now)
+    } by {
+      standing.standing_is_true(db, number, now, grower_ids, field, i, is_open)
+    }
+  }
+
+  prove rows.map(row => row.standing.grams) == field.map(card => card.figure())
+  prove has_right_places(rows)
+  prove lists_each_entrant_once(rows, db, number)
+
   rows.sort_by(row => (-row.standing.grams, not row.is_waiting, row.name.lower_ascii()))
+  prove has_right_places(rows)
+  prove is_ranked(rows)
+  prove lists_each_entrant_once(rows, db, number)
   Board {
     season: number,
     name: season.name,
@@ -81,6 +113,8 @@ fn row_of(db: State, season: Int, grower_id: Str, card: Scorecard, current: Stan
 }
 
 pub fn shown_attempt(db: State, number: Int, saved: Attempt) -> ShownAttempt {
+  claim result.shows(db, number, saved)
+
   ShownAttempt {
     number,
     variety: saved.declaration.variety,
@@ -95,4 +129,69 @@ pub fn shown_attempt(db: State, number: Int, saved: Attempt) -> ShownAttempt {
       }),
     }),
   }
+}
+
+// ## What's claimed of a board
+
+pub spec fn Board.is_true_of(self, db: State, season: Int, now: Moment) -> Bool {
+  @season == season
+    and db.seasons.row(season) == Season { name: @name, closes_at: @closes_at }
+    and (@minutes_left is not none) == ledger.is_open(db, season, now)
+    and lists_each_entrant_once(@rows, db, season)
+    and is_ranked(@rows)
+    and every row in @rows { row.is_true_of(db, season, now) }
+}
+
+spec fn lists_each_entrant_once(rows: [Row], db: State, season: Int) -> Bool {
+  has_entrants = every id: Text {
+    ledger.has_entered(db, season, id) == any row in rows { row.grower_id == id }
+  }
+
+  has_entrants and every i in 0..rows.size {
+    every j in 0..i { rows[i].grower_id != rows[j].grower_id }
+  }
+}
+
+spec fn is_ranked(rows: [Row]) -> Bool {
+  is_heaviest_first = every i in 0..rows.size {
+    every j in 0..i { rows[j].standing.grams >= rows[i].standing.grams }
+  }
+
+  is_heaviest_first and has_right_places(rows)
+}
+
+spec fn has_right_places(rows: [Row]) -> Bool {
+  every row in rows {
+    heavier = rows.count(other => other.standing.grams > row.standing.grams)
+    row.standing.place == if row.standing.grams > 0 { some(1 + heavier) } else { none }
+  }
+}
+
+spec fn Row.is_true_of(self, db: State, season: Int, now: Moment) -> Bool {
+  @name == ledger.name(db, @grower_id)
+    and @standing.is_true_of(db, season, @grower_id, now)
+    and @attempts_left == 3 - ledger.attempts_used(db, season, @grower_id)
+    and @is_waiting == ledger.is_waiting(db, season, @grower_id)
+    and @attempts.size == ledger.attempts_used(db, season, @grower_id)
+    and every i in 0..@attempts.size {
+      db.attempts.row((season, @grower_id, i + 1)) is some(saved)
+        and @attempts[i].shows(db, i + 1, saved)
+    }
+}
+
+spec fn ShownAttempt.shows(self, db: State, number: Int, saved: Attempt) -> Bool {
+  shows_weighing = match (@weighing, saved.weighing) {
+    (some(shown), some(first)) => shown.grams == (saved.correction?.grams else first.grams)
+      and shown.steward == ledger.name(db, first.steward_id)
+      and shown.at == first.at
+      and shown.correction?.at == saved.correction?.at
+      and (shown.correction is none or shown.correction?.first_grams == first.grams)
+    (none, none) => true
+    else => false
+  }
+
+  @number == number
+    and @variety == saved.declaration.variety
+    and @declared_at == saved.declaration.at
+    and shows_weighing
 }

@@ -1,13 +1,26 @@
 // One grower's attempts in one season, and the figure that they come to.
 import ../share/contest { Grams, correction_window, max_attempts }
 import ./attempt { Attempt }
+import ./ledger
 import ./state { State }
 
 // The attempts are in the order that they were declared.
 pub data Scorecard { attempts: List<Attempt> = [] } where attempts.size <= max_attempts
 
+pub spec fn Scorecard.is_true_of(self, db: State, season: Int, grower_id: Text) -> Bool {
+  @attempts.size == ledger.attempts_used(db, season, grower_id)
+    and @attempts.last() == ledger.latest(db, season, grower_id)
+    and @figure() == ledger.figure(db, season, grower_id)
+    and @has_more_to_weigh() == (db.attempts.row((season, grower_id, 3))?.weighing is none)
+}
+
 // Returns the ids of the growers who have entered.
 pub fn entrants(db: State, season: Int) -> List<Text> {
+  claim every id: Text { result.has(id) == ledger.has_entered(db, season, id) }
+  claim every i in 0..result.size {
+    every j in 0..i { result[i] != result[j] }
+  }
+
   db.entries.all().under(season).keys().map(((_, grower_id)) => grower_id)
 }
 
@@ -18,6 +31,7 @@ pub fn scorecard_of(db: State, season: Int, grower_id: Str) -> Scorecard {
   }
 
   claim used == 3 or not db.attempts.has((season, grower_id, used + 1))
+  claim if db.is_valid() { result.is_true_of(db, season, grower_id) }
 
   var attempts = List<Attempt>()
   for number in 1..=max_attempts {

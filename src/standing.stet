@@ -1,7 +1,9 @@
 // Where a grower stands against the rest of the field, and what can still happen to them.
 import ../share/contest { Grams }
 import ../share/ranking
+import ./ledger
 import ./scorecard { Scorecard }
+import ./state { State }
 
 pub data Standing {
   grams: Grams,
@@ -102,5 +104,49 @@ pub proof fn names_the_least_weight_that_leads(
   claim if standing_of(field, own, true, now) returns current {
     leads_alone = grams > 0 and every i in 0..field.size { i == own or field[i].figure() < grams }
     leads_alone == (ranking.grams_to_lead(current.best_rival) is some(needed) and grams >= needed)
+  }
+}
+
+// ## Against the saved rows
+
+pub spec fn Standing.is_true_of(self, db: State, season: Int, id: Text, now: Moment) -> Bool {
+  @grams == ledger.figure(db, season, id)
+    and ledger.is_best_rival(db, season, id, @best_rival)
+    and @is_leading == ledger.leads(db, season, id)
+    and @is_stuck == ledger.is_stuck(db, season, id, now)
+    and @could_pass == ledger.could_pass(db, season, id, now)
+    and @is_correctable == ledger.is_correctable(db, season, id, now)
+    and @is_out == ledger.cannot_win(db, season, id, now)
+}
+
+// Whether these are the season's entrants, once each, and their cards in the same order.
+pub spec fn is_whole_field(db: State, season: Int, ids: [Text], field: [Scorecard]) -> Bool {
+  ids.size == field.size
+    and every id: Text { ids.has(id) == ledger.has_entered(db, season, id) }
+    and every i in 0..ids.size {
+      every j in 0..i { ids[i] != ids[j] }
+    }
+    and every i in 0..ids.size { field[i].is_true_of(db, season, ids[i]) }
+}
+
+pub proof fn standing_is_true(
+  db: State,
+  season: Int,
+  now: Moment,
+  ids: [Text],
+  field: [Scorecard],
+  own: Size,
+  is_open: Bool,
+) {
+  require is_whole_field(db, season, ids, field) and own < ids.size
+  require is_open == ledger.is_open(db, season, now)
+
+  claim if standing_of(field, own, is_open, now) returns current {
+    current.is_true_of(db, season, ids[own], now)
+  }
+
+  prove every i in 0..ids.size { ledger.has_entered(db, season, ids[i]) }
+  prove every i in 0..ids.size {
+    can_change(field[i], is_open, now) == not ledger.is_final(db, season, ids[i], now)
   }
 }

@@ -1,0 +1,96 @@
+// What the saved rows say about a grower in a season, for the claims on what people are shown.
+// These are written from the brief, and call none of the code that they judge.
+import ./attempt { Attempt }
+import ./state { State }
+
+pub spec fn name(db: State, user_id: Text) -> Text { db.names.row(user_id) else "" }
+
+pub spec fn is_open(db: State, season: Int, now: Moment) -> Bool {
+  db.seasons.row(season) is some(saved) and now < saved.closes_at
+}
+
+pub spec fn has_entered(db: State, season: Int, grower_id: Text) -> Bool {
+  db.entries.row((season, grower_id)) is not none
+}
+
+// The number of their latest attempt, or 0. A valid State has none above 3.
+pub spec fn attempts_used(db: State, season: Int, grower_id: Text) -> Int {
+  if db.attempts.row((season, grower_id, 3)) is not none { return 3 }
+  if db.attempts.row((season, grower_id, 2)) is not none { return 2 }
+  if db.attempts.row((season, grower_id, 1)) is not none { 1 } else { 0 }
+}
+
+pub spec fn latest(db: State, season: Int, grower_id: Text) -> Attempt? {
+  db.attempts.row((season, grower_id, 3))
+    else db.attempts.row((season, grower_id, 2))
+    else db.attempts.row((season, grower_id, 1))
+}
+
+// The latest attempt counts, and is zero if it hasn't been weighed.
+pub spec fn figure(db: State, season: Int, grower_id: Text) -> Int {
+  match latest(db, season, grower_id) {
+    some(Attempt { weighing: some(_), correction: some(correction), .. }) => correction.grams
+    some(Attempt { weighing: some(weighing), .. }) => weighing.grams
+    else => 0
+  }
+}
+
+pub spec fn is_waiting(db: State, season: Int, grower_id: Text) -> Bool {
+  latest(db, season, grower_id) is some(Attempt { weighing: none, .. })
+}
+
+pub spec fn is_stuck(db: State, season: Int, grower_id: Text, now: Moment) -> Bool {
+  not is_open(db, season, now) or db.attempts.row((season, grower_id, 3))?.weighing is not none
+}
+
+pub spec fn is_correctable(db: State, season: Int, grower_id: Text, now: Moment) -> Bool {
+  is_open(db, season, now)
+    and latest(db, season, grower_id)
+      is some(Attempt { weighing: some(weighing), correction: none, .. })
+    and now < weighing.at + 1h
+}
+
+pub spec fn is_final(db: State, season: Int, grower_id: Text, now: Moment) -> Bool {
+  is_stuck(db, season, grower_id, now) and not is_correctable(db, season, grower_id, now)
+}
+
+// ## Against the other entrants
+
+// After closing, this says that they've won.
+pub spec fn leads(db: State, season: Int, grower_id: Text) -> Bool {
+  own = figure(db, season, grower_id)
+  own > 0 and every rival: Text {
+    if has_entered(db, season, rival) { figure(db, season, rival) <= own }
+  }
+}
+
+pub spec fn is_best_rival(db: State, season: Int, grower_id: Text, grams: Int) -> Bool {
+  is_not_beaten = every rival: Text {
+    if has_entered(db, season, rival) and rival != grower_id { figure(db, season, rival) <= grams }
+  }
+
+  is_held = any rival: Text {
+    has_entered(db, season, rival) and rival != grower_id and figure(db, season, rival) == grams
+  }
+
+  is_not_beaten and (grams == 0 or is_held)
+}
+
+pub spec fn could_pass(db: State, season: Int, grower_id: Text, now: Moment) -> Bool {
+  not is_stuck(db, season, grower_id, now) and any rival: Text {
+    has_entered(db, season, rival)
+      and rival != grower_id
+      and figure(db, season, rival) >= max(figure(db, season, grower_id), 1)
+  }
+}
+
+pub spec fn cannot_win(db: State, season: Int, grower_id: Text, now: Moment) -> Bool {
+  own = figure(db, season, grower_id)
+  is_beaten = any rival: Text {
+    has_entered(db, season, rival)
+      and figure(db, season, rival) > own
+      and is_final(db, season, rival, now)
+  }
+
+  is_final(db, season, grower_id, now) and (own == 0 or is_beaten)
+}
