@@ -59,7 +59,7 @@ pub spec fn is_final(db: State, season: Int, grower_id: Text, now: Moment) -> Bo
 // After closing, this says that they've won.
 pub spec fn leads(db: State, season: Int, grower_id: Text) -> Bool {
   own = figure(db, season, grower_id)
-  own > 0 and every rival: Text {
+  has_entered(db, season, grower_id) and own > 0 and every rival: Text {
     if has_entered(db, season, rival) { figure(db, season, rival) <= own }
   }
 }

@@ -3,6 +3,7 @@ import calls { Edit }
 import server/backend { Now, Tx }
 import ./access
 import ./board
+import ./ledger
 import ./state { Season, State }
 
 pub type SeasonName = state.SeasonName
@@ -25,18 +26,52 @@ const longest_season = 366 * 24h
 
 // Gives the newest first.
 export query list(db: State, now: Now) -> List<ListedSeason> {
-  db.seasons.all().reversed().to_list().map(((number, season)) => {
-    rows = board.board_of(db, number, now).rows
-    ListedSeason {
-      number,
-      details: details_of(season),
-      is_open: season.is_open(now),
-      is_closing_fixed: is_closing_fixed(db, number),
-      grower_count: rows.size,
-      leaders: rows.filter(row => row.standing.is_leading).map(row => row.name),
-      top_grams: rows.first()?.standing.grams else 0,
+  claim succeeds and every number: Int {
+    db.seasons.has(number) == any listed in result { listed.number == number }
+  }
+
+  claim if succeeds and db.is_valid() {
+    every listed in result { listed.is_true_of(db, now) }
+  }
+
+  db.seasons.all().reversed().to_list().map(((number, _)) => listing_of(db, number, now))
+}
+
+fn listing_of(db: State, number: Int, now: Moment) -> ListedSeason {
+  claim succeeds == db.seasons.has(number)
+  claim if succeeds { result.number == number }
+  claim if succeeds and db.is_valid() { result.is_true_of(db, now) }
+
+  season = access.season(db, number)
+  rows = board.board_of(db, number, now).rows
+  ListedSeason {
+    number,
+    details: details_of(season),
+    is_open: season.is_open(now),
+    is_closing_fixed: is_closing_fixed(db, number),
+    grower_count: rows.size,
+    leaders: rows.filter(row => row.standing.is_leading).map(row => row.name),
+    top_grams: rows.first()?.standing.grams else 0,
+  }
+}
+
+spec fn ListedSeason.is_true_of(self, db: State, now: Moment) -> Bool {
+  names_every_leader = every id: Text {
+    if ledger.leads(db, @number, id) {
+      @leaders.has(ledger.name(db, id)) and @top_grams == ledger.figure(db, @number, id)
     }
-  })
+  }
+
+  names_only_leaders = every name in @leaders {
+    any id: Text {
+      ledger.leads(db, @number, id) and name == ledger.name(db, id)
+    }
+  }
+
+  names_every_leader
+    and names_only_leaders
+    and @is_open == ledger.is_open(db, @number, now)
+    and db.seasons.row(@number) == Season { name: @details.name, closes_at: @details.closes_at }
 }
 
 fn details_of(season: Season) -> Details {
