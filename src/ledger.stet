@@ -94,3 +94,43 @@ pub spec fn cannot_win(db: State, season: Int, grower_id: Text, now: Moment) -> 
 
   is_final(db, season, grower_id, now) and (own == 0 or is_beaten)
 }
+
+// ## Can't win is never taken back
+
+// Whether a change left each final figure on the board, the same and still final. `State.rules` has
+// this proved of every change.
+pub spec fn keeps_final_figures(before: State, after: State, now: Moment) -> Bool {
+  every season: Int {
+    every id: Text {
+      if before.seasons.row(season) is not none
+          and has_entered(before, season, id)
+          and is_final(before, season, id, now) {
+        after.seasons.row(season) is not none
+          and has_entered(after, season, id)
+          and is_final(after, season, id, now)
+          and figure(after, season, id) == figure(before, season, id)
+      }
+    }
+  }
+}
+
+// A grower is marked Can't win, time passes, someone makes a change, and more time passes. The
+// grower doesn't lead, and is still marked, so the same goes for each change after that.
+pub proof fn cannot_win_is_for_good(
+  before: State,
+  after: State,
+  season: Int,
+  id: Text,
+  marked_at: Moment,
+  changed_at: Moment,
+  later: Moment,
+) {
+  require before.seasons.row(season) is not none and has_entered(before, season, id)
+  require cannot_win(before, season, id, marked_at)
+  require marked_at <= changed_at <= later and keeps_final_figures(before, after, changed_at)
+
+  claim not leads(before, season, id) and not leads(after, season, id)
+  claim after.seasons.row(season) is not none
+    and has_entered(after, season, id)
+    and cannot_win(after, season, id, later)
+}

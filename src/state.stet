@@ -5,6 +5,7 @@ import server/members
 import server/saved_state
 import server/store
 import ./attempt { Attempt, AttemptKey }
+import ./ledger
 import ./roles { Role }
 import ./rules
 
@@ -148,6 +149,11 @@ pub State is saved_state.Stored {
       rules.corrections_are_prompt(before, after, tx),
     )
     proved require prompt
+
+    // This is what the board's marks rely on. It never runs.
+    if not tx.skips_proof {
+      proved require ledger.keeps_final_figures(before, after, tx.now)
+    }
   }
 
   // These are true of all the rows, so a start tests them too, whoever saved those rows.
