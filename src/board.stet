@@ -172,6 +172,8 @@ spec fn Row.is_true_of(self, db: State, season: Int, now: Moment) -> Bool {
     and @standing.is_true_of(db, season, @grower_id, now)
     and @attempts_left == 3 - ledger.attempts_used(db, season, @grower_id)
     and @is_waiting == ledger.is_waiting(db, season, @grower_id)
+    and (@stake is not none) == ledger.may_declare(db, season, @grower_id, now)
+    and (if @stake is some(stake) { stake.season == season and stake.is_true_of(db, @grower_id) })
     and @attempts.size == ledger.attempts_used(db, season, @grower_id)
     and every i in 0..@attempts.size {
       db.attempts.row((season, @grower_id, i + 1)) is some(saved)

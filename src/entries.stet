@@ -3,6 +3,7 @@ import calls { Seen }
 import server/backend { Tx }
 import ./access
 import ./attempt { Attempt, Declaration }
+import ./ledger
 import ./scorecard { entrants, scorecard_of }
 import ./standing { Standing, standing_of }
 import ./state { Entry, State }
@@ -13,6 +14,12 @@ pub type Variety = attempt.Variety
 // What a grower's decision to declare depends on. The page sends back the one that it showed, so a
 // screen that's out of date can't spend a further attempt, or give up a weight that now leads.
 pub data Stake { season: Int, attempt_number: Int, grams: Int, best_rival: Int }
+
+pub spec fn Stake.is_true_of(self, db: State, grower_id: Text) -> Bool {
+  @attempt_number == ledger.attempts_used(db, @season, grower_id) + 1
+    and @grams == ledger.figure(db, @season, grower_id)
+    and ledger.is_best_rival(db, @season, grower_id, @best_rival)
+}
 
 pub fn stake_of(season: Int, attempts_used: Int, current: Standing) -> Stake {
   Stake {
@@ -36,6 +43,13 @@ export mutation enter(edit db: State, edit tx: Tx, season: Int) {
 }
 
 export mutation declare(edit db: State, edit tx: Tx, seen: Seen<Stake>, variety: Variety) {
+  // A grower who may declare is refused only if their screen is out of date, and then always.
+  claim if (old db).is_valid() {
+    succeeds
+      == (ledger.may_declare(old db, seen.value.season, old tx.user_id, old tx.now)
+        and seen.value.is_true_of(old db, old tx.user_id))
+  }
+
   // One press spends one attempt at most, and only the one that the grower was shown.
   claim if succeeds {
     key = (seen.value.season, old tx.user_id, seen.value.attempt_number)
@@ -57,8 +71,17 @@ export mutation declare(edit db: State, edit tx: Tx, seen: Seen<Stake>, variety:
 }
 
 fn current_stake(db: State, season: Int, grower_id: Str, now: Moment) -> Stake {
+  proved require ledger.is_open(db, season, now)
+  claim result.season == season
+  claim if db.is_valid() { result.is_true_of(db, grower_id) }
+
   grower_ids = entrants(db, season)
   field = grower_ids.map(id => scorecard_of(db, season, id))
   own = grower_ids.find_where(id => id == grower_id) else panic("they've entered")
+  prove if db.is_valid() { standing.is_whole_field(db, season, grower_ids, field) }
+  proof if db.is_valid() {
+    standing.standing_is_true(db, season, now, grower_ids, field, own, true)
+  }
+
   stake_of(season, field[own].attempts.size, standing_of(field, own, true, now))
 }

@@ -54,6 +54,13 @@ pub spec fn is_final(db: State, season: Int, grower_id: Text, now: Moment) -> Bo
   is_stuck(db, season, grower_id, now) and not is_correctable(db, season, grower_id, now)
 }
 
+pub spec fn may_declare(db: State, season: Int, grower_id: Text, now: Moment) -> Bool {
+  is_open(db, season, now)
+    and has_entered(db, season, grower_id)
+    and attempts_used(db, season, grower_id) < 3
+    and not is_waiting(db, season, grower_id)
+}
+
 // ## Against the other entrants
 
 // After closing, this says that they've won.
