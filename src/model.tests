@@ -1,0 +1,150 @@
+// The contest as SPEC.md and NOTES.md give it, written plainly for drawn_seasons.tests. It calls
+// none of the server's code. People are numbered from 0, seasons from 1, and time is in minutes.
+import ./roles { Role }
+
+pub data Person { name: Text, role: Role, is_disabled: Bool = false }
+pub data Weight { grams: Int, steward: Int, at: Int, is_corrected: Bool = false }
+pub data Try { grower: Int, weight: Weight? = none }
+pub data Season { closes_at: Int, entrants: List<Int> = [], tries: List<Try> = [] }
+pub data Model { people: List<Person>, seasons: List<Season> = [], now: Int = 0 }
+
+pub data Which { season: Int, grower: Int, number: Int }
+pub data Screen { season: Int, next_number: Int, grams: Int, best_rival: Int }
+
+pub type Action =
+  | open(minutes: Int)
+  | move_closing(season: Int, minutes: Int)
+  | enter(season: Int)
+  | declare(screen: Screen)
+  | weigh(which: Which, grams: Int)
+  | correct(which: Which, grams: Int)
+  | set_role(person: Int, role: Role)
+  | set_disabled(person: Int, is_disabled: Bool)
+
+// ## What may be done
+
+pub fn Model.allows(self, by: Int, action: Action) -> Bool {
+  if @people[by].is_disabled { return false }
+  (is_steward, is_organizer) = (@people[by].role != :grower, @people[by].role == :organizer)
+  match action {
+    :open(_) => is_organizer and @seasons.all(season => season.closes_at <= @now)
+    :move_closing(season, _) =>
+      is_organizer and @is_open(season) and @season(season).tries.is_empty()
+    :enter(season) => @is_open(season)
+    :declare(screen) => @may_declare(screen.season, by) and screen == @screen(screen.season, by)
+    :weigh(which, _) => is_steward and by != which.grower and @awaits_weight(which)
+    :correct(which, grams) => is_steward
+      and @correctable(which) is some(weight)
+      and weight.steward == by
+      and weight.grams != grams
+    :set_role(person, _) | :set_disabled(person, _) => is_organizer and person != by
+  }
+}
+
+pub fn Model.apply(edit self, by: Int, action: Action) {
+  match action {
+    :open(minutes) => @seasons.push(Season { closes_at: @now + minutes })
+    :move_closing(season, minutes) => @seasons[season - 1].closes_at = @now + minutes
+    :enter(season) => if not @season(season).entrants.has(by) {
+      @seasons[season - 1].entrants.push(by)
+    }
+    :declare(screen) => @seasons[screen.season - 1].tries.push(Try { grower: by })
+    :weigh(which, grams) => @set_weight(which, Weight { grams, steward: by, at: @now })
+    :correct(which, grams) =>
+      @set_weight(which, Weight { grams, steward: by, at: @now, is_corrected: true })
+    :set_role(person, role) => @people[person].role = role
+    :set_disabled(person, is_disabled) => @people[person].is_disabled = is_disabled
+  }
+}
+
+fn Model.set_weight(edit self, which: Which, weight: Weight) {
+  edit tries = @seasons[which.season - 1].tries
+  latest = tries.find_last_where(it => it.grower == which.grower) else panic("they've declared")
+  tries[latest].weight = weight
+}
+
+pub fn Model.may_declare(self, season: Int, grower: Int) -> Bool {
+  weights = @weights(season, grower)
+  @is_open(season)
+    and @season(season).entrants.has(grower)
+    and weights.size < 3
+    and not weights.has(none)
+}
+
+pub fn Model.awaits_weight(self, which: Which) -> Bool {
+  weights = @weights(which.season, which.grower)
+  @is_open(which.season) and 1 <= which.number <= weights.size and weights[which.number - 1] is none
+}
+
+// Returns the weight if its steward could still correct it.
+fn Model.correctable(self, which: Which) -> Weight? {
+  weights = @weights(which.season, which.grower)
+  if not @is_open(which.season) or weights.is_empty() or which.number != weights.size {
+    return none
+  }
+
+  weight = try copy weights[which.number - 1]
+  if weight.is_corrected or @now - weight.at >= 60 { none } else { weight }
+}
+
+// ## What's shown
+
+// A season that doesn't exist is as good as a closed and empty one.
+pub fn Model.season(self, number: Int) -> Season {
+  copy (@seasons.get(number - 1) else Season { closes_at: 0 })
+}
+
+pub fn Model.is_open(self, season: Int) -> Bool { @now < @season(season).closes_at }
+
+pub fn Model.weights(self, season: Int, grower: Int) -> List<Weight?> {
+  @season(season).tries.filter(it => it.grower == grower).map(it => it.weight)
+}
+
+pub fn Model.latest(self, season: Int, grower: Int) -> Which {
+  Which { season, grower, number: @weights(season, grower).size }
+}
+
+pub fn Model.figure(self, season: Int, grower: Int) -> Int {
+  var grams = 0
+  for weight in @weights(season, grower) { grams = weight?.grams else 0 }
+  grams
+}
+
+pub fn Model.rivals(self, season: Int, grower: Int) -> List<Int> {
+  @season(season).entrants.filter(other => other != grower)
+}
+
+pub fn Model.screen(self, season: Int, grower: Int) -> Screen {
+  Screen {
+    season,
+    next_number: @weights(season, grower).size + 1,
+    grams: @figure(season, grower),
+    best_rival: @rivals(season, grower).map(rival => @figure(season, rival)).max() else 0,
+  }
+}
+
+pub fn Model.place(self, season: Int, grower: Int) -> Int? {
+  own = @figure(season, grower)
+  if own == 0 { return none }
+  1 + @rivals(season, grower).count(rival => @figure(season, rival) > own)
+}
+
+pub fn Model.is_stuck(self, season: Int, grower: Int) -> Bool {
+  not @may_declare(season, grower) and not @awaits_weight(@latest(season, grower))
+}
+
+pub fn Model.could_pass(self, season: Int, grower: Int) -> Bool {
+  not @is_stuck(season, grower) and @rivals(season, grower).any(rival => @place(season, rival) == 1)
+}
+
+// Plays out the grower's luckiest future, in which each figure that can move does so in their
+// favor.
+pub fn Model.could_win(self, season: Int, grower: Int) -> Bool {
+  own = @figure_after(season, grower, 20_000)
+  own > 0 and @rivals(season, grower).all(rival => @figure_after(season, rival, 0) <= own)
+}
+
+fn Model.figure_after(self, season: Int, grower: Int, wished: Int) -> Int {
+  can_move = not @is_stuck(season, grower) or @correctable(@latest(season, grower)) is not none
+  if can_move { wished } else { @figure(season, grower) }
+}
