@@ -7,6 +7,8 @@ The brief is silent on these. Each says what the app does for now.
 - **Can a steward's slip be put right?** Yes, but narrowly, so that it can't serve as a fourth weighing: once, within an hour, by the steward who made it, and not after the grower's next declaration or closing. Everyone still sees the first figure.
 - **Can closing be moved?** Only until the season's first declaration. After that, growers have gambled against the date, so not even a storm moves it.
 - **What if a declared tomato is lost or splits?** A steward enters 0 g. That spends the attempt, and frees the grower to declare their next.
+- **How alike may two names be?** The look-alikes that are caught are a list, in src/name_looks.stet. It lets through "rn" for "m", and a name that's wholly in another script with Latin shapes, such as Cherokee.
+- **What about look-alike names that an earlier release let in?** They stay until their owners change them, since refusing them would stop the server from starting. An organizer can tell them apart by address, under People.
 - **Does "everyone" include visitors?** No. It means everyone who is signed in, and anyone may join.
 
 ## Rules that must always hold
@@ -31,6 +33,7 @@ The brief is silent on these. Each says what the app does for now.
 11. Closing doesn't move once anyone has declared.
 12. Nobody is marked as stuck while they have a weighing to come, or as able to pass the leader when they have none.
 13. Nobody is marked Can't win while a gamble or a correction could still make them a winner. Until closing, everyone else is.
+14. No two people have the same name, since stewards go by names at the scale. Nor can anyone take one that differs from another's only in case, spacing or look-alike characters, such as a Cyrillic А for an A, or an I for an l.
 
 ## Other rules that a user would notice
 - A grower can enter at any time before closing, and is on the board from then on. An entry can't be taken back.
@@ -43,5 +46,6 @@ The brief is silent on these. Each says what the app does for now.
 - Each declaration is mailed to the stewards who could weigh it, unless it has been weighed before the mail goes.
 - The time until closing is rounded down, and comes from the server's clock.
 - A season closes within 366 days of being opened or edited, so that a mistyped year can't block the next one.
-- No two people have the same name, since stewards go by names at the scale.
+- A name is refused if it has an invisible character, or mixes alphabets such as Latin and Cyrillic. Accents count, so Jose and José are two names.
+- The board and past seasons show each person's current name.
 - A disabled account's attempts stay on the board, and still count.

@@ -6,6 +6,7 @@ import server/backend { Password, Session, User }
 import ../share/joining { anyone_may_join }
 import ./access
 import ./account_mail
+import ./name_looks
 import ./roles { Role }
 import ./state { database, State }
 
@@ -17,15 +18,27 @@ fn own_name(db: State, user: User) -> UserName {
   db.names.get(user.id) else panic("every account is given a name")
 }
 
-pub fn owner_of_name(db: State, name: Str) -> Text? {
-  db.names.find(it => it.spelling, unicode.name_key(name))?.0
+// Returns why this user can't have the name, or none if they can.
+pub fn name_refusal(db: State, user_id: Str, name: Str) -> Literal? {
+  if name_looks.refusal(name) is some(reason) { return reason }
+  if db.names.find(it => it.spelling, unicode.name_key(name)) is some((owner, _))
+      and owner != user_id {
+    return "Someone already has that name. Add an initial or a place."
+  }
+
+  look_alikes = db.names.all_with_key(it => it.letters, name_looks.letters_key(name)).keys()
+    + db.names.all_with_key(it => it.shape, name_looks.shape_key(name)).keys()
+  if look_alikes.any(owner => owner != user_id) {
+    return "That looks too much like someone else's name. Add an initial or a place."
+  }
+
+  none
 }
 
 pub fn set_name(edit db: State, user_id: Str, name: UserName) {
-  if owner_of_name(db, name) is some(owner) and owner != user_id {
+  if name_refusal(db, user_id, name) is some(reason) {
     // A sign-up can't fail with a CallError, and the page gets this as one.
-    taken = error.bad_request("Someone already has that name. Add an initial or a place.")
-    fail error.with_field(taken, "name")
+    fail error.with_field(error.bad_request("{reason}"), "name")
   }
 
   db.names.put(user_id, name)

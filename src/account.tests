@@ -1,4 +1,5 @@
 // Scenes get their users from `joined`, `signed_in` and `join_by_form`, and from people.tests.
+import tasks
 import test_tabs { BrowserTab, css, open_tab }
 import server/scenarios {
   Checkpoint, Reply, TestClient, anonymous, as_user, becomes_true, checkpoint, last_as_reply,
@@ -95,6 +96,54 @@ test "nobody can take a name that someone else has, however it's spelled" with s
     expect signed_in("admin").send(inviting) fails e and e.field == "name"
     expect bo.send(Server.account.me()).name == "bo"
   })
+}
+
+test "nobody can join, be invited or be renamed as a look-alike" with scenarios {
+  (name, reason): (UserName, Text) = each(
+    ("A\u{200B}nn", "That name has an invisible character in it. Try typing it by hand."),
+    ("\u{410}nn", "Write the name in just one alphabet."),
+    ("\u{FF21}nn", "That looks too much like someone else's name. Add an initial or a place."),
+    ("\u{412}\u{43E}", "That looks too much like someone else's name. Add an initial or a place."),
+  )
+  play(() => {
+    (_, _, cy) = (joined("Ann"), joined("Bo"), joined("Cy"))
+    expect rename_to(cy, name) fails e and e.field == "name" and e.message == reason
+    inviting = Server.people.invite(name, "di@example.com", :grower)
+    expect signed_in("admin").send(inviting) fails e and e.message == reason
+
+    if anyone_may_join {
+      since = checkpoint()
+      _ = post_join("ed", none)
+      joining = Server.account.join(name, "ed@example.com", "a-password", mailed_code("ed", since))
+      expect anonymous().send(joining) fails e and e.message == reason
+    }
+
+    expect signed_in("admin").send(Server.people.list()).map(it => it.name).sorted()
+      == ["Ann", "Bo", "Cy", "Organizer"]
+  })
+}
+
+test "of three people who take look-alike names at once, just one is heard" with scenarios {
+  play(() => {
+    wanted: List<UserName> = ["Bill", "BiII", "Bi11"]
+    calls = List.filled_by(3, i => {
+      joined("user{i}").new_call(Server.account.rename(Edit.of("user{i}", wanted[i])))
+    })
+
+    simulate(only: [], () => {
+      expect tasks.map_index(3, i => calls[i].send().status()).sorted() == [200, 400, 400]
+    })
+  })
+}
+
+test "look-alikes from an earlier release still block a name, and can be renamed" {
+  var db = State {}
+  db.names.put("first", "A\u{200B}nn")
+  db.names.put("second", "\u{410}nn")
+  expect set_name(edit db, each("first", "third"), "Ann") fails _
+  set_name(edit db, "second", "Ann B.")
+  set_name(edit db, "first", "Ann")
+  expect db.names.all().values() == ["Ann", "Ann B."]
 }
 
 test "someone whose name is taken can choose another, and join with the same code"

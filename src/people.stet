@@ -31,7 +31,7 @@ pub fn add_first_organizer() {
 // The settings give no name, so this stands in until they choose one.
 fn placeholder_name(db: State) -> UserName {
   var name = "Organizer", number = 1
-  while account.owner_of_name(db, name) is not none {
+  while account.name_refusal(db, "", name) is not none {
     number += 1
     name = "Organizer {number}"
   }

@@ -67,4 +67,6 @@ test "a second organizer from the settings doesn't clash with the first one's na
   expect placeholder_name(db) == "Organizer"
   db.names.put("first", "organizer")
   expect placeholder_name(db) == "Organizer 2"
+  db.names.put("second", "0rganizer 2")
+  expect placeholder_name(db) == "Organizer 3"
 }

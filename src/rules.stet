@@ -1,8 +1,20 @@
 // The tests that `State.rules` puts every change to. They spell out their own limits, and don't
 // call access.stet, so that a slip in a mutation's checks can't also loosen its rule.
 import server/saved_state { Tx }
+import ./name_looks
 import ./roles { Role }
 import ./state { State }
+
+// ## Names
+
+pub fn new_names_are_distinct(before: State, after: State) -> Bool {
+  after.names.all_changes(before.names, (_, _, new_name) => {
+    name = new_name else return true
+    name_looks.refusal(name) is none
+      and after.names.count_by(it => it.letters, name_looks.letters_key(name)) == 1
+      and after.names.count_by(it => it.shape, name_looks.shape_key(name)) == 1
+  })
+}
 
 // ## Seasons
 

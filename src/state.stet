@@ -6,6 +6,7 @@ import server/saved_state
 import server/store
 import ./attempt { Attempt, AttemptKey }
 import ./ledger
+import ./name_looks
 import ./roles { Role }
 import ./rules
 
@@ -14,10 +15,21 @@ pub type UserName = Text
   where not it.is_blank() and it.char_count() <= 40, "Enter a name of up to 40 characters."
 
 // Stewards go by names at the scale, so no two people can have the same one.
-pub data NameIndexes { spelling: store.Index<Text> }
+pub data NameIndexes {
+  spelling: store.Index<Text>,
+  letters: store.Index<Text>,
+  shape: store.Index<Text>,
+}
 
 pub NameIndexes is store.Indexes<Text, UserName> {
-  fn add_keys(edit self, _id: Text, name: UserName) { @spelling.add_unique(unicode.name_key(name)) }
+  fn add_keys(edit self, _id: Text, name: UserName) {
+    @spelling.add_unique(unicode.name_key(name))
+
+    // An earlier release let look-alikes in, and a server that has some wouldn't start if these
+    // were unique. So a rule keeps new ones out.
+    @letters.add(name_looks.letters_key(name))
+    @shape.add(name_looks.shape_key(name))
+  }
 }
 
 pub type SeasonName = Text
@@ -83,6 +95,11 @@ pub State is saved_state.Stored {
     tx.guard_rule(
       "only an organizer can set someone else's name",
       only_own_name or tx.role >= Role.organizer.rank(),
+    )
+
+    tx.guard_rule(
+      "a new name can be told from every other",
+      rules.new_names_are_distinct(before, after),
     )
 
     // The rest are also proved, for every mutation.

@@ -57,6 +57,18 @@ test "only an organizer can set someone else's name" {
   expect is_allowed("bo", :organizer, db => db.names.put("ann", "Ann"))
 }
 
+fn may_name_beside_bill(name: UserName) -> Bool {
+  is_allowed("ann", :organizer, db => {
+    db.names.put("bill", "Bill B.")
+    db.names.put("ann", name)
+  })
+}
+
+test "a new name can be told from every other" {
+  expect may_name_beside_bill("Billy")
+  expect not may_name_beside_bill(each("BiII B.", "bill  b.", "\u{202E}.B lliB", "\u{410}nn"))
+}
+
 // ## Seasons
 
 const autumn = Season { name: "Autumn", closes_at: closing + 240h }

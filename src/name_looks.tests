@@ -1,0 +1,63 @@
+fn look_alike(a: Str, b: Str) -> Bool {
+  letters_key(a) == letters_key(b) or shape_key(a) == shape_key(b)
+}
+
+test look_alike {
+  "Ann", "A\u{200B}nn"           => true
+  "Ann", "\u{410}nn"             => true
+  "Ann", "\u{430}NN"             => true
+  "Ann", "\u{FF21}\u{1D5C7}n"    => true
+  "Ann Lee", " ann \u{A0} lee"   => true
+  "Bo", "\u{412}\u{43E}"         => true
+  "Zoë", "\u{396}\u{3BF}\u{451}" => true
+  "O'Neil", "O\u{2019}Neil"      => true
+  "Bill", "BiI1"                 => true
+  "Ian", "lan"                   => true
+  "Olga", "0lga"                 => true
+  "Ann", "Anne"                  => false
+  "Ann Lee", "AnnLee"            => false
+  "Jose", "José"                 => false
+  "Ian", "Lan"                   => false
+  "Ali", "All"                   => false
+  "Анна", "Инна"                 => false
+}
+
+test "a name is refused if it hides a character" {
+  hidden =
+    each("A\u{200B}nn", "\u{202E}nnA", "Ann\u{2800}", "A\nnn", "\u{3164}", "\u{FEFF}", "\u{A0}")
+  expect refusal(hidden) == "That name has an invisible character in it. Try typing it by hand."
+}
+
+test "a name is refused if it mixes alphabets" {
+  mixed =
+    each("\u{410}nn", "A\u{578}\u{578}", "Ann \u{13AA}.", "\u{410}\u{1D5C7}\u{1D5C7}", "B\u{9E6}")
+  expect refusal(mixed) == "Write the name in just one alphabet."
+}
+
+test "ordinary names are allowed, in any script" {
+  name = each(
+    "Ann ",
+    "José O\u{2019}Neil-Smith 2",
+    "Nguyễn",
+    "Анна",
+    "Ελένη",
+    "山田 さくら T.",
+    "김민준",
+    "अनिल",
+    "Ann 🍅",
+    "\u{639}\u{644}\u{6CC}\u{200C}\u{631}\u{636}\u{627}",
+  )
+  expect refusal(name) is none
+}
+
+test "each look-alike has a twin, and survives being normalized" {
+  for (look_alikes, plain) in twins {
+    expect look_alikes.char_count() == plain.size and in_plain_letters(look_alikes) == plain
+    for letter in look_alikes.chars { expect Int(letter) > 127 }
+  }
+}
+
+test "an invisible character never makes a new name" (before: Text, after: Text) {
+  hidden = each("\u{200B}", "\u{200D}", "\u{AD}", "\u{2060}", "\u{FEFF}")
+  expect look_alike("{before}a{after}", "{before}{hidden}a{after}")
+}
