@@ -1,12 +1,13 @@
 import server/access_test { Customer }
-import server/scenarios { anonymous }
+import server/scenarios { Reply, TestClient, anonymous, checkpoint }
 import server/two_worlds
-import ./account { joined, signed_in }
+import ./account { joined, mailed_code, signed_in }
 import ./entries { declaring, enter_latest }
 import ./main { play }
 import ./people { invited }
 import ./seasons { play_a_season }
 import ./weighing { latest_attempt, weigh_in }
+import ./reset
 
 // This fails if a user can change what's another's, or use what's only for a higher role. It finds
 // each export by itself. The contest is there for everyone to read, so its queries are listed.
@@ -34,6 +35,44 @@ test "only organizers can tell what someone's email address is" with scenarios {
       () => organizer.post_call(Server.people.invite("Ann", "amy@example.com", :steward)),
     )
   })
+}
+
+// Someone who is only invited is on no board and in no list of stewards, so this has Ann take part.
+test "a steward's address stays hidden while they compete and weigh" with scenarios {
+  set_time_limit(5m)
+  two_worlds.run(play_a_season, worlds => {
+    (organizer, (bo, _), (sam, _)) = (signed_in("admin"), invited("bo"), invited("sam", :steward))
+    enter_latest(bo)
+    _ = worlds.secretly_either(
+      owner: organizer,
+      outsiders: [copy bo, copy sam, anonymous()],
+      () => ann_takes_part("ann", organizer, bo, sam),
+      () => ann_takes_part("amy", organizer, bo, sam),
+    )
+
+    // The test wouldn't hit on this refusal by itself, and it's the one that names a steward.
+    expect sam.send(Server.weighing.weigh(latest_attempt(bo), 1)) fails e and e.kind is :forbidden
+  })
+}
+
+fn ann_takes_part(
+  mailbox: Str,
+  organizer: TestClient,
+  rival: TestClient,
+  steward: TestClient,
+) -> Reply {
+  since = checkpoint()
+  invitation = organizer.post_call(Server.people.invite("Ann", "{mailbox}@example.com", :steward))
+  anonymous().send(Server.reset.set_password(mailed_code(mailbox, since), "a-password"))
+  ann = signed_in(mailbox)
+  enter_latest(ann)
+  weigh_in(ann, rival, [800])
+  weigh_in(steward, ann, [900])
+  ann.send(declaring(ann))
+
+  // The outsiders try the passwords that they've seen, and would otherwise sign in as her.
+  ann.send(Server.account.change_password("a-password", "only-ann-knows"))
+  invitation
 }
 
 const only_for_organizers = "/_calls/people/* /_calls/seasons/* except /_calls/seasons/list"
