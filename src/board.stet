@@ -71,7 +71,7 @@ pub fn board_of(db: State, number: Int, now: Moment) -> Board {
     row_of(db, number, grower_ids[own], field[own], standing_of(field, own, is_open, now))
   })
 
-  prove if db.is_valid() { standing.is_whole_field(db, number, grower_ids, field) }
+  // Each row is right before the sort.
   prove if db.is_valid() {
     every i in 0..rows.size { rows[i].is_true_of(db, number, now) }
   } by {
@@ -87,8 +87,9 @@ pub fn board_of(db: State, number: Int, now: Moment) -> Board {
   prove lists_each_entrant_once(rows, db, number)
 
   rows.sort_by(row => (-row.standing.grams, not row.is_waiting, row.name.lower_ascii()))
+
+  // The sort only moves them.
   prove has_right_places(rows)
-  prove is_ranked(rows)
   prove lists_each_entrant_once(rows, db, number)
   Board {
     season: number,

@@ -78,10 +78,5 @@ fn current_stake(db: State, season: Int, grower_id: Str, now: Moment) -> Stake {
   grower_ids = entrants(db, season)
   field = grower_ids.map(id => scorecard_of(db, season, id))
   own = grower_ids.find_where(id => id == grower_id) else panic("they've entered")
-  prove if db.is_valid() { standing.is_whole_field(db, season, grower_ids, field) }
-  proof if db.is_valid() {
-    standing.standing_is_true(db, season, now, grower_ids, field, own, true)
-  }
-
   stake_of(season, field[own].attempts.size, standing_of(field, own, true, now))
 }

@@ -54,7 +54,6 @@ pub fn standing_of(field: [Scorecard], own: Size, is_open: Bool, now: Moment) ->
   grams = field[own].figure()
   best_rival = heaviest_rival(field, own)
   is_stuck = is_stuck_with(field[own], is_open)
-  is_beaten = field.any(card => card.figure() > grams and is_final(card, is_open, now))
   Standing {
     grams,
     place: ranking.place_among(field.map(card => card.figure()), grams),
@@ -63,7 +62,8 @@ pub fn standing_of(field: [Scorecard], own: Size, is_open: Bool, now: Moment) ->
     is_stuck,
     could_pass: not is_stuck and best_rival > 0 and best_rival >= grams,
     is_correctable: is_open and field[own].is_correctable(now),
-    is_out: is_final(field[own], is_open, now) and (grams == 0 or is_beaten),
+    is_out: is_final(field[own], is_open, now)
+      and (grams == 0 or field.any(card => card.figure() > grams and is_final(card, is_open, now))),
   }
 }
 
