@@ -18,25 +18,43 @@ No call to the server can break these, and each is checked again as a change is 
 - A weighing stays on record. Only its steward can correct it: once, within an hour, and before the grower's next declaration.
 - Nothing in a season changes from closing on, and closing doesn't move once anyone has declared.
 - Only an organizer opens or edits a season, and a new one opens only after the last has closed.
+- Each attempt belongs to an entrant, and theirs are numbered from 1 with no gap. A start checks this of the saved rows too.
 
-These are proved of the functions that decide them:
-- A steward's weight for someone else's waiting attempt is always accepted before closing, and is saved as given.
-- A declaration that succeeds adds just the attempt that the grower was shown, unweighed.
-- A grower's figure is their latest attempt's weight, or zero if that's unweighed.
-- Given each grower's attempts, the places and the marks Leader, Stuck and Could pass are right, and nobody who could win is marked Can't win.
+These are proved of each call that a grower or a steward makes (src/entries.stet and src/weighing.stet):
+- Entering is accepted just when the season is open.
+- A declaration is accepted just when the grower may declare, and their screen had the right attempt, figure and best rival.
+- A weight is accepted just when a steward enters it for someone else's waiting attempt, before closing.
+- A correction is accepted just when it's the first, changes the figure, and comes from the steward who weighed, while they still have the role, within the hour, and before closing or the next declaration.
+- A declaration, a weight or a correction is saved as given. The rest of that attempt, and every other attempt, entry, season and name, is left alone.
 
-The proofs trust Stet's store, its accounts and the server's clock.
+These are proved of what the server sends, against the saved rows as src/ledger.stet reads them:
+- A season's board has each entrant once, heaviest first, with their name and their own attempts in that season.
+- A row's figure is the weight of that grower's latest attempt, after any correction, or zero if it's unweighed.
+- Its place, attempts left, best rival, offer to declare, and the marks Leader, Stuck and Could pass are right.
+- It's marked Can't win just when its figure is final, and is zero or lighter than another that's final. No call can change a final figure, so someone who has been marked never leads afterward.
+- The list of seasons has every season, and names all of its leaders or winners and nobody else, with their weight.
+- One gram more than the best rival is the least that would lead alone, unless that's over 20,000 g.
+
+The proofs trust Stet's store and its accounts, and that the server's clock doesn't go back. They stop at the server's reply, and say nothing of a call that panics or is lost, or that meets a full disk.
+
+## What's checked as each change is saved
+These aren't proved, but a change that breaks one isn't saved:
+- No two people have the same name, and a new name doesn't look like another, hide a character or mix alphabets. Which names look alike is only tested, and NOTES.md says what gets through.
+- Only an organizer sets someone else's name.
 
 ## What's only tested
-- Gathering a season's growers into the board, its order, the countdown, and all that the page shows.
-- That a fair declaration or correction is accepted, and that a declaration from an outdated screen isn't.
+src/drawn_seasons.tests plays drawn seasons on the real server, with five people, changes of role, closings and restarts, and compares each step with a plain model. It and the other tests cover:
+- That everyone who isn't marked Can't win really could win.
+- All that the page shows, including the "what if" and the sentence about a grower's prospects.
+- That the first screen has the newest season, the order of equal figures, the countdown, and a season's count of growers.
+- What the stewards' screen lists, and that a fair request to open or edit a season is accepted.
 - Races, lost replies, crashes and restarts.
-- Accounts, unique names, the stewards' mail, and that only organizers see email addresses.
+- Accounts, roles, the stewards' mail, and that only organizers see email addresses.
 
 The app can't tell whether a tomato was still on the vine when it was declared, or whether two accounts are one person. So everyone can see who weighed each attempt.
 
 ## Finding your way
-- src/ is the server. Start at state.stet and rules.stet, then access.stet for who may do what, and scorecard.stet and standing.stet for the scoring. No table is private, since everyone who is signed in may see the whole contest.
+- src/ is the server. Start at state.stet and rules.stet, then access.stet for who may do what, and scorecard.stet and standing.stet for the scoring. ledger.stet states the scoring a second time, for the claims. No table is private, since everyone who is signed in may see the whole contest.
 - site/src/ is the page, which starts in app.stet. share/ has what both sides use.
 - The page uses Stet's look, data table, dialogs, menus, toasts, icons, avatar and relative times. It leaves out tabs, since each screen has an address, tooltips, since marks have to be readable on a phone, and the combobox, since its only list has three roles.
 
