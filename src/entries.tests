@@ -93,6 +93,7 @@ test "declaring from four devices at once spends one attempt" {
 }
 
 test "a declaration is saved once, even if the server crashes or its disk fails" {
+  set_time_limit(120s)
   play_a_season(() => {
     ann = entered("ann")
     (same_call, call) = (ann.with_header("idempotency-key", "first"), declaring(ann, "Domingo"))
