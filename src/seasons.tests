@@ -3,7 +3,7 @@ import time
 import server/scenarios { TestClient, becomes_true, checkpoint, wait }
 import ./account { joined, sign_in_by_form, signed_in }
 import ./board { mid_season }
-import ./entries { declaring, entered, latest_board }
+import ./entries { declaring, entered, latest_board, own_row }
 import ./main { play }
 import ./weighing { steward }
 
@@ -64,6 +64,18 @@ test "closing can move until the first declaration, and the name until closing" 
   })
 }
 
+test "a declaration is refused if closing has moved since the grower's screen showed it"
+    with scenarios {
+  play_a_season(() => {
+    ann = entered("ann")
+    with_ten_days_to_go = declaring(ann)
+    change_to(signed_in("admin"), closing_in(each(1m, 300h)))
+    expect ann.send(with_ten_days_to_go) fails e and e.code == "changed_elsewhere"
+    expect not ann.send(Server.seasons.list())[0].is_closing_fixed
+    ann.send(declaring(ann))
+  })
+}
+
 // ## Through the page
 
 test "a steward sees the seasons, but can't open or edit one" with scenarios, test_tabs {
@@ -110,6 +122,22 @@ test "a declaration locks closing in a form that's already open" with scenarios,
     wait(1s)
     tab.click("Save")
     expect tab.texts(css("li hgroup > *")) == ["High summer", "Closes Mar 20, 2027 · 1 grower"]
+  })
+}
+
+test "a grower is stopped once if closing moves while they're confirming"
+    with scenarios, test_tabs {
+  play_a_season(() => {
+    ann = entered("Ann")
+    tab = ann.open_tab("/")
+    tab.click("Declare attempt 1 of 3")
+    change_to(signed_in("admin"), closing_in(5m))
+    expect becomes_true(5s, () => tab.has_text(css("dialog"), "before Mar 1, 2027, 9:05 AM."))
+    wait(1s)
+    tab.click("Declare")
+    expect tab.has_text(css("dialog"), "changed") and not own_row(ann).is_waiting
+    tab.click("Declare")
+    expect own_row(ann).is_waiting
   })
 }
 
