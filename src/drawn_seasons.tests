@@ -1,7 +1,7 @@
 // Plays drawn seasons on the real server and on model.tests, and compares them after every step.
 import calls { Edit, Seen }
 import random
-import server/scenarios { TestClient, kill, move_clock, start }
+import server/scenarios { TestClient, checkpoint, kill, move_clock, start }
 import ./account { signed_in }
 import ./board { Row }
 import ./entries { Stake }
@@ -9,7 +9,7 @@ import ./main { play }
 import ./model { Action, Model, Person, Screen, Which }
 import ./people { invited }
 import ./roles { Role }
-import ./seasons { Details, closing_in }
+import ./seasons { Details }
 import ./weighing { AttemptId }
 
 with scenarios
@@ -33,6 +33,7 @@ test "drawn seasons reach every kind of action, refusal and mark" {
     "unweighed at closing",
     "joint leaders",
     "a later season",
+    "only closing has moved",
   ]
   wanted = actions.flat_map(name => ["{name} accepted", "{name} refused"]) + sights
   var reached = Set<Text>()
@@ -49,6 +50,7 @@ data Game {
   model: Model,
   clients: List<TestClient>,
   ids: List<Text>,
+  began_at: Moment,
   old_screens: List<Screen>,          // What each person saw when they last declared.
   ever_out: Set<(Int, Int)> = Set(),  // by season and grower
   reached: Set<Text> = Set(),
@@ -66,6 +68,7 @@ fn play_drawn(seed: u32) -> Set<Text> {
       1..=9 => game.pass(pick(edit rng, [1, 1, 29, 30, 59, 60]))
       else => {
         (by, action) = game.draw(edit rng)
+        if action is :declare(_) and rng.below(2) == 0 { game.overtake(edit rng) }
         game.act(by, action)
       }
     }
@@ -93,7 +96,8 @@ fn new_game() -> Game {
 
   model = Model { people }
   ids = clients.map(client => client.send(Server.account.me()).id)
-  Game { old_screens: List.filled(ids.size, model.screen(1, 0)), model, clients, ids }
+  old_screens = List.filled(ids.size, model.screen(1, 0))
+  Game { model, clients, ids, began_at: Moment.from_ms(checkpoint().at), old_screens }
 }
 
 fn Game.signed_in_people(self) -> List<Int> {
@@ -106,6 +110,12 @@ fn Game.everyone(self) -> List<Int> { List.filled_by(@ids.size, person => person
 fn Game.pass(edit self, minutes: Int) {
   move_clock(minutes * 1m)
   @model.now += minutes
+}
+
+fn Game.moment_of(self, minute: Int) -> Moment { @began_at + minute * 1m }
+
+fn Game.closing_in(self, minutes: Int) -> Details {
+  Details { name: "Summer", closes_at: @moment_of(@model.now + minutes) }
 }
 
 // ## Drawing
@@ -125,6 +135,15 @@ fn Game.draw(self, edit rng: random.Rng) -> (Int, Action) {
 
   kind = rng.below(40)
   @draw_blindly(edit rng, kind)
+}
+
+// Changes the contest, if it can, while a grower is confirming a declaration.
+fn Game.overtake(edit self, edit rng: random.Rng) {
+  for _ in 0..100 {
+    kind = pick(edit rng, [3, 9, 19, 29])  // move_closing, declare, weigh or correct
+    (by, action) = @draw_blindly(edit rng, kind)
+    if @model.allows(by, action) { return @act(by, action) }
+  }
 }
 
 fn Game.draw_blindly(self, edit rng: random.Rng, kind: Int) -> (Int, Action) {
@@ -159,6 +178,13 @@ fn Game.act(edit self, by: Int, action: Action) {
   // A 500 would mean that only a rule in state.stet had stopped it.
   expect if is_allowed { status == 200 } else { status is 400 | 401 | 403 | 404 }
   @reached.add("{action.name} {if is_allowed { "accepted" } else { "refused" }}")
+  if action is :declare(screen) and @model.may_declare(screen.season, by) {
+    current = @model.screen(screen.season, by)
+    if screen != current and current == Screen { ..screen, closes_at: current.closes_at } {
+      @reached.add("only closing has moved")
+    }
+  }
+
   if not is_allowed { return }
 
   @model.apply(by, action)
@@ -171,11 +197,11 @@ fn Game.act(edit self, by: Int, action: Action) {
 fn Game.send(self, by: Int, action: Action) -> Int {
   client = @clients[by]
   reply = match action {
-    :open(minutes) => client.post_call(Server.seasons.open(closing_in(minutes * 1m)))
+    :open(minutes) => client.post_call(Server.seasons.open(@closing_in(minutes)))
     :move_closing(season, minutes) => {
       listed = @clients[@signed_in_people()[0]].send(Server.seasons.list())
-      shown = listed.first_where(it => it.number == season)?.details else closing_in(1h)
-      client.post_call(Server.seasons.update(season, Edit.of(shown, closing_in(minutes * 1m))))
+      shown = listed.first_where(it => it.number == season)?.details else @closing_in(60)
+      client.post_call(Server.seasons.update(season, Edit.of(shown, @closing_in(minutes))))
     }
     :enter(season) => client.post_call(Server.entries.enter(season))
     :declare(screen) => client.post_call(Server.entries.declare(Seen.of(stake_on(screen)), ""))
@@ -221,6 +247,7 @@ fn Game.compare(edit self, viewer: Int) {
       == (saved.entrants.size, not saved.tries.is_empty())
 
     shown = client.send(Server.board.of_season(season))
+    expect shown.closes_at == @moment_of(saved.closes_at)
     expect shown.minutes_left
       == if listing.is_open { some(saved.closes_at - @model.now - 1) } else { none }
     expect shown.rows.map(row => row.grower_id) == @in_board_order(season).map(it => @ids[it])

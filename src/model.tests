@@ -9,7 +9,9 @@ pub data Season { closes_at: Int, entrants: List<Int> = [], tries: List<Try> = [
 pub data Model { people: List<Person>, seasons: List<Season> = [], now: Int = 0 }
 
 pub data Which { season: Int, grower: Int, number: Int }
-pub data Screen { season: Int, next_number: Int, grams: Int, best_rival: Int }
+
+// All that a grower is shown as they confirm a declaration.
+pub data Screen { season: Int, closes_at: Int, next_number: Int, grams: Int, best_rival: Int }
 
 pub type Action =
   | open(minutes: Int)
@@ -28,8 +30,9 @@ pub fn Model.allows(self, by: Int, action: Action) -> Bool {
   (is_steward, is_organizer) = (@people[by].role != :grower, @people[by].role == :organizer)
   match action {
     :open(_) => is_organizer and @seasons.all(season => season.closes_at <= @now)
-    :move_closing(season, _) =>
-      is_organizer and @is_open(season) and @season(season).tries.is_empty()
+    :move_closing(season, minutes) => is_organizer
+      and @is_open(season)
+      and (@season(season).tries.is_empty() or @season(season).closes_at == @now + minutes)
     :enter(season) => @is_open(season)
     :declare(screen) => @may_declare(screen.season, by) and screen == @screen(screen.season, by)
     :weigh(which, _) => is_steward and by != which.grower and @awaits_weight(which)
@@ -117,6 +120,7 @@ pub fn Model.rivals(self, season: Int, grower: Int) -> List<Int> {
 pub fn Model.screen(self, season: Int, grower: Int) -> Screen {
   Screen {
     season,
+    closes_at: @season(season).closes_at,
     next_number: @weights(season, grower).size + 1,
     grams: @figure(season, grower),
     best_rival: @rivals(season, grower).map(rival => @figure(season, rival)).max() else 0,
