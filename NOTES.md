@@ -42,7 +42,7 @@ The brief is silent on these. Each says what the app does for now.
 - "Stuck" means that all three attempts have been weighed. A stuck grower can still win, if those ahead gamble and come in lighter.
 - "Can't win" means that the grower's figure is final, and is zero or lighter than another that's final. A third weight becomes final when it's corrected, or an hour after it was entered.
 - "Could pass" means that a rival leads, alone or jointly, and the grower has an attempt left or one waiting to be weighed.
-- A declaration is refused if the grower's own figure or their best rival's has changed since their screen showed it. They can look and press again.
+- A declaration is refused if the time of closing, the grower's own figure or their best rival's has changed since their screen showed it. They can look and press again.
 - Each declaration is mailed to the stewards who could weigh it, unless it has been weighed before the mail goes.
 - The time until closing is rounded down, and comes from the server's clock.
 - A season closes within 366 days of being opened or edited, so that a mistyped year can't block the next one.

@@ -22,7 +22,7 @@ No call to the server can break these, and each is checked again as a change is 
 
 These are proved of each call that a grower or a steward makes (src/entries.stet and src/weighing.stet):
 - Entering is accepted just when the season is open.
-- A declaration is accepted just when the grower may declare, and their screen had the right attempt, figure and best rival.
+- A declaration is accepted just when the grower may declare, and their screen had the right time of closing, attempt, figure and best rival.
 - A weight is accepted just when a steward enters it for someone else's waiting attempt, before closing.
 - A correction is accepted just when it's the first, changes the figure, and comes from the steward who weighed, while they still have the role, within the hour, and before closing or the next declaration.
 - A declaration, a weight or a correction is saved as given. The rest of that attempt, and every other attempt, entry, season and name, is left alone.

@@ -68,7 +68,8 @@ pub fn board_of(db: State, number: Int, now: Moment) -> Board {
   grower_ids = entrants(db, number)
   field = grower_ids.map(id => scorecard_of(db, number, id))
   var rows = List.filled_by(field.size, own => {
-    row_of(db, number, grower_ids[own], field[own], standing_of(field, own, is_open, now))
+    current = standing_of(field, own, is_open, now)
+    row_of(db, number, season.closes_at, grower_ids[own], field[own], current)
   })
 
   // Each row is right before the sort.
@@ -100,7 +101,14 @@ pub fn board_of(db: State, number: Int, now: Moment) -> Board {
   }
 }
 
-fn row_of(db: State, season: Int, grower_id: Str, card: Scorecard, current: Standing) -> Row {
+fn row_of(
+  db: State,
+  season: Int,
+  closes_at: Moment,
+  grower_id: Str,
+  card: Scorecard,
+  current: Standing,
+) -> Row {
   may_declare = not current.is_stuck and access.declaration_refusal(card) is none
   Row {
     grower_id,
@@ -109,7 +117,11 @@ fn row_of(db: State, season: Int, grower_id: Str, card: Scorecard, current: Stan
     attempts: List.filled_by(card.attempts.size, i => shown_attempt(db, i + 1, card.attempts[i])),
     attempts_left: card.attempts_left(),
     is_waiting: card.is_waiting(),
-    stake: if may_declare { entries.stake_of(season, card.attempts.size, current) } else { none },
+    stake: if may_declare {
+      entries.stake_of(season, closes_at, card.attempts.size, current)
+    } else {
+      none
+    },
   }
 }
 

@@ -204,7 +204,7 @@ fn Game.send(self, by: Int, action: Action) -> Int {
       client.post_call(Server.seasons.update(season, Edit.of(shown, @closing_in(minutes))))
     }
     :enter(season) => client.post_call(Server.entries.enter(season))
-    :declare(screen) => client.post_call(Server.entries.declare(Seen.of(stake_on(screen)), ""))
+    :declare(screen) => client.post_call(Server.entries.declare(Seen.of(@stake_on(screen)), ""))
     :weigh(which, grams) => client.post_call(Server.weighing.weigh(@id_of(which), grams))
     :correct(which, grams) => client.post_call(Server.weighing.correct(@id_of(which), grams))
     :set_role(person, role) => client.post_call(Server.people.set_role(@ids[person], role))
@@ -215,9 +215,10 @@ fn Game.send(self, by: Int, action: Action) -> Int {
   reply.status()
 }
 
-fn stake_on(screen: Screen) -> Stake {
+fn Game.stake_on(self, screen: Screen) -> Stake {
   Stake {
     season: screen.season,
+    closes_at: @moment_of(screen.closes_at),
     attempt_number: screen.next_number,
     grams: screen.grams,
     best_rival: screen.best_rival,
@@ -284,7 +285,7 @@ fn Game.compare_row(edit self, season: Int, grower: Int, row: Row) {
       )
     )
   expect (row.attempts_left, row.is_waiting) == (3 - weights.size, weights.has(none))
-  expect row.stake == if model.may_declare(season, grower) { some(stake_on(screen)) } else { none }
+  expect row.stake == if model.may_declare(season, grower) { some(@stake_on(screen)) } else { none }
   expect standing.grams == screen.grams and standing.best_rival == screen.best_rival
   expect standing.place == model.place(season, grower)
   expect standing.is_leading == (model.place(season, grower) == 1)

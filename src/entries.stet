@@ -12,18 +12,21 @@ import ./steward_mail
 pub type Variety = attempt.Variety
 
 // What a grower's decision to declare depends on. The page sends back the one that it showed, so a
-// screen that's out of date can't spend a further attempt, or give up a weight that now leads.
-pub data Stake { season: Int, attempt_number: Int, grams: Int, best_rival: Int }
+// screen that's out of date can't spend a further attempt, give up a weight that now leads, or
+// promise more time to reach a steward than there is.
+pub data Stake { season: Int, closes_at: Moment, attempt_number: Int, grams: Int, best_rival: Int }
 
 pub spec fn Stake.is_true_of(self, db: State, grower_id: Text) -> Bool {
-  @attempt_number == ledger.attempts_used(db, @season, grower_id) + 1
+  db.seasons.row(@season)?.closes_at == @closes_at
+    and @attempt_number == ledger.attempts_used(db, @season, grower_id) + 1
     and @grams == ledger.figure(db, @season, grower_id)
     and ledger.is_best_rival(db, @season, grower_id, @best_rival)
 }
 
-pub fn stake_of(season: Int, attempts_used: Int, current: Standing) -> Stake {
+pub fn stake_of(season: Int, closes_at: Moment, attempts_used: Int, current: Standing) -> Stake {
   Stake {
     season,
+    closes_at,
     attempt_number: attempts_used + 1,
     grams: current.grams,
     best_rival: current.best_rival,
@@ -78,5 +81,6 @@ fn current_stake(db: State, season: Int, grower_id: Str, now: Moment) -> Stake {
   grower_ids = entrants(db, season)
   field = grower_ids.map(id => scorecard_of(db, season, id))
   own = grower_ids.find_where(id => id == grower_id) else panic("they've entered")
-  stake_of(season, field[own].attempts.size, standing_of(field, own, true, now))
+  closes_at = db.seasons.get(season)?.closes_at else panic("the season is open")
+  stake_of(season, closes_at, field[own].attempts.size, standing_of(field, own, true, now))
 }

@@ -31,8 +31,8 @@ pub fn own_row(grower: TestClient) -> Row {
 
 // Makes the call that their page would, with the stake as it is now, whether or not it's offered.
 pub fn declaring(grower: TestClient, variety: Variety = "") -> ExportCall<()> {
-  row = own_row(grower)
-  stake = stake_of(latest_board(grower).season, row.attempts.size, row.standing)
+  (shown, row) = (latest_board(grower), own_row(grower))
+  stake = stake_of(shown.season, shown.closes_at, row.attempts.size, row.standing)
   Server.entries.declare(Seen.of(stake), variety)
 }
 
@@ -47,7 +47,8 @@ test "a grower is on the board once, with three attempts, however often they ent
 test "a grower can't declare before entering, or while their last attempt is waiting" {
   play_a_season(() => {
     ann = joined("ann")
-    first = Seen.of(Stake { season: 1, attempt_number: 1, grams: 0, best_rival: 0 })
+    closes_at = latest_board(ann).closes_at
+    first = Seen.of(Stake { season: 1, closes_at, attempt_number: 1, grams: 0, best_rival: 0 })
     expect ann.send(Server.entries.declare(first, "")) fails e
       and e.message == "Enter the season before you declare an attempt."
     enter_latest(ann)

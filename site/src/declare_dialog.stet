@@ -7,7 +7,7 @@ import ../../src/entries { Stake }
 import ./layout { Field }
 import ../../src/stewards
 
-pub view DeclareDialog(stake: Stake, closes_at: Moment, on.close) {
+pub view DeclareDialog(stake: Stake, on.close) {
   live decision = calls.deciding_on(stake)
 
   <dialog.AlertDialog aria-label="Declare an attempt" on.close={on.close()}>
@@ -28,7 +28,7 @@ pub view DeclareDialog(stake: Stake, closes_at: Moment, on.close) {
       }
       <p>
         <strong>"A declaration can't be withdrawn. "</strong>
-        "The new weight counts even if it's lighter, and it's zero unless a steward enters it before {locale.date_time(closes_at)}."
+        "The new weight counts even if it's lighter, and it's zero unless a steward enters it before {locale.date_time(stake.closes_at)}."
       </p>
       <Stewards/>
       <Field label="Variety (optional)" name="variety" autocomplete="off"/>

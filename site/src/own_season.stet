@@ -48,7 +48,7 @@ view OwnCard(board: Board, row: Row, rivals: List<Row>) {
         "Declare attempt {stake.attempt_number} of {max_attempts}"
       </button>
       if @confirming == stake.attempt_number {
-        <DeclareDialog stake={stake} closes_at={board.closes_at} on.close={@confirming = none}/>
+        <DeclareDialog stake={stake} on.close={@confirming = none}/>
       }
     }
   </div>
