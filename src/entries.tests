@@ -252,6 +252,20 @@ test "a grower isn't told to beat the most that a steward can enter" with test_t
   })
 }
 
+test "nobody is marked as able to pass the most that a steward can enter" with test_tabs {
+  play_a_season(() => {
+    (sam, ann, bo) = (steward("Sam"), entered("Ann"), entered("Bo"))
+    weigh_in(sam, bo, [19_999])
+    expect own_row(ann).standing.could_pass
+    weigh_in(sam, bo, [20_000])
+    expect not own_row(ann).standing.could_pass
+    lead = "You lead by 20,000 g, and nobody who has entered so far can pass you"
+    expect told_to("Bo") == "{lead} unless a steward corrects a weight."
+    wait(1h)
+    expect told_to("Bo") == "{lead}."
+  })
+}
+
 test "a grower who gains the lead while they're confirming is stopped once" with test_tabs {
   play_a_season(() => {
     (sam, ann, bo) = (steward("Sam"), entered("Ann"), entered("Bo"))
