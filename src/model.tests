@@ -138,7 +138,9 @@ pub fn Model.is_stuck(self, season: Int, grower: Int) -> Bool {
 }
 
 pub fn Model.could_pass(self, season: Int, grower: Int) -> Bool {
-  not @is_stuck(season, grower) and @rivals(season, grower).any(rival => @place(season, rival) == 1)
+  not @is_stuck(season, grower)
+    and @rivals(season, grower)
+      .any(rival => @place(season, rival) == 1 and @figure(season, rival) < 20_000)
 }
 
 // Plays out the grower's luckiest future, in which each figure that can move does so in their

@@ -31,6 +31,13 @@ pub fn standing_of(field: [Scorecard], own: Size, is_open: Bool, now: Moment) ->
     == (can_weigh_again
       and any i in 0..field.size { i != own and field[i].figure() >= max(mine, 1) })
 
+  // Nobody is invited to gamble when no weight would pass their rivals.
+  claim if result.could_pass {
+    any wished: Grams {
+      every i in 0..field.size { i == own or field[i].figure() < wished }
+    }
+  }
+
   claim result.is_correctable == (is_open and field[own].is_correctable(now))
 
   // A grower is out just when their figure can't change, and is either zero or lighter than another
