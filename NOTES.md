@@ -31,7 +31,7 @@ The brief is silent on these. Each says what the app does for now.
 9. From the moment of closing, nothing about a season changes.
 10. Only an organizer opens or edits a season, and only one is open at a time.
 11. Closing doesn't move once anyone has declared.
-12. Nobody is marked as stuck while they have a weighing to come, or as able to pass the leader when they have none.
+12. Nobody is marked as stuck while they have a weighing to come, or as able to pass the leader when they have none or no weight would do it.
 13. Nobody is marked Can't win while a gamble or a correction could still make them a winner. Until closing, everyone else is.
 14. No two people have the same name, since stewards go by names at the scale. Nor can anyone take one that differs from another's only in case, spacing or look-alike characters, such as a Cyrillic А for an A, or an I for an l.
 
@@ -41,7 +41,7 @@ The brief is silent on these. Each says what the app does for now.
 - A grower whose figure is zero has no place, and can't lead or win.
 - "Stuck" means that all three attempts have been weighed. A stuck grower can still win, if those ahead gamble and come in lighter.
 - "Can't win" means that the grower's figure is final, and is zero or lighter than another that's final. A third weight becomes final when it's corrected, or an hour after it was entered.
-- "Could pass" means that a rival leads, alone or jointly, and the grower has an attempt left or one waiting to be weighed.
+- "Could pass" means that a rival leads, alone or jointly, with less than 20,000 g, and the grower has an attempt left or one waiting to be weighed.
 - A declaration is refused if the time of closing, the grower's own figure or their best rival's has changed since their screen showed it. They can look and press again.
 - Each declaration is mailed to the stewards who could weigh it, unless it has been weighed before the mail goes.
 - The time until closing is rounded down, and comes from the server's clock.

@@ -84,7 +84,11 @@ pub spec fn is_best_rival(db: State, season: Int, grower_id: Text, grams: Int) -
 }
 
 pub spec fn could_pass(db: State, season: Int, grower_id: Text, now: Moment) -> Bool {
-  not is_stuck(db, season, grower_id, now) and any rival: Text {
+  has_room = every rival: Text {
+    if has_entered(db, season, rival) and rival != grower_id { figure(db, season, rival) < 20_000 }
+  }
+
+  has_room and not is_stuck(db, season, grower_id, now) and any rival: Text {
     has_entered(db, season, rival)
       and rival != grower_id
       and figure(db, season, rival) >= max(figure(db, season, grower_id), 1)

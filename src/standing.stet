@@ -1,5 +1,5 @@
 // Where a grower stands against the rest of the field, and what can still happen to them.
-import ../share/contest { Grams }
+import ../share/contest { Grams, max_grams }
 import ../share/ranking
 import ./ledger
 import ./scorecard { Scorecard }
@@ -29,6 +29,7 @@ pub fn standing_of(field: [Scorecard], own: Size, is_open: Bool, now: Moment) ->
   claim result.is_stuck == not can_weigh_again
   claim result.could_pass
     == (can_weigh_again
+      and result.best_rival < 20_000
       and any i in 0..field.size { i != own and field[i].figure() >= max(mine, 1) })
 
   // Nobody is invited to gamble when no weight would pass their rivals.
@@ -67,7 +68,7 @@ pub fn standing_of(field: [Scorecard], own: Size, is_open: Bool, now: Moment) ->
     best_rival,
     is_leading: grams > 0 and grams >= best_rival,
     is_stuck,
-    could_pass: not is_stuck and best_rival > 0 and best_rival >= grams,
+    could_pass: not is_stuck and 0 < best_rival < max_grams and best_rival >= grams,
     is_correctable: is_open and field[own].is_correctable(now),
     is_out: is_final(field[own], is_open, now)
       and (grams == 0 or field.any(card => card.figure() > grams and is_final(card, is_open, now))),

@@ -39,7 +39,8 @@ fn lead_text(standing: Standing, rivals: [Row]) -> Text {
   }
 
   safe = "{lead}, and nobody who has entered so far can pass you"
-  could_fall = standing.is_correctable and standing.best_rival > 0
+  could_fall = standing.is_correctable
+    and rivals.any(rival => rival.standing.grams > 0 or not rival.standing.is_stuck)
   could_be_overturned = could_fall or rivals.any(rival => rival.standing.is_correctable)
   if could_be_overturned { "{safe} unless a steward corrects a weight." } else { "{safe}." }
 }
