@@ -123,6 +123,15 @@ test "nobody can join, be invited or be renamed as a look-alike" with scenarios 
   })
 }
 
+test "a look-alike isn't let in by changing the case of a letter too" with scenarios {
+  (taken, wanted): (UserName, UserName) =
+    each(("Bill Lee", "BiII lee"), ("Olga Scott", "0lga ScOtt"), ("Вера К", "вера  К"))
+  play(() => {
+    rename_to(joined("ann"), taken)
+    expect rename_to(joined("bo"), wanted) fails e and e.field == "name"
+  })
+}
+
 test "of three people who take look-alike names at once, just one is heard" with scenarios {
   play(() => {
     wanted: List<UserName> = ["Bill", "BiII", "Bi11"]
