@@ -1,4 +1,5 @@
 // Scenes get their users from `joined`, `signed_in` and `join_by_form`, and from people.tests.
+import random
 import tasks
 import test_tabs { BrowserTab, css, open_tab }
 import server/scenarios {
@@ -130,6 +131,39 @@ test "a look-alike isn't let in by changing the case of a letter too" with scena
     rename_to(joined("ann"), taken)
     expect rename_to(joined("bo"), wanted) fails e and e.field == "name"
   })
+}
+
+// Each letter of a name, followed by what could stand in for it.
+const latin_disguises: List<List<Text>> = [
+  ["l", "L", "I", "1", "|"],
+  ["I", "i", "l", "1"],
+  ["O", "o", "0"],
+  ["a", "A", "\u{251}", "\u{FF41}"],
+  ["é", "É", "e\u{301}"],
+  ["B B", "b  B", "B b"],
+]
+
+const cyrillic_disguises: List<List<Text>> = [
+  ["В", "в"],
+  ["т", "Т"],
+  ["О", "о", "0"],
+  ["й", "Й", "и\u{306}"],
+  ["К К", "к  К", "К к"],
+]
+
+test "no mix of disguises makes a new name" (seed: u32) {
+  disguises = each(latin_disguises, cyrillic_disguises)
+  var rng = random.new(seed), taken = "", wanted = ""
+  for _ in 0..=rng.below(8) {
+    choices = disguises[rng.below(disguises.size)]
+    taken.add(choices[0])
+    wanted.add(choices[rng.below(choices.size)])
+  }
+
+  var db = State {}
+  db.names.put("first", UserName.of(taken) else panic("it's short"))
+  expect name_refusal(db, "second", wanted) is not none
+  expect name_refusal(db, "second", "{wanted} 2") is none
 }
 
 test "of three people who take look-alike names at once, just one is heard" with scenarios {
