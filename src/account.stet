@@ -26,9 +26,7 @@ pub fn name_refusal(db: State, user_id: Str, name: Str) -> Literal? {
     return "Someone already has that name. Add an initial or a place."
   }
 
-  look_alikes = db.names.all_with_key(it => it.letters, name_looks.letters_key(name)).keys()
-    + db.names.all_with_key(it => it.shape, name_looks.shape_key(name)).keys()
-  if look_alikes.any(owner => owner != user_id) {
+  if db.has_look_alike(user_id, name) {
     return "That looks too much like someone else's name. Add an initial or a place."
   }
 

@@ -26,25 +26,60 @@ fn mixes_alphabets(name: Str) -> Bool {
   alphabets.size > 1
 }
 
-// Two names look alike if either of their keys is the same. One key can't do both jobs, since a
-// capital I would then make i and l the same letter, and Ali would block All.
-
-// This ignores case, spacing, invisible characters and which alphabet a letter came from.
-pub fn letters_key(name: Str) -> Text { unicode.name_key(in_plain_letters(name)) }
-
-// This keeps case, and ignores the difference between I, l and 1, and between O and 0.
-pub fn shape_key(name: Str) -> Text {
-  in_plain_letters(name).replace("I", "l").replace("1", "l").replace("|", "l").replace("0", "O")
+// This goes letter by letter, since looking alike doesn't carry over: i is like I, and I is like l,
+// but Ali isn't like All.
+pub fn look_alike(first: Str, second: Str) -> Bool {
+  (left, right) = (letters_of(first), letters_of(second))
+  left.size == right.size and every i in 0..left.size { is_like(left[i], right[i]) }
 }
 
-fn in_plain_letters(name: Str) -> Text {
-  var plain = ""
-  for letter in unicode.nfkd(name).chars {
-    if not unicode.is_default_ignorable(letter) { plain.push_char(plain_twin(letter)) }
+fn is_like(a: Char, b: Char) -> Bool {
+  unicode.fold_char(a) == unicode.fold_char(b)
+    or unicode.fold_char(plain_twin(a)) == unicode.fold_char(plain_twin(b))
+    or shape_of(a) == shape_of(b)
+}
+
+fn shape_of(letter: Char) -> Char {
+  match plain_twin(letter) {
+    'I' | '1' | '|' => 'l'
+    '0' => 'O'
+    other => other
+  }
+}
+
+// Names that look alike have the same outline, so an index of those finds the few to compare.
+pub fn outline(name: Str) -> Text {
+  var rough = ""
+  for letter in letters_of(name) { rough.push_char(outline_of(letter)) }
+  rough
+}
+
+fn outline_of(letter: Char) -> Char {
+  small = unicode.fold_char(letter)
+  twin = if plain_twin(small) != small {
+    plain_twin(small)
+  } else {
+    plain_twin(unicode.upper_char(small))
   }
 
-  // A page draws a run of spaces as one.
-  unicode.words(plain).join(" ")
+  match unicode.fold_char(twin) {
+    'i' | '1' | '|' => 'l'
+    '0' => 'o'
+    'v' => 'n'  // The Greek letters that look like v and u have capitals that look like N and Y.
+    'u' => 'y'
+    other => other
+  }
+}
+
+// An accent comes as a letter of its own, and a run of spaces as one, which is how a page draws it.
+fn letters_of(name: Str) -> List<Char> {
+  var visible = ""
+  for letter in name.chars {
+    if not unicode.is_default_ignorable(letter) { visible.push_char(letter) }
+  }
+
+  spelled_out = unicode.nfkd(visible).replace("ß", "ss").replace("ẞ", "SS")
+  unicode.words(spelled_out).join(" ").chars.list()
 }
 
 // Each character in a pair's first text looks like the ASCII one at the same place in its second.

@@ -1,7 +1,3 @@
-fn look_alike(a: Str, b: Str) -> Bool {
-  letters_key(a) == letters_key(b) or shape_key(a) == shape_key(b)
-}
-
 test look_alike {
   "Ann", "A\u{200B}nn"           => true
   "Ann", "\u{410}nn"             => true
@@ -14,6 +10,7 @@ test look_alike {
   "Bill", "BiI1"                 => true
   "Ian", "lan"                   => true
   "Olga", "0lga"                 => true
+  "Strauß", "STRAUSS"            => true
   "Ann", "Anne"                  => false
   "Ann Lee", "AnnLee"            => false
   "Jose", "José"                 => false
@@ -52,8 +49,16 @@ test "ordinary names are allowed, in any script" {
 
 test "each look-alike has a twin, and survives being normalized" {
   for (look_alikes, plain) in twins {
-    expect look_alikes.char_count() == plain.size and in_plain_letters(look_alikes) == plain
+    expect letters_of(look_alikes).map(plain_twin) == plain.chars.list()
     for letter in look_alikes.chars { expect Int(letter) > 127 }
+  }
+}
+
+test "letters that are alike have the same outline, in either case" {
+  listed = twins.flat_map(pair => pair.0.chars.list()) + List.filled_by(128, code => Char(u8(code)))
+  letters = listed + listed.map(unicode.upper_char) + listed.map(unicode.lower_char)
+  for a in letters {
+    expect letters.filter(b => is_like(a, b) and outline_of(a) != outline_of(b)) == []
   }
 }
 

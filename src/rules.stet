@@ -8,11 +8,9 @@ import ./state { State }
 // ## Names
 
 pub fn new_names_are_distinct(before: State, after: State) -> Bool {
-  after.names.all_changes(before.names, (_, _, new_name) => {
+  after.names.all_changes(before.names, (user_id, _, new_name) => {
     name = new_name else return true
-    name_looks.refusal(name) is none
-      and after.names.count_by(it => it.letters, name_looks.letters_key(name)) == 1
-      and after.names.count_by(it => it.shape, name_looks.shape_key(name)) == 1
+    name_looks.refusal(name) is none and not after.has_look_alike(user_id, name)
   })
 }
 

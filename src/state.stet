@@ -15,20 +15,14 @@ pub type UserName = Text
   where not it.is_blank() and it.char_count() <= 40, "Enter a name of up to 40 characters."
 
 // Stewards go by names at the scale, so no two people can have the same one.
-pub data NameIndexes {
-  spelling: store.Index<Text>,
-  letters: store.Index<Text>,
-  shape: store.Index<Text>,
-}
+pub data NameIndexes { spelling: store.Index<Text>, outline: store.Index<Text> }
 
 pub NameIndexes is store.Indexes<Text, UserName> {
   fn add_keys(edit self, _id: Text, name: UserName) {
     @spelling.add_unique(unicode.name_key(name))
 
-    // An earlier release let look-alikes in, and a server that has some wouldn't start if these
-    // were unique. So a rule keeps new ones out.
-    @letters.add(name_looks.letters_key(name))
-    @shape.add(name_looks.shape_key(name))
+    // Names can share this and still be told apart, so a rule keeps look-alikes out.
+    @outline.add(name_looks.outline(name))
   }
 }
 
@@ -58,6 +52,11 @@ pub type State {
 }
 
 pub State is store.Tables
+
+pub fn State.has_look_alike(self, user_id: Str, name: Str) -> Bool {
+  similar = @names.all_with_key(it => it.outline, name_looks.outline(name)).to_list()
+  similar.any(((owner, other)) => owner != user_id and name_looks.look_alike(name, other))
+}
 
 // Whether every other attempt, and every other table, is as it was.
 pub spec fn State.changes_only_attempt(self, was: State, key: AttemptKey) -> Bool {
