@@ -1,22 +1,29 @@
 test look_alike {
-  "Ann", "A\u{200B}nn"           => true
-  "Ann", "\u{410}nn"             => true
-  "Ann", "\u{430}NN"             => true
-  "Ann", "\u{FF21}\u{1D5C7}n"    => true
-  "Ann Lee", " ann \u{A0} lee"   => true
-  "Bo", "\u{412}\u{43E}"         => true
-  "Zoë", "\u{396}\u{3BF}\u{451}" => true
-  "O'Neil", "O\u{2019}Neil"      => true
-  "Bill", "BiI1"                 => true
-  "Ian", "lan"                   => true
-  "Olga", "0lga"                 => true
-  "Strauß", "STRAUSS"            => true
-  "Ann", "Anne"                  => false
-  "Ann Lee", "AnnLee"            => false
-  "Jose", "José"                 => false
-  "Ian", "Lan"                   => false
-  "Ali", "All"                   => false
-  "Анна", "Инна"                 => false
+  "Ann", "A\u{200B}nn"                       => true
+  "Ann", "\u{410}nn"                         => true
+  "Ann", "\u{430}NN"                         => true
+  "Ann", "\u{FF21}\u{1D5C7}n"                => true
+  "Ann Lee", " ann \u{A0} lee"               => true
+  "Bo", "\u{412}\u{43E}"                     => true
+  "Zoë", "\u{396}\u{3BF}\u{451}"             => true
+  "O'Neil", "O\u{2019}Neil"                  => true
+  "Bill", "BiI1"                             => true
+  "Ian", "lan"                               => true
+  "Olga", "0lga"                             => true
+  "Strauß", "STRAUSS"                        => true
+  "DAVE", "\u{13A0}\u{13AA}\u{13D9}\u{13AC}" => true
+  "Ann", "\u{A4EE}\u{A4E0}\u{A4E0}"          => true
+  "Tim", "T\u{131}\u{307}m"                  => true
+  "Bill", "Bi\u{2223}\u{2223}"               => true
+  "BO", "B\u{3007}"                          => true
+  "O'Neil", "O\u{2032}Neil"                  => true
+  "Żak", "Zak"                               => false
+  "Ann", "Anne"                              => false
+  "Ann Lee", "AnnLee"                        => false
+  "Jose", "José"                             => false
+  "Ian", "Lan"                               => false
+  "Ali", "All"                               => false
+  "Анна", "Инна"                             => false
 }
 
 test "a name is refused if it hides a character" {
