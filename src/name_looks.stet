@@ -78,17 +78,32 @@ fn letters_of(name: Str) -> List<Char> {
     if not unicode.is_default_ignorable(letter) { visible.push_char(letter) }
   }
 
-  spelled_out = unicode.nfkd(visible).replace("ß", "ss").replace("ẞ", "SS")
+  var spelled_out = unicode.nfkd(visible)
+  for (written, read_as) in respellings { spelled_out = spelled_out.replace(written, read_as) }
   unicode.words(spelled_out).join(" ").chars.list()
 }
+
+// A dot above an i or a j takes the place of its own, and İ is the Turkish capital of i.
+const respellings: List<(Text, Text)> = [
+  ("ß", "ss"),
+  ("ẞ", "SS"),
+  ("I\u{307}", "i"),
+  ("i\u{307}", "i"),
+  ("ı\u{307}", "i"),
+  ("j\u{307}", "j"),
+  ("ȷ\u{307}", "j"),
+]
 
 // Each character in a pair's first text looks like the ASCII one at the same place in its second.
 const twins: List<(Text, Text)> = [
   ("АВЕЅІЈКМНОРСТУХҮӀԚԜаеѕіјорсухһԁӏԛԝ", "ABESIJKMHOPCTYXYIQWaesijopcyxhdlqw"),  // Cyrillic
   ("ΑΒΕΖΗΙΚΜΝΟΡΤΥΧαινορυ", "ABEZHIKMNOPTYXaivopu"),  // Greek
   ("ɑɡıɩȷǀƖᴄᴏꜱᴜᴠᴡᴢ", "agiijlIcosuvwz"),  // rare Latin letters
+  ("ᎪᏴᏟᎠᎬᏀᎻᎫᏦᏞᎷᏢᏒᎡᏚᏕᎢᏙᎳᏔᎩᏃᏏᏧᏂᎥ", "ABCDEGHJKLMPRRSSTVWWYZbdhi"),  // Cherokee
+  ("ꓮꓐꓚꓓꓰꓝꓖꓧꓲꓙꓗꓡꓟꓠꓳꓑꓣꓢꓔꓴꓦꓪꓫꓬꓜ", "ABCDEFGHIJKLMNOPRSTUVWXYZ"),  // Lisu
+  ("\u{2223}\u{3007}", "lO"),  // a bar and a circle
   // apostrophes and hyphens
-  ("\u{2018}\u{2019}\u{2BC}\u{2010}\u{2012}\u{2013}\u{2212}", "'''----"),
+  ("\u{2018}\u{2019}\u{2BC}\u{2032}\u{2010}\u{2012}\u{2013}\u{2212}", "''''----"),
 ]
 
 fn plain_twin(letter: Char) -> Char {

@@ -17,6 +17,7 @@ test look_alike {
   "Bill", "Bi\u{2223}\u{2223}"               => true
   "BO", "B\u{3007}"                          => true
   "O'Neil", "O\u{2032}Neil"                  => true
+  "İpek", "ipek"                             => true
   "Żak", "Zak"                               => false
   "Ann", "Anne"                              => false
   "Ann Lee", "AnnLee"                        => false
