@@ -33,6 +33,11 @@ test "a name is refused if it hides a character" {
   expect refusal(hidden) == "That name has an invisible character in it. Try typing it by hand."
 }
 
+test "a name can't hide a line break or a tab at either end" {
+  hidden = each("\n", "\r", "\t", "\u{85}", "\u{2028}")
+  expect refusal(each("{hidden}Ann", "Ann{hidden}", "Ann{hidden} ")) is not none
+}
+
 test "a name is refused if it mixes alphabets" {
   mixed =
     each("\u{410}nn", "A\u{578}\u{578}", "Ann \u{13AA}.", "\u{410}\u{1D5C7}\u{1D5C7}", "B\u{9E6}")
