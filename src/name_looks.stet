@@ -5,7 +5,7 @@ import server/account { is_visible_name }
 
 // Returns why a name could mislead, whatever other names there are, or none if it couldn't.
 pub fn refusal(name: Str) -> Literal? {
-  trimmed = unicode.trim(name)
+  trimmed = unicode.trim_where(name, letter => letter == ' ')
   if trimmed.is_empty() or not is_visible_name(trimmed) {
     return "That name has an invisible character in it. Try typing it by hand."
   }
