@@ -207,3 +207,13 @@ test "before the first season, the first screen says what it's waiting for" {
     expect joined("Ann").open_tab("/").is_visible("Still ripening")
   })
 }
+
+// Anyone can make accounts and enter them, and nothing takes an entry back. A board that compared
+// each pair of entrants would run out of this test's steps.
+test "a flood of entries doesn't stop the board" {
+  now = Moment.epoch()
+  var db = State {}
+  db.seasons.insert(1, Season { name: "Summer", closes_at: now + 1h })
+  for number in 0..50_000 { db.entries.insert((1, "{number}"), state.Entry { at: now }) }
+  expect board_of(db, 1, now).rows.size == 50_000
+}
