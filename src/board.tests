@@ -1,6 +1,7 @@
 import test_tabs { BrowserTab, css }
 import server/scenarios { TestClient, becomes_true, wait }
 import ./account { joined }
+import ./attempt { Declaration, Weighing }
 import ./entries { declaring, enter_latest, entered, own_row }
 import ./main { play }
 import ./seasons { play_a_season }
@@ -208,12 +209,31 @@ test "before the first season, the first screen says what it's waiting for" {
   })
 }
 
-// Anyone can make accounts and enter them, and nothing takes an entry back. A board that compared
-// each pair of entrants would run out of this test's steps.
-test "a flood of entries doesn't stop the board" {
-  now = Moment.epoch()
+// ## Size
+// Anyone can make accounts, enter them and declare, and nothing takes that back. A read that
+// compared each pair of entrants would run out of a test's steps.
+
+// Every other entrant is waiting, and the first few have been weighed.
+fn flooded_state(weighed_count: Int, closes_at: Moment) -> State {
   var db = State {}
-  db.seasons.insert(1, Season { name: "Summer", closes_at: now + 1h })
-  for number in 0..50_000 { db.entries.insert((1, "{number}"), state.Entry { at: now }) }
-  expect board_of(db, 1, now).rows.size == 50_000
+  at = Moment.epoch()
+  db.seasons.insert(1, Season { name: "Summer", closes_at })
+  for number in 0..50_000 {
+    db.entries.insert((1, "{number}"), state.Entry { at })
+    var declared = Attempt { declaration: Declaration { variety: "", at } }
+    if number < weighed_count {
+      declared.weighing = Weighing { grams: 900, steward_id: "sam", at }
+    }
+
+    if number % 2 == 0 { db.attempts.insert((1, "{number}", 1), declared) }
+  }
+
+  db
+}
+
+test "a flood of entries doesn't stop the board or the list of seasons" {
+  now = Moment.epoch() + 2h
+  db = flooded_state(each(0, 100), now + each(-1h, 1h))
+  expect latest(db, now)?.rows.size == 50_000
+  expect seasons.list(db, now).map(it => it.grower_count) == [50_000]
 }
