@@ -7,7 +7,7 @@ import ./attempt { Attempt }
 import ./entries { Stake }
 import ./ledger
 import ./scorecard { Scorecard, entrants, scorecard_of }
-import ./standing { Standing, standing_of }
+import ./standing { Standing, standing_of, summary_of }
 import ./state { Season, State }
 
 pub data ShownCorrection { first_grams: Int, at: Moment }
@@ -67,8 +67,9 @@ pub fn board_of(db: State, number: Int, now: Moment) -> Board {
   is_open = season.is_open(now)
   grower_ids = entrants(db, number)
   field = grower_ids.map(id => scorecard_of(db, number, id))
+  summary = summary_of(field)
   var rows = List.filled_by(field.size, own => {
-    current = standing_of(field, own, is_open, now)
+    current = standing_of(field, summary, own, is_open, now)
     row_of(db, number, season.closes_at, grower_ids[own], field[own], current)
   })
 
@@ -79,7 +80,7 @@ pub fn board_of(db: State, number: Int, now: Moment) -> Board {
     prove every i in 0..rows.size {
       rows[i].standing.is_true_of(db, number, grower_ids[i], now)
     } by {
-      standing.standing_is_true(db, number, now, grower_ids, field, i, is_open)
+      standing.standing_is_true(db, number, now, grower_ids, field, summary, i, is_open)
     }
   }
 

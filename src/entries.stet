@@ -5,7 +5,7 @@ import ./access
 import ./attempt { Attempt, Declaration }
 import ./ledger
 import ./scorecard { entrants, scorecard_of }
-import ./standing { Standing, standing_of }
+import ./standing { Standing, standing_of, summary_of }
 import ./state { Entry, State }
 import ./steward_mail
 
@@ -82,5 +82,6 @@ fn current_stake(db: State, season: Int, grower_id: Str, now: Moment) -> Stake {
   field = grower_ids.map(id => scorecard_of(db, season, id))
   own = grower_ids.find_where(id => id == grower_id) else panic("they've entered")
   closes_at = db.seasons.get(season)?.closes_at else panic("the season is open")
-  stake_of(season, closes_at, field[own].attempts.size, standing_of(field, own, true, now))
+  current = standing_of(field, summary_of(field), own, true, now)
+  stake_of(season, closes_at, field[own].attempts.size, current)
 }

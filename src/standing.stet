@@ -16,9 +16,35 @@ pub data Standing {
   is_out: Bool,          // No gamble or correction could make them a winner.
 }
 
+// What each standing needs to know of the whole field. With this, the field is only searched for a
+// grower who has a weight, so accounts that no steward has weighed cost little.
+pub data Summary { figures: List<Int>, heaviest: Grams }
+
+pub spec fn Summary.is_true_of(self, field: [Scorecard]) -> Bool {
+  @figures == field.map(card => Int(card.figure()))
+    and every card in field { card.figure() <= @heaviest }
+    and (@heaviest == 0 or any card in field { card.figure() == @heaviest })
+}
+
+pub fn summary_of(field: [Scorecard]) -> Summary {
+  claim result.is_true_of(field)
+
+  Summary {
+    figures: field.map(card => Int(card.figure())),
+    heaviest: field.map(card => card.figure()).max() else 0,
+  }
+}
+
 // Returns the standing of the grower whose card is `field[own]`.
-pub fn standing_of(field: [Scorecard], own: Size, is_open: Bool, now: Moment) -> Standing {
+pub fn standing_of(
+  field: [Scorecard],
+  summary: Summary,
+  own: Size,
+  is_open: Bool,
+  now: Moment,
+) -> Standing {
   require own < field.size
+  proved require summary.is_true_of(field)
   spec mine = field[own].figure()
   spec can_weigh_again = is_open and field[own].has_more_to_weigh()
 
@@ -60,13 +86,14 @@ pub fn standing_of(field: [Scorecard], own: Size, is_open: Bool, now: Moment) ->
   }
 
   grams = field[own].figure()
-  best_rival = heaviest_rival(field, own)
+  is_leading = grams > 0 and grams == summary.heaviest
+  best_rival = if is_leading { heaviest_rival(field, own) } else { summary.heaviest }
   is_stuck = is_stuck_with(field[own], is_open)
   Standing {
     grams,
-    place: ranking.place_among(field.map(card => card.figure()), grams),
+    place: ranking.place_among(summary.figures, grams),
     best_rival,
-    is_leading: grams > 0 and grams >= best_rival,
+    is_leading,
     is_stuck,
     could_pass: not is_stuck and 0 < best_rival < max_grams and best_rival >= grams,
     is_correctable: is_open and field[own].is_correctable(now),
@@ -103,13 +130,14 @@ fn heaviest_rival(field: [Scorecard], own: Size) -> Grams {
 // gives none only if no weight would.
 pub proof fn names_the_least_weight_that_leads(
   field: [Scorecard],
+  summary: Summary,
   own: Size,
   now: Moment,
   grams: Grams,
 ) {
-  require own < field.size
+  require own < field.size and summary.is_true_of(field)
 
-  claim if standing_of(field, own, true, now) returns current {
+  claim if standing_of(field, summary, own, true, now) returns current {
     leads_alone = grams > 0 and every i in 0..field.size { i == own or field[i].figure() < grams }
     leads_alone == (ranking.grams_to_lead(current.best_rival) is some(needed) and grams >= needed)
   }
@@ -143,13 +171,14 @@ pub proof fn standing_is_true(
   now: Moment,
   ids: [Text],
   field: [Scorecard],
+  summary: Summary,
   own: Size,
   is_open: Bool,
 ) {
-  require is_whole_field(db, season, ids, field) and own < ids.size
+  require is_whole_field(db, season, ids, field) and summary.is_true_of(field) and own < ids.size
   require is_open == ledger.is_open(db, season, now)
 
-  claim if standing_of(field, own, is_open, now) returns current {
+  claim if standing_of(field, summary, own, is_open, now) returns current {
     current.is_true_of(db, season, ids[own], now)
   }
 

@@ -8,7 +8,7 @@ const an_hour_on = Moment.epoch() + 1h
 // Describes each grower, as in "2 stuck".
 fn marks(field: [Scorecard], is_open: Bool = true, now: Moment = an_hour_on) -> List<Text> {
   List.filled_by(field.size, own => {
-    standing = standing_of(field, own, is_open, now)
+    standing = standing_of(field, summary_of(field), own, is_open, now)
     var words = if standing.place is some(place) { "{place}" } else { "-" }
     if standing.is_leading { words.add(" leading") }
     if standing.is_stuck { words.add(" stuck") }
@@ -57,9 +57,13 @@ test "a zero that can't change is out, even with nobody ahead" {
   expect marks(field, now: an_hour_on) == ["- stuck out", "-"]
 }
 
+fn best_rival_of(field: [Scorecard], own: Size) -> Grams {
+  standing_of(field, summary_of(field), own, true, an_hour_on).best_rival
+}
+
 test "the leader's weight to beat is the runner-up's" {
   field = [card([800]), card([1_500]), card([2_000, 1_100])]
-  expect standing_of(field, 1, true, an_hour_on).best_rival == 1_100
-  expect standing_of(field, 0, true, an_hour_on).best_rival == 1_500
-  expect standing_of([card([800])], 0, true, an_hour_on).best_rival == 0
+  expect best_rival_of(field, 1) == 1_100
+  expect best_rival_of(field, 0) == 1_500
+  expect best_rival_of([card([800])], 0) == 0
 }
