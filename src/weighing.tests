@@ -2,8 +2,8 @@ import json
 import tasks
 import test_tabs { css }
 import server/scenarios { TestClient, becomes_true, kill, start, wait }
-import ./account { signed_in }
-import ./entries { declaring, enter_latest, entered, latest_board, own_row }
+import ./account { UserName, rename_to, signed_in }
+import ./entries { Variety, declaring, enter_latest, entered, latest_board, own_row }
 import ./people { invited }
 import ./seasons { closing_in, play_a_season }
 
@@ -239,6 +239,17 @@ test "the scale lists the longest wait first, and offers no form for a steward's
     expect tab.texts(css(".waiting small"))[0] == "Attempt 2 · Domingo · declared 3 hours ago"
     expect tab.texts(css(".waiting-count")) == ["2 waiting"]
     expect tab.is_visible("Another steward has to weigh yours.") and not tab.is_visible("Weigh Sam")
+  })
+}
+
+test "what a grower typed can't reorder the time or the weight beside it" with test_tabs {
+  play_a_season(() => {
+    (sam, ann, bo) = (steward("Sam"), entered("Ann"), entered("Bo"))
+    (backward, hebrew): (Variety, UserName) = ("\u{202E}Domingo", "\u{5E9}\u{5E8}\u{5D4}")
+    ann.send(declaring(ann, backward))
+    weigh_in(sam, bo, [1_250])
+    rename_to(bo, hebrew)
+    expect sam.open_tab("/scale").texts(css(".who bdi")) == [backward, hebrew]
   })
 }
 
