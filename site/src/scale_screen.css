@@ -7,6 +7,9 @@
 .who { display: grid; flex: 1 1 12rem; overflow-wrap: anywhere }
 .who strong { font-size: 1.1rem }
 
+/* A typed character can end an inline isolate early, but it can't leave a box. */
+bdi { display: inline-block }
+
 form { display: flex; flex-flow: row wrap; gap: 0.5rem; align-items: start }
 form button, .input { min-height: 2.75rem }
 .grams { width: 9rem }

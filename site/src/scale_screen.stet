@@ -69,7 +69,7 @@ view WaitingRow(waiting: Waiting) {
       <strong>{waiting.grower}</strong>
       <small class="muted">
         "Attempt {waiting.id.number} · "
-        if not waiting.attempt.variety.is_blank() { "{waiting.attempt.variety} · " }
+        if not waiting.attempt.variety.is_blank() { <bdi>{waiting.attempt.variety}</bdi>" · " }
         "declared "
         <RelativeTime at={waiting.attempt.declared_at} is_past={true}/>
       </small>
@@ -103,7 +103,7 @@ view CorrectableRow(weighed: Correctable) {
   <li class="card">
     <Tomato/>
     <div class="who">
-      <strong>"{weighed.grower}, {grams_text(weighed.grams)}"</strong>
+      <strong><bdi>{weighed.grower}</bdi>", {grams_text(weighed.grams)}"</strong>
       <small class="muted">
         "Attempt {weighed.id.number} · can be corrected until {locale.moment_time(weighed.until)}"
       </small>
