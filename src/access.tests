@@ -1,12 +1,13 @@
 import server/access_test { Customer }
-import server/scenarios { Reply, TestClient, anonymous, checkpoint }
+import server/scenarios { Reply, TestClient, anonymous, checkpoint, wait }
 import server/two_worlds
 import ./account { joined, mailed_code, signed_in }
-import ./entries { declaring, enter_latest }
+import ./entries { declaring, enter_latest, entered }
 import ./main { play }
 import ./people { invited }
 import ./seasons { play_a_season }
 import ./weighing { latest_attempt, weigh_in }
+import ./board
 import ./reset
 
 // This fails if a user can change what's another's, or use what's only for a higher role. It finds
@@ -73,6 +74,30 @@ fn ann_takes_part(
   // The outsiders try the passwords that they've seen, and would otherwise sign in as her.
   ann.send(Server.account.change_password("a-password", "only-ann-knows"))
   invitation
+}
+
+// The test of each route finds no ids to try for a leaver, so this tries theirs by hand.
+test "a disabled steward's session reads and changes nothing, and they get no mail" with scenarios {
+  play_a_season(() => {
+    ((sam, sam_id), ann, bo) = (invited("sam", :steward), entered("ann"), entered("bo"))
+    enter_latest(sam)
+    weigh_in(sam, ann, [900])
+    (correcting, own_attempt) = (Server.weighing.correct(latest_attempt(ann), 1), declaring(sam))
+    signed_in("admin").send(Server.people.set_disabled(sam_id, true))
+    since = checkpoint()
+    bo.send(declaring(bo))
+
+    statuses = [
+      sam.post_call(correcting).status(),
+      sam.post_call(own_attempt).status(),
+      sam.post_call(Server.weighing.weigh(latest_attempt(bo), 1)).status(),
+      sam.post_call(Server.weighing.desk()).status(),
+      sam.post_call(Server.board.of_season(1)).status(),
+    ]
+    expect statuses == [401, 401, 401, 401, 401]
+    wait(1m)
+    expect ["sam", "admin"].map(it => since.outgoing_calls("MAIL {it}@example.com").size) == [0, 1]
+  })
 }
 
 const only_for_organizers = "/_calls/people/* /_calls/seasons/* except /_calls/seasons/list"
