@@ -3,13 +3,20 @@
 ## Open questions
 The brief is silent on these. Each says what the app does for now.
 
+### To settle before a real contest
+Each of these lets through a harm that no rule stops.
+- **May an organizer compete?** Yes, and they keep their powers. They can disable a rival, who still shows as Could pass, or demote the stewards so that a rival's attempt becomes a zero. They can make a second account of their own a steward. Before the first declaration, they can bring closing forward to minutes away, and nobody is mailed. The alternative is that organizers can't enter.
+- **Can a steward's slip be put right?** Yes, but narrowly, so that it can't serve as a fourth weighing: once, within an hour, by the steward who made it, and not after the grower's next declaration or closing. Everyone still sees the first figure. But a leader who gives up 1,500 g to chase a mistyped 9,000 g isn't warned that it could be corrected, and doesn't get their weight back. A steward who competes can also lower a rival's weight just before closing. The alternatives are a warning when declaring, a second steward's approval, or no corrections.
+- **Should results keep the names that they had?** For now they show each person's current name, as does "Weighed by", and a name that's given up is free at once. So if the winner Ann becomes Ann Lee, the runner-up can become Ann in a closed season. The alternatives are to save the name with each entry and weighing, or never to free a name.
+- **What if the server's clock is set back?** A step of over a minute, to before closing, opens that season again, even if the next has begun. An attempt that counted as zero can then be weighed. The alternative is to save each closing for good, but then a clock that ran fast would end a season early.
+- **Does "everyone" include visitors, and may anyone join?** It means everyone who is signed in, and anyone may join and enter. Nothing removes an entry, so someone with many addresses can fill the board for good. The alternatives are invitations only (share/joining.stet), or letting an organizer remove an entry that has no attempts.
+- **How alike may two names be?** The look-alikes that are caught are a list, in src/name_looks.stet, and no list is complete. It lets through "rn" for "m", since Arnie would block Amie, and also AnnLee or "Ann Lee." beside Ann Lee, and Latin shapes from a script that it doesn't have. The alternative is to give each entrant a number, for stewards to go by.
+
+### Others
 - **Who wins a tie?** Equal weights share a place, so a season can have joint winners.
-- **Can a steward's slip be put right?** Yes, but narrowly, so that it can't serve as a fourth weighing: once, within an hour, by the steward who made it, and not after the grower's next declaration or closing. Everyone still sees the first figure.
 - **Can closing be moved?** Only until the season's first declaration. After that, growers have gambled against the date, so not even a storm moves it.
 - **What if a declared tomato is lost or splits?** A steward enters 0 g. That spends the attempt, and frees the grower to declare their next.
-- **How alike may two names be?** The look-alikes that are caught are a list, in src/name_looks.stet. It lets through "rn" for "m", and a name that's wholly in another script with Latin shapes, such as Cherokee.
 - **What about look-alike names that an earlier release let in?** They stay until their owners change them, since refusing them would stop the server from starting. An organizer can tell them apart by address, under People.
-- **Does "everyone" include visitors?** No. It means everyone who is signed in, and anyone may join.
 
 ## Rules that must always hold
 
@@ -28,12 +35,12 @@ The brief is silent on these. Each says what the app does for now.
 6. An attempt that hasn't been weighed counts as zero, and stays zero after closing.
 7. A grower can't declare again while their last attempt is waiting to be weighed.
 8. A weight, once entered, is never replaced, apart from the one correction described above.
-9. From the moment of closing, nothing about a season changes.
+9. From the moment of closing, nothing about a season changes, apart from the names that people go by.
 10. Only an organizer opens or edits a season, and only one is open at a time.
 11. Closing doesn't move once anyone has declared.
 12. Nobody is marked as stuck while they have a weighing to come, or as able to pass the leader when they have none or no weight would do it.
 13. Nobody is marked Can't win while a gamble or a correction could still make them a winner. Until closing, everyone else is.
-14. No two people have the same name, since stewards go by names at the scale. Nor can anyone take one that differs from another's only in case, spacing or look-alike characters, such as a Cyrillic А for an A, or an I for an l.
+14. No two people have the same name, since stewards go by names at the scale. Nor can anyone take one that differs from another's only by any mix of case, extra spaces and the listed look-alike characters, such as a Cyrillic А for an A, or an I for an l.
 
 ## Other rules that a user would notice
 - A grower can enter at any time before closing, and is on the board from then on. An entry can't be taken back.
@@ -47,5 +54,4 @@ The brief is silent on these. Each says what the app does for now.
 - The time until closing is rounded down, and comes from the server's clock.
 - A season closes within 366 days of being opened or edited, so that a mistyped year can't block the next one.
 - A name is refused if it has an invisible character, or mixes alphabets such as Latin and Cyrillic. Accents count, so Jose and José are two names.
-- The board and past seasons show each person's current name.
 - A disabled account's attempts stay on the board, and still count.

@@ -16,7 +16,7 @@ No call to the server can break these, and each is checked again as a change is 
 - Only the grower declares, and a declaration is never withdrawn or rewritten.
 - Only a steward other than the grower enters a weight, and only for a declared attempt.
 - A weighing stays on record. Only its steward can correct it: once, within an hour, and before the grower's next declaration.
-- Nothing in a season changes from closing on, and closing doesn't move once anyone has declared.
+- From closing on, a season, its entries and its attempts don't change, though the people in it can still change their names. Closing doesn't move once anyone has declared.
 - Only an organizer opens or edits a season, and a new one opens only after the last has closed.
 - Each attempt belongs to an entrant, and theirs are numbered from 1 with no gap. A start checks this of the saved rows too.
 
@@ -30,12 +30,12 @@ These are proved of each call that a grower or a steward makes (src/entries.stet
 These are proved of what the server sends, against the saved rows as src/ledger.stet reads them:
 - A season's board has each entrant once, heaviest first, with their name and their own attempts in that season.
 - A row's figure is the weight of that grower's latest attempt, after any correction, or zero if it's unweighed.
-- Its place, attempts left, best rival, offer to declare, and the marks Leader, Stuck and Could pass are right.
+- Its place, attempts left, best rival, offer to declare, and the marks Leader, Stuck and Could pass are right. Nobody is marked Could pass unless some weight would pass every rival.
 - It's marked Can't win just when its figure is final, and is zero or lighter than another that's final. No call can change a final figure, so someone who has been marked never leads afterward.
 - The list of seasons has every season, and names all of its leaders or winners and nobody else, with their weight.
 - One gram more than the best rival is the least that would lead alone, unless that's over 20,000 g.
 
-The proofs trust Stet's store and its accounts, and that the server's clock doesn't go back. They stop at the server's reply, and say nothing of a call that panics or is lost, or that meets a full disk.
+The proofs trust Stet's store and its accounts, and that the server's clock doesn't go back (NOTES.md says what happens if it does). They stop at the server's reply, and say nothing of a call that panics or is lost, or that meets a full disk.
 
 ## What's checked as each change is saved
 These aren't proved, but a change that breaks one isn't saved:
@@ -49,9 +49,10 @@ src/drawn_seasons.tests plays drawn seasons on the real server, with five people
 - That the first screen has the newest season, the order of equal figures, the countdown, and a season's count of growers.
 - What the stewards' screen lists, and that a fair request to open or edit a season is accepted.
 - Races, lost replies, crashes and restarts.
-- Accounts, roles, the stewards' mail, and that only organizers see email addresses.
+- That the board and the list of seasons cope with 50,000 entrants, if few have been weighed.
+- Accounts, who can give out a role, the stewards' mail, and that only organizers see email addresses.
 
-The app can't tell whether a tomato was still on the vine when it was declared, or whether two accounts are one person. So everyone can see who weighed each attempt.
+The app can't tell whether a tomato was still on the vine when it was declared, or whether two accounts are one person. So everyone can see who weighed each attempt. Nor does it stop an organizer who competes from misusing the role, which is an open question in NOTES.md.
 
 ## Finding your way
 - src/ is the server. Start at state.stet and rules.stet, then access.stet for who may do what, and scorecard.stet and standing.stet for the scoring. ledger.stet states the scoring a second time, for the claims. No table is private, since everyone who is signed in may see the whole contest.
