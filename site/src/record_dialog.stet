@@ -32,7 +32,9 @@ view AttemptRecord(attempt: ShownAttempt, counts: Bool) {
       if not attempt.variety.is_blank() { <p>{attempt.variety}</p> }
       <p class="muted">"Declared {locale.date_time(attempt.declared_at)}"</p>
       if attempt.weighing is some(weighing) {
-        <p class="muted">"Weighed by "<bdi>{weighing.steward}</bdi>", {locale.date_time(weighing.at)}"</p>
+        <p class="muted">
+          "Weighed by "<bdi>{weighing.steward}</bdi>", {locale.date_time(weighing.at)}"
+        </p>
         if weighing.correction is some(correction) {
           <p class="muted">
             "Corrected from {grams_text(correction.first_grams)} at {locale.moment_time(correction.at)}"
