@@ -2,8 +2,8 @@
 import calls { Edit, Seen }
 import random
 import server/scenarios { TestClient, checkpoint, kill, move_clock, start }
-import ./account { signed_in }
-import ./board { Row }
+import ./account { UserName, signed_in }
+import ./board { Board, Row }
 import ./entries { Stake }
 import ./main { play }
 import ./model { Action, Model, Person, Screen, Which }
@@ -14,7 +14,8 @@ import ./weighing { AttemptId }
 
 with scenarios
 
-const step_count = 250
+const step_count = 270
+const kind_count = 44  // `draw_blindly` shares these among the actions.
 
 test "the server agrees with a plain model of the rules" (seed: u32) {
   set_time_limit(5m)
@@ -26,6 +27,7 @@ test "drawn seasons reach every kind of action, refusal and mark" {
   set_time_limit(5m)
   actions = [
     "open", "move_closing", "enter", "declare", "weigh", "correct", "set_role", "set_disabled",
+    "rename",
   ]
   sights: List<Text> = [
     "can't win",
@@ -34,6 +36,7 @@ test "drawn seasons reach every kind of action, refusal and mark" {
     "joint leaders",
     "a later season",
     "only closing has moved",
+    "a winner's name is someone else's now",
   ]
   wanted = actions.flat_map(name => ["{name} accepted", "{name} refused"]) + sights
   var reached = Set<Text>()
@@ -50,9 +53,11 @@ data Game {
   model: Model,
   clients: List<TestClient>,
   ids: List<Text>,
+  mailboxes: List<Text>,
   began_at: Moment,
   old_screens: List<Screen>,          // What each person saw when they last declared.
   ever_out: Set<(Int, Int)> = Set(),  // by season and grower
+  results: Map<Int, Board> = Map(),   // Each season's board, as it was first seen after closing.
   reached: Set<Text> = Set(),
 }
 
@@ -96,8 +101,9 @@ fn new_game() -> Game {
 
   model = Model { people }
   ids = clients.map(client => client.send(Server.account.me()).id)
+  mailboxes: List<Text> = ["admin"] + people[1..].map(it => it.name)
   old_screens = List.filled(ids.size, model.screen(1, 0))
-  Game { model, clients, ids, began_at: Moment.from_ms(checkpoint().at), old_screens }
+  Game { model, clients, ids, mailboxes, began_at: Moment.from_ms(checkpoint().at), old_screens }
 }
 
 fn Game.signed_in_people(self) -> List<Int> {
@@ -126,14 +132,14 @@ fn pick<T: Copy>(edit rng: random.Rng, choices: [T]) -> T { copy choices[rng.bel
 // with a kind of action for a while, since few people can make a correction.
 fn Game.draw(self, edit rng: random.Rng) -> (Int, Action) {
   for _ in 0..pick(edit rng, [0, 5, 5]) {
-    kind = rng.below(40)
+    kind = rng.below(kind_count)
     for _ in 0..20 {
       (by, action) = @draw_blindly(edit rng, kind)
       if @model.allows(by, action) { return (by, action) }
     }
   }
 
-  kind = rng.below(40)
+  kind = rng.below(kind_count)
   @draw_blindly(edit rng, kind)
 }
 
@@ -161,7 +167,8 @@ fn Game.draw_blindly(self, edit rng: random.Rng, kind: Int) -> (Int, Action) {
     19..=28 => :weigh(which, grams)
     29..=36 => :correct(which, grams)
     37..=38 => :set_role(other, pick(edit rng, Role.all))
-    else => :set_disabled(other, not @model.people[other].is_disabled)
+    39 => :set_disabled(other, not @model.people[other].is_disabled)
+    else => :rename(pick(edit rng, ["Sam", "Tess", "Ann", "Bo", "Cy", "Zed"]))
   }
 
   (by, action)
@@ -189,9 +196,7 @@ fn Game.act(edit self, by: Int, action: Action) {
 
   @model.apply(by, action)
   if action is :declare(screen) { @old_screens[by] = screen }
-  if action is :set_disabled(person, false) {
-    @clients[person] = signed_in(if person == 0 { "admin" } else { @model.people[person].name })
-  }
+  if action is :set_disabled(person, false) { @clients[person] = signed_in(@mailboxes[person]) }
 }
 
 fn Game.send(self, by: Int, action: Action) -> Int {
@@ -210,10 +215,16 @@ fn Game.send(self, by: Int, action: Action) -> Int {
     :set_role(person, role) => client.post_call(Server.people.set_role(@ids[person], role))
     :set_disabled(person, is_disabled) =>
       client.post_call(Server.people.set_disabled(@ids[person], is_disabled))
+    :rename(name) => {
+      change = Edit.of(user_name(@model.people[by].name), user_name(name))
+      client.post_call(Server.account.rename(change))
+    }
   }
 
   reply.status()
 }
+
+fn user_name(name: Str) -> UserName { UserName.of(name) else panic("the drawn names are short") }
 
 fn Game.stake_on(self, screen: Screen) -> Stake {
   Stake {
@@ -241,7 +252,7 @@ fn Game.compare(edit self, viewer: Int) {
     season = newest - i
     saved = @model.season(season)
     winners = saved.entrants.filter(it => @model.place(season, it) == 1)
-    expect listing.leaders == winners.map(it => @model.people[it].name).sorted()
+    expect listing.leaders == winners.map(it => saved.names[it]).sorted()
     expect listing.top_grams == (saved.entrants.map(it => @model.figure(season, it)).max() else 0)
     expect (listing.number, listing.is_open) == (season, @model.is_open(season))
     expect (listing.grower_count, listing.is_closing_fixed)
@@ -253,8 +264,15 @@ fn Game.compare(edit self, viewer: Int) {
       == if listing.is_open { some(saved.closes_at - @model.now - 1) } else { none }
     expect shown.rows.map(row => row.grower_id) == @in_board_order(season).map(it => @ids[it])
     for place, grower in @in_board_order(season) { @compare_row(season, grower, shown.rows[place]) }
+
+    // This doesn't rest on the model: nothing on a closed board ever changes.
+    if not listing.is_open { expect @results.get_or_insert(season, shown) == shown }
+
     if winners.size > 1 { @reached.add("joint leaders") }
     if season > 1 and not saved.tries.is_empty() { @reached.add("a later season") }
+    if @everyone().any(it => not winners.has(it) and listing.leaders.has(@model.people[it].name)) {
+      @reached.add("a winner's name is someone else's now")
+    }
   }
 
   @compare_desk(viewer)
@@ -265,7 +283,7 @@ fn Game.in_board_order(self, season: Int) -> List<Int> {
     (
       -@model.figure(season, it),
       not @model.weights(season, it).has(none),
-      copy @model.people[it].name,
+      copy @model.season(season).names[it],
     )
   })
 }
@@ -273,16 +291,13 @@ fn Game.in_board_order(self, season: Int) -> List<Int> {
 fn Game.compare_row(edit self, season: Int, grower: Int, row: Row) {
   (model, standing) = (copy @model, row.standing)
   (weights, screen) = (model.weights(season, grower), model.screen(season, grower))
-  expect row.name == model.people[grower].name
+  names = model.season(season).names
+  expect row.name == names[grower]
   expect row.attempts.map(
     it => (it.weighing?.grams, it.weighing?.steward, it.weighing?.correction is not none)
   )
     == weights.map(
-      it => (
-        it?.grams,
-        it.map(weight => model.people[weight.steward].name),
-        it?.is_corrected == true,
-      )
+      it => (it?.grams, it.map(weight => names[weight.steward]), it?.is_corrected == true)
     )
   expect (row.attempts_left, row.is_waiting) == (3 - weights.size, weights.has(none))
   expect row.stake == if model.may_declare(season, grower) { some(@stake_on(screen)) } else { none }

@@ -5,7 +5,14 @@ import ./roles { Role }
 pub data Person { name: Text, role: Role, is_disabled: Bool = false }
 pub data Weight { grams: Int, steward: Int, at: Int, is_corrected: Bool = false }
 pub data Try { grower: Int, weight: Weight? = none }
-pub data Season { closes_at: Int, entrants: List<Int> = [], tries: List<Try> = [] }
+
+pub data Season {
+  closes_at: Int,
+  names: List<Text> = [],  // What it calls each person.
+  entrants: List<Int> = [],
+  tries: List<Try> = [],
+}
+
 pub data Model { people: List<Person>, seasons: List<Season> = [], now: Int = 0 }
 
 pub data Which { season: Int, grower: Int, number: Int }
@@ -22,6 +29,7 @@ pub type Action =
   | correct(which: Which, grams: Int)
   | set_role(person: Int, role: Role)
   | set_disabled(person: Int, is_disabled: Bool)
+  | rename(Text)
 
 // ## What may be done
 
@@ -41,12 +49,13 @@ pub fn Model.allows(self, by: Int, action: Action) -> Bool {
       and weight.steward == by
       and weight.grams != grams
     :set_role(person, _) | :set_disabled(person, _) => is_organizer and person != by
+    :rename(name) => @people[by].name == name or @people.all(person => person.name != name)
   }
 }
 
 pub fn Model.apply(edit self, by: Int, action: Action) {
   match action {
-    :open(minutes) => @seasons.push(Season { closes_at: @now + minutes })
+    :open(minutes) => @seasons.push(Season { closes_at: @now + minutes, names: @people.map(it => it.name) })
     :move_closing(season, minutes) => @seasons[season - 1].closes_at = @now + minutes
     :enter(season) => if not @season(season).entrants.has(by) {
       @seasons[season - 1].entrants.push(by)
@@ -57,6 +66,10 @@ pub fn Model.apply(edit self, by: Int, action: Action) {
       @set_weight(which, Weight { grams, steward: by, at: @now, is_corrected: true })
     :set_role(person, role) => @people[person].role = role
     :set_disabled(person, is_disabled) => @people[person].is_disabled = is_disabled
+    :rename(name) => {
+      @people[by].name = name
+      if @is_open(@seasons.size) { @seasons[@seasons.size - 1].names[by] = name }
+    }
   }
 }
 
