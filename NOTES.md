@@ -7,7 +7,6 @@ The brief is silent on these. Each says what the app does for now.
 Each of these lets through a harm that no rule stops.
 - **May an organizer compete?** Yes, and they keep their powers. They can disable a rival, who still shows as Could pass, or demote the stewards so that a rival's attempt becomes a zero. They can make a second account of their own a steward. Before the first declaration, they can bring closing forward to minutes away, and nobody is mailed. The alternative is that organizers can't enter.
 - **Can a steward's slip be put right?** Yes, but narrowly, so that it can't serve as a fourth weighing: once, within an hour, by the steward who made it, and not after the grower's next declaration or closing. Everyone still sees the first figure. But a leader who gives up 1,500 g to chase a mistyped 9,000 g isn't warned that it could be corrected, and doesn't get their weight back. A steward who competes can also lower a rival's weight just before closing. The alternatives are a warning when declaring, a second steward's approval, or no corrections.
-- **Should results keep the names that they had?** For now they show each person's current name, as does "Weighed by", and a name that's given up is free at once. So if the winner Ann becomes Ann Lee, the runner-up can become Ann in a closed season. The alternatives are to save the name with each entry and weighing, or never to free a name.
 - **What if the server's clock is set back?** A step of over a minute, to before closing, opens that season again, even if the next has begun. An attempt that counted as zero can then be weighed. The alternative is to save each closing for good, but then a clock that ran fast would end a season early.
 - **Does "everyone" include visitors, and may anyone join?** It means everyone who is signed in, and anyone may join and enter. Nothing removes an entry, so someone with many addresses can fill the board for good. The alternatives are invitations only (share/joining.stet), or letting an organizer remove an entry that has no attempts.
 - **How alike may two names be?** The look-alikes that are caught are a list, in src/name_looks.stet, and no list is complete. It lets through "rn" for "m", since Arnie would block Amie, and also AnnLee or "Ann Lee." beside Ann Lee, and Latin shapes from a script that it doesn't have. The alternative is to give each entrant a number, for stewards to go by.
@@ -35,7 +34,7 @@ Each of these lets through a harm that no rule stops.
 6. An attempt that hasn't been weighed counts as zero, and stays zero after closing.
 7. A grower can't declare again while their last attempt is waiting to be weighed.
 8. A weight, once entered, is never replaced, apart from the one correction described above.
-9. From the moment of closing, nothing about a season changes, apart from the names that people go by.
+9. From the moment of closing, nothing about a season changes, names included. It shows each person by the name that they had at closing, and a rename at that moment is too late.
 10. Only an organizer opens or edits a season, and only one is open at a time.
 11. Closing doesn't move once anyone has declared.
 12. Nobody is marked as stuck while they have a weighing to come, or as able to pass the leader when they have none or no weight would do it.
@@ -53,5 +52,6 @@ Each of these lets through a harm that no rule stops.
 - Each declaration is mailed to the stewards who could weigh it, unless it has been weighed before the mail goes.
 - The time until closing is rounded down, and comes from the server's clock.
 - A season closes within 366 days of being opened or edited, so that a mistyped year can't block the next one.
+- An open season shows a rename at once, and a name that's given up is free at once. So a name in a closed season may be someone else's today. A season that closed before names were kept has those that it showed at the upgrade.
 - A name is refused if it has an invisible character, or mixes alphabets such as Latin and Cyrillic. Accents count, so Jose and José are two names.
 - A disabled account's attempts stay on the board, and still count.

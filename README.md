@@ -16,7 +16,7 @@ No call to the server can break these, and each is checked again as a change is 
 - Only the grower declares, and a declaration is never withdrawn or rewritten.
 - Only a steward other than the grower enters a weight, and only for a declared attempt.
 - A weighing stays on record. Only its steward can correct it: once, within an hour, and before the grower's next declaration.
-- From closing on, a season, its entries and its attempts don't change, though the people in it can still change their names. Closing doesn't move once anyone has declared.
+- From closing on, a season, its entries and its attempts don't change, and nor does the name that it shows for any of its growers or stewards. Closing doesn't move once anyone has declared.
 - Only an organizer opens or edits a season, and a new one opens only after the last has closed.
 - Each attempt belongs to an entrant, and theirs are numbered from 1 with no gap. A start checks this of the saved rows too.
 
@@ -28,7 +28,8 @@ These are proved of each call that a grower or a steward makes (src/entries.stet
 - A declaration, a weight or a correction is saved as given. The rest of that attempt, and every other attempt, entry, season and name, is left alone.
 
 These are proved of what the server sends, against the saved rows as src/ledger.stet reads them:
-- A season's board has each entrant once, heaviest first, with their name and their own attempts in that season.
+- A season's board has each entrant once, heaviest first, with their own attempts in that season.
+- The board and the list of seasons give people's current names while a season is open, and afterward the names that it has kept.
 - A row's figure is the weight of that grower's latest attempt, after any correction, or zero if it's unweighed.
 - Its place, attempts left, best rival, offer to declare, and the marks Leader, Stuck and Could pass are right. Nobody is marked Could pass unless some weight would pass every rival.
 - It's marked Can't win just when its figure is final, and is zero or lighter than another that's final. No call can change a final figure, so someone who has been marked never leads afterward.

@@ -2,12 +2,13 @@
 import calls { Edit }
 import error
 import unicode
-import server/backend { Password, Session, User }
+import server/backend { Now, Password, Session, User }
 import ../share/joining { anyone_may_join }
 import ./access
 import ./account_mail
 import ./name_looks
 import ./roles { Role }
+import ./season_names
 import ./state { database, State }
 
 pub type UserName = state.UserName
@@ -33,12 +34,13 @@ pub fn name_refusal(db: State, user_id: Str, name: Str) -> Literal? {
   none
 }
 
-pub fn set_name(edit db: State, user_id: Str, name: UserName) {
+pub fn set_name(edit db: State, user_id: Str, name: UserName, now: Moment) {
   if name_refusal(db, user_id, name) is some(reason) {
     // A sign-up can't fail with a CallError, and the page gets this as one.
     fail error.with_field(error.bad_request("{reason}"), "name")
   }
 
+  season_names.keep_in_closed_seasons(edit db, user_id, now)
   db.names.put(user_id, name)
 }
 
@@ -54,9 +56,9 @@ export query me(user: User, db: State) -> Me {
   }
 }
 
-export mutation rename(user: User, edit db: State, name: Edit<UserName>) -> UserName {
+export mutation rename(user: User, edit db: State, now: Now, name: Edit<UserName>) -> UserName {
   new_name = name.over(own_name(db, user))
-  set_name(edit db, user.id, new_name)
+  set_name(edit db, user.id, new_name, now)
   new_name
 }
 
@@ -74,7 +76,7 @@ export mutation join(
   if not anyone_may_join { fail calls.forbidden("You need an invitation to join.") }
   account_mail.check_can_send()
   backend.sign_up_with_code(edit session, email, password, code, database, (draft, user) => {
-    set_name(edit draft.state, user.id, name)
+    set_name(edit draft.state, user.id, name, draft.tx.now)
   })
 }
 

@@ -183,9 +183,10 @@ test "look-alikes from an earlier release still block a name, and can be renamed
   var db = State {}
   db.names.put("first", "A\u{200B}nn")
   db.names.put("second", "\u{410}nn")
-  expect set_name(edit db, each("first", "third"), "Ann") fails _
-  set_name(edit db, "second", "Ann B.")
-  set_name(edit db, "first", "Ann")
+  now = Moment.epoch()
+  expect set_name(edit db, each("first", "third"), "Ann", now) fails _
+  set_name(edit db, "second", "Ann B.", now)
+  set_name(edit db, "first", "Ann", now)
   expect db.names.all().values() == ["Ann", "Ann B."]
 }
 

@@ -2,11 +2,11 @@
 import fields
 import server/backend { Now }
 import ./access
-import ./account
 import ./attempt { Attempt }
 import ./entries { Stake }
 import ./ledger
 import ./scorecard { Scorecard, entrants, scorecard_of }
+import ./season_names { name_in }
 import ./standing { Standing, standing_of, summary_of }
 import ./state { Season, State }
 
@@ -70,7 +70,7 @@ pub fn board_of(db: State, number: Int, now: Moment) -> Board {
   summary = summary_of(field)
   var rows = List.filled_by(field.size, own => {
     current = standing_of(field, summary, own, is_open, now)
-    row_of(db, number, season.closes_at, grower_ids[own], field[own], current)
+    row_of(db, number, season.closes_at, grower_ids[own], field[own], current, now)
   })
 
   // Each row is right before the sort.
@@ -109,13 +109,16 @@ fn row_of(
   grower_id: Str,
   card: Scorecard,
   current: Standing,
+  now: Moment,
 ) -> Row {
   may_declare = not current.is_stuck and access.declaration_refusal(card) is none
   Row {
     grower_id,
-    name: account.name_of(db, grower_id),
+    name: name_in(db, season, grower_id, now),
     standing: current,
-    attempts: List.filled_by(card.attempts.size, i => shown_attempt(db, i + 1, card.attempts[i])),
+    attempts: List.filled_by(card.attempts.size, i => {
+      shown_attempt(db, season, i + 1, card.attempts[i], now)
+    }),
     attempts_left: card.attempts_left(),
     is_waiting: card.is_waiting(),
     stake: if may_declare {
@@ -126,8 +129,14 @@ fn row_of(
   }
 }
 
-pub fn shown_attempt(db: State, number: Int, saved: Attempt) -> ShownAttempt {
-  claim result.shows(db, number, saved)
+pub fn shown_attempt(
+  db: State,
+  season: Int,
+  number: Int,
+  saved: Attempt,
+  now: Moment,
+) -> ShownAttempt {
+  claim result.shows(db, season, number, saved, now)
 
   ShownAttempt {
     number,
@@ -135,7 +144,7 @@ pub fn shown_attempt(db: State, number: Int, saved: Attempt) -> ShownAttempt {
     declared_at: saved.declaration.at,
     weighing: saved.weighing.map(weighing => ShownWeighing {
       grams: saved.grams() else weighing.grams,
-      steward: account.name_of(db, weighing.steward_id),
+      steward: name_in(db, season, weighing.steward_id, now),
       at: weighing.at,
       correction: saved.correction.map(it => ShownCorrection {
         first_grams: weighing.grams,
@@ -182,7 +191,7 @@ spec fn has_right_places(rows: [Row]) -> Bool {
 }
 
 spec fn Row.is_true_of(self, db: State, season: Int, now: Moment) -> Bool {
-  @name == ledger.name(db, @grower_id)
+  @name == ledger.name(db, season, @grower_id, now)
     and @standing.is_true_of(db, season, @grower_id, now)
     and @attempts_left == 3 - ledger.attempts_used(db, season, @grower_id)
     and @is_waiting == ledger.is_waiting(db, season, @grower_id)
@@ -191,14 +200,21 @@ spec fn Row.is_true_of(self, db: State, season: Int, now: Moment) -> Bool {
     and @attempts.size == ledger.attempts_used(db, season, @grower_id)
     and every i in 0..@attempts.size {
       db.attempts.row((season, @grower_id, i + 1)) is some(saved)
-        and @attempts[i].shows(db, i + 1, saved)
+        and @attempts[i].shows(db, season, i + 1, saved, now)
     }
 }
 
-spec fn ShownAttempt.shows(self, db: State, number: Int, saved: Attempt) -> Bool {
+spec fn ShownAttempt.shows(
+  self,
+  db: State,
+  season: Int,
+  number: Int,
+  saved: Attempt,
+  now: Moment,
+) -> Bool {
   shows_weighing = match (@weighing, saved.weighing) {
     (some(shown), some(first)) => shown.grams == (saved.correction?.grams else first.grams)
-      and shown.steward == ledger.name(db, first.steward_id)
+      and shown.steward == ledger.name(db, season, first.steward_id, now)
       and shown.at == first.at
       and shown.correction?.at == saved.correction?.at
       and (shown.correction is none or shown.correction?.first_grams == first.grams)

@@ -1,9 +1,17 @@
 // What the saved rows say about a grower in a season, for the claims on what people are shown.
 // These are written from the brief, and call none of the code that they judge.
-import ./attempt { Attempt }
+import ./attempt { Attempt, AttemptKey }
 import ./state { State }
 
-pub spec fn name(db: State, user_id: Text) -> Text { db.names.row(user_id) else "" }
+// What a season calls someone. `keeps_closed_names` says that it stays as it was at closing.
+pub spec fn name(db: State, season: Int, user_id: Text, now: Moment) -> Text {
+  current = db.names.row(user_id) else ""
+  if is_open(db, season, now) {
+    current
+  } else {
+    db.closing_names.row((season, user_id)) else current
+  }
+}
 
 pub spec fn is_open(db: State, season: Int, now: Moment) -> Bool {
   db.seasons.row(season) is some(saved) and now < saved.closes_at
@@ -104,6 +112,28 @@ pub spec fn cannot_win(db: State, season: Int, grower_id: Text, now: Moment) -> 
   }
 
   is_final(db, season, grower_id, now) and (own == 0 or is_beaten)
+}
+
+// ## A closed season keeps its names
+
+pub spec fn took_part(db: State, season: Int, user_id: Text) -> Bool {
+  has_entered(db, season, user_id) or any key: AttemptKey {
+    key.0 == season and db.attempts.row(key)?.weighing?.steward_id == user_id
+  }
+}
+
+// Whether a change left everyone in a closed season with the name that it showed. `State.rules` has
+// this proved of every change.
+pub spec fn keeps_closed_names(before: State, after: State, now: Moment) -> Bool {
+  every season: Int {
+    every id: Text {
+      if before.seasons.row(season) is not none
+          and not is_open(before, season, now)
+          and took_part(before, season, id) {
+        name(after, season, id, now) == name(before, season, id, now)
+      }
+    }
+  }
 }
 
 // ## Can't win is never taken back

@@ -55,7 +55,8 @@ pub fn Model.allows(self, by: Int, action: Action) -> Bool {
 
 pub fn Model.apply(edit self, by: Int, action: Action) {
   match action {
-    :open(minutes) => @seasons.push(Season { closes_at: @now + minutes, names: @people.map(it => it.name) })
+    :open(minutes) =>
+      @seasons.push(Season { closes_at: @now + minutes, names: @people.map(it => it.name) })
     :move_closing(season, minutes) => @seasons[season - 1].closes_at = @now + minutes
     :enter(season) => if not @season(season).entrants.has(by) {
       @seasons[season - 1].entrants.push(by)

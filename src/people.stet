@@ -12,6 +12,7 @@ import ./account { UserName }
 import ./account_mail
 import ./roles
 import ./roles { Role }
+import ./season_names
 import ./state { database, State }
 
 // If the role went to whoever joined first, a stranger could take over a new server. If no
@@ -23,7 +24,8 @@ pub fn add_first_organizer() {
     database,
     Role.organizer.rank(),
     (draft, organizer) => {
-      draft.state.names.insert(organizer.id, placeholder_name(draft.state))
+      name = placeholder_name(draft.state)
+      account.set_name(edit draft.state, organizer.id, name, draft.tx.now)
     },
   )
 }
@@ -77,13 +79,14 @@ Invitation is backend.Change {
   fn save(self, staff: Staff, edit db: State, edit tx: Tx) {
     member = password_reset.invite(edit tx, @email, members.as_staff(staff), database)
     members.set_role(edit tx, member.id, @role.rank(), members.as_staff(staff), database)
-    account.set_name(edit db, member.id, @name)
+    account.set_name(edit db, member.id, @name, tx.now)
   }
 }
 
 // Removes someone who hasn't accepted, which ends their link and frees their address.
 export mutation withdraw(staff: Staff, edit db: State, edit tx: Tx, id: Text) {
   members.withdraw_invitation(edit tx, id, members.as_staff(staff), database)
+  season_names.keep_in_closed_seasons(edit db, id, tx.now)
   db.names.remove(id)
 }
 

@@ -34,12 +34,30 @@ pub fn closed_is_final(before: State, after: State, tx: Tx) -> Bool {
   })
 
   seasons_stay
-    and after.entries.all_changes(before.entries, (key, _, _) => is_open(before, key.0, tx.now))
-    and after.attempts.all_changes(before.attempts, (key, _, _) => is_open(before, key.0, tx.now))
+    and after.entries.all_changes(before.entries, (key, _, _) => before.is_open(key.0, tx.now))
+    and after.attempts.all_changes(before.attempts, (key, _, _) => before.is_open(key.0, tx.now))
 }
 
-fn is_open(db: State, season: Int, now: Moment) -> Bool {
-  db.seasons.get(season)?.is_open(now) == true
+pub fn closed_seasons_keep_names(before: State, after: State, tx: Tx) -> Bool {
+  none_is_lost = after.names.all_changes(before.names, (user_id, _, _) => {
+    before.seasons.all().keys().all(season => {
+      before.is_open(season, tx.now)
+        or not before.took_part(season, user_id)
+        or after.closing_names.has((season, user_id))
+    })
+  })
+
+  each_is_right = after.closing_names.all_changes(
+    before.closing_names,
+    (key, old_name, new_name) => {
+      (season, user_id) = key
+      old_name is none
+        and before.seasons.get(season)?.is_open(tx.now) == false
+        and new_name == (before.names.get(user_id) else "")
+    },
+  )
+
+  none_is_lost and each_is_right
 }
 
 pub fn closing_stays_put(before: State, after: State) -> Bool {

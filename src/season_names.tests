@@ -1,4 +1,3 @@
-// The names that a season shows people by.
 import test_tabs { css }
 import server/scenarios { TestClient, kill, start, wait }
 import ./account { rename_to, signed_in }
@@ -6,6 +5,7 @@ import ./board
 import ./entries { enter_latest, entered }
 import ./people
 import ./seasons { closing_in, play_a_season }
+import ./state { Entry, Season }
 import ./weighing { steward, weigh_in }
 
 test "a closed season shows the names that people had at closing" with scenarios, test_tabs {
@@ -69,4 +69,15 @@ test "an open season shows a rename at once, and each closed one keeps its own" 
     expect organizer.send(Server.people.list()).map(it => it.name)
       == ["Organizer", "Sammy", "A. Lee"]
   })
+}
+
+test "a rename at the moment of closing is too late" {
+  closing = Moment.epoch() + 1h
+  var db = State {}
+  db.names.insert("ann", "Ann")
+  db.seasons.insert(1, Season { name: "Summer", closes_at: closing })
+  db.entries.insert((1, "ann"), Entry { at: Moment.epoch() })
+  account.set_name(edit db, "ann", "Annie", closing - 1ms)
+  account.set_name(edit db, "ann", "Ann Lee", closing)
+  expect board.board_of(db, 1, closing).rows.map(row => row.name) == ["Annie"]
 }

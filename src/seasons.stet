@@ -58,13 +58,14 @@ fn listing_of(db: State, number: Int, now: Moment) -> ListedSeason {
 spec fn ListedSeason.is_true_of(self, db: State, now: Moment) -> Bool {
   names_every_leader = every id: Text {
     if ledger.leads(db, @number, id) {
-      @leaders.has(ledger.name(db, id)) and @top_grams == ledger.figure(db, @number, id)
+      @leaders.has(ledger.name(db, @number, id, now))
+        and @top_grams == ledger.figure(db, @number, id)
     }
   }
 
   names_only_leaders = every name in @leaders {
     any id: Text {
-      ledger.leads(db, @number, id) and name == ledger.name(db, id)
+      ledger.leads(db, @number, id) and name == ledger.name(db, @number, id, now)
     }
   }
 

@@ -42,16 +42,40 @@ pub fn Season.is_open(self, now: Moment) -> Bool {
 // A grower's place on a season's board.
 pub data Entry { at: Moment }
 
+pub data AttemptIndexes { weighed_by: store.Index<(Int, Text)> }  // by season and steward
+
+pub AttemptIndexes is store.Indexes<AttemptKey, Attempt> {
+  fn add_keys(edit self, key: AttemptKey, saved: Attempt) {
+    if saved.weighing is some(weighing) { @weighed_by.add((key.0, weighing.steward_id)) }
+  }
+}
+
 // Everyone who is signed in may see all of these rows. Email addresses aren't among them.
 pub type State {
   // by user id
   pub names: store.Table<Text, UserName, store.InMemory, NameIndexes> = store.Table(),
   pub seasons: store.Table<Int, Season> = store.Table(),         // by number, counting from 1
   pub entries: store.Table<(Int, Text), Entry> = store.Table(),  // by season and grower
-  pub attempts: store.Table<AttemptKey, Attempt> = store.Table(),
+  pub attempts: store.Table<AttemptKey, Attempt, store.InMemory, AttemptIndexes> = store.Table(),
+
+  // By season and user id, the name that someone had at closing, if they've changed it since.
+  pub closing_names: store.Table<(Int, Text), Text> = store.Table(),
 }
 
 pub State is store.Tables
+
+pub fn State.is_open(self, season: Int, now: Moment) -> Bool {
+  claim result == ledger.is_open(self, season, now)
+
+  @seasons.get(season)?.is_open(now) == true
+}
+
+// Whether the season's board names them, as a grower or as a steward.
+pub fn State.took_part(self, season: Int, user_id: Str) -> Bool {
+  claim result == ledger.took_part(self, season, user_id)
+
+  @entries.has((season, user_id)) or @attempts.count_by(it => it.weighed_by, (season, user_id)) > 0
+}
 
 pub fn State.has_look_alike(self, user_id: Str, name: Str) -> Bool {
   similar = @names.all_with_key(it => it.outline, name_looks.outline(name)).to_list()
@@ -88,7 +112,7 @@ pub State is saved_state.Stored {
   // nothing is saved. state.tests breaks each one on purpose.
   fn rules(before: State, after: State, edit tx: saved_state.Tx) {
     // A new table won't compile until it's listed here, as a reminder to give it rules.
-    State { names, seasons: _, entries: _, attempts: _ } = after
+    State { names, seasons: _, entries: _, attempts: _, closing_names: _ } = after
 
     only_own_name = names.all_changes(before.names, (member_id, _, _) => member_id == tx.user_id)
     tx.guard_rule(
@@ -119,6 +143,12 @@ pub State is saved_state.Stored {
       rules.closed_is_final(before, after, tx),
     )
     proved require final
+
+    named = tx.keeps_rule(
+      "a closed season keeps its names",
+      rules.closed_seasons_keep_names(before, after, tx),
+    )
+    proved require named
 
     fixed_closing = tx.keeps_rule(
       "closing doesn't move once anyone has declared",
@@ -166,9 +196,10 @@ pub State is saved_state.Stored {
     )
     proved require prompt
 
-    // This is what the board's marks rely on. It never runs.
+    // These are what the board's marks and a closed season's names rely on. They never run.
     if not tx.skips_proof {
       proved require ledger.keeps_final_figures(before, after, tx.now)
+      proved require ledger.keeps_closed_names(before, after, tx.now)
     }
   }
 

@@ -23,6 +23,8 @@ fn corrected(attempt: Attempt, grams: Grams = 950) -> Attempt {
 // and Flo's is an hour old.
 fn sample_state() -> State {
   var sample = State {}
+  sample.names.insert("cy", "Cy")
+  sample.names.insert("sam", "Sam")
   sample.seasons.insert(1, Season { name: "Summer", closes_at: closing })
   for id in ["ann", "bo", "cy", "di", "ed", "flo"] { sample.entries.insert((1, id), entry) }
   sample.attempts.insert((1, "ann", 1), weighed_by("sam"))
@@ -95,6 +97,36 @@ test "a season stays, and nothing in it changes after closing" {
     == (at < closing)
   expect is_allowed("sam", :steward, at, db => db.attempts.put((1, "bo", 1), weighed_by("sam")))
     == (at < closing)
+}
+
+test "a closed season keeps its names" {
+  (id, name) = each(("cy", "Cy"), ("sam", "Sam"))
+  at = each(in_season, closing)
+  expect is_allowed(id, :grower, at, db => db.names.put(id, "Zed")) == (at < closing)
+  expect is_allowed(id, :grower, at, db => db.names.remove(id)) == (at < closing)
+  expect is_allowed("gus", :grower, at, db => db.names.put("gus", "Zed"))
+
+  kept = each(name, "Zed")
+  may_keep = is_allowed(id, :grower, at, db => {
+    db.closing_names.put((1, id), kept)
+    db.names.put(id, "Zed")
+  })
+
+  expect may_keep == (at == closing and kept == name)
+}
+
+test "a name that's been kept is never replaced or removed" {
+  var before = sample_state()
+  before.closing_names.insert((1, "cy"), "Cyril")
+  var after = copy before, tx = saved_state.fake_tx("cy", closing)
+  if each(true, false) {
+    after.closing_names.put((1, "cy"), "Cy")
+  } else {
+    after.closing_names.remove((1, "cy"))
+  }
+
+  saved_state.run_rules(before, after, edit tx)
+  expect tx.broken_rule?.text() == "a closed season keeps its names"
 }
 
 test "closing doesn't move once anyone has declared" {
