@@ -189,6 +189,28 @@ test "a weight is corrected once at most, and promptly" {
   expect not may_put("sam", :steward, (1, "flo", 1), late)
 }
 
+// ## Times
+
+// Returns how far from the time of the change something is dated.
+fn each_offset() -> Duration { each(24h, -10m, 1ms, -1ms, 0s) }
+
+test "a declaration is saved with the time at which it was made" {
+  at = in_season + each_offset()
+  dated = Attempt { declaration: Declaration { variety: "", at } }
+  expect may_put("di", :grower, (1, "di", 1), dated) == (at == in_season)
+}
+
+test "a weighing is saved with the time at which it was made" {
+  at = in_season + each_offset()
+  expect may_put("sam", :steward, (1, "bo", 1), weighed_by("sam", at: at)) == (at == in_season)
+}
+
+test "a correction is saved with the time at which it was made" {
+  at = in_season + each_offset()
+  dated = Attempt { ..weighed_by("sam"), correction: Correction { grams: 950, at } }
+  expect may_put("sam", :steward, (1, "ann", 1), dated) == (at == in_season)
+}
+
 // ## All the rows
 
 // Returns whether a server would start on the sample, once something outside the rules has edited
