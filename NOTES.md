@@ -40,6 +40,7 @@ Each of these lets through a harm that no rule stops.
 12. Nobody is marked as stuck while they have a weighing to come, or as able to pass the leader when they have none or no weight would do it.
 13. Nobody is marked Can't win while a gamble or a correction could still make them a winner. Until closing, everyone else is.
 14. No two people have the same name, since stewards go by names at the scale. Nor can anyone take one that differs from another's only by any mix of case, extra spaces and the listed look-alike characters, such as a Cyrillic А for an A, or an I for an l.
+15. A declaration, a weighing or a correction is saved with the time at which it was made.
 
 ## Other rules that a user would notice
 - A grower can enter at any time before closing, and is on the board from then on. An entry can't be taken back.

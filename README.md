@@ -16,6 +16,7 @@ No call to the server can break these, and each is checked again as a change is 
 - Only the grower declares, and a declaration is never withdrawn or rewritten.
 - Only a steward other than the grower enters a weight, and only for a declared attempt.
 - A weighing stays on record. Only its steward can correct it: once, within an hour, and before the grower's next declaration.
+- A declaration, a weighing or a correction is saved with the time of the change that made it.
 - From closing on, a season, its entries and its attempts don't change, and nor does the name that it shows for any of its growers or stewards. Closing doesn't move once anyone has declared.
 - Only an organizer opens or edits a season, and a new one opens only after the last has closed.
 - Each attempt belongs to an entrant, and theirs are numbered from 1 with no gap. A start checks this of the saved rows too.

@@ -133,6 +133,21 @@ pub fn corrections_are_prompt(before: State, after: State, tx: Tx) -> Bool {
   })
 }
 
+// ## Times
+
+// The rules above keep each of these three from being rewritten, so this tests only the new ones.
+pub fn times_are_true(before: State, after: State, tx: Tx) -> Bool {
+  after.attempts.all_changes(before.attempts, (_, old_attempt, new_attempt) => {
+    is_now_if_new(old_attempt?.declaration.at, new_attempt?.declaration.at, tx.now)
+      and is_now_if_new(old_attempt?.weighing?.at, new_attempt?.weighing?.at, tx.now)
+      and is_now_if_new(old_attempt?.correction?.at, new_attempt?.correction?.at, tx.now)
+  })
+}
+
+fn is_now_if_new(old_time: Moment?, new_time: Moment?, now: Moment) -> Bool {
+  old_time is not none or new_time is none or new_time == now
+}
+
 // ## All the rows, for `State.invariants`
 
 pub fn attempts_are_in_order(before: State, after: State) -> Bool {

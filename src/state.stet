@@ -196,6 +196,12 @@ pub State is saved_state.Stored {
     )
     proved require prompt
 
+    dated = tx.keeps_rule(
+      "a declaration, a weighing or a correction is saved with the time at which it was made",
+      rules.times_are_true(before, after, tx),
+    )
+    proved require dated
+
     // These are what the board's marks and a closed season's names rely on. They never run.
     if not tx.skips_proof {
       proved require ledger.keeps_final_figures(before, after, tx.now)

@@ -14,6 +14,14 @@ fn weighed_by(steward_id: Str, grams: Grams = 900, at: Moment = in_season - 10m)
   Attempt { ..declared, weighing: Weighing { grams, steward_id, at } }
 }
 
+// A change has to date what it adds with its own time. These do, so that a test of another rule
+// isn't passed by that one.
+fn just_declared(at: Moment = in_season) -> Attempt {
+  Attempt { declaration: Declaration { variety: "Domingo", at } }
+}
+
+fn just_weighed_by(steward_id: Str) -> Attempt { weighed_by(steward_id, at: in_season) }
+
 fn corrected(attempt: Attempt, grams: Grams = 950) -> Attempt {
   Attempt { ..attempt, correction: Correction { grams, at: in_season } }
 }
@@ -93,9 +101,10 @@ test "a season stays, and nothing in it changes after closing" {
   renamed = Season { name: "June", closes_at: closing }
   expect is_allowed("ann", :organizer, at, db => db.seasons.put(1, renamed)) == (at < closing)
   expect is_allowed("gus", :grower, at, db => db.entries.put((1, "gus"), entry)) == (at < closing)
-  expect is_allowed("di", :grower, at, db => db.attempts.put((1, "di", 1), declared))
+  expect is_allowed("di", :grower, at, db => db.attempts.put((1, "di", 1), just_declared(at)))
     == (at < closing)
-  expect is_allowed("sam", :steward, at, db => db.attempts.put((1, "bo", 1), weighed_by("sam")))
+  weighed = weighed_by("sam", at: at)
+  expect is_allowed("sam", :steward, at, db => db.attempts.put((1, "bo", 1), weighed))
     == (at < closing)
 }
 
@@ -143,18 +152,23 @@ test "growers enter themselves, and stay entered" {
 }
 
 test "nobody gets a fourth attempt" {
-  expect not may_put("cy", each(Role.grower, Role.organizer), (1, "cy", each(0, 4)), declared)
+  expect not may_put(
+    "cy",
+    each(Role.grower, Role.organizer),
+    (1, "cy", each(0, 4)),
+    just_declared(),
+  )
 }
 
 test "only the grower declares their attempt" {
-  expect may_put("ann", :grower, (1, "ann", 2), declared)
-  expect not may_put("sam", :organizer, (1, "ann", 2), declared)
-  expect not may_put("gus", :grower, (1, "gus", 1), declared)
+  expect may_put("ann", :grower, (1, "ann", 2), just_declared())
+  expect not may_put("sam", :organizer, (1, "ann", 2), just_declared())
+  expect not may_put("gus", :grower, (1, "gus", 1), just_declared())
 }
 
 test "an attempt is declared after the last was weighed" {
-  expect not may_put("bo", :grower, (1, "bo", 2), declared)
-  expect not may_put("ann", :grower, (1, "ann", 3), declared)
+  expect not may_put("bo", :grower, (1, "bo", 2), just_declared())
+  expect not may_put("ann", :grower, (1, "ann", 3), just_declared())
 }
 
 test "a declaration is never withdrawn" {
@@ -166,11 +180,12 @@ test "a declaration is never withdrawn" {
 // ## Weighing
 
 test "only a steward other than the grower enters a weight" {
-  expect may_put("ann", each(Role.steward, Role.organizer), (1, "bo", 1), weighed_by("ann"))
-  expect not may_put("ann", :grower, (1, "bo", 1), weighed_by("ann"))
-  expect not may_put("ann", :steward, (1, "bo", 1), weighed_by("sam"))
-  expect not may_put("bo", :organizer, (1, "bo", 1), weighed_by(each("bo", "sam")))
-  expect not may_put("di", :steward, (1, "di", 1), weighed_by("sam"))
+  expect may_put("ann", each(Role.steward, Role.organizer), (1, "bo", 1), just_weighed_by("ann"))
+  expect not may_put("ann", :grower, (1, "bo", 1), just_weighed_by("ann"))
+  expect not may_put("ann", :steward, (1, "bo", 1), just_weighed_by("sam"))
+  expect not may_put("bo", :organizer, (1, "bo", 1), just_weighed_by(each("bo", "sam")))
+  both_at_once = Attempt { ..just_declared(), weighing: just_weighed_by("sam").weighing }
+  expect not may_put("di", :steward, (1, "di", 1), both_at_once)
 }
 
 test "a weighing stays on record" {
@@ -183,7 +198,8 @@ test "a weight is corrected once at most, and promptly" {
   expect may_put("sam", :steward, each((1, "ann", 1), (1, "cy", 3)), correction)
   expect not may_put("sam", :grower, (1, "ann", 1), correction)
   expect not may_put("bo", :organizer, (1, "ann", 1), correction)
-  expect not may_put("sam", :steward, each((1, "ed", 1), (1, "cy", 2), (1, "bo", 1)), correction)
+  expect not may_put("sam", :steward, each((1, "ed", 1), (1, "cy", 2)), correction)
+  expect not may_put("sam", :steward, (1, "bo", 1), corrected(just_weighed_by("sam")))
   expect not may_put("sam", :steward, (1, "ed", 1), weighed_by("sam"))
   late = corrected(weighed_by("sam", at: in_season - 1h))
   expect not may_put("sam", :steward, (1, "flo", 1), late)
@@ -196,8 +212,7 @@ fn each_offset() -> Duration { each(24h, -10m, 1ms, -1ms, 0s) }
 
 test "a declaration is saved with the time at which it was made" {
   at = in_season + each_offset()
-  dated = Attempt { declaration: Declaration { variety: "", at } }
-  expect may_put("di", :grower, (1, "di", 1), dated) == (at == in_season)
+  expect may_put("di", :grower, (1, "di", 1), just_declared(at)) == (at == in_season)
 }
 
 test "a weighing is saved with the time at which it was made" {
