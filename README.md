@@ -18,11 +18,12 @@ No call to the server can break these, and each is checked again as a change is 
 - A weighing stays on record. Only its steward can correct it: once, within an hour, and before the grower's next declaration.
 - A declaration, a weighing or a correction is saved with the time of the change that made it.
 - From closing on, a season, its entries and its attempts don't change, and nor does the name that it shows for any of its growers or stewards. Closing doesn't move once anyone has declared.
+- Nobody enters a season while they're an organizer.
 - Only an organizer opens or edits a season, and a new one opens only after the last has closed.
 - Each attempt belongs to an entrant, and theirs are numbered from 1 with no gap. A start checks this of the saved rows too.
 
 These are proved of each call that a grower or a steward makes (src/entries.stet and src/weighing.stet):
-- Entering is accepted just when the season is open.
+- Entering is accepted just when the season is open, and the caller isn't an organizer or has already entered.
 - A declaration is accepted just when the grower may declare, and their screen had the right time of closing, attempt, figure and best rival.
 - A weight is accepted just when a steward enters it for someone else's waiting attempt, before closing.
 - A correction is accepted just when it's the first, changes the figure, and comes from the steward who weighed, while they still have the role, within the hour, and before closing or the next declaration.
@@ -37,24 +38,28 @@ These are proved of what the server sends, against the saved rows as src/ledger.
 - The list of seasons has every season, and names all of its leaders or winners and nobody else, with their weight.
 - One gram more than the best rival is the least that would lead alone, unless that's over 20,000 g.
 
-The proofs trust Stet's store and its accounts, and that the server's clock doesn't go back (NOTES.md says what happens if it does). They stop at the server's reply, and say nothing of a call that panics or is lost, or that meets a full disk.
+One thing is proved of the page (site/src/slip_warnings.stet). From a board's rows, it works out the right time until which a rival's figure can be corrected: the latest among those who share it, and never past closing. That the dialog for declaring shows this for the best rival, and warns about the grower's own figure, is only tested.
+
+The proofs trust Stet's store and its accounts, and that the server's clock doesn't go back (NOTES.md says what happens if it does). The rest stop at the server's reply, and say nothing of a call that panics or is lost, or that meets a full disk.
 
 ## What's checked as each change is saved
 These aren't proved, but a change that breaks one isn't saved:
 - No two people have the same name, and a new name doesn't look like another, hide a character or mix alphabets. Which names look alike is only tested, and NOTES.md says what gets through.
 - Only an organizer sets someone else's name.
+- An entrant of the open season isn't made an organizer.
 
 ## What's only tested
-src/drawn_seasons.tests plays drawn seasons on the real server, with five people, changes of role, closings and restarts, and compares each step with a plain model. It and the other tests cover:
+src/drawn_seasons.tests plays drawn seasons on the real server, with five people, changes of role and name, closings and restarts, and compares each step with a plain model. It and the other tests cover:
 - That everyone who isn't marked Can't win really could win.
 - All that the page shows, including the "what if" and the sentence about a grower's prospects.
 - That the first screen has the newest season, the order of equal figures, the countdown, and a season's count of growers.
 - What the stewards' screen lists, and that a fair request to open or edit a season is accepted.
-- Races, lost replies, crashes and restarts.
+- Races, such as entering while being made an organizer, and lost replies, crashes and restarts.
+- That an organizer who had already entered can play that season out.
 - That the board and the list of seasons cope with 50,000 entrants, if few have been weighed.
 - Accounts, who can give out a role, the stewards' mail, and that only organizers see email addresses.
 
-The app can't tell whether a tomato was still on the vine when it was declared, or whether two accounts are one person. So everyone can see who weighed each attempt. Nor does it stop an organizer who competes from misusing the role, which is an open question in NOTES.md.
+The app can't tell whether a tomato was still on the vine when it was declared, or whether two accounts are one person. So everyone can see who weighed each attempt. Nor can it stop an organizer from competing under a second account, or from using the role just before giving it up to enter.
 
 ## Finding your way
 - src/ is the server. Start at state.stet and rules.stet, then access.stet for who may do what, and scorecard.stet and standing.stet for the scoring. ledger.stet states the scoring a second time, for the claims. No table is private, since everyone who is signed in may see the whole contest.

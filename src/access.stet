@@ -5,6 +5,7 @@ import server/backend { Tx }
 import ../share/contest { correction_window, grams_text, max_attempts }
 import ./account
 import ./attempt { Attempt, AttemptKey }
+import ./ledger
 import ./roles { Role }
 import ./scorecard { Scorecard, scorecard_of }
 import ./state { Season, State }
@@ -32,6 +33,37 @@ pub fn open_season(db: State, number: Int, now: Moment) -> Season {
   }
 
   found
+}
+
+// ## Organizers don't compete
+
+// Returns why someone of this rank can't enter a season, or none if they can. Their page asks too.
+pub fn entry_refusal(rank: Int) -> Str? {
+  if not may_organize(rank) { return none }
+  "Organizers can't enter, since they could disable a rival or demote the stewards."
+}
+
+pub fn check_may_enter(tx: Tx) {
+  // `tx.role` dates from when the request began, so it would miss a promotion since then.
+  rank = tx.members.get(tx.user_id)?.role else tx.role
+  if entry_refusal(rank) is some(reason) { fail calls.forbidden(reason) }
+}
+
+pub fn check_may_have_role(db: State, user_id: Str, role: Role, now: Moment) {
+  claim fails
+    == (role is :organizer and any number: Int {
+      ledger.is_open(db, number, now) and ledger.has_entered(db, number, user_id)
+    })
+
+  if not may_organize(role.rank()) { return }
+  for (number, saved) in db.seasons.all().to_list() {
+    if saved.is_open(now) and db.entries.has((number, user_id)) {
+      name = account.name_of(db, user_id)
+      fail calls.invalid(
+        "{name} has entered {saved.name}, and can't be made an organizer until it closes."
+      )
+    }
+  }
 }
 
 // ## Declaring

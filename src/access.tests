@@ -112,6 +112,10 @@ fn set_up_users(name: Str) -> Customer {
   number = access_test.names.find(name) else panic("the test uses those names")
   (steward, _) = invited("steward{number}", :steward)
   (leaver, leaver_id) = invited("leaver{number}", :steward)
+
+  // An entrant can't be made an organizer, so this shows the test a promotion that works.
+  organizer.send(Server.people.set_role(invited("deputy{number}").1, :organizer))
+
   weigh_in(steward, grower, [9_000])
   steward.send(Server.weighing.correct(latest_attempt(grower), 900))
   grower.send(declaring(grower))

@@ -44,7 +44,14 @@ pub fn set_name(edit db: State, user_id: Str, name: UserName, now: Moment) {
   db.names.put(user_id, name)
 }
 
-pub data Me { id: Text, name: UserName, role: Role, may_weigh: Bool, may_organize: Bool }
+pub data Me {
+  id: Text,
+  name: UserName,
+  role: Role,
+  may_weigh: Bool,
+  may_organize: Bool,
+  entry_refusal: Text?,
+}
 
 export query me(user: User, db: State) -> Me {
   Me {
@@ -53,6 +60,7 @@ export query me(user: User, db: State) -> Me {
     role: roles.with_rank(user.role),
     may_weigh: access.may_weigh(user.role),
     may_organize: access.may_organize(user.role),
+    entry_refusal: access.entry_refusal(user.role),
   }
 }
 

@@ -36,6 +36,8 @@ test "drawn seasons reach every kind of action, refusal and mark" {
     "joint leaders",
     "a later season",
     "only closing has moved",
+    "an organizer tries to enter",
+    "an organizer tries to promote an entrant",
     "a winner's name is someone else's now",
   ]
   wanted = actions.flat_map(name => ["{name} accepted", "{name} refused"]) + sights
@@ -71,6 +73,7 @@ fn play_drawn(seed: u32) -> Set<Text> {
         start([])
       }
       1..=9 => game.pass(pick(edit rng, [1, 1, 29, 30, 59, 60]))
+      10..=11 => game.try_promoting_an_entrant(edit rng)
       else => {
         (by, action) = game.draw(edit rng)
         if action is :declare(_) and rng.below(2) == 0 { game.overtake(edit rng) }
@@ -152,6 +155,14 @@ fn Game.overtake(edit self, edit rng: random.Rng) {
   }
 }
 
+// A blind draw seldom has both an organizer and an entrant.
+fn Game.try_promoting_an_entrant(edit self, edit rng: random.Rng) {
+  entrants = @everyone().filter(it => @model.is_competing(it))
+  if entrants.is_empty() { return }
+  by = pick(edit rng, @signed_in_people().filter(it => @model.people[it].role is :organizer))
+  @act(by, :set_role(pick(edit rng, entrants), :organizer))
+}
+
 fn Game.draw_blindly(self, edit rng: random.Rng, kind: Int) -> (Int, Action) {
   (by, other) = (rng.below(@ids.size), rng.below(@ids.size))
   season = @model.seasons.size + rarely_off(edit rng)
@@ -189,6 +200,16 @@ fn Game.act(edit self, by: Int, action: Action) {
     current = @model.screen(screen.season, by)
     if screen != current and current == Screen { ..screen, closes_at: current.closes_at } {
       @reached.add("only closing has moved")
+    }
+  }
+
+  if @model.people[by].role is :organizer and not @model.people[by].is_disabled {
+    if action is :enter(season) and @model.is_open(season) {
+      @reached.add("an organizer tries to enter")
+    }
+
+    if action is :set_role(person, :organizer) and @model.is_competing(person) {
+      @reached.add("an organizer tries to promote an entrant")
     }
   }
 

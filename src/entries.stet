@@ -4,6 +4,7 @@ import server/backend { Tx }
 import ./access
 import ./attempt { Attempt, Declaration }
 import ./ledger
+import ./roles { Role }
 import ./scorecard { entrants, scorecard_of }
 import ./standing { Standing, standing_of, summary_of }
 import ./state { Entry, State }
@@ -35,12 +36,16 @@ pub fn stake_of(season: Int, closes_at: Moment, attempts_used: Int, current: Sta
 
 // Entering twice does no harm.
 export mutation enter(edit db: State, edit tx: Tx, season: Int) {
-  claim succeeds == ((old db).seasons.get(season)?.is_open(tx.now) == true)
+  spec rank = (old tx).members.get(old tx.user_id)?.role else (old tx).role
+  claim succeeds
+    == ((old db).seasons.get(season)?.is_open(tx.now) == true
+      and (rank < Role.organizer.rank() or (old db).entries.has((season, tx.user_id))))
   claim if succeeds { db.entries.has((season, tx.user_id)) }
   claim identical(db, State { ..old db, entries: db.entries })
 
   _ = access.open_season(db, season, tx.now)
   if not db.entries.has((season, tx.user_id)) {
+    access.check_may_enter(tx)
     db.entries.insert((season, tx.user_id), Entry { at: tx.now })
   }
 }

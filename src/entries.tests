@@ -4,6 +4,8 @@ import test_tabs { BrowserTab, css }
 import server/scenarios { TestClient, anonymous, becomes_true, kill, start, wait }
 import ./account { joined, signed_in }
 import ./board { Board, Row, mid_season }
+import ./organizers { organizer_who_entered }
+import ./people
 import ./seasons { play_a_season }
 import ./weighing { latest_attempt, steward, weigh_in }
 
@@ -310,8 +312,9 @@ test "a dialog that was overtaken by another device doesn't offer the next attem
 
 test "an organizer who is the only steward is warned before declaring" with test_tabs {
   play_a_season(() => {
-    tab = signed_in("admin").open_tab("/")
-    tab.click("Enter this season")
+    olga = organizer_who_entered()
+    olga.send(Server.people.set_role(signed_in("admin").send(Server.account.me()).id, :grower))
+    tab = olga.open_tab("/")
     tab.click("Declare attempt 1 of 3")
     expect tab.has_text(css("dialog"), "No steward can weigh yours yet.")
   })

@@ -41,13 +41,14 @@ pub fn Model.allows(self, by: Int, action: Action) -> Bool {
     :move_closing(season, minutes) => is_organizer
       and @is_open(season)
       and (@season(season).tries.is_empty() or @season(season).closes_at == @now + minutes)
-    :enter(season) => @is_open(season)
+    :enter(season) => @is_open(season) and not is_organizer
     :declare(screen) => @may_declare(screen.season, by) and screen == @screen(screen.season, by)
     :weigh(which, _) => is_steward and by != which.grower and @awaits_weight(which)
     :correct(which, grams) => is_steward
       and @correctable(which) is some(weight)
       and weight.steward == by
       and weight.grams != grams
+    :set_role(person, :organizer) if @is_competing(person) => false
     :set_role(person, _) | :set_disabled(person, _) => is_organizer and person != by
     :rename(name) => @people[by].name == name or @people.all(person => person.name != name)
   }
@@ -78,6 +79,10 @@ fn Model.set_weight(edit self, which: Which, weight: Weight) {
   edit tries = @seasons[which.season - 1].tries
   latest = tries.find_last_where(it => it.grower == which.grower) else panic("they've declared")
   tries[latest].weight = weight
+}
+
+pub fn Model.is_competing(self, person: Int) -> Bool {
+  @is_open(@seasons.size) and @season(@seasons.size).entrants.has(person)
 }
 
 pub fn Model.may_declare(self, season: Int, grower: Int) -> Bool {

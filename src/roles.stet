@@ -1,5 +1,5 @@
 // Each account has one role, which is saved as its rank (`user.role`). A role includes those below
-// it, so stewards and organizers can compete too.
+// it, except that an organizer can't enter a season.
 
 pub type Role = grower | steward | organizer
 

@@ -76,6 +76,21 @@ pub fn growers_enter_themselves(before: State, after: State, tx: Tx) -> Bool {
   })
 }
 
+// This and the next test only what's new, since an earlier release let organizers enter.
+pub fn organizers_stay_out(before: State, after: State, tx: Tx) -> Bool {
+  after.entries.all_changes(before.entries, ((_, grower_id), _, _) => {
+    (tx.members.get(grower_id)?.role else tx.role) < Role.organizer.rank()
+  })
+}
+
+pub fn entrants_are_not_promoted(after: State, tx: Tx) -> Bool {
+  tx.members.new_roles().all(given => {
+    given.role < Role.organizer.rank() or after.seasons.all().keys().all(season => {
+      not (after.is_open(season, tx.now) and after.entries.has((season, given.id)))
+    })
+  })
+}
+
 pub fn no_fourth_attempt(before: State, after: State) -> Bool {
   after.attempts.all_changes(before.attempts, ((_, _, number), old_attempt, _) => {
     old_attempt is not none or 1 <= number <= 3

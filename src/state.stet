@@ -125,6 +125,11 @@ pub State is saved_state.Stored {
       rules.new_names_are_distinct(before, after),
     )
 
+    tx.guard_rule(
+      "an entrant of the open season isn't made an organizer",
+      rules.entrants_are_not_promoted(after, tx),
+    )
+
     // The rest are also proved, for every mutation.
     organized = tx.keeps_rule(
       "only an organizer opens or edits a season",
@@ -161,6 +166,10 @@ pub State is saved_state.Stored {
       rules.growers_enter_themselves(before, after, tx),
     )
     proved require own_entry
+
+    neutral =
+      tx.keeps_rule("an organizer doesn't enter", rules.organizers_stay_out(before, after, tx))
+    proved require neutral
 
     three = tx.keeps_rule("nobody gets a fourth attempt", rules.no_fourth_attempt(before, after))
     proved require three

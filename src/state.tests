@@ -151,6 +151,22 @@ test "growers enter themselves, and stay entered" {
   expect not is_allowed("di", db => db.entries.put((2, "di"), entry))
 }
 
+test "an organizer doesn't enter" {
+  role = each(Role.grower, Role.steward, Role.organizer)
+  expect is_allowed("gus", role, db => db.entries.put((1, "gus"), entry))
+    == (role is not :organizer)
+}
+
+test "an entrant of the open season isn't made an organizer" {
+  (role, at) = (each(Role.steward, Role.organizer), each(in_season, closing))
+  var sample = sample_state(), tx = saved_state.fake_tx("olga", at, Role.organizer.rank())
+  gus = members.add_account(edit tx, "gus", members.no_password(), database)
+  sample.entries.insert((1, gus.id), entry)
+  members.set_role(edit tx, gus.id, role.rank(), members.allowed_by_app(), database)
+  saved_state.run_rules(sample, sample, edit tx)
+  expect (tx.broken_rule is none) == (role is :steward or at == closing)
+}
+
 test "nobody gets a fourth attempt" {
   expect not may_put(
     "cy",

@@ -4,6 +4,7 @@ import test_tabs { css }
 import server/scenarios { TestClient, becomes_true, kill, start, wait }
 import ./account { UserName, rename_to, signed_in }
 import ./entries { Variety, declaring, enter_latest, entered, latest_board, own_row }
+import ./organizers { organizer_who_entered }
 import ./people { invited }
 import ./seasons { closing_in, play_a_season }
 
@@ -53,7 +54,7 @@ test "each attempt wipes out the last, and a fourth is refused until next season
 test "a grower can't weigh, and a steward or an organizer can't weigh their own" {
   play_a_season(() => {
     (sam, ann) = (steward("sam"), entered("ann"))
-    for official in [copy sam, signed_in("admin")] {
+    for official in [copy sam, organizer_who_entered()] {
       enter_latest(official)
       official.send(declaring(official))
       weighing = Server.weighing.weigh(latest_attempt(official), 5_000)

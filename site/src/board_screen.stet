@@ -33,7 +33,7 @@ view BoardView(board: Board, me: Me) {
   <main class="flow">
     <Headline board={board}/>
     <div class="panels">
-      <OwnSeason board={board} own_id={me.id}/>
+      <OwnSeason board={board} me={me}/>
       <div class="standings stack"><Standings board={board} own_id={me.id}/></div>
       <aside class="stack"><News rows={board.rows}/></aside>
     </div>

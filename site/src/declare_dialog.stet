@@ -3,11 +3,13 @@ import calls
 import locale
 import widgets/dialog
 import ../../share/contest { grams_text, max_attempts }
+import ../../src/board { Row }
 import ../../src/entries { Stake }
 import ./layout { Field }
+import ./slip_warnings { SlipWarnings }
 import ../../src/stewards
 
-pub view DeclareDialog(stake: Stake, on.close) {
+pub view DeclareDialog(stake: Stake, own: Row, rivals: List<Row>, on.close) {
   live decision = calls.deciding_on(stake)
 
   <dialog.AlertDialog aria-label="Declare an attempt" on.close={on.close()}>
@@ -26,6 +28,7 @@ pub view DeclareDialog(stake: Stake, on.close) {
       if stake.grams > 0 and stake.grams >= stake.best_rival {
         <p class="alert warning">"You're in the lead, and this gives it up."</p>
       }
+      <SlipWarnings own={own} rivals={rivals} closes_at={stake.closes_at}/>
       <p>
         <strong>"A declaration can't be withdrawn. "</strong>
         "The new weight counts even if it's lighter, and it's zero unless a steward enters it before {locale.date_time(stake.closes_at)}."

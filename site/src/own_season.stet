@@ -1,25 +1,31 @@
 // The viewer's own part in a season: where they stand, and the choice that they have.
 import ../../share/contest { Grams, change_text, max_attempts }
 import ../../share/ranking { ordinal, place_among }
+import ../../src/account { Me }
 import ../../src/board { Board, Row }
 import ./declare_dialog { DeclareDialog, Stewards }
 import ./prospects
 import ./standings { weight_text }
 import ../../src/entries
 
-pub view OwnSeason(board: Board, own_id: Str) {
-  live own = board.rows.first_where(row => row.grower_id == own_id)
-  live rivals = board.rows.filter(row => row.grower_id != own_id)
+pub view OwnSeason(board: Board, me: Me) {
+  live own = board.rows.first_where(row => row.grower_id == me.id)
+  live rivals = board.rows.filter(row => row.grower_id != me.id)
 
   if @own is some(row) {
     <OwnCard board={board} row={row} rivals={@rivals}/>
   } else if board.minutes_left is not none {
     <div class="card stack own">
-      <h2>"Growing this season?"</h2>
-      <p>"Entering puts you on the board with three attempts. It doesn't spend one."</p>
-      <button class="primary" on.click={await Server.entries.enter(board.season)}>
-        "Enter this season"
-      </button>
+      if me.entry_refusal is some(reason) {
+        <h2>"You're organizing"</h2>
+        <p>{reason}</p>
+      } else {
+        <h2>"Growing this season?"</h2>
+        <p>"Entering puts you on the board with three attempts. It doesn't spend one."</p>
+        <button class="primary" on.click={await Server.entries.enter(board.season)}>
+          "Enter this season"
+        </button>
+      }
     </div>
   }
 }
@@ -48,7 +54,7 @@ view OwnCard(board: Board, row: Row, rivals: List<Row>) {
         "Declare attempt {stake.attempt_number} of {max_attempts}"
       </button>
       if @confirming == stake.attempt_number {
-        <DeclareDialog stake={stake} on.close={@confirming = none}/>
+        <DeclareDialog stake={stake} own={row} rivals={rivals} on.close={@confirming = none}/>
       }
     }
   </div>

@@ -1,0 +1,51 @@
+// Tells a grower who is about to declare which of the figures at stake could still be corrected.
+// This isn't part of their Stake, since a warning that comes or goes mustn't refuse a declaration.
+import locale
+import ../../share/contest { correction_window, grams_text }
+import ../../src/board { Row }
+
+pub view SlipWarnings(own: Row, rivals: List<Row>, closes_at: Moment) {
+  if correctable_until(rivals, own.standing.best_rival, closes_at) is some(until) {
+    <p class="alert warning slip">
+      "Your best rival's {grams_text(own.standing.best_rival)} can still be corrected until {locale.moment_time(until)}."
+    </p>
+  }
+  if own.standing.is_correctable {
+    <p class="alert warning slip">
+      "Declaring ends the chance to correct your {grams_text(own.standing.grams)}."
+    </p>
+  }
+}
+
+// Returns when the last of the rivals who have this figure can no longer have it corrected. That's
+// none if the figure is zero, or none of them can now.
+fn correctable_until(rivals: [Row], grams: Int, closes_at: Moment) -> Moment? {
+  // Whoever waits until then has outwaited every correction of that figure.
+  claim every rival in rivals {
+    if grams > 0 and end_of_hour(rival, grams) is some(end) {
+      result is some(until) and until >= min(end, closes_at)
+    }
+  }
+
+  // Nobody is told to wait any longer than that, or past closing.
+  claim if result is some(until) {
+    grams > 0 and any rival in rivals {
+      end_of_hour(rival, grams) is some(end) and until == min(end, closes_at)
+    }
+  }
+
+  if grams <= 0 { return none }
+  unsettled = rivals.filter(it => it.standing.grams == grams and it.standing.is_correctable)
+  last_entered = try unsettled.filter_map(it => it.attempts.last()?.weighing?.at).max()
+  min(last_entered + correction_window, closes_at)
+}
+
+// This is none unless the rival has that figure, and it can still be corrected.
+spec fn end_of_hour(rival: Row, grams: Int) -> Moment? {
+  weighing = try rival.attempts.last()?.weighing
+  if rival.standing.grams == grams and rival.standing.is_correctable {
+    weighing.at + 1h
+  } else {
+    none
+  }
+}
