@@ -195,6 +195,9 @@ test "someone whose name is taken can choose another, and join with the same cod
   play(() => {
     rename_to(joined("ann"), "bo")
     tab = open_tab("/")
+    expect tab.is_visible("Create an account") == anyone_may_join
+    if not anyone_may_join { return }
+
     join_by_form(tab, "bo")
     expect tab.is_visible("Someone already has that name. Add an initial or a place.")
     tab.type("Name", "Bo K.")
