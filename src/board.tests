@@ -237,3 +237,15 @@ test "a flood of entries doesn't stop the board or the list of seasons" {
   expect latest(db, now)?.rows.size == 50_000
   expect seasons.list(db, now).map(it => it.grower_count) == [50_000]
 }
+
+test "a flooded season keeps the name of each entrant who gives it up after closing" {
+  closing = Moment.epoch() + 1h
+  var db = flooded_state(100, closing)
+  for number in 0..50_000 {
+    db.names.put("{number}", state.UserName.of("Was {number}") else panic("it's short"))
+    season_names.keep_in_closed_seasons(edit db, "{number}", closing)
+    db.names.remove("{number}")
+  }
+
+  expect board_of(db, 1, closing).rows.count(row => row.name == "Was {row.grower_id}") == 50_000
+}
