@@ -1,14 +1,23 @@
 # Three Weighings
 
-A heaviest tomato contest. Each grower gets three official weighings a season, and every new one wipes out the last. A live board shows the weights, the attempts left, the time until closing, who is stuck and who could still pass the leader. [NOTES.md](NOTES.md) has the rules, and the questions that the brief left open.
+A heaviest tomato contest. Each grower gets three official weighings a season, and every new one wipes out the last. A live board shows the weights, the attempts left, the time until closing, who is stuck and who could still pass the leader. [NOTES.md](NOTES.md) has the rules.
 
 ## Starting it
     ADMIN_EMAIL=you@example.com ADMIN_PASSWORD=a-long-password stet run --watch
 
-Open http://127.0.0.1:8081 and sign in with those. You're the organizer, so set your name, open a season, and appoint stewards under People. Growers create their own accounts. `stet run` prints codes and invitations instead of mailing them. The built server does that only with SMTP=log. It needs Node 22.15 or later.
+Open http://127.0.0.1:8081 and sign in with those. You're the organizer, so set your name, open a season, and appoint stewards under People. Organizers can weigh, but can't compete. Growers create their own accounts. `stet run` prints codes and invitations instead of mailing them. The built server does that only with SMTP=log. It needs Node 22.15 or later.
 
     stet prove --thorough             # proves the claims
     stet test --thorough --scripts    # runs the tests, and opens the built app in Chromium
+
+## Running a contest
+Know these limits before you open a season.
+- **A correction needs nobody's approval.** The steward who weighed has one, within the hour, even if they compete. So they could lower a rival's weight just before closing, though everyone would see who did it, and both figures. Someone who declares to chase a figure is warned that it could be corrected, and doesn't get their weight back if it is. After the hour, a slip stands.
+- **Anyone may join, and entries are never removed.** Someone with many email addresses could fill a board for good. Disabling an account leaves its row there, and its weight still counts. Only people who are signed in see the board, but that's anyone who joins, and spectators need an account too.
+- **Look-alike names are a list,** in src/name_looks.stet, and no list is complete. It lets in Torn beside Tom, AnnLee or "Ann Lee." beside Ann Lee, and Latin shapes from a script that it doesn't have. Look-alikes that are already saved stay until their owners change them. An organizer can tell them apart by address, under People.
+- **The server's clock is trusted,** so keep it right. If it runs fast, a season closes early. If it's set back by over a minute, to before closing, that season opens again, even if the next has begun. An attempt that counted as zero can then be weighed, an entrant who has been made an organizer plays on, and anyone who renamed in between has their earlier name in the results.
+
+**To allow invitations only,** set `anyone_may_join` to `false` in share/joining.stet, and then build and deploy again. Organizers then add everyone with Invite someone, under People. Existing accounts stay, so disable any that you don't want.
 
 ## What's proved
 No call to the server can break these, and each is checked again as a change is saved (src/rules.stet):
@@ -40,11 +49,11 @@ These are proved of what the server sends, against the saved rows as src/ledger.
 
 One thing is proved of the page (site/src/slip_warnings.stet). From a board's rows, it works out the right time until which a rival's figure can be corrected: the latest among those who share it, and never past closing. That the dialog for declaring shows this for the best rival, and warns about the grower's own figure, is only tested.
 
-The proofs trust Stet's store and its accounts, and that the server's clock doesn't go back (NOTES.md says what happens if it does). The rest stop at the server's reply, and say nothing of a call that panics or is lost, or that meets a full disk.
+The proofs trust Stet's store and its accounts, and that the server's clock doesn't go back. The rest stop at the server's reply, and say nothing of a call that panics or is lost, or that meets a full disk.
 
 ## What's checked as each change is saved
 These aren't proved, but a change that breaks one isn't saved:
-- No two people have the same name, and a new name doesn't look like another, hide a character or mix alphabets. Which names look alike is only tested, and NOTES.md says what gets through.
+- No two people have the same name, and a new name doesn't look like another, hide a character or mix alphabets. Which names look alike is only tested.
 - Only an organizer sets someone else's name.
 - An entrant of the open season isn't made an organizer.
 
@@ -72,4 +81,5 @@ For a hosting service, run `stet release --verify --target x86_64-linux-gnu` and
 - STET_BEHIND_PROXY=https says that a proxy in front of it handles TLS. With no proxy, as on a local network, set it to `none`. Passwords and cookies then travel unencrypted.
 - DATA is the folder that it saves in, which has to be on a disk that lasts. After the first start, set DATA_THERE=1, so that it won't start empty if that disk is missing. Back it up with `out/backup --from FOLDER --to NEW_FOLDER`, and never with cp.
 - ADMIN_EMAIL and ADMIN_PASSWORD add an organizer. Use an address that's yours, since its mail can reset the password. Any organizer can demote or disable the others, and if none can sign in, a new address adds another.
+- Back up before upgrading from a release that didn't keep a closed season's names. Once someone in such a season has renamed, that release won't start on the data.
 - SMTP is the mail relay's HOST:PORT, and SMTP_LOGIN is user:password@HOST if it needs a login. MAIL_FROM is the sender's address, and SITE_URL is where a mail's links lead.
