@@ -1,15 +1,16 @@
 # Notes
 
 ## Open questions
-There are none.
+- **Should an entrant be kept from becoming an organizer until the results are final?** Today they can be made one at closing, as the ticket on protests has it. They can't rule in that season, but could disable a protester, or demote whoever could rule, until a protest lapses.
+- **Should a grower get a second protest after a correction?** Today each attempt has one. So a steward who competes could protest a weight that they entered, and correct it later. The protest stays open and the grower can reply, but nobody can make another.
 
 ## Rules that must always hold
 
 ### Who may do what
 - A **visitor** can only join, sign in or reset a password. Only people who are signed in see the board.
-- A **grower** sees every season, weight and attempt. They enter a season and declare attempts, for nobody but themselves.
+- A **grower** sees every season, weight and attempt. They enter a season and declare attempts, for nobody but themselves. In a season that they've entered, they can protest a weight.
 - A **steward** is a grower who also enters other growers' weights.
-- An **organizer** weighs as a steward does, but can't enter a season. They also open seasons, invite people, give out roles and disable accounts. Only organizers see email addresses.
+- An **organizer** weighs as a steward does, but can't enter a season. They also rule on protests, open seasons, invite people, give out roles and disable accounts. Only organizers see email addresses.
 
 ### The contest
 1. Nobody gets a fourth attempt in a season.
@@ -19,33 +20,52 @@ There are none.
 5. A grower's latest attempt is the one that counts, even when it's lighter.
 6. An attempt that hasn't been weighed counts as zero, and stays zero after closing.
 7. A grower can't declare again while their last attempt is waiting to be weighed.
-8. A weight, once entered, is never replaced, apart from one correction: by the steward who weighed, even if they compete, within the hour, and not after the grower's next declaration or closing. Everyone still sees the first figure.
-9. From the moment of closing, nothing about a season changes, names included. It shows each person by the name that they had at closing, and a rename at that moment is too late.
+8. A weight, once entered, changes only by one correction and by one ruling. The correction is by the steward who weighed, even if they compete, within the hour, and not after a ruling, the grower's next declaration or closing. Everyone still sees each figure.
+9. From the moment of closing, a season takes only protests, replies and rulings, so only a ruling changes a figure. It shows each person by the name that they had at closing, and a rename at that moment is too late. An organizer who first appears in it later keeps the name that they had at that ruling.
 10. Only an organizer opens or edits a season, and only one is open at a time.
 11. Closing doesn't move once anyone has declared.
 12. Nobody is marked as stuck while they have a weighing to come, or as able to pass the leader when they have none or no weight would do it.
-13. Nobody is marked Can't win while a gamble or a correction could still make them a winner. Until closing, everyone else is.
+13. Nobody is marked Can't win while a gamble, a correction or a ruling could still make them a winner. Until the results are final, everyone else is.
 14. No two people have the same name, since stewards go by names at the scale. Nor can anyone take one that differs from another's only by any mix of case, extra spaces and the listed look-alike characters, such as a Cyrillic А for an A, or an I for an l.
-15. A declaration, a weighing or a correction is saved with the time at which it was made.
+15. A declaration, a weighing, a correction, a protest, a reply or a ruling is saved with the time at which it was made.
 16. Nobody becomes both an organizer and an entrant of the open season, in either order or at the same moment.
 17. An entry is never removed.
 
+### Protests
+18. Only an entrant of that season protests, and only the weight of someone's latest attempt, within 24 hours of its being entered or corrected. The moment of any deadline is too late.
+19. An attempt is protested once at most. An entrant protests rivals' weights twice a season at most, however those protests end. Their own don't count.
+20. A protest is open until a ruling, the grower's next declaration, or 72 hours after it was made, when it lapses. The figure counts meanwhile, and stands if it lapses. A correction leaves the protest open.
+21. Only the grower replies, once, and only to a rival's open protest.
+22. Only an organizer who hasn't entered that season rules, and only on an open protest. Whoever has ruled in a season can't enter it. A ruling never gives back an attempt.
+23. A protest, a reply or a ruling is never withdrawn or rewritten.
+24. A figure is final when its grower is stuck or the season has closed, and it can't be corrected or protested, and isn't under protest. A final figure never changes.
+25. A closed season is Provisional until all its figures are final, and no page names a winner until then. Final results stay final.
+26. A weighing that was saved before there were protests can't be protested, even if it's corrected later.
+
 ## Other rules that a user would notice
 - Anyone may join. A grower can enter at any time before closing, and is on the board from then on.
-- An organizer's page says why they can't enter. A former organizer may enter, and an entrant can be made an organizer from the moment of closing.
+- The page of an organizer, or of someone who has ruled in the open season, says why they can't enter. Any other former organizer may enter, and an entrant can be made an organizer from the moment of closing.
 - An organizer who entered under an earlier release plays that season out, with all their powers. If they lose the role, they can't have it back until closing.
 - Equal weights share a place, so a season can have joint winners.
 - If a declared tomato is lost or splits, a steward enters 0 g. That spends the attempt, and frees the grower to declare their next.
 - Weights are whole grams, from 0 to 20,000, which is more than twice the world record.
 - A grower whose figure is zero has no place, and can't lead or win.
 - "Stuck" means that all three attempts have been weighed. A stuck grower can still win, if those ahead gamble and come in lighter.
-- "Can't win" means that the grower's figure is final, and is zero or lighter than another that's final. A third weight becomes final when it's corrected, or an hour after it was entered.
+- "Can't win" means that the grower's figure is final, and is zero or lighter than another that's final.
 - "Could pass" means that a rival leads, alone or jointly, with less than 20,000 g, and the grower has an attempt left or one waiting to be weighed.
 - A declaration is refused if the time of closing, the grower's own figure or their best rival's has changed since their screen showed it. They can look and press again.
 - The dialog for declaring warns while the best rival's figure is above zero and can still be corrected, and says until when: the end of its hour, or closing if that's sooner. If rivals share that figure, it gives the latest of their times.
-- While the grower's own figure can still be corrected, even a 0 g, that dialog says that declaring ends the chance. Neither warning refuses anything.
+- While the grower's own figure can still be corrected, even a 0 g, that dialog says that declaring ends the chance.
+- That dialog also warns if any rival who has the best rival's figure, even a 0 g, is under protest, and that declaring ends an open protest of the grower's own weight, whoever made it. No warning refuses anything.
 - A weight counts as correctable for its whole hour even if its steward is demoted or disabled, since that can be undone.
 - Each declaration is mailed to the stewards who could weigh it, unless it has been weighed before the mail goes.
+- A reason or a reply has 1 to 200 characters. One that has only spaces or invisible characters is blank, and is refused.
+- A protest is of the figure as it is when the protest arrives, even if it has just been corrected.
+- A ruling lets the figure stand, or changes it to a different one from 0 to 20,000 g. It's refused if the figure has changed since the organizer's screen showed it, but not if a reply has come.
+- An organizer may rule on a weight that they entered. Their list has the open protests that they could rule on, in any season, soonest to lapse first.
+- A grower is mailed when their weight is entered or corrected, with any deadline to protest, and when a rival protests it. Organizers who could rule are mailed each protest. The grower and the protester are mailed the ruling, once each. Nobody is mailed a reply or a lapse, and a disabled account gets no mail.
+- Mail gives times in UTC, rounded down to the minute. One that was held up still goes, and says how things stand by then.
+- The list of protests and the mail about a season use the names that its board shows.
 - The time until closing is rounded down, and comes from the server's clock, which is trusted.
 - A season closes within 366 days of being opened or edited, so that a mistyped year can't block the next one.
 - An open season shows a rename at once, and a name that's given up is free at once. So a name in a closed season may be someone else's today. A season that closed before names were kept has those that it showed at the upgrade.
