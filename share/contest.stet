@@ -1,4 +1,5 @@
 // The contest's numbers, which the server and the page both use.
+import unicode
 
 pub const max_attempts = 3
 
@@ -7,6 +8,23 @@ pub const max_grams = 20_000
 
 // Long enough to notice a typo, and too short to serve as a fourth weighing.
 pub const correction_window = 1h
+
+// How long a weight can be protested, from when it was entered or corrected.
+pub const protest_window = 24h
+
+// How long an organizer has to rule, before a protest lapses.
+pub const ruling_window = 72h
+
+// For each entrant in a season. Protests of their own weights don't count.
+pub const max_rival_protests = 2
+
+// A reason or a reply.
+pub type Remark = Text where it.char_count() <= 200 and shows_something(it), "Write 1 to 200 characters."
+
+// `is_blank` knows only ASCII's spaces.
+fn shows_something(text: Str) -> Bool {
+  unicode.words(text).any(word => not unicode.trim_where(word, unicode.is_default_ignorable).is_empty())
+}
 
 pub type Grams = Int where 0 <= it <= max_grams, "Enter whole grams, from 0 to 20,000."
 

@@ -2,7 +2,7 @@
 // signed in may read the whole contest.
 import calls
 import server/backend { Tx }
-import ../share/contest { correction_window, grams_text, max_attempts }
+import ../share/contest { correction_window, grams_text, max_rival_protests }
 import ./account
 import ./attempt { Attempt, AttemptKey }
 import ./ledger
@@ -111,6 +111,8 @@ pub fn weighing_refusal(db: State, steward_id: Str, key: AttemptKey, saved: Atte
   "{account.name_of(db, weighing.steward_id)} has already entered {weight} for that attempt."
 }
 
+const given_up = "The grower has declared again, so that weight no longer counts."
+
 pub fn correction_refusal(
   db: State,
   steward_id: Str,
@@ -118,9 +120,8 @@ pub fn correction_refusal(
   saved: Attempt,
   now: Moment,
 ) -> Str? {
-  (season_number, grower_id, number) = key
   weighing = saved.weighing else return "That attempt hasn't been weighed yet."
-  if weighing.steward_id != steward_id or grower_id == steward_id {
+  if weighing.steward_id != steward_id or key.1 == steward_id {
     return "Only the steward who entered a weight can correct it."
   }
 
@@ -129,10 +130,7 @@ pub fn correction_refusal(
     return "A weight can only be corrected within an hour."
   }
 
-  if number < max_attempts and db.attempts.has((season_number, grower_id, number + 1)) {
-    return "The grower has declared again, so that weight no longer counts."
-  }
-
+  if db.is_given_up(key) { return given_up }
   none
 }
 
@@ -154,5 +152,52 @@ pub fn attempt_to_correct(db: State, tx: Tx, key: AttemptKey) -> Attempt {
 fn attempt_for_steward(db: State, tx: Tx, key: AttemptKey) -> Attempt {
   check_steward(tx.role)
   _ = open_season(db, key.0, tx.now)
+  declared(db, key)
+}
+
+pub fn declared(db: State, key: AttemptKey) -> Attempt {
   db.attempts.get(key) else fail calls.not_found("That attempt hasn't been declared.")
+}
+
+// ## Protests
+// Closing has no part in these.
+
+pub fn rival_protests_left(db: State, season_number: Int, user_id: Str) -> Int {
+  max_rival_protests - db.attempts.count_by(it => it.protested_by_rival, (season_number, user_id))
+}
+
+pub fn protest_refusal(
+  db: State,
+  user_id: Str,
+  key: AttemptKey,
+  saved: Attempt,
+  now: Moment,
+) -> Str? {
+  (season_number, grower_id, _) = key
+  if not db.entries.has((season_number, user_id)) {
+    return "Only an entrant of that season can protest."
+  }
+
+  weighing = saved.weighing else return "That attempt hasn't been weighed."
+  if db.is_given_up(key) { return given_up }
+  if saved.protest is not none { return "That weight has already been protested once." }
+  if not weighing.allows_protest { return "That weight was entered before there were protests." }
+  if saved.protestable_until(now) is none {
+    return "A weight can only be protested within 24 hours."
+  }
+
+  if grower_id != user_id and rival_protests_left(db, season_number, user_id) <= 0 {
+    return "You've already protested two rivals' weights this season."
+  }
+
+  none
+}
+
+pub fn attempt_to_protest(db: State, tx: Tx, key: AttemptKey) -> Attempt {
+  saved = declared(db, key)
+  if protest_refusal(db, tx.user_id, key, saved, tx.now) is some(reason) {
+    fail calls.forbidden(reason)
+  }
+
+  saved
 }

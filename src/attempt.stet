@@ -1,6 +1,6 @@
 // An attempt as it's saved. It only grows: a declaration, then a weighing, and perhaps a
-// correction.
-import ../share/contest { Grams }
+// correction and a protest, in either order.
+import ../share/contest { Grams, Remark, protest_window, ruling_window }
 
 // The season's number, the grower's id, and which of their attempts it is, counting from 1.
 pub type AttemptKey = (Int, Text, Int)
@@ -9,19 +9,47 @@ pub type AttemptKey = (Int, Text, Int)
 pub type Variety = Text where it.char_count() <= 40, "Keep the variety to 40 characters."
 
 pub data Declaration { variety: Variety, at: Moment }
-pub data Weighing { grams: Grams, steward_id: Text, at: Moment }
+
+pub data Weighing {
+  grams: Grams,
+  steward_id: Text,
+  at: Moment,
+
+  // A weighing from before there were protests is read with false, so nothing that's final reopens.
+  allows_protest: Bool = false,
+}
 
 // It's made by the weighing's steward, and the figure that they first entered stays on record.
 pub data Correction { grams: Grams, at: Moment }
+
+// `grams` is the figure as it was when it was protested.
+pub data Protest { protester_id: Text, grams: Grams, reason: Remark, at: Moment }
+
+// Nothing is saved when a protest lapses, so the server needn't be running then.
+pub fn Protest.lapses_at(self) -> Moment { @at + ruling_window }
 
 pub data Attempt {
   declaration: Declaration,
   weighing: Weighing? = none,
   correction: Correction? = none,
+  protest: Protest? = none,
 }
 
 // Returns the official weight, or none if it hasn't been weighed.
 pub fn Attempt.grams(self) -> Grams? {
   weighing = try @weighing
   @correction?.grams else weighing.grams
+}
+
+// These two leave it to the caller to see that the attempt is its grower's latest.
+
+// Returns the deadline if the weight can still be protested.
+pub fn Attempt.protestable_until(self, now: Moment) -> Moment? {
+  weighing = try @weighing
+  deadline = (@correction?.at else weighing.at) + protest_window
+  if weighing.allows_protest and @protest is none and now < deadline { deadline } else { none }
+}
+
+pub fn Attempt.is_under_protest(self, now: Moment) -> Bool {
+  @protest is some(protest) and now < protest.lapses_at()
 }

@@ -58,6 +58,17 @@ pub spec fn is_correctable(db: State, season: Int, grower_id: Text, now: Moment)
     and now < weighing.at + 1h
 }
 
+// A grower may always protest their own weight, so this doesn't depend on who has protests left.
+pub spec fn is_protestable(db: State, season: Int, grower_id: Text, now: Moment) -> Bool {
+  latest(db, season, grower_id) is some(Attempt { weighing: some(weighing), correction, protest: none, .. })
+    and weighing.allows_protest
+    and now < (correction?.at else weighing.at) + 24h
+}
+
+pub spec fn is_under_protest(db: State, season: Int, grower_id: Text, now: Moment) -> Bool {
+  latest(db, season, grower_id)?.protest is some(protest) and now < protest.at + 72h
+}
+
 pub spec fn is_final(db: State, season: Int, grower_id: Text, now: Moment) -> Bool {
   is_stuck(db, season, grower_id, now) and not is_correctable(db, season, grower_id, now)
 }
@@ -67,6 +78,18 @@ pub spec fn may_declare(db: State, season: Int, grower_id: Text, now: Moment) ->
     and has_entered(db, season, grower_id)
     and attempts_used(db, season, grower_id) < 3
     and not is_waiting(db, season, grower_id)
+}
+
+pub spec fn has_protested_two_rivals(db: State, season: Int, user_id: Text) -> Bool {
+  any first: AttemptKey {
+    is_rival_protest(db, season, user_id, first) and any second: AttemptKey {
+      second != first and is_rival_protest(db, season, user_id, second)
+    }
+  }
+}
+
+pub spec fn is_rival_protest(db: State, season: Int, user_id: Text, key: AttemptKey) -> Bool {
+  key.0 == season and key.1 != user_id and db.attempts.row(key)?.protest?.protester_id == user_id
 }
 
 // ## Against the other entrants

@@ -6,6 +6,7 @@ import ./account_mail
 import ./board
 import ./entries
 import ./people
+import ./protests
 import ./reset
 import ./seasons
 import ./state { database }
@@ -26,6 +27,7 @@ pub fn add(edit router: backend.Router) {
   board.add_routes(edit router)
   entries.add_routes(edit router)
   people.add_routes(edit router)
+  protests.add_routes(edit router)
   reset.add_routes(edit router)
   seasons.add_routes(edit router)
   stewards.add_routes(edit router)

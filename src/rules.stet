@@ -1,6 +1,7 @@
 // The tests that `State.rules` puts every change to. They spell out their own limits, and don't
 // call access.stet, so that a slip in a mutation's checks can't also loosen its rule.
 import server/saved_state { Tx }
+import ./attempt { AttemptKey }
 import ./name_looks
 import ./roles { Role }
 import ./state { State }
@@ -33,9 +34,16 @@ pub fn closed_is_final(before: State, after: State, tx: Tx) -> Bool {
     new_season is not none and old_season?.is_open(tx.now) != false
   })
 
+  weighings_stay = after.attempts.all_changes(before.attempts, (key, old_attempt, new_attempt) => {
+    before.is_open(key.0, tx.now)
+      or (old_attempt?.declaration == new_attempt?.declaration
+        and old_attempt?.weighing == new_attempt?.weighing
+        and old_attempt?.correction == new_attempt?.correction)
+  })
+
   seasons_stay
+    and weighings_stay
     and after.entries.all_changes(before.entries, (key, _, _) => before.is_open(key.0, tx.now))
-    and after.attempts.all_changes(before.attempts, (key, _, _) => before.is_open(key.0, tx.now))
 }
 
 pub fn closed_seasons_keep_names(before: State, after: State, tx: Tx) -> Bool {
@@ -140,22 +148,62 @@ pub fn weighings_stand(before: State, after: State) -> Bool {
 pub fn corrections_are_prompt(before: State, after: State, tx: Tx) -> Bool {
   after.attempts.all_changes(before.attempts, (key, old_attempt, new_attempt) => {
     if old_attempt?.correction == new_attempt?.correction { return true }
-    (season, grower_id, number) = key
     weighing = old_attempt?.weighing else return false
-    old_attempt?.correction is none
-      and tx.now < weighing.at + 1h
-      and (number >= 3 or not after.attempts.has((season, grower_id, number + 1)))
+    old_attempt?.correction is none and tx.now < weighing.at + 1h and is_latest(after, key)
+  })
+}
+
+fn is_latest(db: State, key: AttemptKey) -> Bool {
+  (season, grower_id, number) = key
+  number >= 3 or not db.attempts.has((season, grower_id, number + 1))
+}
+
+// ## Protests
+
+pub fn new_weighings_allow_protests(before: State, after: State) -> Bool {
+  after.attempts.all_changes(before.attempts, (_, old_attempt, new_attempt) => {
+    old_attempt?.weighing is not none or new_attempt?.weighing?.allows_protest != false
+  })
+}
+
+pub fn entrants_protest_fresh_weights(before: State, after: State, tx: Tx) -> Bool {
+  after.attempts.all_changes(before.attempts, (key, old_attempt, new_attempt) => {
+    if old_attempt?.protest is not none { return true }
+    protest = new_attempt?.protest else return true
+    weighing = old_attempt?.weighing else return false
+    protest.protester_id == tx.user_id
+      and before.entries.has((key.0, tx.user_id))
+      and weighing.allows_protest
+      and is_latest(after, key)
+      and tx.now < (old_attempt?.correction?.at else weighing.at) + 24h
+      and protest.grams == (old_attempt?.correction?.grams else weighing.grams)
+  })
+}
+
+pub fn no_third_rival_protest(before: State, after: State) -> Bool {
+  after.attempts.all_changes(before.attempts, ((season, grower_id, _), old_attempt, new_attempt) => {
+    protest = new_attempt?.protest else return true
+    old_attempt?.protest is not none
+      or protest.protester_id == grower_id
+      or after.attempts.count_by(it => it.protested_by_rival, (season, protest.protester_id)) <= 2
+  })
+}
+
+pub fn protests_stand(before: State, after: State) -> Bool {
+  after.attempts.all_changes(before.attempts, (_, old_attempt, new_attempt) => {
+    old_attempt?.protest is none or old_attempt?.protest == new_attempt?.protest
   })
 }
 
 // ## Times
 
-// The rules above keep each of these three from being rewritten, so this tests only the new ones.
+// The rules above keep each of these from being rewritten, so this tests only the new ones.
 pub fn times_are_true(before: State, after: State, tx: Tx) -> Bool {
   after.attempts.all_changes(before.attempts, (_, old_attempt, new_attempt) => {
     is_now_if_new(old_attempt?.declaration.at, new_attempt?.declaration.at, tx.now)
       and is_now_if_new(old_attempt?.weighing?.at, new_attempt?.weighing?.at, tx.now)
       and is_now_if_new(old_attempt?.correction?.at, new_attempt?.correction?.at, tx.now)
+      and is_now_if_new(old_attempt?.protest?.at, new_attempt?.protest?.at, tx.now)
   })
 }
 

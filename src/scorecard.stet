@@ -72,6 +72,14 @@ pub fn Scorecard.has_more_to_weigh(self) -> Bool {
   @attempts_left() > 0 or @is_waiting()
 }
 
+pub fn Scorecard.is_protestable(self, now: Moment) -> Bool {
+  @attempts.last() is some(latest) and latest.protestable_until(now) is not none
+}
+
+pub fn Scorecard.is_under_protest(self, now: Moment) -> Bool {
+  @attempts.last() is some(latest) and latest.is_under_protest(now)
+}
+
 // Whether a steward could still correct the figure, if the season is open.
 pub fn Scorecard.is_correctable(self, now: Moment) -> Bool {
   claim result == match @attempts.last() {

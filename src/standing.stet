@@ -13,6 +13,8 @@ pub data Standing {
   is_stuck: Bool,
   could_pass: Bool,
   is_correctable: Bool,  // A steward could still change their figure, even if they're stuck.
+  is_protestable: Bool,
+  is_under_protest: Bool,
   is_out: Bool,          // No gamble or correction could make them a winner.
 }
 
@@ -66,6 +68,8 @@ pub fn standing_of(
   }
 
   claim result.is_correctable == (is_open and field[own].is_correctable(now))
+  claim result.is_protestable == field[own].is_protestable(now)
+  claim result.is_under_protest == field[own].is_under_protest(now)
 
   // A grower is out just when their figure can't change, and is either zero or lighter than another
   // that can't change.
@@ -97,6 +101,8 @@ pub fn standing_of(
     is_stuck,
     could_pass: not is_stuck and 0 < best_rival < max_grams and best_rival >= grams,
     is_correctable: is_open and field[own].is_correctable(now),
+    is_protestable: field[own].is_protestable(now),
+    is_under_protest: field[own].is_under_protest(now),
     is_out: is_final(field[own], is_open, now)
       and (grams == 0 or field.any(card => card.figure() > grams and is_final(card, is_open, now))),
   }
@@ -152,6 +158,8 @@ pub spec fn Standing.is_true_of(self, db: State, season: Int, id: Text, now: Mom
     and @is_stuck == ledger.is_stuck(db, season, id, now)
     and @could_pass == ledger.could_pass(db, season, id, now)
     and @is_correctable == ledger.is_correctable(db, season, id, now)
+    and @is_protestable == ledger.is_protestable(db, season, id, now)
+    and @is_under_protest == ledger.is_under_protest(db, season, id, now)
     and @is_out == ledger.cannot_win(db, season, id, now)
 }
 

@@ -4,6 +4,7 @@ import unicode
 import server/members
 import server/saved_state
 import server/store
+import ../share/contest { max_attempts }
 import ./attempt { Attempt, AttemptKey }
 import ./ledger
 import ./name_looks
@@ -42,11 +43,16 @@ pub fn Season.is_open(self, now: Moment) -> Bool {
 // A grower's place on a season's board.
 pub data Entry { at: Moment }
 
-pub data AttemptIndexes { weighed_by: store.Index<(Int, Text)> }  // by season and steward
+pub data AttemptIndexes {
+  weighed_by: store.Index<(Int, Text)>,          // by season and steward
+  protested_by_rival: store.Index<(Int, Text)>,  // by season and protester
+}
 
 pub AttemptIndexes is store.Indexes<AttemptKey, Attempt> {
   fn add_keys(edit self, key: AttemptKey, saved: Attempt) {
     if saved.weighing is some(weighing) { @weighed_by.add((key.0, weighing.steward_id)) }
+    protest = saved.protest else return
+    if protest.protester_id != key.1 { @protested_by_rival.add((key.0, protest.protester_id)) }
   }
 }
 
@@ -68,6 +74,11 @@ pub fn State.is_open(self, season: Int, now: Moment) -> Bool {
   claim result == ledger.is_open(self, season, now)
 
   @seasons.get(season)?.is_open(now) == true
+}
+
+// Whether its grower has declared again.
+pub fn State.is_given_up(self, key: AttemptKey) -> Bool {
+  key.2 < max_attempts and @attempts.has((key.0, key.1, key.2 + 1))
 }
 
 // Whether the season's board names them, as a grower or as a steward.
@@ -144,7 +155,7 @@ pub State is saved_state.Stored {
     proved require one_season
 
     final = tx.keeps_rule(
-      "a season stays, and nothing in it changes after closing",
+      "a season stays, and takes nothing but protests after closing",
       rules.closed_is_final(before, after, tx),
     )
     proved require final
@@ -205,8 +216,29 @@ pub State is saved_state.Stored {
     )
     proved require prompt
 
+    answerable = tx.keeps_rule(
+      "a new weighing can be protested",
+      rules.new_weighings_allow_protests(before, after),
+    )
+    proved require answerable
+
+    protested = tx.keeps_rule(
+      "only an entrant protests, and only a latest weight that's fresh",
+      rules.entrants_protest_fresh_weights(before, after, tx),
+    )
+    proved require protested
+
+    rationed = tx.keeps_rule(
+      "nobody protests a third rival's weight in a season",
+      rules.no_third_rival_protest(before, after),
+    )
+    proved require rationed
+
+    recorded = tx.keeps_rule("a protest stays on record", rules.protests_stand(before, after))
+    proved require recorded
+
     dated = tx.keeps_rule(
-      "a declaration, a weighing or a correction is saved with the time at which it was made",
+      "each step of an attempt is saved with the time at which it was made",
       rules.times_are_true(before, after, tx),
     )
     proved require dated

@@ -2,7 +2,7 @@
 // would notice if a rule were weakened or removed. The same works for a rule that you add.
 
 import ../share/contest { Grams }
-import ./attempt { Correction, Declaration, Weighing }
+import ./attempt { Correction, Declaration, Protest, Weighing }
 
 const closing = Moment.epoch() + 240h
 const in_season = closing - 1ms
@@ -11,7 +11,7 @@ const entry = Entry { at: in_season }
 const declared = Attempt { declaration: Declaration { variety: "Domingo", at: in_season - 2h } }
 
 fn weighed_by(steward_id: Str, grams: Grams = 900, at: Moment = in_season - 10m) -> Attempt {
-  Attempt { ..declared, weighing: Weighing { grams, steward_id, at } }
+  Attempt { ..declared, weighing: Weighing { grams, steward_id, at, allows_protest: true } }
 }
 
 // A change has to date what it adds with its own time. These do, so that a test of another rule
@@ -94,7 +94,7 @@ test "a season opens after the last has closed" {
   expect not is_allowed("ann", :organizer, db => db.seasons.put(each(0, 2, 3), autumn))
 }
 
-test "a season stays, and nothing in it changes after closing" {
+test "a season stays, and takes nothing but protests after closing" {
   expect not is_allowed("ann", :organizer, db => db.seasons.remove(1))
 
   at = each(in_season, closing)
@@ -105,6 +105,9 @@ test "a season stays, and nothing in it changes after closing" {
     == (at < closing)
   weighed = weighed_by("sam", at: at)
   expect is_allowed("sam", :steward, at, db => db.attempts.put((1, "bo", 1), weighed))
+    == (at < closing)
+  changed = Attempt { ..weighed_by("sam"), correction: Correction { grams: 950, at } }
+  expect is_allowed("sam", :steward, at, db => db.attempts.put((1, "ann", 1), changed))
     == (at < closing)
 }
 
@@ -221,6 +224,78 @@ test "a weight is corrected once at most, and promptly" {
   expect not may_put("sam", :steward, (1, "flo", 1), late)
 }
 
+// ## Protests
+
+test "a new weighing can be protested, and an older one never can" {
+  older = Attempt {
+    ..declared,
+    weighing: Weighing { grams: 900, steward_id: "sam", at: in_season },
+  }
+
+  expect not may_put("sam", :steward, (1, "bo", 1), older)
+  expect not may_change("ann", :grower, older, protested(older, "ann"))
+  expect not may_change("sam", :steward, older, just_weighed_by("sam"))
+}
+
+fn protested(attempt: Attempt, by: Str, at: Moment = in_season) -> Attempt {
+  grams = attempt.grams() else 0
+  Attempt { ..attempt, protest: Protest { protester_id: by, grams, reason: "Too heavy", at } }
+}
+
+// Returns whether the rules let this person change an attempt that's saved as `was`. It's Di's only
+// one, unless there's another key.
+fn may_change(
+  user_id: Str,
+  role: Role,
+  was: Attempt,
+  changed: Attempt,
+  key: AttemptKey = (1, "di", 1),
+  at: Moment = in_season,
+) -> Bool {
+  var before = sample_state(), tx = saved_state.fake_tx(user_id, at, role.rank())
+  before.attempts.put(key, was)
+  var after = copy before
+  after.attempts.put(key, changed)
+  saved_state.run_rules(before, after, edit tx)
+  tx.broken_rule is none
+}
+
+test "only an entrant protests, and only a latest weight that's fresh" {
+  fresh = weighed_by("sam")
+  expect may_change("ann", :grower, fresh, protested(fresh, "ann", closing), at: closing)
+  expect not may_change("gus", :organizer, fresh, protested(fresh, "gus"))
+  expect not may_change("bo", :grower, fresh, protested(fresh, "ann"))
+  expect not may_change("ann", :grower, declared, protested(declared, "ann"))
+  expect not may_change("ann", :grower, fresh, protested(fresh, "ann"), key: (1, "cy", 2))
+  misquoted = Attempt { ..fresh, protest: protested(weighed_by("sam", 901), "ann").protest }
+  expect not may_change("ann", :grower, fresh, misquoted)
+
+  (was, since) =
+    each((weighed_by("sam"), in_season - 10m), (corrected(weighed_by("sam")), in_season))
+  at = since + each(24h - 1ms, 24h)
+  expect may_change("ann", :grower, was, protested(was, "ann", at), at: at) == (at < since + 24h)
+}
+
+test "nobody protests a third rival's weight in a season" {
+  third = each("ann", "flo")
+  is_accepted = is_allowed("ann", db => {
+    for key in [(1, Text("cy"), 3), (1, "ed", 1), (1, third, 1)] {
+      _ = db.attempts.update(key, saved => { saved.protest = protested(saved, "ann").protest })
+    }
+  })
+
+  expect is_accepted == (third == "ann")
+}
+
+test "a protest stays on record" {
+  was = protested(weighed_by("sam"), "ann")
+  var reworded = copy was
+  if edit reworded.protest is some(protest) { protest.reason = "Too light" }
+  expect not may_change("ann", :organizer, was, each(weighed_by("sam"), reworded))
+  expect not may_change("bo", :grower, was, protested(was, "bo"))
+  expect may_change("sam", :steward, was, corrected(was))
+}
+
 // ## Times
 
 // Returns how far from the time of the change something is dated.
@@ -240,6 +315,12 @@ test "a correction is saved with the time at which it was made" {
   at = in_season + each_offset()
   dated = Attempt { ..weighed_by("sam"), correction: Correction { grams: 950, at } }
   expect may_put("sam", :steward, (1, "ann", 1), dated) == (at == in_season)
+}
+
+test "a protest is saved with the time at which it was made" {
+  at = in_season + each_offset()
+  expect may_put("bo", :grower, (1, "ann", 1), protested(weighed_by("sam"), "bo", at))
+    == (at == in_season)
 }
 
 // ## All the rows

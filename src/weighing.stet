@@ -13,7 +13,7 @@ import ./state { State }
 // seen. A screen that's out of date can't put its weight on a later attempt.
 pub data AttemptId { season: Int, grower_id: Text, number: Int }
 
-fn AttemptId.key(self) -> AttemptKey { (@season, @grower_id, @number) }
+pub fn AttemptId.key(self) -> AttemptKey { (@season, @grower_id, @number) }
 
 pub data Waiting { key id: AttemptId, grower: Text, attempt: ShownAttempt, refusal: Text? }
 pub data Correctable { key id: AttemptId, grower: Text, grams: Int, until: Moment }
@@ -64,7 +64,7 @@ export mutation weigh(edit db: State, edit tx: Tx, id: AttemptId, grams: Grams) 
       and (old db).attempts.get(id.key()) is some(declared)
       and declared.weighing is none)
   claim if succeeds {
-    weighing = Weighing { grams, steward_id: tx.user_id, at: tx.now }
+    weighing = Weighing { grams, steward_id: tx.user_id, at: tx.now, allows_protest: true }
     (old db).attempts.get(id.key()) is some(declared)
       and db.attempts.get(id.key()) == Attempt { ..declared, weighing }
   }
@@ -74,7 +74,7 @@ export mutation weigh(edit db: State, edit tx: Tx, id: AttemptId, grams: Grams) 
   }
 
   var saved = access.attempt_to_weigh(db, tx, id.key())
-  saved.weighing = Weighing { grams, steward_id: tx.user_id, at: tx.now }
+  saved.weighing = Weighing { grams, steward_id: tx.user_id, at: tx.now, allows_protest: true }
   db.attempts.put(id.key(), saved)
 }
 

@@ -1,0 +1,37 @@
+// What an entrant does about a weight that they think is wrong. Nothing takes a protest back.
+import server/backend { Tx }
+import ../share/contest { Remark }
+import ./access
+import ./attempt { Attempt, Protest }
+import ./ledger
+import ./state { State }
+import ./weighing { AttemptId }
+
+export mutation protest(edit db: State, edit tx: Tx, id: AttemptId, reason: Remark) {
+  spec user_id = old tx.user_id
+
+  // The rules would all hold if every protest were refused, and a wrong weight would then stand.
+  claim if (old db).is_valid() {
+    succeeds
+      == (ledger.has_entered(old db, id.season, user_id)
+        and id.number == ledger.attempts_used(old db, id.season, id.grower_id)
+        and ledger.is_protestable(old db, id.season, id.grower_id, old tx.now)
+        and (id.grower_id == user_id
+          or not ledger.has_protested_two_rivals(old db, id.season, user_id)))
+  }
+
+  claim if succeeds {
+    db.changes_only_attempt(old db, (id.season, id.grower_id, id.number))
+      and (old db).attempts.get(id.key()) is some(weighed)
+      and weighed.grams() is some(grams)
+      and db.attempts.get(id.key()) == Attempt {
+        ..weighed,
+        protest: Protest { protester_id: user_id, grams, reason, at: old tx.now },
+      }
+  }
+
+  var saved = access.attempt_to_protest(db, tx, id.key())
+  grams = saved.grams() else panic("only a weight can be protested")
+  saved.protest = Protest { protester_id: tx.user_id, grams, reason, at: tx.now }
+  db.attempts.put(id.key(), saved)
+}

@@ -1,0 +1,144 @@
+// A scene starts on Monday at 9:00.
+import calls { ExportCall }
+import json
+import tasks
+import server/scenarios { TestClient, kill, start, wait }
+import ./account { joined, signed_in }
+import ./entries { declaring, enter_latest, entered, own_row }
+import ./seasons { closing_in, play_a_season }
+import ./weighing { latest_attempt, steward, weigh_in }
+
+with scenarios
+
+// Makes the call to protest this grower's latest attempt in the newest season.
+pub fn protesting(
+  grower: TestClient,
+  reason: Remark = "That's not what the scale said.",
+) -> ExportCall<()> {
+  Server.protests.protest(latest_attempt(grower), reason)
+}
+
+test "a weight can be protested for 24 hours from when it was entered or corrected" {
+  (is_corrected, is_in_time) = (each(false, true), each(true, false))
+  play_a_season(() => {
+    (sam, ann, bob) = (steward("Sam"), entered("Ann"), entered("Bob"))
+    weigh_in(sam, bob, [9_000])
+    if is_corrected {
+      wait(30m)
+      sam.send(Server.weighing.correct(latest_attempt(bob), 900))
+    }
+
+    wait(if is_in_time { 24h - 1m } else { 24h })
+    expect own_row(bob).standing.is_protestable == is_in_time
+    if is_in_time {
+      ann.send(protesting(bob))
+    } else {
+      expect ann.send(protesting(bob)) fails e
+        and e.message == "A weight can only be protested within 24 hours."
+    }
+
+    expect own_row(bob).standing.is_under_protest == is_in_time
+  })
+}
+
+test "an entrant protests two rivals a season however those end, and their own don't count" {
+  play_a_season(() => {
+    (sam, ann, bob, cy, di) =
+      (steward("Sam"), entered("Ann"), entered("Bob"), entered("Cy"), entered("Di"))
+    for grower in [copy ann, copy bob, copy cy, copy di] { weigh_in(sam, grower, [900]) }
+    for grower in [copy ann, copy bob, copy cy] { ann.send(protesting(grower)) }
+    for grower in [copy ann, copy bob] { weigh_in(sam, grower, [950]) }
+    expect ann.send(protesting(di)) fails e
+      and e.message == "You've already protested two rivals' weights this season."
+    ann.send(protesting(ann))
+    bob.send(protesting(di))
+
+    wait(241h)
+    signed_in("admin").send(Server.seasons.open(closing_in(24h, "Autumn")))
+    for grower in [copy ann, copy di] { enter_latest(grower) }
+    weigh_in(sam, di, [900])
+    ann.send(protesting(di))
+  })
+}
+
+test "only an entrant protests, only a latest attempt that's been weighed, and only once" {
+  play_a_season(() => {
+    (sam, ann, bob) = (steward("Sam"), entered("Ann"), entered("Bob"))
+    expect ann.send(protesting(bob)) fails e and e.kind is :not_found
+    weigh_in(sam, bob, [900])
+    of_first = protesting(bob)
+    for outsider in [joined("Cy"), copy sam, signed_in("admin")] {
+      expect outsider.send(of_first) fails e
+        and e.message == "Only an entrant of that season can protest."
+    }
+
+    bob.send(declaring(bob))
+    expect ann.send(protesting(bob)) fails e and e.message == "That attempt hasn't been weighed."
+    expect ann.send(of_first) fails e
+      and e.message == "The grower has declared again, so that weight no longer counts."
+    sam.send(Server.weighing.weigh(latest_attempt(bob), 0))
+    ann.send(protesting(bob))
+    expect bob.send(protesting(bob)) fails e
+      and e.message == "That weight has already been protested once."
+  })
+}
+
+// Returns the statuses of calls that each have a remark that's blank or too long, and then of one
+// that's as long as can be. `body` has a ? for the remark.
+pub fn statuses_for_remarks(client: TestClient, path: Str, body: Str) -> List<Int> {
+  remarks: List<Text> = [
+    "",
+    " \n",
+    "\u{A0}\u{3000}",
+    "\u{200B} \u{2060}",
+    "é".repeat(201),
+    "é".repeat(200),
+  ]
+  remarks.map(remark => client.post(path, body.replace("?", json.fill("?", remark))).status())
+}
+
+pub fn first_attempt_as_json(grower: TestClient) -> Text {
+  json.fill(`{"season": 1, "grower_id": ?, "number": 1}`, own_row(grower).grower_id)
+}
+
+test "the server itself refuses a reason that's blank or too long" {
+  play_a_season(() => {
+    ann = entered("Ann")
+    weigh_in(steward("Sam"), ann, [160])
+    body: Text = "\{\"id\": {first_attempt_as_json(ann)}, \"reason\": ?}"
+    expect statuses_for_remarks(ann, "/_calls/protests/protest", body)
+      == [400, 400, 400, 400, 400, 200]
+  })
+}
+
+test "a protest outlasts a correction and a restart, and the figure stands when it lapses" {
+  play_a_season(() => {
+    (sam, ann, bob) = (steward("Sam"), entered("Ann"), entered("Bob"))
+    weigh_in(sam, bob, [9_000])
+    ann.send(protesting(bob))
+    expect own_row(bob).standing.grams == 9_000
+    wait(5m)
+    sam.send(Server.weighing.correct(latest_attempt(bob), 900))
+    kill()
+    wait(72h - 6m)
+    start([])
+    expect own_row(bob).standing.is_under_protest
+    wait(1m)
+    expect not own_row(bob).standing.is_under_protest and own_row(bob).standing.grams == 900
+  })
+}
+
+test "of three protests of rivals at once, two are heard" {
+  play_a_season(() => {
+    (sam, ann, rivals) =
+      (steward("Sam"), entered("Ann"), ["Bob", "Cy", "Di"].map(name => entered(name)))
+    for rival in rivals { weigh_in(sam, rival, [900]) }
+    sent = rivals.map(rival => ann.new_call(protesting(rival)))
+    simulate(only: [], () => {
+      statuses = tasks.map_index(3, i => sent[i].send().status())
+      expect statuses.sorted() == [200, 200, 403]
+      expect rivals.map(it => own_row(it).standing.is_under_protest)
+        == statuses.map(it => it == 200)
+    })
+  })
+}
