@@ -201,3 +201,24 @@ pub fn attempt_to_protest(db: State, tx: Tx, key: AttemptKey) -> Attempt {
 
   saved
 }
+
+// Returns why the attempt has no open protest, or none if it has one.
+fn why_not_open(db: State, key: AttemptKey, saved: Attempt, now: Moment) -> Str? {
+  if saved.protest is none { return "That weight hasn't been protested." }
+  if db.is_given_up(key) { return given_up }
+  if not saved.is_under_protest(now) { return "That protest has lapsed." }
+  none
+}
+
+pub fn reply_refusal(db: State, user_id: Str, key: AttemptKey, saved: Attempt, now: Moment) -> Str? {
+  if key.1 != user_id { return "Only the grower can reply." }
+  if saved.protest?.protester_id == user_id { return "You can't reply to your own protest." }
+  if saved.protest?.reply is not none { return "You've already replied." }
+  why_not_open(db, key, saved, now)
+}
+
+pub fn attempt_to_reply_for(db: State, tx: Tx, key: AttemptKey) -> Attempt {
+  saved = declared(db, key)
+  if reply_refusal(db, tx.user_id, key, saved, tx.now) is some(reason) { fail calls.forbidden(reason) }
+  saved
+}

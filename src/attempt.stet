@@ -22,8 +22,16 @@ pub data Weighing {
 // It's made by the weighing's steward, and the figure that they first entered stays on record.
 pub data Correction { grams: Grams, at: Moment }
 
-// `grams` is the figure as it was when it was protested.
-pub data Protest { protester_id: Text, grams: Grams, reason: Remark, at: Moment }
+// The grower's answer to a rival's protest.
+pub data Reply { text: Remark, at: Moment }
+
+pub data Protest {
+  protester_id: Text,
+  grams: Grams,  // The figure as it was when it was protested.
+  reason: Remark,
+  at: Moment,
+  reply: Reply? = none,
+}
 
 // Nothing is saved when a protest lapses, so the server needn't be running then.
 pub fn Protest.lapses_at(self) -> Moment { @at + ruling_window }

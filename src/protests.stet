@@ -1,8 +1,9 @@
-// What an entrant does about a weight that they think is wrong. Nothing takes a protest back.
+// What entrants do about a weight that's in doubt: protesting it, and replying. Nothing takes
+// either back.
 import server/backend { Tx }
 import ../share/contest { Remark }
 import ./access
-import ./attempt { Attempt, Protest }
+import ./attempt { Attempt, Protest, Reply }
 import ./ledger
 import ./state { State }
 import ./weighing { AttemptId }
@@ -33,5 +34,29 @@ export mutation protest(edit db: State, edit tx: Tx, id: AttemptId, reason: Rema
   var saved = access.attempt_to_protest(db, tx, id.key())
   grams = saved.grams() else panic("only a weight can be protested")
   saved.protest = Protest { protester_id: tx.user_id, grams, reason, at: tx.now }
+  db.attempts.put(id.key(), saved)
+}
+
+export mutation reply(edit db: State, edit tx: Tx, id: AttemptId, text: Remark) {
+  claim if (old db).is_valid() {
+    succeeds
+      == (tx.user_id == id.grower_id
+        and id.number == ledger.attempts_used(old db, id.season, id.grower_id)
+        and ledger.is_under_protest(old db, id.season, id.grower_id, tx.now)
+        and (old db).attempts.get(id.key())?.protest is some(made)
+        and made.protester_id != id.grower_id
+        and made.reply is none)
+  }
+
+  claim if succeeds {
+    db.changes_only_attempt(old db, (id.season, id.grower_id, id.number))
+      and (old db).attempts.get(id.key()) is some(protested)
+      and protested.protest is some(made)
+      and db.attempts.get(id.key())
+        == Attempt { ..protested, protest: Protest { ..made, reply: Reply { text, at: tx.now } } }
+  }
+
+  var saved = access.attempt_to_reply_for(db, tx, id.key())
+  if edit saved.protest is some(open) { open.reply = Reply { text, at: tx.now } }
   db.attempts.put(id.key(), saved)
 }

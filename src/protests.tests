@@ -142,3 +142,43 @@ test "of three protests of rivals at once, two are heard" {
     })
   })
 }
+
+// ## Replies
+
+pub fn replying(grower: TestClient, text: Remark = "It was weighed twice.") -> ExportCall<()> {
+  Server.protests.reply(latest_attempt(grower), text)
+}
+
+test "only the grower replies, once, and only to a rival's protest" {
+  play_a_season(() => {
+    (sam, ann, bob, cy) = (steward("Sam"), entered("Ann"), entered("Bob"), entered("Cy"))
+    for grower in [copy ann, copy bob] { weigh_in(sam, grower, [900]) }
+    expect bob.send(replying(bob)) fails e and e.message == "That weight hasn't been protested."
+    for grower in [copy ann, copy bob] { ann.send(protesting(grower)) }
+    expect ann.send(replying(ann)) fails e and e.message == "You can't reply to your own protest."
+    for other in [copy ann, cy, signed_in("admin")] {
+      expect other.send(replying(bob)) fails e and e.message == "Only the grower can reply."
+    }
+
+    body: Text = "\{\"id\": {first_attempt_as_json(bob)}, \"text\": ?}"
+    expect statuses_for_remarks(bob, "/_calls/protests/reply", body)
+      == [400, 400, 400, 400, 400, 200]
+    expect bob.send(replying(bob)) fails e and e.message == "You've already replied."
+  })
+}
+
+test "a protest that has ended takes no reply" {
+  play_a_season(() => {
+    (sam, ann, bob, cy) = (steward("Sam"), entered("Ann"), entered("Bob"), entered("Cy"))
+    for grower in [copy bob, copy cy] {
+      weigh_in(sam, grower, [900])
+      ann.send(protesting(grower))
+    }
+
+    from_bob = replying(bob)
+    bob.send(declaring(bob))
+    expect bob.send(from_bob) fails e and e.message.starts_with("The grower has declared again")
+    wait(72h)
+    expect cy.send(replying(cy)) fails e and e.message == "That protest has lapsed."
+  })
+}

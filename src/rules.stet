@@ -1,7 +1,7 @@
 // The tests that `State.rules` puts every change to. They spell out their own limits, and don't
 // call access.stet, so that a slip in a mutation's checks can't also loosen its rule.
 import server/saved_state { Tx }
-import ./attempt { AttemptKey }
+import ./attempt { AttemptKey, Protest }
 import ./name_looks
 import ./roles { Role }
 import ./state { State }
@@ -189,9 +189,25 @@ pub fn no_third_rival_protest(before: State, after: State) -> Bool {
   })
 }
 
+pub fn growers_reply(before: State, after: State, tx: Tx) -> Bool {
+  after.attempts.all_changes(before.attempts, (key, old_attempt, new_attempt) => {
+    if old_attempt?.protest?.reply == new_attempt?.protest?.reply { return true }
+    protest = old_attempt?.protest else return false
+    protest.reply is none
+      and tx.user_id == key.1
+      and tx.user_id != protest.protester_id
+      and is_still_open(after, key, protest, tx.now)
+  })
+}
+
+fn is_still_open(db: State, key: AttemptKey, protest: Protest, now: Moment) -> Bool {
+  now < protest.at + 72h and is_latest(db, key)
+}
+
 pub fn protests_stand(before: State, after: State) -> Bool {
   after.attempts.all_changes(before.attempts, (_, old_attempt, new_attempt) => {
-    old_attempt?.protest is none or old_attempt?.protest == new_attempt?.protest
+    was = old_attempt?.protest else return true
+    new_attempt?.protest is some(kept) and kept == Protest { ..was, reply: kept.reply }
   })
 }
 
@@ -204,6 +220,7 @@ pub fn times_are_true(before: State, after: State, tx: Tx) -> Bool {
       and is_now_if_new(old_attempt?.weighing?.at, new_attempt?.weighing?.at, tx.now)
       and is_now_if_new(old_attempt?.correction?.at, new_attempt?.correction?.at, tx.now)
       and is_now_if_new(old_attempt?.protest?.at, new_attempt?.protest?.at, tx.now)
+      and is_now_if_new(old_attempt?.protest?.reply?.at, new_attempt?.protest?.reply?.at, tx.now)
   })
 }
 

@@ -234,6 +234,12 @@ pub State is saved_state.Stored {
     )
     proved require rationed
 
+    replied = tx.keeps_rule(
+      "only the grower replies, and only to a rival's open protest",
+      rules.growers_reply(before, after, tx),
+    )
+    proved require replied
+
     recorded = tx.keeps_rule("a protest stays on record", rules.protests_stand(before, after))
     proved require recorded
 

@@ -1,8 +1,8 @@
 // These tests break each rule in `State.rules` on purpose. The mutations never do, so nothing else
 // would notice if a rule were weakened or removed. The same works for a rule that you add.
 
-import ../share/contest { Grams }
-import ./attempt { Correction, Declaration, Protest, Weighing }
+import ../share/contest { Grams, Remark }
+import ./attempt { Correction, Declaration, Protest, Reply, Weighing }
 
 const closing = Moment.epoch() + 240h
 const in_season = closing - 1ms
@@ -287,6 +287,23 @@ test "nobody protests a third rival's weight in a season" {
   expect is_accepted == (third == "ann")
 }
 
+fn replied_to(attempt: Attempt, at: Moment = in_season, text: Remark = "It's right") -> Attempt {
+  Attempt {
+    ..attempt,
+    protest: attempt.protest.map(it => Protest { ..it, reply: Reply { text, at } }),
+  }
+}
+
+test "only the grower replies, and only to a rival's open protest" {
+  (open, own) = (protested(weighed_by("sam"), "ann"), protested(weighed_by("sam"), "di"))
+  expect not may_change("ann", :organizer, open, replied_to(open))
+  expect not may_change("di", :grower, own, replied_to(own))
+  expect not may_change("cy", :grower, open, replied_to(open), key: (1, "cy", 2))
+  expect not may_change("di", :grower, replied_to(open), each(open, replied_to(open, text: "No")))
+  at = in_season + each(72h - 1ms, 72h)
+  expect may_change("di", :grower, open, replied_to(open, at), at: at) == (at < in_season + 72h)
+}
+
 test "a protest stays on record" {
   was = protested(weighed_by("sam"), "ann")
   var reworded = copy was
@@ -321,6 +338,11 @@ test "a protest is saved with the time at which it was made" {
   at = in_season + each_offset()
   expect may_put("bo", :grower, (1, "ann", 1), protested(weighed_by("sam"), "bo", at))
     == (at == in_season)
+}
+
+test "a reply is saved with the time at which it was made" {
+  (open, at) = (protested(weighed_by("sam"), "ann"), in_season + each_offset())
+  expect may_change("di", :grower, open, replied_to(open, at)) == (at == in_season)
 }
 
 // ## All the rows
