@@ -43,10 +43,11 @@ pub fn entry_refusal(rank: Int) -> Str? {
   "Organizers can't enter, since they could disable a rival or demote the stewards."
 }
 
+// `tx.role` dates from when the request began, so it would miss a change of role since then.
+fn current_rank(tx: Tx) -> Int { tx.members.get(tx.user_id)?.role else tx.role }
+
 pub fn check_may_enter(tx: Tx) {
-  // `tx.role` dates from when the request began, so it would miss a promotion since then.
-  rank = tx.members.get(tx.user_id)?.role else tx.role
-  if entry_refusal(rank) is some(reason) { fail calls.forbidden(reason) }
+  if entry_refusal(current_rank(tx)) is some(reason) { fail calls.forbidden(reason) }
 }
 
 pub fn check_may_have_role(db: State, user_id: Str, role: Role, now: Moment) {
@@ -107,10 +108,11 @@ pub fn next_attempt(db: State, tx: Tx, season_number: Int) -> Int {
 pub fn weighing_refusal(db: State, steward_id: Str, key: AttemptKey, saved: Attempt) -> Text? {
   if key.1 == steward_id { return "Another steward has to weigh yours." }
   weighing = try saved.weighing
-  weight = grams_text(saved.grams() else weighing.grams)
+  weight = grams_text(saved.stewards_grams() else weighing.grams)
   "{account.name_of(db, weighing.steward_id)} has already entered {weight} for that attempt."
 }
 
+const ruled_on = "An organizer has ruled on that weight, and that's the last word."
 const given_up = "The grower has declared again, so that weight no longer counts."
 
 pub fn correction_refusal(
@@ -125,6 +127,7 @@ pub fn correction_refusal(
     return "Only the steward who entered a weight can correct it."
   }
 
+  if saved.protest?.ruling is not none { return ruled_on }
   if saved.correction is not none { return "That weight has already been corrected once." }
   if now >= weighing.at + correction_window {
     return "A weight can only be corrected within an hour."
@@ -205,12 +208,19 @@ pub fn attempt_to_protest(db: State, tx: Tx, key: AttemptKey) -> Attempt {
 // Returns why the attempt has no open protest, or none if it has one.
 fn why_not_open(db: State, key: AttemptKey, saved: Attempt, now: Moment) -> Str? {
   if saved.protest is none { return "That weight hasn't been protested." }
+  if saved.protest?.ruling is not none { return ruled_on }
   if db.is_given_up(key) { return given_up }
   if not saved.is_under_protest(now) { return "That protest has lapsed." }
   none
 }
 
-pub fn reply_refusal(db: State, user_id: Str, key: AttemptKey, saved: Attempt, now: Moment) -> Str? {
+pub fn reply_refusal(
+  db: State,
+  user_id: Str,
+  key: AttemptKey,
+  saved: Attempt,
+  now: Moment,
+) -> Str? {
   if key.1 != user_id { return "Only the grower can reply." }
   if saved.protest?.protester_id == user_id { return "You can't reply to your own protest." }
   if saved.protest?.reply is not none { return "You've already replied." }
@@ -219,6 +229,31 @@ pub fn reply_refusal(db: State, user_id: Str, key: AttemptKey, saved: Attempt, n
 
 pub fn attempt_to_reply_for(db: State, tx: Tx, key: AttemptKey) -> Attempt {
   saved = declared(db, key)
-  if reply_refusal(db, tx.user_id, key, saved, tx.now) is some(reason) { fail calls.forbidden(reason) }
+  if reply_refusal(db, tx.user_id, key, saved, tx.now) is some(reason) {
+    fail calls.forbidden(reason)
+  }
+
+  saved
+}
+
+// ## Rulings
+
+// Returns why this person can't rule in the season, or none if they can.
+pub fn ruling_refusal(db: State, season_number: Int, user_id: Str, rank: Int) -> Str? {
+  if not may_organize(rank) { return "Only an organizer can rule on a protest." }
+  if db.entries.has((season_number, user_id)) {
+    return "You entered that season, so another organizer has to rule."
+  }
+
+  none
+}
+
+pub fn attempt_to_rule_on(db: State, tx: Tx, key: AttemptKey) -> Attempt {
+  if ruling_refusal(db, key.0, tx.user_id, current_rank(tx)) is some(reason) {
+    fail calls.forbidden(reason)
+  }
+
+  saved = declared(db, key)
+  if why_not_open(db, key, saved, tx.now) is some(reason) { fail calls.forbidden(reason) }
   saved
 }

@@ -25,12 +25,16 @@ pub data Correction { grams: Grams, at: Moment }
 // The grower's answer to a rival's protest.
 pub data Reply { text: Remark, at: Moment }
 
+// `new_grams` is none if the figure was left to stand.
+pub data Ruling { new_grams: Grams?, organizer_id: Text, reason: Remark, at: Moment }
+
 pub data Protest {
   protester_id: Text,
   grams: Grams,  // The figure as it was when it was protested.
   reason: Remark,
   at: Moment,
   reply: Reply? = none,
+  ruling: Ruling? = none,
 }
 
 // Nothing is saved when a protest lapses, so the server needn't be running then.
@@ -45,6 +49,12 @@ pub data Attempt {
 
 // Returns the official weight, or none if it hasn't been weighed.
 pub fn Attempt.grams(self) -> Grams? {
+  entered = try @stewards_grams()
+  @protest?.ruling?.new_grams else entered
+}
+
+// Returns the weight that its steward last gave, whatever was ruled.
+pub fn Attempt.stewards_grams(self) -> Grams? {
   weighing = try @weighing
   @correction?.grams else weighing.grams
 }
@@ -59,5 +69,5 @@ pub fn Attempt.protestable_until(self, now: Moment) -> Moment? {
 }
 
 pub fn Attempt.is_under_protest(self, now: Moment) -> Bool {
-  @protest is some(protest) and now < protest.lapses_at()
+  @protest is some(protest) and protest.ruling is none and now < protest.lapses_at()
 }

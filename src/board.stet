@@ -12,7 +12,7 @@ import ./state { Season, State }
 
 pub data ShownCorrection { first_grams: Int, at: Moment }
 
-// `grams` is the official weight, after any correction.
+// `grams` is the official weight, after any correction or ruling.
 pub data ShownWeighing { grams: Int, steward: Text, at: Moment, correction: ShownCorrection? }
 
 pub data ShownAttempt {
@@ -213,7 +213,7 @@ spec fn ShownAttempt.shows(
   now: Moment,
 ) -> Bool {
   shows_weighing = match (@weighing, saved.weighing) {
-    (some(shown), some(first)) => shown.grams == (saved.correction?.grams else first.grams)
+    (some(shown), some(first)) => shown.grams == ledger.weight(saved)
       and shown.steward == ledger.name(db, season, first.steward_id, now)
       and shown.at == first.at
       and shown.correction?.at == saved.correction?.at

@@ -36,11 +36,14 @@ pub spec fn latest(db: State, season: Int, grower_id: Text) -> Attempt? {
 
 // The latest attempt counts, and is zero if it hasn't been weighed.
 pub spec fn figure(db: State, season: Int, grower_id: Text) -> Int {
-  match latest(db, season, grower_id) {
-    some(Attempt { weighing: some(_), correction: some(correction), .. }) => correction.grams
-    some(Attempt { weighing: some(weighing), .. }) => weighing.grams
-    else => 0
-  }
+  if latest(db, season, grower_id) is some(saved) { weight(saved) } else { 0 }
+}
+
+// A ruling that changes the figure overrides a correction, which overrides the weighing.
+pub spec fn weight(saved: Attempt) -> Int {
+  weighing = saved.weighing else return 0
+  if saved.protest?.ruling?.new_grams is some(ruled) { return ruled }
+  if saved.correction is some(correction) { correction.grams } else { weighing.grams }
 }
 
 pub spec fn is_waiting(db: State, season: Int, grower_id: Text) -> Bool {
@@ -54,19 +57,23 @@ pub spec fn is_stuck(db: State, season: Int, grower_id: Text, now: Moment) -> Bo
 pub spec fn is_correctable(db: State, season: Int, grower_id: Text, now: Moment) -> Bool {
   is_open(db, season, now)
     and latest(db, season, grower_id)
-      is some(Attempt { weighing: some(weighing), correction: none, .. })
+      is some(Attempt { weighing: some(weighing), correction: none, protest, .. })
+    and protest?.ruling is none
     and now < weighing.at + 1h
 }
 
 // A grower may always protest their own weight, so this doesn't depend on who has protests left.
 pub spec fn is_protestable(db: State, season: Int, grower_id: Text, now: Moment) -> Bool {
-  latest(db, season, grower_id) is some(Attempt { weighing: some(weighing), correction, protest: none, .. })
+  latest(db, season, grower_id)
+      is some(Attempt { weighing: some(weighing), correction, protest: none, .. })
     and weighing.allows_protest
     and now < (correction?.at else weighing.at) + 24h
 }
 
 pub spec fn is_under_protest(db: State, season: Int, grower_id: Text, now: Moment) -> Bool {
-  latest(db, season, grower_id)?.protest is some(protest) and now < protest.at + 72h
+  latest(db, season, grower_id)?.protest is some(protest)
+    and protest.ruling is none
+    and now < protest.at + 72h
 }
 
 pub spec fn is_final(db: State, season: Int, grower_id: Text, now: Moment) -> Bool {

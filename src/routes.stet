@@ -8,6 +8,7 @@ import ./entries
 import ./people
 import ./protests
 import ./reset
+import ./rulings
 import ./seasons
 import ./state { database }
 import ./steward_mail
@@ -29,6 +30,7 @@ pub fn add(edit router: backend.Router) {
   people.add_routes(edit router)
   protests.add_routes(edit router)
   reset.add_routes(edit router)
+  rulings.add_routes(edit router)
   seasons.add_routes(edit router)
   stewards.add_routes(edit router)
   weighing.add_routes(edit router)

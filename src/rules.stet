@@ -6,6 +6,8 @@ import ./name_looks
 import ./roles { Role }
 import ./state { State }
 
+fn rank_of(user_id: Str, tx: Tx) -> Int { tx.members.get(user_id)?.role else tx.role }
+
 // ## Names
 
 pub fn new_names_are_distinct(before: State, after: State) -> Bool {
@@ -87,7 +89,7 @@ pub fn growers_enter_themselves(before: State, after: State, tx: Tx) -> Bool {
 // This and the next test only what's new, since an earlier release let organizers enter.
 pub fn organizers_stay_out(before: State, after: State, tx: Tx) -> Bool {
   after.entries.all_changes(before.entries, ((_, grower_id), _, _) => {
-    (tx.members.get(grower_id)?.role else tx.role) < Role.organizer.rank()
+    rank_of(grower_id, tx) < Role.organizer.rank()
   })
 }
 
@@ -149,7 +151,10 @@ pub fn corrections_are_prompt(before: State, after: State, tx: Tx) -> Bool {
   after.attempts.all_changes(before.attempts, (key, old_attempt, new_attempt) => {
     if old_attempt?.correction == new_attempt?.correction { return true }
     weighing = old_attempt?.weighing else return false
-    old_attempt?.correction is none and tx.now < weighing.at + 1h and is_latest(after, key)
+    old_attempt?.correction is none
+      and new_attempt?.protest?.ruling is none
+      and tx.now < weighing.at + 1h
+      and is_latest(after, key)
   })
 }
 
@@ -181,12 +186,15 @@ pub fn entrants_protest_fresh_weights(before: State, after: State, tx: Tx) -> Bo
 }
 
 pub fn no_third_rival_protest(before: State, after: State) -> Bool {
-  after.attempts.all_changes(before.attempts, ((season, grower_id, _), old_attempt, new_attempt) => {
-    protest = new_attempt?.protest else return true
-    old_attempt?.protest is not none
-      or protest.protester_id == grower_id
-      or after.attempts.count_by(it => it.protested_by_rival, (season, protest.protester_id)) <= 2
-  })
+  after.attempts.all_changes(
+    before.attempts,
+    ((season, grower_id, _), old_attempt, new_attempt) => {
+      protest = new_attempt?.protest else return true
+      old_attempt?.protest is not none
+        or protest.protester_id == grower_id
+        or after.attempts.count_by(it => it.protested_by_rival, (season, protest.protester_id)) <= 2
+    },
+  )
 }
 
 pub fn growers_reply(before: State, after: State, tx: Tx) -> Bool {
@@ -200,14 +208,27 @@ pub fn growers_reply(before: State, after: State, tx: Tx) -> Bool {
   })
 }
 
-fn is_still_open(db: State, key: AttemptKey, protest: Protest, now: Moment) -> Bool {
-  now < protest.at + 72h and is_latest(db, key)
+pub fn neutral_organizers_rule(before: State, after: State, tx: Tx) -> Bool {
+  after.attempts.all_changes(before.attempts, (key, old_attempt, new_attempt) => {
+    if old_attempt?.protest?.ruling == new_attempt?.protest?.ruling { return true }
+    protest = old_attempt?.protest else return false
+    new_attempt?.protest?.ruling?.organizer_id == tx.user_id
+      and rank_of(tx.user_id, tx) >= Role.organizer.rank()
+      and not after.entries.has((key.0, tx.user_id))
+      and is_still_open(after, key, protest, tx.now)
+  })
 }
 
+fn is_still_open(db: State, key: AttemptKey, protest: Protest, now: Moment) -> Bool {
+  protest.ruling is none and now < protest.at + 72h and is_latest(db, key)
+}
+
+// The two rules above see to its reply and its ruling.
 pub fn protests_stand(before: State, after: State) -> Bool {
   after.attempts.all_changes(before.attempts, (_, old_attempt, new_attempt) => {
     was = old_attempt?.protest else return true
-    new_attempt?.protest is some(kept) and kept == Protest { ..was, reply: kept.reply }
+    new_attempt?.protest is some(kept)
+      and kept == Protest { ..was, reply: kept.reply, ruling: kept.ruling }
   })
 }
 
@@ -221,6 +242,7 @@ pub fn times_are_true(before: State, after: State, tx: Tx) -> Bool {
       and is_now_if_new(old_attempt?.correction?.at, new_attempt?.correction?.at, tx.now)
       and is_now_if_new(old_attempt?.protest?.at, new_attempt?.protest?.at, tx.now)
       and is_now_if_new(old_attempt?.protest?.reply?.at, new_attempt?.protest?.reply?.at, tx.now)
+      and is_now_if_new(old_attempt?.protest?.ruling?.at, new_attempt?.protest?.ruling?.at, tx.now)
   })
 }
 

@@ -43,11 +43,7 @@ pub fn scorecard_of(db: State, season: Int, grower_id: Str) -> Scorecard {
 
 // The weight that counts. Earlier attempts have no part in it, however heavy they were.
 pub fn Scorecard.figure(self) -> Grams {
-  claim result == match @attempts.last() {
-    some(Attempt { weighing: some(_), correction: some(correction), .. }) => correction.grams
-    some(Attempt { weighing: some(weighing), .. }) => weighing.grams
-    else => 0
-  }
+  claim result == if @attempts.last() is some(latest) { ledger.weight(latest) } else { 0 }
 
   @attempts.last()?.grams() else 0
 }
@@ -83,11 +79,14 @@ pub fn Scorecard.is_under_protest(self, now: Moment) -> Bool {
 // Whether a steward could still correct the figure, if the season is open.
 pub fn Scorecard.is_correctable(self, now: Moment) -> Bool {
   claim result == match @attempts.last() {
-    some(Attempt { weighing: some(weighing), correction: none, .. }) => now < weighing.at + 1h
+    some(Attempt { weighing: some(weighing), correction: none, protest, .. }) =>
+      protest?.ruling is none and now < weighing.at + 1h
     else => false
   }
 
   latest = @attempts.last() else return false
   weighing = latest.weighing else return false
-  latest.correction is none and now < weighing.at + correction_window
+  latest.correction is none
+    and latest.protest?.ruling is none
+    and now < weighing.at + correction_window
 }

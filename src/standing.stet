@@ -15,7 +15,7 @@ pub data Standing {
   is_correctable: Bool,  // A steward could still change their figure, even if they're stuck.
   is_protestable: Bool,
   is_under_protest: Bool,
-  is_out: Bool,          // No gamble or correction could make them a winner.
+  is_out: Bool,  // No gamble or correction could make them a winner.
 }
 
 // What each standing needs to know of the whole field. With this, the field is only searched for a

@@ -211,7 +211,7 @@ pub State is saved_state.Stored {
     proved require weighed
 
     prompt = tx.keeps_rule(
-      "a weight is corrected once at most, and promptly",
+      "a weight is corrected once at most, promptly, and never after a ruling",
       rules.corrections_are_prompt(before, after, tx),
     )
     proved require prompt
@@ -239,6 +239,12 @@ pub State is saved_state.Stored {
       rules.growers_reply(before, after, tx),
     )
     proved require replied
+
+    ruled = tx.keeps_rule(
+      "only an organizer who hasn't entered rules, and only on an open protest",
+      rules.neutral_organizers_rule(before, after, tx),
+    )
+    proved require ruled
 
     recorded = tx.keeps_rule("a protest stays on record", rules.protests_stand(before, after))
     proved require recorded

@@ -2,7 +2,7 @@
 // would notice if a rule were weakened or removed. The same works for a rule that you add.
 
 import ../share/contest { Grams, Remark }
-import ./attempt { Correction, Declaration, Protest, Reply, Weighing }
+import ./attempt { Correction, Declaration, Protest, Reply, Ruling, Weighing }
 
 const closing = Moment.epoch() + 240h
 const in_season = closing - 1ms
@@ -304,6 +304,31 @@ test "only the grower replies, and only to a rival's open protest" {
   expect may_change("di", :grower, open, replied_to(open, at), at: at) == (at < in_season + 72h)
 }
 
+fn ruled_by(organizer_id: Str, attempt: Attempt, at: Moment = in_season) -> Attempt {
+  ruling = Ruling { new_grams: 1_600, organizer_id, reason: "A slip", at }
+  Attempt { ..attempt, protest: attempt.protest.map(it => Protest { ..it, ruling }) }
+}
+
+test "only an organizer who hasn't entered rules, and only on an open protest" {
+  open = protested(weighed_by("sam"), "ann")
+  expect not may_change("olga", each(Role.grower, Role.steward), open, ruled_by("olga", open))
+  expect not may_change("bo", :organizer, open, ruled_by("bo", open))
+  expect not may_change("olga", :organizer, open, ruled_by("pat", open))
+  expect not may_change("olga", :organizer, weighed_by("sam"), ruled_by("olga", open))
+  expect not may_change("olga", :organizer, open, ruled_by("olga", open), key: (1, "cy", 2))
+  at = in_season + each(72h - 1ms, 72h)
+  expect may_change("olga", :organizer, open, ruled_by("olga", open, at), at: at)
+    == (at < in_season + 72h)
+}
+
+test "nothing follows a ruling" {
+  open = protested(weighed_by("sam"), "ann")
+  ruled = ruled_by("olga", open)
+  expect not may_change("pat", :organizer, ruled, each(open, ruled_by("pat", open)))
+  expect not may_change("sam", :steward, ruled, corrected(ruled))
+  expect not may_change("di", :grower, ruled, replied_to(ruled))
+}
+
 test "a protest stays on record" {
   was = protested(weighed_by("sam"), "ann")
   var reworded = copy was
@@ -343,6 +368,11 @@ test "a protest is saved with the time at which it was made" {
 test "a reply is saved with the time at which it was made" {
   (open, at) = (protested(weighed_by("sam"), "ann"), in_season + each_offset())
   expect may_change("di", :grower, open, replied_to(open, at)) == (at == in_season)
+}
+
+test "a ruling is saved with the time at which it was made" {
+  (open, at) = (protested(weighed_by("sam"), "ann"), in_season + each_offset())
+  expect may_change("olga", :organizer, open, ruled_by("olga", open, at)) == (at == in_season)
 }
 
 // ## All the rows

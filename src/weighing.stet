@@ -86,7 +86,8 @@ export mutation correct(edit db: State, edit tx: Tx, id: AttemptId, grams: Grams
       and tx.user_id != id.grower_id
       and (old db).seasons.get(id.season)?.is_open(tx.now) == true
       and (old db).attempts.get(id.key())
-        is some(Attempt { weighing: some(first), correction: none, .. })
+        is some(Attempt { weighing: some(first), correction: none, protest, .. })
+      and protest?.ruling is none
       and first.steward_id == tx.user_id
       and first.grams != grams
       and tx.now < first.at + 1h

@@ -1,0 +1,72 @@
+// What an organizer does about a protest.
+import calls { Seen }
+import server/backend { Tx }
+import ../share/contest { Grams, Remark }
+import ./access
+import ./attempt { Attempt, Protest, Ruling }
+import ./ledger
+import ./roles { Role }
+import ./state { State }
+import ./weighing { AttemptId }
+
+// What a ruling depends on. The page sends back the one that it showed, so nobody rules on a figure
+// that has been corrected since.
+pub data Disputed { id: AttemptId, grams: Int }
+
+// With none for `new_grams`, the figure stands.
+export mutation rule(
+  edit db: State,
+  edit tx: Tx,
+  seen: Seen<Disputed>,
+  new_grams: Grams?,
+  reason: Remark,
+) {
+  spec id = seen.value.id
+  spec user_id = old tx.user_id
+  spec rank = (old tx).members.get(user_id)?.role else (old tx).role
+
+  // The rules would all hold if every ruling were refused, and every protest would then lapse.
+  claim if (old db).is_valid() {
+    succeeds
+      == (rank >= Role.organizer.rank()
+        and not ledger.has_entered(old db, id.season, user_id)
+        and id.number == ledger.attempts_used(old db, id.season, id.grower_id)
+        and ledger.is_under_protest(old db, id.season, id.grower_id, old tx.now)
+        and not ledger.is_waiting(old db, id.season, id.grower_id)
+        and seen.value.grams == ledger.figure(old db, id.season, id.grower_id)
+        and new_grams != seen.value.grams)
+  }
+
+  claim if succeeds {
+    ruling = Ruling { new_grams, organizer_id: user_id, reason, at: old tx.now }
+    db.changes_only_attempt(old db, (id.season, id.grower_id, id.number))
+      and (old db).attempts.get(id.key()) is some(protested)
+      and protested.protest is some(made)
+      and db.attempts.get(id.key()) == Attempt { ..protested, protest: Protest { ..made, ruling } }
+  }
+
+  claim if succeeds and (old db).is_valid() {
+    ledger.figure(db, id.season, id.grower_id) == (new_grams else seen.value.grams)
+  }
+
+  key = seen.value.id.key()
+  var saved = access.attempt_to_rule_on(db, tx, key)
+  grams = saved.grams() else panic("only a weight can be protested")
+  seen.check_unchanged(
+    Disputed { id: seen.value.id, grams },
+    message: "That weight has been corrected, so nothing was ruled. Look again before you decide.",
+  )
+
+  if new_grams == grams {
+    fail calls.invalid(
+      "That's the figure that it has. Let it stand, or enter another.",
+      field: "grams",
+    )
+  }
+
+  if edit saved.protest is some(open) {
+    open.ruling = Ruling { new_grams, organizer_id: tx.user_id, reason, at: tx.now }
+  }
+
+  db.attempts.put(key, saved)
+}

@@ -1,0 +1,170 @@
+// A scene starts on Monday at 9:00.
+import calls { ExportCall }
+import tasks
+import server/scenarios { TestClient, kill, start, wait }
+import ./account { signed_in }
+import ./entries { declaring, entered, own_row }
+import ./organizers { organizer_who_entered }
+import ./people { invited }
+import ./protests { first_attempt_as_json, protesting, replying, statuses_for_remarks }
+import ./seasons { play_a_season }
+import ./weighing { latest_attempt, steward, weigh_in }
+
+with scenarios
+
+pub fn organizer(name: Str) -> TestClient { invited(name, :organizer).0 }
+
+// Makes the call to rule on this grower's figure in the newest season, as it is now.
+pub fn ruling(
+  grower: TestClient,
+  new_grams: Grams?,
+  reason: Remark = "I checked the slip.",
+) -> ExportCall<()> {
+  shown = Disputed { id: latest_attempt(grower), grams: own_row(grower).standing.grams }
+  Server.rulings.rule(Seen.of(shown), new_grams, reason)
+}
+
+pub data Dispute { sam: TestClient, olga: TestClient, ann: TestClient, bob: TestClient }
+
+// Sam has just entered 1,500 g for Ann and this for Bob, and Ann has protested his.
+pub fn protested_at(grams: Grams) -> Dispute {
+  (sam, olga, ann, bob) = (steward("Sam"), organizer("Olga"), entered("Ann"), entered("Bob"))
+  weigh_in(sam, ann, [1_500])
+  weigh_in(sam, bob, [grams])
+  ann.send(protesting(bob))
+  Dispute { sam, olga, ann, bob }
+}
+
+const last_word = "An organizer has ruled on that weight, and that's the last word."
+
+test "a ruling is the last word, and gives back no attempt" {
+  new_grams: Grams? = each(none, some(0), some(20_000))
+  play_a_season(() => {
+    Dispute { sam, olga, ann, bob } = protested_at(9_000)
+    olga.send(ruling(bob, new_grams))
+    row = own_row(bob)
+    expect (row.standing.grams, row.attempts_left) == (new_grams else 9_000, 2)
+    expect not (row.standing.is_under_protest or row.standing.is_correctable)
+
+    expect olga.send(ruling(bob, 901)) fails e and e.message == last_word
+    expect sam.send(Server.weighing.correct(latest_attempt(bob), 900)) fails e
+      and e.message == last_word
+    expect bob.send(replying(bob)) fails e and e.message == last_word
+    expect ann.send(protesting(bob)) fails e
+      and e.message == "That weight has already been protested once."
+    expect sam.send(Server.weighing.desk()).correctable.map(it => it.grower) == ["Ann"]
+    expect olga.send(Server.weighing.weigh(latest_attempt(bob), 1)) fails e
+      and e.message == "Sam has already entered 9,000 g for that attempt."
+  })
+}
+
+test "only an organizer who hasn't entered rules, even if they weighed the tomato" {
+  play_a_season(() => {
+    (entrant, neutral) = (organizer_who_entered(), signed_in("admin"))
+    (sam, ann) = (steward("Sam"), entered("Ann"))
+    weigh_in(neutral, ann, [160])
+    expect neutral.send(ruling(ann, 1_600)) fails e
+      and e.message == "That weight hasn't been protested."
+    ann.send(protesting(ann))
+    for other in [sam, copy ann] {
+      expect other.send(ruling(ann, 1_600)) fails e
+        and e.message == "Only an organizer can rule on a protest."
+    }
+
+    expect entrant.send(ruling(ann, 1_600)) fails e
+      and e.message == "You entered that season, so another organizer has to rule."
+    neutral.send(ruling(ann, 1_600))
+  })
+}
+
+test "the server itself refuses a ruling with a figure or a reason that makes no sense" {
+  play_a_season(() => {
+    Dispute { olga, bob, .. } = protested_at(900)
+    expect olga.send(ruling(bob, 900)) fails e and e.field == "grams"
+    seen: Text = "\"seen\": \{\"id\": {first_attempt_as_json(bob)}, \"grams\": 900}"
+    for grams in ["-1", "20001", "1.5"] {
+      body: Text = "\{{seen}, \"new_grams\": {grams}, \"reason\": \"Why not\"}"
+      expect olga.post("/_calls/rulings/rule", body).status() == 400
+    }
+
+    expect statuses_for_remarks(
+      olga,
+      "/_calls/rulings/rule",
+      "\{{seen}, \"new_grams\": 1, \"reason\": ?}",
+    ) == [400, 400, 400, 400, 400, 200]
+  })
+}
+
+test "a ruling is refused if the figure has been corrected since it was shown" {
+  play_a_season(() => {
+    Dispute { sam, olga, bob, .. } = protested_at(9_000)
+    stale = ruling(bob, each(none, some(950)))
+    sam.send(Server.weighing.correct(latest_attempt(bob), 900))
+    expect olga.send(stale) fails e and e.code == "changed_elsewhere"
+    fresh = ruling(bob, none)
+    bob.send(replying(bob))
+    olga.send(fresh)
+    expect own_row(bob).standing.grams == 900
+  })
+}
+
+test "a protest that a declaration has ended, or that has lapsed, takes no ruling" {
+  play_a_season(() => {
+    Dispute { olga, ann, bob, .. } = protested_at(2_000)
+    bob.send(protesting(ann))
+    on_bobs = ruling(bob, 200)
+    bob.send(declaring(bob))
+    expect own_row(bob).standing.grams == 0 and not own_row(bob).standing.is_under_protest
+    expect olga.send(on_bobs) fails e and e.message.starts_with("The grower has declared again")
+
+    kill()
+    wait(72h)
+    start([])
+    expect olga.send(ruling(ann, 200)) fails e and e.message == "That protest has lapsed."
+  })
+}
+
+// ## Races
+
+test "of two organizers who rule at once, just one is heard" {
+  play_a_season(() => {
+    Dispute { olga, bob, .. } = protested_at(9_000)
+    sent = [olga.new_call(ruling(bob, none)), signed_in("admin").new_call(ruling(bob, 900))]
+    simulate(only: [], () => {
+      outcome = (tasks.map_index(2, i => sent[i].send().status()), own_row(bob).standing.grams)
+      expect outcome == ([200, 403], 9_000) or outcome == ([403, 200], 900)
+    })
+  })
+}
+
+test "of a ruling, a correction and a declaration at once, just one is heard" {
+  play_a_season(() => {
+    Dispute { sam, olga, bob, .. } = protested_at(9_000)
+    sent = [
+      olga.new_call(ruling(bob, 950)),
+      sam.new_call(Server.weighing.correct(latest_attempt(bob), 900)),
+      bob.new_call(declaring(bob)),
+    ]
+    simulate(only: [], () => {
+      statuses = tasks.map_index(3, i => sent[i].send().status())
+      outcome = (statuses, own_row(bob).attempts.map(it => it.weighing?.grams))
+      expect outcome == ([200, 403, 400], [950])
+        or outcome == ([400, 200, 400], [900])
+        or outcome == ([403, 403, 200], [9_000, none])
+    })
+  })
+}
+
+test "a ruling is refused if its sender lost the role while it was arriving" {
+  play_a_season(() => {
+    (Dispute { olga, bob, .. }, other) = (protested_at(9_000), signed_in("admin"))
+    (call, olga_id) = (ruling(bob, 1), olga.send(Server.account.me()).id)
+    statuses = tasks.map_index(2, i => {
+      if i == 0 { return olga.with_slow_body(2s).post_call(call).status() }
+      wait(1s)
+      other.post_call(Server.people.set_role(olga_id, :steward)).status()
+    })
+
+    expect statuses == [403, 200] and own_row(bob).standing.is_under_protest
+  })
+}
