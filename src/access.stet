@@ -37,17 +37,26 @@ pub fn open_season(db: State, number: Int, now: Moment) -> Season {
 
 // ## Organizers don't compete
 
-// Returns why someone of this rank can't enter a season, or none if they can. Their page asks too.
-pub fn entry_refusal(rank: Int) -> Str? {
-  if not may_organize(rank) { return none }
-  "Organizers can't enter, since they could disable a rival or demote the stewards."
+// Returns why this person can't enter the season, or none if they can. Their page asks too.
+pub fn entry_refusal(db: State, season_number: Int, user_id: Str, rank: Int) -> Str? {
+  if may_organize(rank) {
+    return "Organizers can't enter, since they could disable a rival or demote the stewards."
+  }
+
+  if db.has_ruled(season_number, user_id) {
+    return "You ruled on a protest in this season, so you can't enter it."
+  }
+
+  none
 }
 
 // `tx.role` dates from when the request began, so it would miss a change of role since then.
 fn current_rank(tx: Tx) -> Int { tx.members.get(tx.user_id)?.role else tx.role }
 
-pub fn check_may_enter(tx: Tx) {
-  if entry_refusal(current_rank(tx)) is some(reason) { fail calls.forbidden(reason) }
+pub fn check_may_enter(db: State, tx: Tx, season_number: Int) {
+  if entry_refusal(db, season_number, tx.user_id, current_rank(tx)) is some(reason) {
+    fail calls.forbidden(reason)
+  }
 }
 
 pub fn check_may_have_role(db: State, user_id: Str, role: Role, now: Moment) {

@@ -50,7 +50,7 @@ pub data Me {
   role: Role,
   may_weigh: Bool,
   may_organize: Bool,
-  entry_refusal: Text?,
+  entry_refusal: Text?,  // for the newest season
 }
 
 export query me(user: User, db: State) -> Me {
@@ -60,7 +60,7 @@ export query me(user: User, db: State) -> Me {
     role: roles.with_rank(user.role),
     may_weigh: access.may_weigh(user.role),
     may_organize: access.may_organize(user.role),
-    entry_refusal: access.entry_refusal(user.role),
+    entry_refusal: access.entry_refusal(db, db.seasons.size(), user.id, user.role),
   }
 }
 

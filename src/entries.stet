@@ -39,13 +39,14 @@ export mutation enter(edit db: State, edit tx: Tx, season: Int) {
   spec rank = (old tx).members.get(old tx.user_id)?.role else (old tx).role
   claim succeeds
     == ((old db).seasons.get(season)?.is_open(tx.now) == true
-      and (rank < Role.organizer.rank() or (old db).entries.has((season, tx.user_id))))
+      and ((rank < Role.organizer.rank() and not ledger.has_ruled(old db, season, tx.user_id))
+        or (old db).entries.has((season, tx.user_id))))
   claim if succeeds { db.entries.has((season, tx.user_id)) }
   claim identical(db, State { ..old db, entries: db.entries })
 
   _ = access.open_season(db, season, tx.now)
   if not db.entries.has((season, tx.user_id)) {
-    access.check_may_enter(tx)
+    access.check_may_enter(db, tx, season)
     db.entries.insert((season, tx.user_id), Entry { at: tx.now })
   }
 }

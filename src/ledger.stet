@@ -146,8 +146,14 @@ pub spec fn cannot_win(db: State, season: Int, grower_id: Text, now: Moment) -> 
 
 // ## A closed season keeps its names
 
+pub spec fn has_ruled(db: State, season: Int, user_id: Text) -> Bool {
+  any key: AttemptKey {
+    key.0 == season and db.attempts.row(key)?.protest?.ruling?.organizer_id == user_id
+  }
+}
+
 pub spec fn took_part(db: State, season: Int, user_id: Text) -> Bool {
-  has_entered(db, season, user_id) or any key: AttemptKey {
+  has_entered(db, season, user_id) or has_ruled(db, season, user_id) or any key: AttemptKey {
     key.0 == season and db.attempts.row(key)?.weighing?.steward_id == user_id
   }
 }

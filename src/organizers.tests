@@ -5,6 +5,7 @@ import server/scenarios { TestClient, becomes_true, kill, move_clock, start_buil
 import ./account { signed_in }
 import ./entries { enter_latest, entered, latest_board, own_row }
 import ./people { invited }
+import ./rulings { protested_at, ruling }
 import ./seasons { closing_in, play_a_season }
 import ./weighing { weigh_in }
 
@@ -28,6 +29,25 @@ test "an organizer weighs, but can't enter until they've lost the role" with tes
     expect becomes_true(5s, () => tab.is_visible("Enter this season"))
     wait(3s)
     tab.click("Enter this season")
+    expect own_row(olga).attempts_left == 3
+  })
+}
+
+test "whoever has ruled in a season can't enter it, and can enter the next" with test_tabs {
+  play_a_season(() => {
+    (dispute, other) = (protested_at(9_000), signed_in("admin"))
+    olga = dispute.olga
+    olga.send(ruling(dispute.bob, none))
+    other.send(Server.people.set_role(olga.send(Server.account.me()).id, :steward))
+    why = "You ruled on a protest in this season, so you can't enter it."
+    expect enter_latest(olga) fails e and e.kind is :forbidden and e.message == why
+    tab = olga.open_tab("/")
+    expect tab.texts(css(".own > *")) == ["You're sitting this one out", why]
+    tab.close()
+
+    wait(241h)
+    other.send(Server.seasons.open(closing_in(24h, "Autumn")))
+    olga.open_tab("/").click("Enter this season")
     expect own_row(olga).attempts_left == 3
   })
 }

@@ -63,6 +63,7 @@ pub fn closed_seasons_keep_names(before: State, after: State, tx: Tx) -> Bool {
       (season, user_id) = key
       old_name is none
         and before.seasons.get(season)?.is_open(tx.now) == false
+        and before.took_part(season, user_id)
         and new_name == (before.names.get(user_id) else "")
     },
   )
@@ -99,6 +100,13 @@ pub fn entrants_are_not_promoted(after: State, tx: Tx) -> Bool {
       not (after.is_open(season, tx.now) and after.entries.has((season, given.id)))
     })
   })
+}
+
+pub fn those_who_ruled_stay_out(before: State, after: State) -> Bool {
+  after.entries.all_changes(
+    before.entries,
+    ((season, grower_id), _, _) => not after.has_ruled(season, grower_id),
+  )
 }
 
 pub fn no_fourth_attempt(before: State, after: State) -> Bool {

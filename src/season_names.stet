@@ -5,6 +5,7 @@ import ./ledger
 import ./state { State }
 
 // Returns the person's current name while the season is open, and then the one they had at closing.
+// An organizer whose first part in it came later has the name that they had at that ruling.
 pub fn name_in(db: State, season: Int, user_id: Str, now: Moment) -> Text {
   claim result == ledger.name(db, season, user_id, now)
 

@@ -46,6 +46,7 @@ pub data Entry { at: Moment }
 pub data AttemptIndexes {
   weighed_by: store.Index<(Int, Text)>,          // by season and steward
   protested_by_rival: store.Index<(Int, Text)>,  // by season and protester
+  ruled_by: store.Index<(Int, Text)>,            // by season and organizer
 }
 
 pub AttemptIndexes is store.Indexes<AttemptKey, Attempt> {
@@ -53,6 +54,7 @@ pub AttemptIndexes is store.Indexes<AttemptKey, Attempt> {
     if saved.weighing is some(weighing) { @weighed_by.add((key.0, weighing.steward_id)) }
     protest = saved.protest else return
     if protest.protester_id != key.1 { @protested_by_rival.add((key.0, protest.protester_id)) }
+    if protest.ruling is some(ruling) { @ruled_by.add((key.0, ruling.organizer_id)) }
   }
 }
 
@@ -64,7 +66,8 @@ pub type State {
   pub entries: store.Table<(Int, Text), Entry> = store.Table(),  // by season and grower
   pub attempts: store.Table<AttemptKey, Attempt, store.InMemory, AttemptIndexes> = store.Table(),
 
-  // By season and user id, the name that someone had at closing, if they've changed it since.
+  // By season and user id, the name that someone had at closing, or at their first ruling if they
+  // had no part until then. It's saved only once they've changed it.
   pub closing_names: store.Table<(Int, Text), Text> = store.Table(),
 }
 
@@ -81,11 +84,19 @@ pub fn State.is_given_up(self, key: AttemptKey) -> Bool {
   key.2 < max_attempts and @attempts.has((key.0, key.1, key.2 + 1))
 }
 
-// Whether the season's board names them, as a grower or as a steward.
+pub fn State.has_ruled(self, season: Int, user_id: Str) -> Bool {
+  claim result == ledger.has_ruled(self, season, user_id)
+
+  @attempts.count_by(it => it.ruled_by, (season, user_id)) > 0
+}
+
+// Whether the season's board names them, as a grower, a steward or an organizer who ruled.
 pub fn State.took_part(self, season: Int, user_id: Str) -> Bool {
   claim result == ledger.took_part(self, season, user_id)
 
-  @entries.has((season, user_id)) or @attempts.count_by(it => it.weighed_by, (season, user_id)) > 0
+  @entries.has((season, user_id))
+    or @attempts.count_by(it => it.weighed_by, (season, user_id)) > 0
+    or @has_ruled(season, user_id)
 }
 
 pub fn State.has_look_alike(self, user_id: Str, name: Str) -> Bool {
@@ -181,6 +192,12 @@ pub State is saved_state.Stored {
     neutral =
       tx.keeps_rule("an organizer doesn't enter", rules.organizers_stay_out(before, after, tx))
     proved require neutral
+
+    no_stake = tx.keeps_rule(
+      "whoever has ruled in a season doesn't enter it",
+      rules.those_who_ruled_stay_out(before, after),
+    )
+    proved require no_stake
 
     three = tx.keeps_rule("nobody gets a fourth attempt", rules.no_fourth_attempt(before, after))
     proved require three

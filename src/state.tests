@@ -117,6 +117,7 @@ test "a closed season keeps its names" {
   expect is_allowed(id, :grower, at, db => db.names.put(id, "Zed")) == (at < closing)
   expect is_allowed(id, :grower, at, db => db.names.remove(id)) == (at < closing)
   expect is_allowed("gus", :grower, at, db => db.names.put("gus", "Zed"))
+  expect not is_allowed("gus", :grower, at, db => db.closing_names.put((1, "gus"), ""))
 
   kept = each(name, "Zed")
   may_keep = is_allowed(id, :grower, at, db => {
@@ -158,6 +159,15 @@ test "an organizer doesn't enter" {
   role = each(Role.grower, Role.steward, Role.organizer)
   expect is_allowed("gus", role, db => db.entries.put((1, "gus"), entry))
     == (role is not :organizer)
+}
+
+test "whoever has ruled in a season doesn't enter it" {
+  var before = sample_state(), tx = saved_state.fake_tx("olga", in_season)
+  before.attempts.put((1, "di", 1), ruled_by("olga", protested(weighed_by("sam"), "ann")))
+  var after = copy before
+  after.entries.put((1, "olga"), entry)
+  saved_state.run_rules(before, after, edit tx)
+  expect tx.broken_rule?.text() == "whoever has ruled in a season doesn't enter it"
 }
 
 test "an entrant of the open season isn't made an organizer" {

@@ -17,7 +17,9 @@ pub view OwnSeason(board: Board, me: Me) {
   } else if board.minutes_left is not none {
     <div class="card stack own">
       if me.entry_refusal is some(reason) {
-        <h2>"You're organizing"</h2>
+        <h2>
+          if me.may_organize { "You're organizing" } else { "You're sitting this one out" }
+        </h2>
         <p>{reason}</p>
       } else {
         <h2>"Growing this season?"</h2>
