@@ -2,24 +2,31 @@
 import fields
 import server/backend { Now }
 import ./access
-import ./attempt { Attempt }
+import ./attempt { Attempt, AttemptKey }
 import ./entries { Stake }
 import ./ledger
 import ./scorecard { Scorecard, entrants, scorecard_of }
 import ./season_names { name_in }
+import ./shown_protest { ShownProtest, shown_protest }
 import ./standing { Standing, standing_of, summary_of }
 import ./state { Season, State }
 
-pub data ShownCorrection { first_grams: Int, at: Moment }
+pub data ShownCorrection { grams: Int, at: Moment }
 
-// `grams` is the official weight, after any correction or ruling.
-pub data ShownWeighing { grams: Int, steward: Text, at: Moment, correction: ShownCorrection? }
+pub data ShownWeighing {
+  grams: Int,  // The official weight, after any correction or ruling.
+  first_grams: Int,
+  steward: Text,
+  at: Moment,
+  correction: ShownCorrection?,
+}
 
 pub data ShownAttempt {
   key number: Int,
   variety: Text,
   declared_at: Moment,
   weighing: ShownWeighing?,
+  protest: ShownProtest?,
 }
 
 pub data Row {
@@ -117,7 +124,7 @@ fn row_of(
     name: name_in(db, season, grower_id, now),
     standing: current,
     attempts: List.filled_by(card.attempts.size, i => {
-      shown_attempt(db, season, i + 1, card.attempts[i], now)
+      shown_attempt(db, (season, grower_id, i + 1), card.attempts[i], now)
     }),
     attempts_left: card.attempts_left(),
     is_waiting: card.is_waiting(),
@@ -129,28 +136,24 @@ fn row_of(
   }
 }
 
-pub fn shown_attempt(
-  db: State,
-  season: Int,
-  number: Int,
-  saved: Attempt,
-  now: Moment,
-) -> ShownAttempt {
-  claim result.shows(db, season, number, saved, now)
+pub fn shown_attempt(db: State, key: AttemptKey, saved: Attempt, now: Moment) -> ShownAttempt {
+  claim if key.2 >= 1 { result.shows(db, key, saved, now) }
 
+  (season, grower_id, number) = key
   ShownAttempt {
     number,
     variety: saved.declaration.variety,
     declared_at: saved.declaration.at,
     weighing: saved.weighing.map(weighing => ShownWeighing {
       grams: saved.grams() else weighing.grams,
+      first_grams: weighing.grams,
       steward: name_in(db, season, weighing.steward_id, now),
       at: weighing.at,
-      correction: saved.correction.map(it => ShownCorrection {
-        first_grams: weighing.grams,
-        at: it.at,
-      }),
+      correction: saved.correction.map(it => ShownCorrection { grams: it.grams, at: it.at }),
     }),
+    protest: saved.protest.map(
+      it => shown_protest(db, season, grower_id, it, db.given_up_at(key), now)
+    ),
   }
 }
 
@@ -200,24 +203,26 @@ spec fn Row.is_true_of(self, db: State, season: Int, now: Moment) -> Bool {
     and @attempts.size == ledger.attempts_used(db, season, @grower_id)
     and every i in 0..@attempts.size {
       db.attempts.row((season, @grower_id, i + 1)) is some(saved)
-        and @attempts[i].shows(db, season, i + 1, saved, now)
+        and @attempts[i].shows(db, (season, @grower_id, i + 1), saved, now)
     }
 }
 
-spec fn ShownAttempt.shows(
-  self,
-  db: State,
-  season: Int,
-  number: Int,
-  saved: Attempt,
-  now: Moment,
-) -> Bool {
+spec fn ShownAttempt.shows(self, db: State, key: AttemptKey, saved: Attempt, now: Moment) -> Bool {
+  (season, grower_id, number) = key
   shows_weighing = match (@weighing, saved.weighing) {
     (some(shown), some(first)) => shown.grams == ledger.weight(saved)
       and shown.steward == ledger.name(db, season, first.steward_id, now)
       and shown.at == first.at
       and shown.correction?.at == saved.correction?.at
-      and (shown.correction is none or shown.correction?.first_grams == first.grams)
+      and shown.correction?.grams == saved.correction?.grams
+      and shown.first_grams == first.grams
+    (none, none) => true
+    else => false
+  }
+
+  shows_protest = match (@protest, saved.protest) {
+    (some(shown), some(made)) =>
+      shown.shows(db, season, grower_id, made, ledger.next_declared_at(db, key), now)
     (none, none) => true
     else => false
   }
@@ -226,4 +231,5 @@ spec fn ShownAttempt.shows(
     and @variety == saved.declaration.variety
     and @declared_at == saved.declaration.at
     and shows_weighing
+    and shows_protest
 }

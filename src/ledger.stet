@@ -34,6 +34,14 @@ pub spec fn latest(db: State, season: Int, grower_id: Text) -> Attempt? {
     else db.attempts.row((season, grower_id, 1))
 }
 
+pub spec fn next_declared_at(db: State, key: AttemptKey) -> Moment? {
+  match key.2 {
+    1 => db.attempts.row((key.0, key.1, 2))?.declaration.at
+    2 => db.attempts.row((key.0, key.1, 3))?.declaration.at
+    else => none
+  }
+}
+
 // The latest attempt counts, and is zero if it hasn't been weighed.
 pub spec fn figure(db: State, season: Int, grower_id: Text) -> Int {
   if latest(db, season, grower_id) is some(saved) { weight(saved) } else { 0 }

@@ -79,10 +79,13 @@ pub fn State.is_open(self, season: Int, now: Moment) -> Bool {
   @seasons.get(season)?.is_open(now) == true
 }
 
-// Whether its grower has declared again.
-pub fn State.is_given_up(self, key: AttemptKey) -> Bool {
-  key.2 < max_attempts and @attempts.has((key.0, key.1, key.2 + 1))
+// Returns when the attempt's grower declared their next, or none if they haven't.
+pub fn State.given_up_at(self, key: AttemptKey) -> Moment? {
+  if key.2 >= max_attempts { return none }
+  @attempts.get((key.0, key.1, key.2 + 1))?.declaration.at
 }
+
+pub fn State.is_given_up(self, key: AttemptKey) -> Bool { @given_up_at(key) is not none }
 
 pub fn State.has_ruled(self, season: Int, user_id: Str) -> Bool {
   claim result == ledger.has_ruled(self, season, user_id)

@@ -39,7 +39,7 @@ export query desk(user: User, db: State, now: Now) -> Desk {
     match saved.weighing {
       none => {
         refusal = access.weighing_refusal(db, user.id, key, saved)
-        attempt = board.shown_attempt(db, season, id.number, saved, now)
+        attempt = board.shown_attempt(db, key, saved, now)
         found.waiting.push(Waiting { id, grower, attempt, refusal })
       }
       some(weighing) if access.correction_refusal(db, user.id, key, saved, now) is none => {

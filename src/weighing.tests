@@ -171,7 +171,7 @@ test "the steward who made a slip can correct it, once" {
     expect sam.send(Server.weighing.desk()).correctable.map(it => it.grams) == [9_000]
     sam.send(Server.weighing.correct(id, 900))
     expect own_row(ann).standing.grams == 900
-    expect own_row(ann).attempts[0].weighing?.correction?.first_grams == 9_000
+    expect own_row(ann).attempts[0].weighing?.first_grams == 9_000
     expect sam.send(Server.weighing.correct(id, 901)) fails e
       and e.message == "That weight has already been corrected once."
   })

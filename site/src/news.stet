@@ -1,7 +1,8 @@
-// The latest declarations and weighings in a season.
+// The latest declarations, weighings, protests and rulings in a season.
 import widgets/relative_time { RelativeTime }
 import ../../share/contest { change_text, grams_text }
 import ../../src/board { Row, ShownAttempt }
+import ../../src/shown_protest { ShownProtest, ShownRuling }
 import ./tomato { Ripeness, Tomato }
 
 const most_shown = 6
@@ -40,12 +41,26 @@ fn items_of(row: Row) -> List<Item> {
     deed = declaration_text(attempt, standing_grams)
     items.push(Item { at: attempt.declared_at, grower: row.name, deed, ripeness: :green })
     weighing = attempt.weighing else continue
-    entered = weighing.correction?.first_grams else weighing.grams
+    entered = weighing.first_grams
     weighed = weighing_text(entered, standing_grams)
     items.push(Item { at: weighing.at, grower: row.name, deed: weighed, ripeness: :ripe })
     if weighing.correction is some(correction) {
-      corrected = "had {grams_text(entered)} corrected to {grams_text(weighing.grams)}"
+      corrected = "had {grams_text(entered)} corrected to {grams_text(correction.grams)}"
       items.push(Item { at: correction.at, grower: row.name, deed: corrected, ripeness: :ripe })
+    }
+
+    if attempt.protest is some(protest) {
+      items.push(Item {
+        at: protest.at,
+        grower: row.name,
+        deed: protest_text(protest),
+        ripeness: :ripe,
+      })
+
+      if protest.outcome is :ruled(ruling) {
+        ruled = ruling_text(ruling, weighing.correction?.grams else entered)
+        items.push(Item { at: ruling.at, grower: row.name, deed: ruled, ripeness: :ripe })
+      }
     }
 
     standing_grams = weighing.grams
@@ -63,4 +78,20 @@ fn weighing_text(grams: Int, given_up: Int) -> Text {
   weighed = "weighed in at {grams_text(grams)}"
   if given_up == 0 or grams == given_up { return weighed }
   "{weighed}, {change_text(given_up, grams)}"
+}
+
+// In these two the name comes last, so that one in a right-to-left script can't move a figure.
+
+fn protest_text(protest: ShownProtest) -> Text {
+  weight = grams_text(protest.grams)
+  if protest.is_own {
+    "protested their own {weight}"
+  } else {
+    "had {weight} protested by {protest.protester}"
+  }
+}
+
+fn ruling_text(ruling: ShownRuling, from_grams: Int) -> Text {
+  result = ruling.new_grams.map(grams => "changed to {grams_text(grams)}") else "left standing"
+  "had {grams_text(from_grams)} {result} by {ruling.organizer}"
 }

@@ -1,9 +1,10 @@
-// The full record of one grower's season: when each attempt was declared, and who weighed it.
+// The full record of one grower's season: when each attempt was declared, and what became of it.
 import locale
 import widgets/dialog
 import ../../share/contest { grams_text }
 import ../../src/board { Row, ShownAttempt }
 import ./tomato { Tomato }
+import ./weight_history { WeightHistory }
 
 pub view RecordDialog(row: Row, on.close) {
   <dialog.Dialog aria-label="{row.name}'s record" on.close={on.close()}>
@@ -31,16 +32,7 @@ view AttemptRecord(attempt: ShownAttempt, counts: Bool) {
       </h3>
       if not attempt.variety.is_blank() { <p>{attempt.variety}</p> }
       <p class="muted">"Declared {locale.date_time(attempt.declared_at)}"</p>
-      if attempt.weighing is some(weighing) {
-        <p class="muted">
-          "Weighed by "<bdi>{weighing.steward}</bdi>", {locale.date_time(weighing.at)}"
-        </p>
-        if weighing.correction is some(correction) {
-          <p class="muted">
-            "Corrected from {grams_text(correction.first_grams)} at {locale.moment_time(correction.at)}"
-          </p>
-        }
-      }
+      <WeightHistory attempt={attempt}/>
     </div>
   </article>
 }

@@ -120,6 +120,9 @@ view Marks(row: Row, is_open: Bool) {
       }
       if @standing.is_out { <small class="muted">"Can't win"</small> }
     }
+    if @standing.is_under_protest {
+      <span class="badge danger"><Icon name={icons.flag}/>"Under protest"</span>
+    }
     if row.is_waiting {
       <small class="muted">
         if is_open { "Awaiting a steward" } else { "Unweighed at closing" }
