@@ -1,10 +1,13 @@
 import test_tabs { BrowserTab, css }
-import server/scenarios { TestClient, becomes_true, wait }
-import ./account { joined }
+import server/scenarios { TestClient, becomes_true, kill, start, wait }
+import ./account { joined, signed_in }
 import ./attempt { Declaration, Weighing }
 import ./entries { declaring, enter_latest, entered, own_row }
 import ./main { play }
+import ./protests { protesting }
+import ./rulings { ruling }
 import ./seasons { play_a_season }
+import ./shown_protest { shown_at }
 import ./weighing { latest_attempt, steward, weigh_in }
 
 with scenarios, test_tabs
@@ -13,7 +16,7 @@ pub data Club { sam: TestClient, ann: TestClient, bo: TestClient, cy: TestClient
 
 // Ann leads with an attempt left. Cy is stuck behind her, and Di behind Cy. Bo has given up the
 // heaviest weight so far and is waiting for a steward. Ed trails, and Flo hasn't begun. Every
-// weight can still be corrected for an hour.
+// weight can still be corrected for an hour, and protested for a day.
 pub fn mid_season() -> Club {
   club = Club { sam: steward("Sam"), ann: entered("Ann"), bo: entered("Bo"), cy: entered("Cy") }
   weigh_in(club.sam, club.cy, [1_100, 1_480, 1_250])
@@ -41,7 +44,7 @@ test "the board shows each weight, the attempts left, and who is stuck or could 
     expect column(tab, ".marks")[3] == "Stuck"
     tab.close()
 
-    wait(1h)
+    wait(24h)
     tab = club.cy.open_tab("/")
     expect column(tab, ".marks") == [
       "Leader",
@@ -58,30 +61,74 @@ test "the board shows each weight, the attempts left, and who is stuck or could 
   })
 }
 
-test "nobody is marked Can't win while a correction could give them the lead" {
+test "nobody is marked Can't win while a correction or a protest could give them the lead" {
   play_a_season(() => {
     (sam, ann, bo) = (steward("Sam"), entered("Ann"), entered("Bo"))
     weigh_in(sam, ann, [1, 2, 1_200])
-    wait(1h)
+    wait(24h)
     weigh_in(sam, bo, [1, 2, 9_000])
     tab = ann.open_tab("/")
     expect column(tab, ".marks") == ["Leader Stuck", "Stuck"]
     sam.send(Server.weighing.correct(latest_attempt(bo), 900))
     expect becomes_true(5s, () => column(tab, ".name") == ["Ann", "Bo"])
-    expect column(tab, ".marks") == ["Leader Stuck", "Stuck Can't win"]
+    expect column(tab, ".marks") == ["Leader Stuck", "Stuck"]
+    tab.close()
+    wait(24h)
+    expect column(ann.open_tab("/"), ".marks") == ["Leader Stuck", "Stuck Can't win"]
   })
 }
 
-test "an open screen adds Can't win when the hour for a correction is up" {
+test "an open screen adds Can't win when the day for a protest is up" {
   play_a_season(() => {
     (sam, ann, bo) = (steward("Sam"), entered("Ann"), entered("Bo"))
-    weigh_in(sam, bo, [1, 2, 1_200])
+    weigh_in(sam, ann, [1, 2, 1_200])
     wait(1h)
-    weigh_in(sam, ann, [1, 2, 130])
-    wait(59m)
+    weigh_in(sam, bo, [1, 2, 1_500])
+    wait(24h - 1m)
     tab = ann.open_tab("/")
     expect column(tab, ".marks") == ["Leader Stuck", "Stuck"]
     expect becomes_true(65s, () => column(tab, ".marks") == ["Leader Stuck", "Stuck Can't win"])
+  })
+}
+
+// Ann's third weight, 1,200 g, was entered on Monday at 9:00 and Bob's, 1,500 g, at 10:00. It's now
+// Tuesday at 9:30, and she has protested his. This returns Ann and Bob.
+fn protested_third_weight() -> (TestClient, TestClient) {
+  (sam, ann, bob) = (steward("Sam"), entered("Ann"), entered("Bob"))
+  weigh_in(sam, ann, [1, 2, 1_200])
+  wait(1h)
+  weigh_in(sam, bob, [1, 2, 1_500])
+  wait(23h + 30m)
+  ann.send(protesting(bob))
+  (ann, bob)
+}
+
+fn marks_seen_by(viewer: TestClient) -> List<Text> {
+  shown_at(viewer, "/", "tbody :is(.name, .marks)")
+}
+
+test "Can't win waits for a ruling, and goes to whoever it leaves behind" {
+  (new_grams, first, second): (Int?, Text, Text) = each((none, "Bob", "Ann"), (1_100, "Ann", "Bob"))
+  play_a_season(() => {
+    (ann, bob) = protested_third_weight()
+    wait(90m)
+    expect marks_seen_by(ann) == ["Bob", "Leader Stuck Under protest", "Ann", "Stuck"]
+    signed_in("admin").send(ruling(bob, new_grams))
+    expect marks_seen_by(ann) == [first, "Leader Stuck", second, "Stuck Can't win"]
+  })
+}
+
+test "Can't win waits for a protest to lapse, even across a restart" {
+  play_a_season(() => {
+    (ann, bob) = protested_third_weight()
+    kill()
+    wait(72h - 1m)
+    start([])
+    expect marks_seen_by(ann) == ["Bob", "Leader Stuck Under protest", "Ann", "Stuck"]
+    wait(1m)
+    expect marks_seen_by(ann) == ["Bob", "Leader Stuck", "Ann", "Stuck Can't win"]
+    expect signed_in("admin").send(ruling(bob, 1_100)) fails e
+      and e.message == "That protest has lapsed."
   })
 }
 

@@ -59,7 +59,7 @@ data Game {
   began_at: Moment,
   old_screens: List<Screen>,          // What each person saw when they last declared.
   ever_out: Set<(Int, Int)> = Set(),  // by season and grower
-  results: Map<Int, Board> = Map(),   // Each season's board, as it was first seen after closing.
+  results: Map<Int, Board> = Map(),   // Each season's board, as it was first seen to be final.
   reached: Set<Text> = Set(),
 }
 
@@ -72,7 +72,7 @@ fn play_drawn(seed: u32) -> Set<Text> {
         kill()
         start([])
       }
-      1..=9 => game.pass(pick(edit rng, [1, 1, 29, 30, 59, 60]))
+      1..=9 => game.pass(pick(edit rng, [1, 1, 29, 30, 59, 60, 1_380, 1_439]))
       10..=11 => game.try_promoting_an_entrant(edit rng)
       else => {
         (by, action) = game.draw(edit rng)
@@ -84,7 +84,7 @@ fn play_drawn(seed: u32) -> Set<Text> {
     game.compare(viewer: pick(edit rng, game.signed_in_people()))
   }
 
-  game.pass(1_000)
+  game.pass(10_000)
   game.compare(viewer: game.signed_in_people()[0])
   game.reached
 }
@@ -170,8 +170,8 @@ fn Game.draw_blindly(self, edit rng: random.Rng, kind: Int) -> (Int, Action) {
   which = Which { ..latest, number: latest.number + rarely_off(edit rng) }
   grams = pick(edit rng, [0, 900, 900, 901, 1_200, 20_000])
   action: Action = match kind {
-    0..=2 => :open(pick(edit rng, [90, 240, 300]))
-    3..=4 => :move_closing(season, pick(edit rng, [31, 270]))
+    0..=2 => :open(pick(edit rng, [90, 3_000, 6_000]))
+    3..=4 => :move_closing(season, pick(edit rng, [31, 4_500]))
     5..=8 => :enter(season)
     9..=16 => :declare(@model.screen(season, by))
     17..=18 => :declare(copy @old_screens[by])
@@ -286,8 +286,10 @@ fn Game.compare(edit self, viewer: Int) {
     expect shown.rows.map(row => row.grower_id) == @in_board_order(season).map(it => @ids[it])
     for place, grower in @in_board_order(season) { @compare_row(season, grower, shown.rows[place]) }
 
-    // This doesn't rest on the model: nothing on a closed board ever changes.
-    if not listing.is_open { expect @results.get_or_insert(season, shown) == shown }
+    // This doesn't rest on the model: nothing on a final board ever changes.
+    if not listing.is_open and not shown.rows.any(row => row.standing.is_protestable) {
+      expect @results.get_or_insert(season, shown) == shown
+    }
 
     if winners.size > 1 { @reached.add("joint leaders") }
     if season > 1 and not saved.tries.is_empty() { @reached.add("a later season") }

@@ -6,6 +6,7 @@ import ./account { joined, signed_in }
 import ./board { Board, Row, mid_season }
 import ./organizers { organizer_who_entered }
 import ./people
+import ./protests { protesting }
 import ./seasons { play_a_season }
 import ./weighing { latest_attempt, steward, weigh_in }
 
@@ -180,9 +181,9 @@ test "each grower is told their prospects, and then their result" with test_tabs
   play_a_season(() => {
     _ = mid_season()
     expect told_to("Di")
-      == "You're stuck with this figure. You can only win if a steward corrects a weight."
+      == "You have no attempts left. You can only win if a correction or a protest changes a weight."
 
-    wait(1h)
+    wait(24h)
     told = ["Cy", "Di", "Ed"].map(name => told_to(name))
     expect told == [
       "You're stuck with this figure. You can still win if everyone ahead gambles and comes in lighter.",
@@ -207,7 +208,7 @@ test "joint leaders are told that they share the lead, and then the win" with te
     sam = steward("Sam")
     weigh_in(sam, entered("Ann"), [900])
     weigh_in(sam, entered("Bo"), [1, 2, 900])
-    wait(1h)
+    wait(24h)
     expect told_to("Ann") == "You share the lead, and nobody who has entered so far can pass you."
     expect told_to("Bo")
       == "You're stuck with this figure. You share the lead, and 1 rival could still pass you."
@@ -216,31 +217,42 @@ test "joint leaders are told that they share the lead, and then the win" with te
   })
 }
 
-test "nobody is told that they're safe, or beaten, while a correction could undo it"
+fn expect_hope_in(lead: Str, remedy: Str) {
+  expect told_to("Ann") == "{lead} unless {remedy} changes a weight."
+  expect told_to("Bo")
+    == "You have no attempts left. You can only win if {remedy} changes a weight."
+}
+
+test "nobody is told that they're safe, or beaten, while a correction or a protest could undo it"
     with test_tabs {
   play_a_season(() => {
     (sam, ann, bo) = (steward("Sam"), entered("Ann"), entered("Bo"))
     lead = "You lead by 900 g, and nobody who has entered so far can pass you"
     weigh_in(sam, ann, [900])
-    wait(1h)
+    wait(24h)
     weigh_in(sam, bo, [1, 2, 0])
-    expect told_to("Ann") == "{lead} unless a steward corrects a weight."
-    expect told_to("Bo")
-      == "You're stuck with this figure. You can only win if a steward corrects a weight."
+    expect_hope_in(lead, "a correction or a protest")
+    wait(1h)
+    expect_hope_in(lead, "a protest")
+    ann.send(protesting(bo))
+    wait(71h)
+    expect_hope_in(lead, "a protest")
     wait(1h)
     expect told_to("Ann") == "{lead}."
     expect told_to("Bo") == "You're stuck with this figure. A zero can't win."
   })
 }
 
-test "a leader is warned while a correction of their own weight could cost the lead"
-    with test_tabs {
+test "a leader is warned while a change to their own weight could cost the lead" with test_tabs {
   play_a_season(() => {
     sam = steward("Sam")
     weigh_in(sam, entered("Bo"), [1, 2, 800])
-    wait(1h)
+    wait(24h)
     weigh_in(sam, entered("Ann"), [900])
-    expect told_to("Ann").ends_with("can pass you unless a steward corrects a weight.")
+    expect told_to("Ann")
+      .ends_with("can pass you unless a correction or a protest changes a weight.")
+    wait(1h)
+    expect told_to("Ann").ends_with("can pass you unless a protest changes a weight.")
   })
 }
 
@@ -262,8 +274,8 @@ test "nobody is marked as able to pass the most that a steward can enter" with t
     weigh_in(sam, bo, [20_000])
     expect not own_row(ann).standing.could_pass
     lead = "You lead by 20,000 g, and nobody who has entered so far can pass you"
-    expect told_to("Bo") == "{lead} unless a steward corrects a weight."
-    wait(1h)
+    expect told_to("Bo") == "{lead} unless a correction or a protest changes a weight."
+    wait(24h)
     expect told_to("Bo") == "{lead}."
   })
 }

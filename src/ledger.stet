@@ -85,7 +85,10 @@ pub spec fn is_under_protest(db: State, season: Int, grower_id: Text, now: Momen
 }
 
 pub spec fn is_final(db: State, season: Int, grower_id: Text, now: Moment) -> Bool {
-  is_stuck(db, season, grower_id, now) and not is_correctable(db, season, grower_id, now)
+  is_stuck(db, season, grower_id, now)
+    and not is_correctable(db, season, grower_id, now)
+    and not is_protestable(db, season, grower_id, now)
+    and not is_under_protest(db, season, grower_id, now)
 }
 
 pub spec fn may_declare(db: State, season: Int, grower_id: Text, now: Moment) -> Bool {

@@ -100,13 +100,23 @@ pub fn Model.awaits_weight(self, which: Which) -> Bool {
 
 // Returns the weight if its steward could still correct it.
 fn Model.correctable(self, which: Which) -> Weight? {
-  weights = @weights(which.season, which.grower)
-  if not @is_open(which.season) or weights.is_empty() or which.number != weights.size {
-    return none
+  weight = try @standing_weight(which)
+  if not @is_open(which.season) or weight.is_corrected or @now - weight.at >= 60 {
+    none
+  } else {
+    weight
   }
+}
 
-  weight = try copy weights[which.number - 1]
-  if weight.is_corrected or @now - weight.at >= 60 { none } else { weight }
+// This is none unless it's the grower's latest attempt, and has been weighed.
+fn Model.standing_weight(self, which: Which) -> Weight? {
+  weights = @weights(which.season, which.grower)
+  if weights.is_empty() or which.number != weights.size { return none }
+  copy weights[which.number - 1]
+}
+
+pub fn Model.is_protestable(self, which: Which) -> Bool {
+  @standing_weight(which) is some(weight) and @now - weight.at < 24 * 60
 }
 
 // ## What's shown
@@ -170,6 +180,10 @@ pub fn Model.could_win(self, season: Int, grower: Int) -> Bool {
 }
 
 fn Model.figure_after(self, season: Int, grower: Int, wished: Int) -> Int {
-  can_move = not @is_stuck(season, grower) or @correctable(@latest(season, grower)) is not none
-  if can_move { wished } else { @figure(season, grower) }
+  if @can_move(season, grower) { wished } else { @figure(season, grower) }
+}
+
+pub fn Model.can_move(self, season: Int, grower: Int) -> Bool {
+  latest = @latest(season, grower)
+  not @is_stuck(season, grower) or @correctable(latest) is not none or @is_protestable(latest)
 }

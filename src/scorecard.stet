@@ -76,6 +76,11 @@ pub fn Scorecard.is_under_protest(self, now: Moment) -> Bool {
   @attempts.last() is some(latest) and latest.is_under_protest(now)
 }
 
+// Whether a ruling could still change the figure, even after closing.
+pub fn Scorecard.is_disputable(self, now: Moment) -> Bool {
+  @is_protestable(now) or @is_under_protest(now)
+}
+
 // Whether a steward could still correct the figure, if the season is open.
 pub fn Scorecard.is_correctable(self, now: Moment) -> Bool {
   claim result == match @attempts.last() {

@@ -1,6 +1,7 @@
 import ./attempt { Correction, Declaration, Weighing }
 
-// Makes a card from each attempt's weight, which is none for one that hasn't been weighed.
+// Makes a card from each attempt's weight, which is none for one that hasn't been weighed. They
+// can't be protested, like those from before there were protests.
 pub fn card(weights: [Grams?]) -> Scorecard {
   at = Moment.epoch()
   attempts = weights.map(weight => Attempt {

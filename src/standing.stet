@@ -15,7 +15,7 @@ pub data Standing {
   is_correctable: Bool,  // A steward could still change their figure, even if they're stuck.
   is_protestable: Bool,
   is_under_protest: Bool,
-  is_out: Bool,  // No gamble or correction could make them a winner.
+  is_out: Bool,  // No gamble, correction or ruling could make them a winner.
 }
 
 // What each standing needs to know of the whole field. With this, the field is only searched for a
@@ -109,7 +109,9 @@ pub fn standing_of(
 }
 
 spec fn can_change(card: Scorecard, is_open: Bool, now: Moment) -> Bool {
-  is_open and (card.has_more_to_weigh() or card.is_correctable(now))
+  (is_open and (card.has_more_to_weigh() or card.is_correctable(now)))
+    or card.is_protestable(now)
+    or card.is_under_protest(now)
 }
 
 fn is_stuck_with(card: Scorecard, is_open: Bool) -> Bool {
@@ -117,7 +119,9 @@ fn is_stuck_with(card: Scorecard, is_open: Bool) -> Bool {
 }
 
 fn is_final(card: Scorecard, is_open: Bool, now: Moment) -> Bool {
-  not is_open or (is_stuck_with(card, is_open) and not card.is_correctable(now))
+  is_stuck_with(card, is_open)
+    and not (is_open and card.is_correctable(now))
+    and not card.is_disputable(now)
 }
 
 fn heaviest_rival(field: [Scorecard], own: Size) -> Grams {

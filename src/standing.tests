@@ -1,4 +1,4 @@
-import ./attempt { Correction }
+import ./attempt { Correction, Protest }
 import ./scorecard { card }
 
 // `card` has everything weighed at the epoch.
@@ -34,6 +34,27 @@ test "a stuck grower isn't out while their weight or the leader's could be corre
   expect marks(field, now: just_in_time) == ["1 leading stuck", "2 stuck"]
   field[1 - first].attempts[2].correction = Correction { grams: 2_000 + first, at: Moment.epoch() }
   expect marks(field, now: just_in_time) == ["1 leading stuck", "2 stuck out"]
+}
+
+test "a stuck grower isn't out until the very moment that a protest is too late, or lapses" {
+  (disputed, is_open) = (each(0, 1), each(true, false))
+  (final, pending): (List<Text>, List<Text>) =
+    (["1 leading stuck", "2 stuck out"], ["1 leading stuck", "2 stuck"])
+  var field = [card([1, 2, 1_500]), card([1, 2, 1_200])]
+  if edit field[disputed].attempts[2].weighing is some(weighing) { weighing.allows_protest = true }
+  deadline = Moment.epoch() + 24h
+  expect marks(field, is_open, deadline - 1ms) == pending
+    and marks(field, is_open, deadline) == final
+
+  field[disputed].attempts[2].protest = Protest {
+    protester_id: "ann",
+    grams: 1,
+    reason: "No",
+    at: an_hour_on,
+  }
+
+  lapse = an_hour_on + 72h
+  expect marks(field, is_open, lapse - 1ms) == pending and marks(field, is_open, lapse) == final
 }
 
 test "at closing everyone is stuck, and an unweighed attempt has no place" {

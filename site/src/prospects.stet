@@ -17,7 +17,23 @@ pub fn describe(own: Row, rivals: [Row], is_open: Bool) -> Text {
     chase_text(standing, rivals)
   }
 
-  if standing.is_stuck { "You're stuck with this figure. {position}" } else { position }
+  if not standing.is_stuck { return position }
+  if is_disputable(standing) { return "You have no attempts left. {position}" }
+  "You're stuck with this figure. {position}"
+}
+
+fn is_disputable(standing: Standing) -> Bool {
+  standing.is_protestable or standing.is_under_protest
+}
+
+// Returns what could still change one of these figures without a gamble, or none if nothing could.
+fn remedy_for(figures: [Standing]) -> Str? {
+  match (figures.any(it => it.is_correctable), figures.any(it => is_disputable(it))) {
+    (true, true) => "a correction or a protest changes a weight"
+    (true, false) => "a steward corrects a weight"
+    (false, true) => "a protest changes a weight"
+    (false, false) => none
+  }
 }
 
 fn result_text(own: Row) -> Text {
@@ -39,10 +55,11 @@ fn lead_text(standing: Standing, rivals: [Row]) -> Text {
   }
 
   safe = "{lead}, and nobody who has entered so far can pass you"
-  could_fall = standing.is_correctable
-    and rivals.any(rival => rival.standing.grams > 0 or not rival.standing.is_stuck)
-  could_be_overturned = could_fall or rivals.any(rival => rival.standing.is_correctable)
-  if could_be_overturned { "{safe} unless a steward corrects a weight." } else { "{safe}." }
+  var at_stake = rivals.map(rival => rival.standing)
+
+  // A fall in their own figure matters only if there's someone to fall behind.
+  if at_stake.any(rival => rival.grams > 0 or not rival.is_stuck) { at_stake.push(standing) }
+  if remedy_for(at_stake) is some(remedy) { "{safe} unless {remedy}." } else { "{safe}." }
 }
 
 fn chase_text(standing: Standing, rivals: [Row]) -> Text {
@@ -52,9 +69,11 @@ fn chase_text(standing: Standing, rivals: [Row]) -> Text {
   }
 
   if standing.is_stuck {
-    is_blocked = rivals.any(it => it.standing.is_stuck and it.standing.grams > standing.grams)
-    if is_blocked or standing.grams == 0 {
-      return "You can only win if a steward corrects a weight."
+    var at_stake =
+      rivals.map(it => it.standing).filter(it => it.is_stuck and it.grams > standing.grams)
+    if not at_stake.is_empty() or standing.grams == 0 {
+      at_stake.push(standing)
+      return "You can only win if {remedy_for(at_stake) else panic("they'd be marked Can't win")}."
     }
 
     return "You can still win if everyone ahead gambles and comes in lighter."
