@@ -7,7 +7,7 @@ import ./account
 import ./attempt { Attempt, AttemptKey }
 import ./ledger
 import ./roles { Role }
-import ./scorecard { Scorecard, scorecard_of }
+import ./scorecard { Scorecard, field_of, is_unsettled, scorecard_of }
 import ./state { Season, State }
 
 pub fn may_weigh(rank: Int) -> Bool { rank >= Role.steward.rank() }
@@ -29,7 +29,8 @@ pub fn season(db: State, number: Int) -> Season {
 pub fn open_season(db: State, number: Int, now: Moment) -> Season {
   found = season(db, number)
   if not found.is_open(now) {
-    fail calls.invalid("{found.name} has closed, and its results are final.")
+    results = if is_unsettled(field_of(db, number), now) { "provisional" } else { "final" }
+    fail calls.invalid("{found.name} has closed, and its results are {results}.")
   }
 
   found

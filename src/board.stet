@@ -5,7 +5,7 @@ import ./access
 import ./attempt { Attempt, AttemptKey }
 import ./entries { Stake }
 import ./ledger
-import ./scorecard { Scorecard, entrants, scorecard_of }
+import ./scorecard { Scorecard, entrants, is_unsettled, scorecard_of }
 import ./season_names { name_in }
 import ./shown_protest { ShownProtest, shown_protest }
 import ./standing { Standing, standing_of, summary_of }
@@ -45,8 +45,9 @@ pub data Board {
   key season: Int,
   name: Text,
   closes_at: Moment,
-  minutes_left: Int?,  // This is rounded down, and is none after closing.
-  rows: List<Row>,     // The heaviest comes first.
+  minutes_left: Int?,    // This is rounded down, and is none after closing.
+  is_provisional: Bool,  // It has closed, but not all of its figures are final.
+  rows: List<Row>,       // The heaviest comes first.
 }
 
 // Gives the newest season's board, or none if there has never been a season.
@@ -105,6 +106,7 @@ pub fn board_of(db: State, number: Int, now: Moment) -> Board {
     name: season.name,
     closes_at: season.closes_at,
     minutes_left: if is_open { (season.closes_at - now) / 1m } else { none },
+    is_provisional: not is_open and is_unsettled(field, now),
     rows,
   }
 }
@@ -163,6 +165,7 @@ pub spec fn Board.is_true_of(self, db: State, season: Int, now: Moment) -> Bool 
   @season == season
     and db.seasons.row(season) == Season { name: @name, closes_at: @closes_at }
     and (@minutes_left is not none) == ledger.is_open(db, season, now)
+    and @is_provisional == ledger.is_provisional(db, season, now)
     and lists_each_entrant_once(@rows, db, season)
     and is_ranked(@rows)
     and every row in @rows { row.is_true_of(db, season, now) }

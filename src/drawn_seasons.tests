@@ -281,13 +281,15 @@ fn Game.compare(edit self, viewer: Int) {
 
     shown = client.send(Server.board.of_season(season))
     expect shown.closes_at == @moment_of(saved.closes_at)
+    is_provisional = not listing.is_open and saved.entrants.any(it => @model.can_move(season, it))
+    expect (shown.is_provisional, listing.is_provisional) == (is_provisional, is_provisional)
     expect shown.minutes_left
       == if listing.is_open { some(saved.closes_at - @model.now - 1) } else { none }
     expect shown.rows.map(row => row.grower_id) == @in_board_order(season).map(it => @ids[it])
     for place, grower in @in_board_order(season) { @compare_row(season, grower, shown.rows[place]) }
 
     // This doesn't rest on the model: nothing on a final board ever changes.
-    if not listing.is_open and not shown.rows.any(row => row.standing.is_protestable) {
+    if not listing.is_open and not shown.is_provisional {
       expect @results.get_or_insert(season, shown) == shown
     }
 

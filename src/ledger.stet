@@ -112,7 +112,7 @@ pub spec fn is_rival_protest(db: State, season: Int, user_id: Text, key: Attempt
 
 // ## Against the other entrants
 
-// After closing, this says that they've won.
+// Once the results are final, this says that they've won.
 pub spec fn leads(db: State, season: Int, grower_id: Text) -> Bool {
   own = figure(db, season, grower_id)
   has_entered(db, season, grower_id) and own > 0 and every rival: Text {
@@ -153,6 +153,16 @@ pub spec fn cannot_win(db: State, season: Int, grower_id: Text, now: Moment) -> 
   }
 
   is_final(db, season, grower_id, now) and (own == 0 or is_beaten)
+}
+
+pub spec fn has_final_results(db: State, season: Int, now: Moment) -> Bool {
+  not is_open(db, season, now) and every id: Text {
+    if has_entered(db, season, id) { is_final(db, season, id, now) }
+  }
+}
+
+pub spec fn is_provisional(db: State, season: Int, now: Moment) -> Bool {
+  not is_open(db, season, now) and not has_final_results(db, season, now)
 }
 
 // ## A closed season keeps its names

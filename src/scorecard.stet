@@ -24,6 +24,15 @@ pub fn entrants(db: State, season: Int) -> List<Text> {
   db.entries.all().under(season).keys().map(((_, grower_id)) => grower_id)
 }
 
+pub fn field_of(db: State, season: Int) -> List<Scorecard> {
+  entrants(db, season).map(id => scorecard_of(db, season, id))
+}
+
+// Whether a ruling could still change the results of a season that has closed.
+pub fn is_unsettled(field: [Scorecard], now: Moment) -> Bool {
+  field.any(card => card.is_disputable(now))
+}
+
 pub fn scorecard_of(db: State, season: Int, grower_id: Str) -> Scorecard {
   spec used = result.attempts.size
   claim every i in 0..used {

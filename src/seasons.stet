@@ -2,7 +2,7 @@
 import calls { Edit }
 import server/backend { Now, Tx }
 import ./access
-import ./board
+import ./board { Board }
 import ./ledger
 import ./state { Season, State }
 
@@ -15,9 +15,10 @@ pub data ListedSeason {
   key number: Int,
   details: Details,
   is_open: Bool,
+  is_provisional: Bool,
   is_closing_fixed: Bool,
   grower_count: Int,
-  leaders: List<Text>,  // After closing, these are the winners.
+  leaders: List<Text>,  // Once the results are final, these are the winners.
   top_grams: Int,
 }
 
@@ -43,11 +44,12 @@ fn listing_of(db: State, number: Int, now: Moment) -> ListedSeason {
   claim if succeeds and db.is_valid() { result.is_true_of(db, now) }
 
   season = access.season(db, number)
-  rows = board.board_of(db, number, now).rows
+  Board { rows, is_provisional, .. } = board.board_of(db, number, now)
   ListedSeason {
     number,
     details: details_of(season),
     is_open: season.is_open(now),
+    is_provisional,
     is_closing_fixed: is_closing_fixed(db, number),
     grower_count: rows.size,
     leaders: rows.filter(row => row.standing.is_leading).map(row => row.name),
@@ -72,6 +74,7 @@ spec fn ListedSeason.is_true_of(self, db: State, now: Moment) -> Bool {
   names_every_leader
     and names_only_leaders
     and @is_open == ledger.is_open(db, @number, now)
+    and @is_provisional == ledger.is_provisional(db, @number, now)
     and db.seasons.row(@number) == Season { name: @details.name, closes_at: @details.closes_at }
 }
 

@@ -9,7 +9,7 @@ pub data Standing {
   grams: Grams,
   place: Int?,
   best_rival: Grams,  // The heaviest figure that anyone else has, or 0.
-  is_leading: Bool,   // After closing, this means that they've won.
+  is_leading: Bool,   // Once the results are final, this means that they've won.
   is_stuck: Bool,
   could_pass: Bool,
   is_correctable: Bool,  // A steward could still change their figure, even if they're stuck.

@@ -218,7 +218,7 @@ test "closing cuts the hour for a correction short" {
     expect sam.send(Server.weighing.desk()).correctable[0].until == latest_board(ann).closes_at
     wait(30m)
     expect sam.send(Server.weighing.correct(latest_attempt(ann), 950)) fails e
-      and e.message == "Summer has closed, and its results are final."
+      and e.message == "Summer has closed, and its results are provisional."
   })
 }
 

@@ -3,19 +3,19 @@ import locale
 import ../../share/contest { grams_text }
 import ../../share/ranking { ordinal }
 import ../../src/board { Board, Row }
+import ./prospects { is_ruled_figure }
+import ./phase { Phase, phase_of }
 import ./tomato { Tomato }
 
 const bench_size = 5
 
 pub view Headline(board: Board) {
-  live leaders = board.rows.filter(row => row.standing.is_leading)
-
   <div class="headline glasshouse">
     <div class="facts">
       <h1>{board.name}</h1>
       <dl>
         <Closing board={board}/>
-        <Lead leaders={@leaders} is_open={board.minutes_left is not none}/>
+        <Lead rows={board.rows} phase={phase_of(board)}/>
       </dl>
     </div>
     <Bench placed={board.rows.filter(row => row.standing.place is not none)}/>
@@ -31,7 +31,13 @@ view Closing(board: Board) {
     } else {
       <dt>"Closed"</dt>
       <dd class="figure">{locale.moment_date(board.closes_at, :month_and_day)}</dd>
-      <dd>"The results are final"</dd>
+      <dd>
+        if board.is_provisional {
+          <span class="badge warning">"Provisional"</span>
+        } else {
+          "The results are final"
+        }
+      </dd>
     }
   </div>
 }
@@ -47,18 +53,29 @@ fn time_left_text(minutes: Int) -> Text {
 expect [2_880, 4_319, 2_879, 120, 119, 1, 0].map(time_left_text)
   == ["2 days", "2 days", "47 hours", "2 hours", "119 minutes", "1 minute", "under a minute"]
 
-view Lead(leaders: List<Row>, is_open: Bool) {
+view Lead(rows: List<Row>, phase: Phase) {
+  live leaders = rows.filter(row => row.standing.is_leading)
+
   <div class="lead">
     <dt>
-      if is_open { "Weight to beat" } else { "Winning weight" }
+      match phase {
+        :open => "Weight to beat"
+        :provisional => "Leading weight"
+        :final => "Winning weight"
+      }
     </dt>
-    if leaders.first() is some(leader) {
+    if @leaders.first() is some(leader) {
       <dd class="figure">{grams_text(leader.standing.grams)}</dd>
-      <dd>{locale.list(leaders.map(row => row.name))}</dd>
+      <dd>{locale.list(@leaders.map(row => row.name))}</dd>
     } else {
       <dd class="figure">"None"</dd>
       <dd>
-        if is_open { "Any tomato would lead" } else { "Nobody had a weight at closing" }
+        match phase {
+          :open => "Any tomato would lead"
+          :provisional => "Nobody has a weight"
+          :final if rows.any(row => is_ruled_figure(row)) => "Nobody finished with a weight"
+          :final => "Nobody had a weight at closing"
+        }
       </dd>
     }
   </div>

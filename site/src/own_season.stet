@@ -4,6 +4,7 @@ import ../../share/ranking { ordinal, place_among }
 import ../../src/account { Me }
 import ../../src/board { Board, Row }
 import ./declare_dialog { DeclareDialog, Stewards }
+import ./phase { phase_of }
 import ./prospects
 import ./standings { weight_text }
 import ../../src/entries
@@ -46,9 +47,7 @@ view OwnCard(board: Board, row: Row, rivals: List<Row>) {
         }
       </p>
     }
-    <p class="prospects" role="status">
-      {prospects.describe(row, rivals, board.minutes_left is not none)}
-    </p>
+    <p class="prospects" role="status">{prospects.describe(row, rivals, phase_of(board))}</p>
     if row.is_waiting and not row.standing.is_stuck { <Stewards/> }
     if row.stake is some(stake) {
       <WhatIf own_grams={stake.grams} figures={rivals.map(rival => Int(rival.standing.grams))}/>

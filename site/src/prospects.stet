@@ -3,10 +3,11 @@ import ../../share/contest { grams_text }
 import ../../share/ranking { grams_to_lead, ordinal }
 import ../../src/board { Row }
 import ../../src/standing { Standing }
+import ./phase { Phase }
 
-pub fn describe(own: Row, rivals: [Row], is_open: Bool) -> Text {
+pub fn describe(own: Row, rivals: [Row], phase: Phase) -> Text {
   standing = own.standing
-  if not is_open { return result_text(own) }
+  if phase != :open { return result_text(own, phase) }
   if own.is_waiting {
     return "Attempt {own.attempts.size} is declared. Pick it and get it to a steward before closing, or it counts as zero."
   }
@@ -36,19 +37,51 @@ fn remedy_for(figures: [Standing]) -> Str? {
   }
 }
 
-fn result_text(own: Row) -> Text {
+// Whether a ruling set their figure, which may then not be the one that they had at closing.
+pub fn is_ruled_figure(row: Row) -> Bool {
+  row.attempts.last()?.protest?.outcome is some(:ruled(ruling)) and ruling.new_grams is not none
+}
+
+fn result_text(own: Row, phase: Phase) -> Text {
   if own.is_waiting {
     return "Your last attempt wasn't weighed by closing, so it counted as zero."
   }
 
-  place = own.standing.place else return "You had no weight at closing."
+  if phase is :provisional and (own.standing.grams > 0 or not own.standing.is_out) {
+    return "The results are provisional. {provisional_text(own.standing)}"
+  }
+
+  place = own.standing.place else {
+    return if is_ruled_figure(own) {
+      "A ruling left you with no weight."
+    } else {
+      "You had no weight at closing."
+    }
+  }
+
   if place > 1 { return "You finished {ordinal(place)}." }
   if own.standing.grams == own.standing.best_rival { "You shared the win!" } else { "You won!" }
 }
 
+fn provisional_text(standing: Standing) -> Text {
+  if standing.is_leading {
+    return "{margin_text(standing)}, but a protest could still change a weight."
+  }
+
+  if standing.is_out {
+    return "Someone ahead of you has a final figure, so you can't win."
+  }
+
+  "You can only win if a protest changes a weight."
+}
+
+fn margin_text(leader: Standing) -> Text {
+  margin = leader.grams - leader.best_rival
+  if margin == 0 { "You share the lead" } else { "You lead by {grams_text(margin)}" }
+}
+
 fn lead_text(standing: Standing, rivals: [Row]) -> Text {
-  margin = standing.grams - standing.best_rival
-  lead = if margin == 0 { "You share the lead" } else { "You lead by {grams_text(margin)}" }
+  lead = margin_text(standing)
   threats = rivals.count(rival => rival.standing.could_pass)
   if threats > 0 {
     return "{lead}, and {threats.with_noun("rival", "rivals")} could still pass you."

@@ -27,6 +27,7 @@ view SeasonsScreen() at "/seasons" in Shell {
 }
 
 view SeasonCard(season: ListedSeason, may_edit: Bool) {
+  live is_final = not season.is_open and not season.is_provisional
   var is_editing = false
 
   <li class="card stack">
@@ -36,19 +37,20 @@ view SeasonCard(season: ListedSeason, may_edit: Bool) {
         if season.is_open { "Closes " } else { "Closed " }
         "{locale.moment_date(season.details.closes_at)} · "
         {season.grower_count.with_noun("grower", "growers")}
+        if season.is_provisional { " · "<span class="badge warning">"Provisional"</span> }
       </p>
     </hgroup>
     <div class="top">
-      <Tomato ripeness={if season.is_open { :green } else { :ripe }}/>
+      <Tomato ripeness={if @is_final { :ripe } else { :green }}/>
       if season.leaders.is_empty() {
         <p class="muted">
-          if season.is_open { "No leader yet" } else { "No winner" }
+          if @is_final { "No winner" } else { "No leader yet" }
         </p>
       } else {
         <p>
           <strong>{grams_text(season.top_grams)}</strong>
           <span>
-            if season.is_open { "Led by " } else { "Won by " } {locale.list(season.leaders)}
+            if @is_final { "Won by " } else { "Led by " } {locale.list(season.leaders)}
           </span>
         </p>
       }

@@ -3,6 +3,7 @@ import icons { Icon }
 import extra/data_table { Query }
 import ../../share/contest { grams_text, max_attempts }
 import ../../src/board { Board, Row, ShownAttempt }
+import ./phase { Phase, phase_of }
 import ./record_dialog { RecordDialog }
 import ./tomato { Tomato }
 
@@ -23,9 +24,18 @@ pub view Standings(board: Board, own_id: Str) {
 
   <hgroup>
     <h2>
-      if @is_open { "Standings" } else { "Results" }
+      if @is_open {
+        "Standings"
+      } else if board.is_provisional {
+        "Provisional results"
+      } else {
+        "Results"
+      }
     </h2>
     if @is_open and not board.rows.is_empty() { <p class="tally">{tally_text(board.rows)}</p> }
+    if board.is_provisional {
+      <p>"They'll be final once no weight can be protested or is under protest."</p>
+    }
   </hgroup>
   <data_table.Table table={@table} label="Standings" empty="Nobody has entered." class="in-pane">
     view cell(row, field) {
@@ -37,7 +47,7 @@ pub view Standings(board: Board, own_id: Str) {
         />
         "weight" => <strong class="weight">{weight_text(row)}</strong>
         "attempts" => <Attempts row={row} is_open={@is_open}/>
-        else => <Marks row={row} is_open={@is_open}/>
+        else => <Marks row={row} phase={phase_of(board)}/>
       }
     }
   </data_table.Table>
@@ -102,30 +112,30 @@ view UsedAttempt(attempt: ShownAttempt, is_latest: Bool, is_open: Bool) {
   }
 }
 
-view Marks(row: Row, is_open: Bool) {
+view Marks(row: Row, phase: Phase) {
   live standing = row.standing
 
   <span class="marks">
     if @standing.is_leading {
       <span class="badge warning">
-        <Icon name={icons.crown}/>if is_open { "Leader" } else { "Winner" }
+        <Icon name={icons.crown}/>if phase is :final { "Winner" } else { "Leader" }
       </span>
     }
-    if is_open {
+    if phase is :open {
       if @standing.could_pass {
         <span class="badge success"><Icon name={icons.trending_up}/>"Could pass"</span>
       }
       if @standing.is_stuck {
         <span class="badge"><Icon name={icons.lock}/>"Stuck"</span>
       }
-      if @standing.is_out { <small class="muted">"Can't win"</small> }
     }
+    if @standing.is_out and phase != :final { <small class="muted">"Can't win"</small> }
     if @standing.is_under_protest {
       <span class="badge danger"><Icon name={icons.flag}/>"Under protest"</span>
     }
     if row.is_waiting {
       <small class="muted">
-        if is_open { "Awaiting a steward" } else { "Unweighed at closing" }
+        if phase is :open { "Awaiting a steward" } else { "Unweighed at closing" }
       </small>
     }
   </span>
