@@ -1,12 +1,33 @@
 // What entrants do about a weight that's in doubt: protesting it, and replying. Nothing takes
 // either back.
-import server/backend { Tx }
+import server/backend { Now, Tx, User }
 import ../share/contest { Remark }
 import ./access
 import ./attempt { Attempt, Protest, Reply }
 import ./ledger
 import ./state { State }
 import ./weighing { AttemptId }
+
+// What the viewer may do about one weight.
+pub data Offer {
+  protest_until: Moment?,     // This is none if they can't protest it.
+  rival_protests_left: Int?,  // This is none if it's their own.
+  may_reply: Bool,
+}
+
+export query offer(user: User, db: State, now: Now, id: AttemptId) -> Offer {
+  saved = access.declared(db, id.key())
+  may_protest = access.protest_refusal(db, user.id, id.key(), saved, now) is none
+  Offer {
+    protest_until: if may_protest { saved.protestable_until(now) } else { none },
+    rival_protests_left: if id.grower_id == user.id {
+      none
+    } else {
+      access.rival_protests_left(db, id.season, user.id)
+    },
+    may_reply: access.reply_refusal(db, user.id, id.key(), saved, now) is none,
+  }
+}
 
 export mutation protest(edit db: State, edit tx: Tx, id: AttemptId, reason: Remark) {
   spec user_id = old tx.user_id

@@ -2,7 +2,8 @@
 import calls { ExportCall }
 import json
 import tasks
-import server/scenarios { TestClient, kill, start, wait }
+import test_tabs { BrowserTab, css }
+import server/scenarios { TestClient, becomes_true, kill, start, wait }
 import ./account { joined, signed_in }
 import ./entries { declaring, enter_latest, entered, own_row }
 import ./seasons { closing_in, play_a_season }
@@ -180,5 +181,82 @@ test "a protest that has ended takes no reply" {
     expect bob.send(from_bob) fails e and e.message.starts_with("The grower has declared again")
     wait(72h)
     expect cy.send(replying(cy)) fails e and e.message == "That protest has lapsed."
+  })
+}
+
+// ## Through the page
+
+fn open_record(viewer: TestClient, name: Str) -> BrowserTab {
+  tab = viewer.open_tab("/")
+  tab.click(css("tbody .name", text: name))
+  tab
+}
+
+// Returns what that grower's record invites the viewer to do.
+fn offered_to(viewer: TestClient, name: Str) -> List<Text> {
+  tab = open_record(viewer, name)
+  offered = tab.texts(css("dialog .offer p, dialog form button"))
+  tab.close()
+  offered
+}
+
+test "a rival protests from a grower's record, and the grower replies there" with test_tabs {
+  play_a_season(() => {
+    (sam, ann, bob) = (steward("Sam"), entered("Ann"), entered("Bob"))
+    weigh_in(sam, bob, [9_000])
+    tab = open_record(ann, "Bob")
+    tab.click("Protest this weight")
+    expect tab.has_text(css(".cost"), "You have 2 protests of rivals left this season.")
+    tab.type(css("textarea"), "x".repeat(201))
+    tab.click("Send protest")
+    expect tab.is_visible("Write 1 to 200 characters.")
+    tab.type(css("textarea"), "No tomato weighs that.")
+    tab.set_network(each(:ok, :lost_reply(1)))
+    tab.click("Send protest")
+    expect becomes_true(10s, () => tab.count(css("dialog form, .offer")) == 0)
+
+    own = open_record(bob, "Bob")
+    own.type(css("textarea"), "Mine does.")
+    own.click("Send reply")
+    expect own.count(css("dialog form")) == 0
+    expect becomes_true(
+      5s,
+      () => tab.texts(css("blockquote")) == ["No tomato weighs that.", "Mine does."],
+    )
+  })
+}
+
+test "a record offers a protest just to those who may make it, with its deadline" with test_tabs {
+  play_a_season(() => {
+    (sam, ann, bob, cy, di) =
+      (steward("Sam"), entered("Ann"), entered("Bob"), entered("Cy"), entered("Di"))
+    for grower in [copy ann, copy bob, copy cy, copy di] { weigh_in(sam, grower, [900]) }
+    wait(30m)
+    sam.send(Server.weighing.correct(latest_attempt(di), 950))
+    for rival in [copy bob, copy cy] { ann.send(protesting(rival)) }
+    expect offered_to(ann, "Ann") == ["You can protest this weight until Mar 2, 2027, 9:00 AM."]
+    expect offered_to(bob, "Di") == ["You can protest this weight until Mar 2, 2027, 9:30 AM."]
+    expect offered_to(bob, "Bob") == ["Send reply"]
+    expect offered_to(ann, "Di") == []
+      and offered_to(sam, "Di") == []
+      and offered_to(di, "Bob") == []
+    wait(24h)
+    expect offered_to(di, "Di") == []
+  })
+}
+
+test "a reason that was typed for one attempt isn't offered for the next" with test_tabs {
+  play_a_season(() => {
+    (sam, ann, bob) = (steward("Sam"), entered("Ann"), entered("Bob"))
+    weigh_in(sam, bob, [9_000])
+    tab = open_record(ann, "Bob")
+    tab.click("Protest this weight")
+    tab.type(css("textarea"), "No tomato weighs that.")
+    weigh_in(sam, bob, [900])
+    expect becomes_true(
+      5s,
+      () => tab.is_visible("Attempt 2: 900 g") and tab.is_visible("Protest this weight"),
+    )
+    expect tab.count(css("textarea")) == 0
   })
 }

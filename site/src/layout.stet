@@ -90,3 +90,8 @@ view AccountMenu(me: Me) {
 // An input and its label. If what's typed is refused, Stet puts the reason after the label, inside
 // the div.
 pub view Field(label: Str, ...input) {<div><label>{label} <input .../></label></div>}
+
+// The same, for a reason or a reply.
+pub view RemarkField(label: Str, ...textarea) {
+  <div><label>{label} <textarea required .../><small>"Up to 200 characters"</small></label></div>
+}

@@ -3,16 +3,24 @@ import locale
 import widgets/dialog
 import ../../share/contest { grams_text }
 import ../../src/board { Row, ShownAttempt }
+import ../../src/weighing { AttemptId }
+import ./protest_forms { ProtestForms }
 import ./tomato { Tomato }
 import ./weight_history { WeightHistory }
 
-pub view RecordDialog(row: Row, on.close) {
+pub view RecordDialog(season: Int, row: Row, on.close) {
   <dialog.Dialog aria-label="{row.name}'s record" on.close={on.close()}>
     <div class="stack record">
       <h2>{row.name}</h2>
       if row.attempts.is_empty() { <p class="muted">"No attempts have been declared."</p> }
       for attempt in row.attempts {
         <AttemptRecord attempt={attempt} counts={attempt.number == row.attempts.size}/>
+      }
+      if row.attempts.last() is some(latest) and latest.weighing is not none {
+        <ProtestForms
+          id={AttemptId { season, grower_id: row.grower_id, number: latest.number }}
+          key={latest.number}
+        />
       }
       <button on.click={on.close()}>"Close"</button>
     </div>

@@ -53,7 +53,7 @@ pub view Standings(board: Board, own_id: Str) {
   </data_table.Table>
   if board.rows.size > first_page.page_size { <data_table.Footer table={@table}/> }
   if board.rows.first_where(row => row.grower_id == @opened_id) is some(opened) {
-    <RecordDialog row={opened} on.close={@opened_id = none}/>
+    <RecordDialog season={board.season} row={opened} on.close={@opened_id = none}/>
   }
 }
 

@@ -27,7 +27,7 @@ pub view HowItWorks() {
       "Any steward but you can weigh it. If nobody has by closing, it counts as zero."
     </Step>
     <Step ripeness={:ripe} title="Stick, or risk another">
-      "Your latest attempt counts, even when it's lighter. You have a day to protest a wrong weight. The heaviest at closing wins, once protests are settled."
+      "Your latest attempt counts, even when it's lighter. The heaviest at closing wins, once protests are settled. To protest a weight, press its grower's name within a day."
     </Step>
   </ol>
 }

@@ -1,0 +1,48 @@
+// Offers a protest of a weight, or a reply to one, if the server would accept it from the viewer.
+import locale
+import ../../src/protests
+import ../../src/weighing { AttemptId }
+import ./layout { RemarkField }
+
+pub view ProtestForms(id: AttemptId) {
+  live offer = Server.protests.offer(id)
+
+  if @offer?.protest_until is some(deadline) {
+    <ProtestForm id={id} deadline={deadline} rival_protests_left={@offer?.rival_protests_left}/>
+  }
+  if @offer?.may_reply == true {
+    <form on.submit={await Server.protests.reply(id, form)}>
+      <RemarkField label="Your reply" name="text"/>
+      <p class="muted">"You get one reply, and everyone will see it."</p>
+      <footer><button class="primary">"Send reply"</button></footer>
+    </form>
+  }
+}
+
+view ProtestForm(id: AttemptId, deadline: Moment, rival_protests_left: Int?) {
+  var is_writing = false
+
+  <div class="offer stack">
+    <p>"You can protest this weight until {locale.date_time(deadline)}."</p>
+    if @is_writing {
+      <form on.submit={await Server.protests.protest(id, form)}>
+        <RemarkField label="What's wrong with it?" name="reason" autofocus/>
+        <p class="muted cost">
+          "Everyone will see your protest, and it can't be withdrawn. "
+          {cost_text(rival_protests_left)}
+        </p>
+        <footer>
+          <button type="button" on.click={@is_writing = false}>"Cancel"</button>
+          <button class="primary">"Send protest"</button>
+        </footer>
+      </form>
+    } else {
+      <button on.click={@is_writing = true}>"Protest this weight"</button>
+    }
+  </div>
+}
+
+fn cost_text(rival_protests_left: Int?) -> Text {
+  left = rival_protests_left else return "It doesn't count toward your protests of rivals."
+  "You have {left.with_noun("protest", "protests")} of rivals left this season."
+}
