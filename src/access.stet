@@ -216,7 +216,7 @@ pub fn attempt_to_protest(db: State, tx: Tx, key: AttemptKey) -> Attempt {
 }
 
 // Returns why the attempt has no open protest, or none if it has one.
-fn why_not_open(db: State, key: AttemptKey, saved: Attempt, now: Moment) -> Str? {
+pub fn why_not_open(db: State, key: AttemptKey, saved: Attempt, now: Moment) -> Str? {
   if saved.protest is none { return "That weight hasn't been protested." }
   if saved.protest?.ruling is not none { return ruled_on }
   if db.is_given_up(key) { return given_up }
@@ -248,9 +248,15 @@ pub fn attempt_to_reply_for(db: State, tx: Tx, key: AttemptKey) -> Attempt {
 
 // ## Rulings
 
+const only_organizers_rule = "Only an organizer can rule on a protest."
+
+pub fn check_may_list_protests(rank: Int) {
+  if not may_organize(rank) { fail calls.forbidden(only_organizers_rule) }
+}
+
 // Returns why this person can't rule in the season, or none if they can.
 pub fn ruling_refusal(db: State, season_number: Int, user_id: Str, rank: Int) -> Str? {
-  if not may_organize(rank) { return "Only an organizer can rule on a protest." }
+  if not may_organize(rank) { return only_organizers_rule }
   if db.entries.has((season_number, user_id)) {
     return "You entered that season, so another organizer has to rule."
   }

@@ -5,6 +5,8 @@ import ./account { joined, mailed_code, signed_in }
 import ./entries { declaring, enter_latest, entered }
 import ./main { play }
 import ./people { invited }
+import ./protests { protesting, replying }
+import ./rulings { ruling }
 import ./seasons { play_a_season }
 import ./weighing { latest_attempt, weigh_in }
 import ./board
@@ -19,6 +21,10 @@ test "each route keeps users apart" with scenarios {
     :shared("/_calls/reset/*"),
     :shared("/_calls/seasons/list"),
     :shared("/_calls/board/*"),
+
+    // Any entrant may protest any weight in their season.
+    :shared("/_calls/protests/offer"),
+    :shared("/_calls/protests/protest"),
     :shared("/_calls/stewards/for_me"),
   ])
 }
@@ -100,7 +106,8 @@ test "a disabled steward's session reads and changes nothing, and they get no ma
   })
 }
 
-const only_for_organizers = "/_calls/people/* /_calls/seasons/* except /_calls/seasons/list"
+const only_for_organizers =
+  "/_calls/people/* /_calls/rulings/* /_calls/seasons/* except /_calls/seasons/list"
 
 // This is called for each of two users, on one server.
 fn set_up_users(name: Str) -> Customer {
@@ -118,12 +125,20 @@ fn set_up_users(name: Str) -> Customer {
 
   weigh_in(steward, grower, [9_000])
   steward.send(Server.weighing.correct(latest_attempt(grower), 900))
+  (rival, _) = invited("rival{number}")
+  enter_latest(rival)
+  rival.send(protesting(grower))
+  grower.send(replying(grower))
   grower.send(declaring(grower))
+  weigh_in(steward, rival, [800])
+  grower.send(protesting(rival))
+  organizer.send(ruling(rival, 950))
   Customer {
     people: [grower],
     staff: [copy organizer, copy steward],
     staff_only: [
       "/_calls/people/*", "/_calls/seasons/open", "/_calls/seasons/update", "/_calls/weighing/*",
+      "/_calls/rulings/*",
     ],
     refused: [(signed_out, "/_calls/account/me"), (steward, only_for_organizers)],
     leavers: [(leaver, organizer.new_call(Server.people.set_disabled(leaver_id, true)))],

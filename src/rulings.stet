@@ -1,17 +1,47 @@
 // What an organizer does about a protest.
 import calls { Seen }
-import server/backend { Tx }
+import server/backend { Now, Tx, User }
 import ../share/contest { Grams, Remark }
 import ./access
 import ./attempt { Attempt, Protest, Ruling }
+import ./board { ShownAttempt }
 import ./ledger
 import ./roles { Role }
+import ./season_names { name_in }
 import ./state { State }
 import ./weighing { AttemptId }
 
 // What a ruling depends on. The page sends back the one that it showed, so nobody rules on a figure
 // that has been corrected since.
 pub data Disputed { id: AttemptId, grams: Int }
+
+pub data OpenProtest {
+  key id: AttemptId,
+  season: Text,
+  grower: Text,
+  grams: Int,
+  attempt: ShownAttempt,
+}
+
+// Gives the open protests that this organizer could rule on, in any season, soonest to lapse first.
+export query docket(user: User, db: State, now: Now) -> List<OpenProtest> {
+  access.check_may_list_protests(user.role)
+  var found = List<OpenProtest>()
+  for (key, saved) in db.attempts.all_by(it => it.unruled).after(now).to_list() {
+    (season, grower_id, number) = key
+    if access.ruling_refusal(db, season, user.id, user.role) is not none { continue }
+    if access.why_not_open(db, key, saved, now) is not none { continue }
+    found.push(OpenProtest {
+      id: AttemptId { season, grower_id, number },
+      season: access.season(db, season).name,
+      grower: name_in(db, season, grower_id, now),
+      grams: saved.grams() else panic("only a weight can be protested"),
+      attempt: board.shown_attempt(db, key, saved, now),
+    })
+  }
+
+  found
+}
 
 // With none for `new_grams`, the figure stands.
 export mutation rule(

@@ -1,13 +1,15 @@
 // A scene starts on Monday at 9:00.
 import calls { ExportCall }
 import tasks
-import server/scenarios { TestClient, kill, start, wait }
+import test_tabs { css }
+import server/scenarios { TestClient, becomes_true, kill, start, wait }
 import ./account { signed_in }
-import ./entries { declaring, entered, own_row }
+import ./entries { declaring, enter_latest, entered, own_row }
 import ./organizers { organizer_who_entered }
 import ./people { invited }
 import ./protests { first_attempt_as_json, protesting, replying, statuses_for_remarks }
-import ./seasons { play_a_season }
+import ./seasons { closing_in, play_a_season }
+import ./shown_protest { shown_at }
 import ./weighing { latest_attempt, steward, weigh_in }
 
 with scenarios
@@ -166,5 +168,83 @@ test "a ruling is refused if its sender lost the role while it was arriving" {
     })
 
     expect statuses == [403, 200] and own_row(bob).standing.is_under_protest
+  })
+}
+
+// ## Through the page
+
+fn docket_of(viewer: TestClient) -> List<Text> {
+  shown_at(viewer, "/protests", "a[href='/protests'], .docket hgroup > *")
+}
+
+test "an organizer's list has what they could rule on, in any season, soonest to lapse first"
+    with test_tabs {
+  play_a_season(() => {
+    wait(240h)
+    Dispute { sam, olga, ann, bob } = protested_at(2_000)
+    of_anns_old_weight = protesting(ann)
+    wait(1h)
+    olga.send(Server.people.set_role(own_row(bob).grower_id, :organizer))
+    olga.send(Server.seasons.open(closing_in(240h, "Autumn")))
+    enter_latest(ann)
+    weigh_in(sam, ann, [160])
+    ann.send(protesting(ann))
+    wait(1h)
+    ann.send(of_anns_old_weight)
+    expect docket_of(olga) == [
+      "Protests3 waiting",
+      "Bob, 2,000 g", "Attempt 1 · Summer",
+      "Ann, 160 g", "Attempt 1 · Autumn",
+      "Ann, 1,500 g", "Attempt 1 · Summer",
+    ]
+    expect docket_of(bob) == ["Protests1 waiting", "Ann, 160 g", "Attempt 1 · Autumn"]
+
+    ann.send(declaring(ann))
+    wait(70h)
+    expect docket_of(olga) == ["Protests1 waiting", "Ann, 1,500 g", "Attempt 1 · Summer"]
+    expect docket_of(bob) == ["Protests"]
+    expect shown_at(sam, "/", "a[href='/protests']") == []
+    expect shown_at(sam, "/protests", "h1") == ["Only an organizer can rule on a protest."]
+  })
+}
+
+test "an organizer reads both sides, and changes a figure" with test_tabs {
+  play_a_season(() => {
+    Dispute { olga, bob, .. } = protested_at(9_000)
+    bob.send(replying(bob))
+    tab = olga.open_tab("/protests")
+    expect tab.texts(css("blockquote"))
+      == ["That's not what the scale said.", "It was weighed twice."]
+    tab.click("Change it for Bob")
+    tab.type("Right weight, in grams", "9000")
+    tab.type(css("textarea"), "The slip says 900.")
+    tab.click("Give ruling")
+    tab.click("Change to 9,000 g")
+    expect tab.is_visible("That's the figure that it has. Let it stand, or enter another.")
+    tab.type("Right weight, in grams", "900")
+    tab.click("Give ruling")
+    tab.click("Change to 900 g")
+    expect own_row(bob).standing.grams == 900
+    expect tab.is_visible("There's no open protest for you to rule on.")
+  })
+}
+
+test "an organizer is stopped once if the figure is corrected while they decide" with test_tabs {
+  is_confirming = each(false, true)
+  play_a_season(() => {
+    Dispute { sam, olga, bob, .. } = protested_at(9_000)
+    tab = olga.open_tab("/protests")
+    tab.click("Let it stand for Bob")
+    tab.type(css("textarea"), "I saw it weighed.")
+    if is_confirming { tab.click("Give ruling") }
+    sam.send(Server.weighing.correct(latest_attempt(bob), 900))
+    wait(5s)
+    if not is_confirming { tab.click("Give ruling") }
+    tab.click(if is_confirming { "Let 9,000 g stand" } else { "Let 900 g stand" })
+    expect tab.has_text(css("form"), "changed") and own_row(bob).standing.is_under_protest
+
+    tab.click("Give ruling")
+    tab.click("Let 900 g stand")
+    expect not own_row(bob).standing.is_under_protest and own_row(bob).standing.grams == 900
   })
 }

@@ -46,6 +46,7 @@ pub data Entry { at: Moment }
 pub data AttemptIndexes {
   weighed_by: store.Index<(Int, Text)>,          // by season and steward
   protested_by_rival: store.Index<(Int, Text)>,  // by season and protester
+  unruled: store.Index<Moment>,                  // by when the protest lapses
   ruled_by: store.Index<(Int, Text)>,            // by season and organizer
 }
 
@@ -54,7 +55,10 @@ pub AttemptIndexes is store.Indexes<AttemptKey, Attempt> {
     if saved.weighing is some(weighing) { @weighed_by.add((key.0, weighing.steward_id)) }
     protest = saved.protest else return
     if protest.protester_id != key.1 { @protested_by_rival.add((key.0, protest.protester_id)) }
-    if protest.ruling is some(ruling) { @ruled_by.add((key.0, ruling.organizer_id)) }
+    match protest.ruling {
+      some(ruling) => @ruled_by.add((key.0, ruling.organizer_id))
+      none => @unruled.add(protest.lapses_at())
+    }
   }
 }
 

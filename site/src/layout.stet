@@ -8,6 +8,7 @@ import widgets/toasts
 import ../../src/account { Me }
 import ./sign_in { SignInAgain }
 import ./tomato { Tomato }
+import ../../src/rulings
 import ../../src/weighing
 
 // Goes around every screen, including a visitor's.
@@ -39,6 +40,7 @@ pub view Shell(children: view()) in Layout {
       <nav aria-label="Main">
         <a href="/" aria-current={current_if("")}><Icon name={icons.trophy}/>"Contest"</a>
         if @me.may_weigh { <ScaleLink/> }
+        if @me.may_organize { <ProtestsLink/> }
         <a href="/seasons" aria-current={current_if("seasons")}>
           <Icon name={icons.calendar}/>"Seasons"
         </a>
@@ -65,13 +67,24 @@ view ScaleLink() {
 
   <a href="/scale" aria-current={current_if("scale")}>
     <Icon name={icons.scale}/>
-    <span>
-      "Scale"
-      if @count > 0 {
-        <span class="waiting-count">"{@count}"<span class="sr-only">" waiting"</span></span>
-      }
-    </span>
+    <span>"Scale"<WaitingCount count={@count}/></span>
   </a>
+}
+
+// Likewise, a protest that no organizer notices lapses.
+view ProtestsLink() {
+  live docket = Server.rulings.docket()
+
+  <a href="/protests" aria-current={current_if("protests")}>
+    <Icon name={icons.flag}/>
+    <span>"Protests"<WaitingCount count={@docket?.size else 0}/></span>
+  </a>
+}
+
+view WaitingCount(count: Int) {
+  if count > 0 {
+    <span class="waiting-count">"{count}"<span class="sr-only">" waiting"</span></span>
+  }
 }
 
 view AccountMenu(me: Me) {
