@@ -1,9 +1,11 @@
-// What the dialog for declaring says about corrections. A scene starts at 9:00.
+// What the dialog for declaring says about corrections and protests. A scene starts at 9:00.
 import test_tabs { BrowserTab, css }
 import server/scenarios { TestClient, becomes_true, wait }
 import ./account { signed_in }
 import ./entries { declaring, entered, own_row }
 import ./main { play }
+import ./protests { protesting }
+import ./rulings { Dispute, protested_at, ruling }
 import ./seasons { closing_in, play_a_season }
 import ./weighing { latest_attempt, steward, weigh_in }
 
@@ -118,5 +120,53 @@ test "a rival's zero, lighter or given-up figure gets no warning, but a grower's
     bob.send(declaring(bob))
     cy.send(declaring(cy))
     expect warnings_to(ann) == []
+  })
+}
+
+// ## Protests
+
+const rivals_protest: Text =
+  "Your best rival's 2,000 g is under protest, and a ruling could change it."
+
+test "both sides of a protest are warned of it, and either may declare" {
+  (is_bob, warning, button): (Bool, Text, Text) = each(
+    (false, rivals_protest, "Give up 1,500 g and declare"),
+    (
+      true,
+      "Declaring ends the protest of your 2,000 g, with no ruling.",
+      "Give up 2,000 g and declare",
+    ),
+  )
+  play_a_season(() => {
+    Dispute { ann, bob, .. } = protested_at(2_000)
+    grower = if is_bob { bob } else { ann }
+    wait(1h)
+    tab = open_dialog(grower)
+    expect warnings(tab) == [warning]
+    tab.click(button)
+    expect own_row(grower).is_waiting
+  })
+}
+
+test "a protest that comes while the dialog is open stops no declaration" {
+  play_a_season(() => {
+    (sam, ann, bob, cy) = (steward("Sam"), entered("Ann"), entered("Bob"), entered("Cy"))
+    for rival in [copy bob, copy cy] { weigh_in(sam, rival, [2_000]) }
+    wait(1h)
+    tab = open_dialog(ann)
+    bob.send(protesting(if each(true, false) { bob } else { cy }))
+    expect becomes_true(5s, () => warnings(tab) == [rivals_protest])
+    wait(1s)
+    tab.click("Declare")
+    expect own_row(ann).is_waiting
+  })
+}
+
+test "there's no warning of a lighter rival's protest, or about a weight that's been ruled on" {
+  play_a_season(() => {
+    Dispute { olga, ann, bob, .. } = protested_at(2_000)
+    bob.send(protesting(ann))
+    olga.send(ruling(bob, none))
+    expect warnings_to(entered("Cy")) == []
   })
 }

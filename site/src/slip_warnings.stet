@@ -1,5 +1,6 @@
-// Tells a grower who is about to declare which of the figures at stake could still be corrected.
-// This isn't part of their Stake, since a warning that comes or goes mustn't refuse a declaration.
+// Tells a grower who is about to declare which of the figures at stake could still be corrected,
+// or are under protest. This isn't part of their Stake, since a warning that comes or goes mustn't
+// refuse a declaration.
 import locale
 import ../../share/contest { correction_window, grams_text }
 import ../../src/board { Row }
@@ -10,9 +11,21 @@ pub view SlipWarnings(own: Row, rivals: List<Row>, closes_at: Moment) {
       "Your best rival's {grams_text(own.standing.best_rival)} can still be corrected until {locale.moment_time(until)}."
     </p>
   }
+  if rivals.any(
+    it => it.standing.grams == own.standing.best_rival and it.standing.is_under_protest
+  ) {
+    <p class="alert warning slip">
+      "Your best rival's {grams_text(own.standing.best_rival)} is under protest, and a ruling could change it."
+    </p>
+  }
   if own.standing.is_correctable {
     <p class="alert warning slip">
       "Declaring ends the chance to correct your {grams_text(own.standing.grams)}."
+    </p>
+  }
+  if own.standing.is_under_protest {
+    <p class="alert warning slip">
+      "Declaring ends the protest of your {grams_text(own.standing.grams)}, with no ruling."
     </p>
   }
 }
