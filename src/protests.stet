@@ -7,6 +7,7 @@ import ./attempt { Attempt, Protest, Reply }
 import ./ledger
 import ./state { State }
 import ./weighing { AttemptId }
+import ./weight_mail
 
 // What the viewer may do about one weight.
 pub data Offer {
@@ -56,6 +57,7 @@ export mutation protest(edit db: State, edit tx: Tx, id: AttemptId, reason: Rema
   grams = saved.grams() else panic("only a weight can be protested")
   saved.protest = Protest { protester_id: tx.user_id, grams, reason, at: tx.now }
   db.attempts.put(id.key(), saved)
+  weight_mail.announce_protest(db, edit tx, id.key())
 }
 
 export mutation reply(edit db: State, edit tx: Tx, id: AttemptId, text: Remark) {

@@ -14,6 +14,7 @@ import ./state { database }
 import ./steward_mail
 import ./stewards
 import ./weighing
+import ./weight_mail
 
 // To keep one user from filling the server, add `calls_per_tenant` (`stet doc OVERLOAD`).
 pub fn config() -> http.Config {
@@ -38,6 +39,7 @@ pub fn add(edit router: backend.Router) {
   router.background(() => account_mail.send_codes(database))
   router.background(() => account_mail.send_links(database))
   router.background(() => steward_mail.send_notices())
+  router.background(() => weight_mail.send_notices())
 }
 
 // Says who sent each request.

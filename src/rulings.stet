@@ -10,6 +10,7 @@ import ./roles { Role }
 import ./season_names { name_in }
 import ./state { State }
 import ./weighing { AttemptId }
+import ./weight_mail
 
 // What a ruling depends on. The page sends back the one that it showed, so nobody rules on a figure
 // that has been corrected since.
@@ -80,7 +81,7 @@ export mutation rule(
   }
 
   key = seen.value.id.key()
-  var saved = access.attempt_to_rule_on(db, tx, key)
+  saved = access.attempt_to_rule_on(db, tx, key)
   grams = saved.grams() else panic("only a weight can be protested")
   seen.check_unchanged(
     Disputed { id: seen.value.id, grams },
@@ -94,9 +95,8 @@ export mutation rule(
     )
   }
 
-  if edit saved.protest is some(open) {
-    open.ruling = Ruling { new_grams, organizer_id: tx.user_id, reason, at: tx.now }
-  }
-
-  db.attempts.put(key, saved)
+  var protest = copy (saved.protest else panic("its protest is open"))
+  protest.ruling = Ruling { new_grams, organizer_id: tx.user_id, reason, at: tx.now }
+  db.attempts.put(key, Attempt { ..saved, protest })
+  weight_mail.announce_ruling(edit tx, key, protest.protester_id)
 }

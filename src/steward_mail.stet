@@ -1,12 +1,11 @@
 // Tells the stewards of each declaration, since an attempt that none of them notices becomes a
 // zero.
 import json { Json }
-import smtp
 import server/backend { Tx }
 import server/jobs
-import server/mail
 import ./account
 import ./mail_settings
+import ./member_mail
 import ./state { database }
 import ./stewards
 
@@ -37,16 +36,7 @@ pub fn send_notices() {
 fn send(notice: Notice) {
   steward = database.members().get(notice.steward_id) else return
   if not (stewards.can_weigh_for(steward, notice.grower_id) and is_waiting(notice)) { return }
-  address = smtp.Address.parse_international(steward.name) else return
-  mailer = mail_settings.mailer()
-  message = smtp.Mail {
-    sender: smtp.Mailbox { name: "Three Weighings", address: mailer.sender },
-    to: [smtp.Mailbox { name: "", address }],
-    subject: "A tomato is waiting to be weighed",
-    text: text_of(notice),
-  }
-
-  with mail.Transport = mailer.relay { jobs.require_sent(mail.try_send("", message)) }
+  member_mail.send(steward, "A tomato is waiting to be weighed", text_of(notice))
 }
 
 fn is_waiting(notice: Notice) -> Bool {

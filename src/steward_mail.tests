@@ -2,12 +2,11 @@ import server/scenarios { Checkpoint, becomes_true, checkpoint, last_as_reply, s
 import ./entries { declaring, enter_latest, entered }
 import ./seasons { play_a_season }
 import ./weighing { steward, weigh_in }
+import ./weight_mail { mail_to }
 
 with scenarios
 
-fn mail_count(since: Checkpoint, name: Str) -> Int {
-  since.outgoing_calls("MAIL {name}@example.com").size
-}
+fn mail_count(since: Checkpoint, name: Str) -> Int { mail_to(name, since).size }
 
 test "a declaration is mailed to the other stewards, and to nobody else" {
   play_a_season(() => {

@@ -8,6 +8,7 @@ import ./attempt { Attempt, AttemptKey, Correction, Weighing }
 import ./board { ShownAttempt }
 import ./roles { Role }
 import ./state { State }
+import ./weight_mail
 
 // A declaration never changes and is weighed only once, so this is all that a steward need have
 // seen. A screen that's out of date can't put its weight on a later attempt.
@@ -76,6 +77,7 @@ export mutation weigh(edit db: State, edit tx: Tx, id: AttemptId, grams: Grams) 
   var saved = access.attempt_to_weigh(db, tx, id.key())
   saved.weighing = Weighing { grams, steward_id: tx.user_id, at: tx.now, allows_protest: true }
   db.attempts.put(id.key(), saved)
+  weight_mail.tell_grower(edit tx, id.key(), :weighed)
 }
 
 export mutation correct(edit db: State, edit tx: Tx, id: AttemptId, grams: Grams) {
@@ -110,4 +112,5 @@ export mutation correct(edit db: State, edit tx: Tx, id: AttemptId, grams: Grams
 
   saved.correction = Correction { grams, at: tx.now }
   db.attempts.put(id.key(), saved)
+  weight_mail.tell_grower(edit tx, id.key(), :corrected)
 }
