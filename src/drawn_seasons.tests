@@ -6,16 +6,19 @@ import ./account { UserName, signed_in }
 import ./board { Board, Row }
 import ./entries { Stake }
 import ./main { play }
-import ./model { Action, Model, Person, Screen, Which }
+import ./model { Action, Model, Person, Protest, Screen, Which }
 import ./people { invited }
 import ./roles { Role }
+import ./rulings { Disputed }
 import ./seasons { Details }
+import ./shown_protest { ShownProtest }
 import ./weighing { AttemptId }
+import ./protests
 
 with scenarios
 
-const step_count = 270
-const kind_count = 44  // `draw_blindly` shares these among the actions.
+const step_count = 360
+const kind_count = 62  // `draw_blindly` shares these among the actions.
 
 test "the server agrees with a plain model of the rules" (seed: u32) {
   set_time_limit(5m)
@@ -27,7 +30,7 @@ test "drawn seasons reach every kind of action, refusal and mark" {
   set_time_limit(5m)
   actions = [
     "open", "move_closing", "enter", "declare", "weigh", "correct", "set_role", "set_disabled",
-    "rename",
+    "rename", "protest", "reply", "rule",
   ]
   sights: List<Text> = [
     "can't win",
@@ -39,6 +42,16 @@ test "drawn seasons reach every kind of action, refusal and mark" {
     "an organizer tries to enter",
     "an organizer tries to promote an entrant",
     "a winner's name is someone else's now",
+    "provisional",
+    "a ruling after closing",
+    "a correction under protest",
+    "protest open",
+    "protest ruled",
+    "protest declared",
+    "protest lapsed",
+    "a third protest of a rival",
+    "an entrant who is an organizer tries to rule",
+    "someone who has ruled tries to enter",
   ]
   wanted = actions.flat_map(name => ["{name} accepted", "{name} refused"]) + sights
   var reached = Set<Text>()
@@ -57,6 +70,7 @@ data Game {
   ids: List<Text>,
   mailboxes: List<Text>,
   began_at: Moment,
+  signed_in_at: Int = 0,
   old_screens: List<Screen>,          // What each person saw when they last declared.
   ever_out: Set<(Int, Int)> = Set(),  // by season and grower
   results: Map<Int, Board> = Map(),   // Each season's board, as it was first seen to be final.
@@ -72,8 +86,11 @@ fn play_drawn(seed: u32) -> Set<Text> {
         kill()
         start([])
       }
-      1..=9 => game.pass(pick(edit rng, [1, 1, 29, 30, 59, 60, 1_380, 1_439]))
+      1..=9 =>
+        game.pass(pick(edit rng, [1, 1, 1, 29, 29, 30, 30, 59, 60, 1_380, 1_439, 1_440, 2_880]))
       10..=11 => game.try_promoting_an_entrant(edit rng)
+      12..=17 => game.try_despite_a_stake(edit rng)
+      18..=19 => game.close_on_a_protest()
       else => {
         (by, action) = game.draw(edit rng)
         if action is :declare(_) and rng.below(2) == 0 { game.overtake(edit rng) }
@@ -118,7 +135,23 @@ fn Game.everyone(self) -> List<Int> { List.filled_by(@ids.size, person => person
 // The calls of a whole game take under a minute, so the server is in the same minute as the model.
 fn Game.pass(edit self, minutes: Int) {
   move_clock(minutes * 1m)
-  @model.now += minutes
+  @model.pass(minutes)
+
+  // A game lasts longer than a session does.
+  if @model.now - @signed_in_at >= 7 * 24 * 60 {
+    for person in @signed_in_people() { @clients[person] = signed_in(@mailboxes[person]) }
+    @signed_in_at = @model.now
+  }
+}
+
+// A wait of drawn length seldom ends a season while it has an open protest.
+fn Game.close_on_a_protest(edit self) {
+  for which in @model.latest_attempts() {
+    if @model.is_open(which.season) and @model.open_protest(which) is some(protest) {
+      closing = @model.season(which.season).closes_at
+      if closing < protest.at + 72 * 60 { @pass(closing - @model.now) }
+    }
+  }
 }
 
 fn Game.moment_of(self, minute: Int) -> Moment { @began_at + minute * 1m }
@@ -163,6 +196,43 @@ fn Game.try_promoting_an_entrant(edit self, edit rng: random.Rng) {
   @act(by, :set_role(pick(edit rng, entrants), :organizer))
 }
 
+// Nor does it often have someone who is refused only for their own part in the season. So this
+// gives a drawn person the role that they'd need, if anyone can, and has them try.
+fn Game.try_despite_a_stake(edit self, edit rng: random.Rng) {
+  roles_before = @model.people.map(it => it.role)
+  @try_with_other_roles(edit rng)
+
+  // Otherwise everyone would end up an organizer, and nobody could enter.
+  for person, role in roles_before {
+    if @model.people[person].role != role { @give_role(person, role) }
+  }
+}
+
+fn Game.try_with_other_roles(edit self, edit rng: random.Rng) {
+  (by, newest) = (pick(edit rng, @signed_in_people()), @model.seasons.size)
+  if @model.is_open(newest) and @model.has_ruled(newest, by) {
+    @give_role(pick(edit rng, @everyone()), :organizer)
+    @give_role(by, :steward)
+    return @act(by, :enter(newest))
+  }
+
+  for which in @model.latest_attempts().filter(it => @model.season(it.season).entrants.has(by)) {
+    if @model.is_protestable(which) and @model.rival_protests(which.season, by) > 0 {
+      @act(by, :protest(which))
+    }
+
+    if @model.open_protest(which) is not none and not @model.is_competing(by) {
+      @give_role(by, :organizer)
+      @act(by, :rule(which, @model.figure(which.season, which.grower), none))
+    }
+  }
+}
+
+fn Game.give_role(edit self, person: Int, role: Role) {
+  giver = @everyone().first_where(it => @model.allows(it, :set_role(person, role))) else return
+  @act(giver, :set_role(person, role))
+}
+
 fn Game.draw_blindly(self, edit rng: random.Rng, kind: Int) -> (Int, Action) {
   (by, other) = (rng.below(@ids.size), rng.below(@ids.size))
   season = @model.seasons.size + rarely_off(edit rng)
@@ -170,15 +240,24 @@ fn Game.draw_blindly(self, edit rng: random.Rng, kind: Int) -> (Int, Action) {
   which = Which { ..latest, number: latest.number + rarely_off(edit rng) }
   grams = pick(edit rng, [0, 900, 900, 901, 1_200, 20_000])
   action: Action = match kind {
-    0..=2 => :open(pick(edit rng, [90, 3_000, 6_000]))
-    3..=4 => :move_closing(season, pick(edit rng, [31, 4_500]))
+    0..=2 => :open(pick(edit rng, [240, 4_500, 9_000]))
+    3..=4 => :move_closing(season, pick(edit rng, [31, 6_000, 6_000]))
     5..=8 => :enter(season)
     9..=16 => :declare(@model.screen(season, by))
     17..=18 => :declare(copy @old_screens[by])
     19..=28 => :weigh(which, grams)
     29..=36 => :correct(which, grams)
-    37..=38 => :set_role(other, pick(edit rng, Role.all))
-    39 => :set_disabled(other, not @model.people[other].is_disabled)
+
+    // These two lean toward a full field, with people to weigh it.
+    37..=38 => :set_role(other, pick(edit rng, [Role.grower, :steward, :steward, :organizer]))
+    39 => :set_disabled(other, @model.people.all(it => not it.is_disabled))
+    40..=46 => :protest(which)
+    47..=49 => :reply(which)
+    50..=53 => {
+      shown = pick(edit rng, [@model.figure(season, other), @model.figure(season, other), 900])
+      :rule(which, shown, pick(edit rng, [none, some(grams)]))
+    }
+    54..=57 => :enter(season)
     else => :rename(pick(edit rng, ["Sam", "Tess", "Ann", "Bo", "Cy", "Zed"]))
   }
 
@@ -213,11 +292,36 @@ fn Game.act(edit self, by: Int, action: Action) {
     }
   }
 
+  @note_protest_cases(by, action, is_allowed)
   if not is_allowed { return }
 
   @model.apply(by, action)
   if action is :declare(screen) { @old_screens[by] = screen }
   if action is :set_disabled(person, false) { @clients[person] = signed_in(@mailboxes[person]) }
+}
+
+fn Game.note_protest_cases(edit self, by: Int, action: Action, is_allowed: Bool) {
+  model = copy @model
+  if model.people[by].is_disabled { return }
+  is_organizer = model.people[by].role is :organizer
+  @reached.add(match action {
+    :rule(which, _, some(_)) if is_allowed and not model.is_open(which.season) =>
+      "a ruling after closing"
+    :rule(which, _, _)
+      if is_organizer
+        and model.open_protest(which) is not none
+        and model.season(which.season).entrants.has(by) =>
+          "an entrant who is an organizer tries to rule"
+    :correct(which, _) if is_allowed and model.open_protest(which) is not none =>
+      "a correction under protest"
+    :protest(which)
+      if not is_allowed
+        and model.is_protestable(which)
+        and model.rival_protests(which.season, by) == 2 => "a third protest of a rival"
+    :enter(season) if not is_organizer and model.is_open(season) and model.has_ruled(season, by) =>
+      "someone who has ruled tries to enter"
+    else => return
+  })
 }
 
 fn Game.send(self, by: Int, action: Action) -> Int {
@@ -233,6 +337,12 @@ fn Game.send(self, by: Int, action: Action) -> Int {
     :declare(screen) => client.post_call(Server.entries.declare(Seen.of(@stake_on(screen)), ""))
     :weigh(which, grams) => client.post_call(Server.weighing.weigh(@id_of(which), grams))
     :correct(which, grams) => client.post_call(Server.weighing.correct(@id_of(which), grams))
+    :protest(which) => client.post_call(Server.protests.protest(@id_of(which), "Look again"))
+    :reply(which) => client.post_call(Server.protests.reply(@id_of(which), "It's right"))
+    :rule(which, shown, new_grams) => {
+      seen = Seen.of(Disputed { id: @id_of(which), grams: shown })
+      client.post_call(Server.rulings.rule(seen, new_grams, "I looked"))
+    }
     :set_role(person, role) => client.post_call(Server.people.set_role(@ids[person], role))
     :set_disabled(person, is_disabled) =>
       client.post_call(Server.people.set_disabled(@ids[person], is_disabled))
@@ -289,10 +399,11 @@ fn Game.compare(edit self, viewer: Int) {
     for place, grower in @in_board_order(season) { @compare_row(season, grower, shown.rows[place]) }
 
     // This doesn't rest on the model: nothing on a final board ever changes.
-    if not listing.is_open and not shown.is_provisional {
+    if @results.has(season) or not (listing.is_open or shown.is_provisional) {
       expect @results.get_or_insert(season, shown) == shown
     }
 
+    if is_provisional { @reached.add("provisional") }
     if winners.size > 1 { @reached.add("joint leaders") }
     if season > 1 and not saved.tries.is_empty() { @reached.add("a later season") }
     if @everyone().any(it => not winners.has(it) and listing.leaders.has(@model.people[it].name)) {
@@ -301,6 +412,8 @@ fn Game.compare(edit self, viewer: Int) {
   }
 
   @compare_desk(viewer)
+  @compare_offers(viewer)
+  @compare_docket(viewer)
 }
 
 fn Game.in_board_order(self, season: Int) -> List<Int> {
@@ -324,6 +437,13 @@ fn Game.compare_row(edit self, season: Int, grower: Int, row: Row) {
     == weights.map(
       it => (it?.grams, it.map(weight => names[weight.steward]), it?.is_corrected == true)
     )
+  for i, attempt in row.attempts {
+    @compare_protest(attempt.protest, weights[i]?.protest, names)
+  }
+
+  latest = model.latest(season, grower)
+  expect standing.is_protestable == model.is_protestable(latest)
+  expect standing.is_under_protest == (model.open_protest(latest) is not none)
   expect (row.attempts_left, row.is_waiting) == (3 - weights.size, weights.has(none))
   expect row.stake == if model.may_declare(season, grower) { some(@stake_on(screen)) } else { none }
   expect standing.grams == screen.grams and standing.best_rival == screen.best_rival
@@ -341,6 +461,47 @@ fn Game.compare_row(edit self, season: Int, grower: Int, row: Row) {
   if standing.is_out and is_open { @reached.add("can't win") }
   if standing.is_stuck and standing.is_correctable { @reached.add("stuck but correctable") }
   if row.is_waiting and not is_open { @reached.add("unweighed at closing") }
+}
+
+fn Game.compare_protest(edit self, shown: ShownProtest?, made: Protest?, names: [Text]) {
+  expect (shown?.protester, shown?.reply is not none)
+    == (made.map(it => names[it.by]), made?.has_reply == true)
+  outcome = shown?.outcome else return
+  expect outcome.name == (made?.ending?.name else "open")
+  if outcome is :ruled(ruling) and made?.ending is some(:ruled(by)) {
+    expect ruling.organizer == names[by]
+  }
+
+  @reached.add("protest {outcome.name}")
+}
+
+// A record offers the viewer just what the model would let them do.
+fn Game.compare_offers(self, viewer: Int) {
+  for which in @model.latest_attempts() {
+    if which.number == 0 or @results.has(which.season) { continue }
+    offer = @clients[viewer].send(Server.protests.offer(@id_of(which)))
+    expect (offer.protest_until is not none, offer.may_reply)
+      == (@model.allows(viewer, :protest(which)), @model.allows(viewer, :reply(which)))
+  }
+}
+
+fn Game.compare_docket(self, viewer: Int) {
+  if @model.people[viewer].role != :organizer {
+    expect @clients[viewer].send(Server.rulings.docket()) fails e and e.kind is :forbidden
+    return
+  }
+
+  docket = @clients[viewer].send(Server.rulings.docket())
+  open = @model.latest_attempts()
+    .filter(it => @model.allows(viewer, :rule(it, @model.figure(it.season, it.grower), none)))
+  expect docket.size == open.size
+  expect open.all(
+    which => docket.any(
+      it => it.id == @id_of(which) and it.grams == @model.figure(which.season, which.grower)
+    )
+  )
+  lapses = docket.filter_map(it => it.attempt.protest?.lapses_at)
+  expect lapses == lapses.sorted()
 }
 
 // The desk offers a steward just what the model would let them do.

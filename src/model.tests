@@ -3,7 +3,18 @@
 import ./roles { Role }
 
 pub data Person { name: Text, role: Role, is_disabled: Bool = false }
-pub data Weight { grams: Int, steward: Int, at: Int, is_corrected: Bool = false }
+pub type Ending = ruled(by: Int) | declared | lapsed
+pub data Protest { by: Int, at: Int, has_reply: Bool = false, ending: Ending? = none }
+
+// `at` is when it was entered or corrected.
+pub data Weight {
+  grams: Int,
+  steward: Int,
+  at: Int,
+  is_corrected: Bool = false,
+  protest: Protest? = none,
+}
+
 pub data Try { grower: Int, weight: Weight? = none }
 
 pub data Season {
@@ -27,6 +38,9 @@ pub type Action =
   | declare(screen: Screen)
   | weigh(which: Which, grams: Int)
   | correct(which: Which, grams: Int)
+  | protest(Which)
+  | reply(Which)
+  | rule(which: Which, shown: Int, new_grams: Int?)
   | set_role(person: Int, role: Role)
   | set_disabled(person: Int, is_disabled: Bool)
   | rename(Text)
@@ -41,13 +55,25 @@ pub fn Model.allows(self, by: Int, action: Action) -> Bool {
     :move_closing(season, minutes) => is_organizer
       and @is_open(season)
       and (@season(season).tries.is_empty() or @season(season).closes_at == @now + minutes)
-    :enter(season) => @is_open(season) and not is_organizer
+    :enter(season) => @is_open(season) and not is_organizer and not @has_ruled(season, by)
     :declare(screen) => @may_declare(screen.season, by) and screen == @screen(screen.season, by)
     :weigh(which, _) => is_steward and by != which.grower and @awaits_weight(which)
     :correct(which, grams) => is_steward
       and @correctable(which) is some(weight)
       and weight.steward == by
       and weight.grams != grams
+    :protest(which) => @season(which.season).entrants.has(by)
+      and @is_protestable(which)
+      and (by == which.grower or @rival_protests(which.season, by) < 2)
+    :reply(which) => by == which.grower
+      and @open_protest(which) is some(protest)
+      and protest.by != by
+      and not protest.has_reply
+    :rule(which, shown, new_grams) => is_organizer
+      and not @season(which.season).entrants.has(by)
+      and @open_protest(which) is not none
+      and shown == @figure(which.season, which.grower)
+      and new_grams != shown
     :set_role(person, :organizer) if @is_competing(person) => false
     :set_role(person, _) | :set_disabled(person, _) => is_organizer and person != by
     :rename(name) => @people[by].name == name or @people.all(person => person.name != name)
@@ -62,17 +88,51 @@ pub fn Model.apply(edit self, by: Int, action: Action) {
     :enter(season) => if not @season(season).entrants.has(by) {
       @seasons[season - 1].entrants.push(by)
     }
-    :declare(screen) => @seasons[screen.season - 1].tries.push(Try { grower: by })
+    :declare(screen) => {
+      @end_protest(@latest(screen.season, by), :declared)
+      @seasons[screen.season - 1].tries.push(Try { grower: by })
+    }
     :weigh(which, grams) => @set_weight(which, Weight { grams, steward: by, at: @now })
     :correct(which, grams) =>
-      @set_weight(which, Weight { grams, steward: by, at: @now, is_corrected: true })
+      @set_weight(which, Weight { ..@weight(which), grams, at: @now, is_corrected: true })
+    :protest(which) => @set_protest(which, Protest { by, at: @now })
+    :reply(which) => if @open_protest(which) is some(protest) {
+      @set_protest(which, Protest { ..protest, has_reply: true })
+    }
+    :rule(which, shown, new_grams) => {
+      @end_protest(which, :ruled(by))
+      @set_weight(which, Weight { ..@weight(which), grams: new_grams else shown })
+    }
     :set_role(person, role) => @people[person].role = role
     :set_disabled(person, is_disabled) => @people[person].is_disabled = is_disabled
     :rename(name) => {
       @people[by].name = name
-      if @is_open(@seasons.size) { @seasons[@seasons.size - 1].names[by] = name }
+      for season in 1..=@seasons.size {
+        if @is_open(season) or not @took_part(season, by) { @seasons[season - 1].names[by] = name }
+      }
     }
   }
+}
+
+pub fn Model.pass(edit self, minutes: Int) {
+  @now += minutes
+  for which in @latest_attempts() {
+    if @open_protest(which) is some(protest) and @now - protest.at >= 72 * 60 {
+      @end_protest(which, :lapsed)
+    }
+  }
+}
+
+fn Model.end_protest(edit self, which: Which, ending: Ending) {
+  if @open_protest(which) is some(protest) { @set_protest(which, Protest { ..protest, ending }) }
+}
+
+fn Model.set_protest(edit self, which: Which, protest: Protest) {
+  @set_weight(which, Weight { ..@weight(which), protest })
+}
+
+fn Model.weight(self, which: Which) -> Weight {
+  @standing_weight(which) else panic("it's been weighed")
 }
 
 fn Model.set_weight(edit self, which: Which, weight: Weight) {
@@ -101,6 +161,7 @@ pub fn Model.awaits_weight(self, which: Which) -> Bool {
 // Returns the weight if its steward could still correct it.
 fn Model.correctable(self, which: Which) -> Weight? {
   weight = try @standing_weight(which)
+  if weight.protest?.ending is some(:ruled(_)) { return none }
   if not @is_open(which.season) or weight.is_corrected or @now - weight.at >= 60 {
     none
   } else {
@@ -116,7 +177,26 @@ fn Model.standing_weight(self, which: Which) -> Weight? {
 }
 
 pub fn Model.is_protestable(self, which: Which) -> Bool {
-  @standing_weight(which) is some(weight) and @now - weight.at < 24 * 60
+  @standing_weight(which) is some(weight) and weight.protest is none and @now - weight.at < 24 * 60
+}
+
+pub fn Model.open_protest(self, which: Which) -> Protest? {
+  protest = try copy @standing_weight(which)?.protest
+  if protest.ending is none { protest } else { none }
+}
+
+pub fn Model.rival_protests(self, season: Int, person: Int) -> Int {
+  @season(season).tries.count(it => it.grower != person and it.weight?.protest?.by == person)
+}
+
+pub fn Model.has_ruled(self, season: Int, person: Int) -> Bool {
+  @season(season).tries.any(it => it.weight?.protest?.ending == Ending.ruled(person))
+}
+
+fn Model.took_part(self, season: Int, person: Int) -> Bool {
+  @season(season).entrants.has(person)
+    or @season(season).tries.any(it => it.weight?.steward == person)
+    or @has_ruled(season, person)
 }
 
 // ## What's shown
@@ -134,6 +214,16 @@ pub fn Model.weights(self, season: Int, grower: Int) -> List<Weight?> {
 
 pub fn Model.latest(self, season: Int, grower: Int) -> Which {
   Which { season, grower, number: @weights(season, grower).size }
+}
+
+// Each entrant's, in every season.
+pub fn Model.latest_attempts(self) -> List<Which> {
+  var found = List<Which>()
+  for season in 1..=@seasons.size {
+    for grower in @season(season).entrants { found.push(@latest(season, grower)) }
+  }
+
+  found
 }
 
 pub fn Model.figure(self, season: Int, grower: Int) -> Int {
@@ -185,5 +275,8 @@ fn Model.figure_after(self, season: Int, grower: Int, wished: Int) -> Int {
 
 pub fn Model.can_move(self, season: Int, grower: Int) -> Bool {
   latest = @latest(season, grower)
-  not @is_stuck(season, grower) or @correctable(latest) is not none or @is_protestable(latest)
+  not @is_stuck(season, grower)
+    or @correctable(latest) is not none
+    or @is_protestable(latest)
+    or @open_protest(latest) is not none
 }
