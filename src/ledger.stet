@@ -232,3 +232,76 @@ pub proof fn cannot_win_is_for_good(
     and has_entered(after, season, id)
     and cannot_win(after, season, id, later)
 }
+
+// ## Final results stay final
+
+// Whether a change left each season that had final results with those results. `State.rules` has
+// this proved of every change.
+pub spec fn keeps_final_results(before: State, after: State, now: Moment) -> Bool {
+  every season: Int {
+    if before.seasons.row(season) is not none and has_final_results(before, season, now) {
+      after.seasons.row(season) is not none
+        and has_final_results(after, season, now)
+        and every id: Text {
+          has_entered(after, season, id) == has_entered(before, season, id)
+            and (if has_entered(before, season, id) {
+              figure(after, season, id) == figure(before, season, id)
+            })
+        }
+    }
+  }
+}
+
+// A season's results are final, time passes, someone makes a change, and more time passes. They're
+// still final, with the same winners, so the same goes for each change after that.
+pub proof fn winners_are_for_good(
+  before: State,
+  after: State,
+  season: Int,
+  final_at: Moment,
+  changed_at: Moment,
+  later: Moment,
+) {
+  require before.seasons.row(season) is not none and has_final_results(before, season, final_at)
+  require final_at <= changed_at <= later and keeps_final_results(before, after, changed_at)
+
+  claim after.seasons.row(season) is not none and has_final_results(after, season, later)
+  claim every id: Text { leads(after, season, id) == leads(before, season, id) }
+}
+
+// ## Nobody with a stake decides a weight
+// `State.rules` has these two proved of every change.
+
+// Whether each weight is as it was, unless this person has just corrected their own weighing before
+// closing, or ruled on it. From closing on, that goes for an unweighed attempt's zero too.
+pub spec fn changes_weights_fairly(
+  before: State,
+  after: State,
+  user_id: Text,
+  now: Moment,
+) -> Bool {
+  every key: AttemptKey {
+    if before.attempts.row(key) is some(was)
+        and (was.weighing is not none or not is_open(before, key.0, now)) {
+      after.attempts.row(key) is some(saved)
+        and (weight(saved) == weight(was)
+          or (is_open(before, key.0, now)
+            and was.weighing?.steward_id == user_id
+            and was.correction is none
+            and saved.correction is not none)
+          or (was.protest is some(protest)
+            and protest.ruling is none
+            and now < protest.at + 72h
+            and saved.protest?.ruling?.organizer_id == user_id
+            and not has_entered(after, key.0, user_id)))
+    }
+  }
+}
+
+pub spec fn no_entrant_has_ruled(db: State) -> Bool {
+  every key: AttemptKey {
+    if db.attempts.row(key)?.protest?.ruling is some(ruling) {
+      not has_entered(db, key.0, ruling.organizer_id)
+    }
+  }
+}

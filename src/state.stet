@@ -279,9 +279,12 @@ pub State is saved_state.Stored {
     )
     proved require dated
 
-    // These are what the board's marks and a closed season's names rely on. They never run.
+    // These say that the harms which the rules are there to stop never happen. They never run.
     if not tx.skips_proof {
       proved require ledger.keeps_final_figures(before, after, tx.now)
+      proved require ledger.keeps_final_results(before, after, tx.now)
+      proved require ledger.changes_weights_fairly(before, after, tx.user_id, tx.now)
+      proved require if ledger.no_entrant_has_ruled(before) { ledger.no_entrant_has_ruled(after) }
       proved require ledger.keeps_closed_names(before, after, tx.now)
     }
   }
