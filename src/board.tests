@@ -1,10 +1,12 @@
 import test_tabs { BrowserTab, css }
 import server/scenarios { TestClient, becomes_true, kill, start, wait }
+import ../share/contest
 import ./account { joined, signed_in }
-import ./attempt { Declaration, Weighing }
+import ./attempt { Declaration, Protest, Weighing }
 import ./entries { declaring, enter_latest, entered, own_row }
 import ./main { play }
 import ./protests { protesting }
+import ./roles { Role }
 import ./rulings { ruling }
 import ./seasons { play_a_season }
 import ./shown_protest { shown_at }
@@ -295,4 +297,17 @@ test "a flooded season keeps the name of each entrant who gives it up after clos
   }
 
   expect board_of(db, 1, closing).rows.count(row => row.name == "Was {row.grower_id}") == 50_000
+}
+
+test "a flood of protests doesn't stop an organizer's list, or a refusal after closing" {
+  now = Moment.epoch() + 2h
+  var db = flooded_state(50_000, now)
+  reason = contest.Remark.of("é".repeat(200)) else panic("that's the longest")
+  for key in db.attempts.all().keys() {
+    protest = Protest { protester_id: key.1, grams: 900, reason, at: Moment.epoch() }
+    _ = db.attempts.update(key, saved => { saved.protest = protest })
+  }
+
+  expect rulings.open_protests(db, "olga", Role.organizer.rank(), now).size == 25_000
+  expect access.open_season(db, 1, now) fails e and e.message.ends_with("provisional.")
 }

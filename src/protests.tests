@@ -260,3 +260,18 @@ test "a reason that was typed for one attempt isn't offered for the next" with t
     expect tab.count(css("textarea")) == 0
   })
 }
+
+test "a reason that was typed for one rival isn't offered for another" with test_tabs {
+  play_a_season(() => {
+    (sam, ann) = (steward("Sam"), entered("Ann"))
+    for name in ["Bob", "Cy"] { weigh_in(sam, entered(name), [900]) }
+    tab = open_record(ann, "Bob")
+    tab.click("Protest this weight")
+    tab.type(css("textarea"), "Bob's was wet.")
+    wait(2s)
+    if each(true, false) { tab.reload() } else { tab.click("Close") }
+    tab.click(css("tbody .name", text: "Cy"))
+    tab.click("Protest this weight")
+    expect tab.value(css("textarea")) == ""
+  })
+}

@@ -27,10 +27,14 @@ pub data OpenProtest {
 // Gives the open protests that this organizer could rule on, in any season, soonest to lapse first.
 export query docket(user: User, db: State, now: Now) -> List<OpenProtest> {
   access.check_may_list_protests(user.role)
+  open_protests(db, user.id, user.role, now)
+}
+
+pub fn open_protests(db: State, user_id: Str, rank: Int, now: Moment) -> List<OpenProtest> {
   var found = List<OpenProtest>()
   for (key, saved) in db.attempts.all_by(it => it.unruled).after(now).to_list() {
     (season, grower_id, number) = key
-    if access.ruling_refusal(db, season, user.id, user.role) is not none { continue }
+    if access.ruling_refusal(db, season, user_id, rank) is not none { continue }
     if access.why_not_open(db, key, saved, now) is not none { continue }
     found.push(OpenProtest {
       id: AttemptId { season, grower_id, number },

@@ -248,3 +248,18 @@ test "an organizer is stopped once if the figure is corrected while they decide"
     expect not own_row(bob).standing.is_under_protest and own_row(bob).standing.grams == 900
   })
 }
+
+test "what an organizer typed for one protest isn't offered for another" with test_tabs {
+  play_a_season(() => {
+    Dispute { olga, ann, bob, .. } = protested_at(9_000)
+    bob.send(protesting(ann))
+    tab = olga.open_tab("/protests")
+    tab.click("Change it for Bob")
+    tab.type("Right weight, in grams", "900")
+    wait(2s)
+    signed_in("admin").send(ruling(bob, none))
+    if each(true, false) { tab.reload() } else { wait(5s) }
+    tab.click("Change it for Ann")
+    expect tab.value("Right weight, in grams") == ""
+  })
+}
