@@ -1,21 +1,23 @@
 # Three Weighings
 
-A heaviest tomato contest. Each grower gets three official weighings a season, and every new one wipes out the last. A live board shows the weights, the attempts left, the time until closing, who is stuck and who could still pass the leader. [NOTES.md](NOTES.md) has the rules.
+A heaviest tomato contest. Each grower gets three official weighings a season, and every new one wipes out the last. A live board shows the weights, the attempts left, the time until closing, who is stuck and who could still pass the leader. A grower can protest a weight, and an organizer with no stake rules on it. [NOTES.md](NOTES.md) has the rules.
 
 ## Starting it
     ADMIN_EMAIL=you@example.com ADMIN_PASSWORD=a-long-password stet run --watch
 
-Open http://127.0.0.1:8081 and sign in with those. You're the organizer, so set your name, open a season, and appoint stewards under People. Organizers can weigh, but can't compete. Growers create their own accounts. `stet run` prints codes and invitations instead of mailing them. The built server does that only with SMTP=log. It needs Node 22.15 or later.
+Open http://127.0.0.1:8081 and sign in with those. You're the organizer, so set your name, open a season, and appoint stewards under People. Organizers can weigh and rule on protests, but can't compete. Growers create their own accounts. `stet run` prints codes and invitations instead of mailing them. The built server does that only with SMTP=log. It needs Node 22.15 or later.
 
     stet prove --thorough             # proves the claims
     stet test --thorough --scripts    # runs the tests, and opens the built app in Chromium
 
 ## Running a contest
 Know these limits before you open a season.
-- **A correction needs nobody's approval.** The steward who weighed has one, within the hour, even if they compete. So they could lower a rival's weight just before closing, though everyone would see who did it, and both figures. Someone who declares to chase a figure is warned that it could be corrected, and doesn't get their weight back if it is. After the hour, a slip stands.
+- **A correction needs nobody's approval.** The steward who weighed has one, within the hour, even if they compete. The remedy is a protest, within 24 hours, even after closing. Someone who declares to chase a figure is warned if it could be corrected or is under protest, and doesn't get their weight back if it changes.
+- **A protest needs an organizer who hasn't entered that season.** If none rules within 72 hours, the figure stands, so watch Protests in the menu. An entrant who is made an organizer after closing can't rule, but could disable a protester or demote whoever could. So wait for final results before you promote one.
+- **Each attempt has one protest, whoever makes it.** If that comes before a correction, the corrected figure can't be protested again, though the open protest covers it.
 - **Anyone may join, and entries are never removed.** Someone with many email addresses could fill a board for good. Disabling an account leaves its row there, and its weight still counts. Only people who are signed in see the board, but that's anyone who joins, and spectators need an account too.
 - **Look-alike names are a list,** in src/name_looks.stet, and no list is complete. It lets in Torn beside Tom, AnnLee or "Ann Lee." beside Ann Lee, and Latin shapes from a script that it doesn't have. Look-alikes that are already saved stay until their owners change them. An organizer can tell them apart by address, under People.
-- **The server's clock is trusted,** so keep it right. If it runs fast, a season closes early. If it's set back by over a minute, to before closing, that season opens again, even if the next has begun. An attempt that counted as zero can then be weighed, an entrant who has been made an organizer plays on, and anyone who renamed in between has their earlier name in the results.
+- **The server's clock is trusted,** so keep it right. If it runs fast, a season closes early. If it's set back by over a minute, to before closing, that season opens again, even if the next has begun. An attempt that counted as zero can then be weighed, a deadline for a protest or a ruling can come back, an entrant who has been made an organizer plays on, and anyone who renamed in between has their earlier name in the results.
 
 **To allow invitations only,** set `anyone_may_join` to `false` in share/joining.stet, and then build and deploy again. Organizers then add everyone with Invite someone, under People. Existing accounts stay, so disable any that you don't want.
 
@@ -24,26 +26,33 @@ No call to the server can break these, and each is checked again as a change is 
 - Nobody gets a fourth attempt, or declares while their last is unweighed.
 - Only the grower declares, and a declaration is never withdrawn or rewritten.
 - Only a steward other than the grower enters a weight, and only for a declared attempt.
-- A weighing stays on record. Only its steward can correct it: once, within an hour, and before the grower's next declaration.
-- A declaration, a weighing or a correction is saved with the time of the change that made it.
-- From closing on, a season, its entries and its attempts don't change, and nor does the name that it shows for any of its growers or stewards. Closing doesn't move once anyone has declared.
+- A weighing stays on record. Only its steward can correct it: once, within an hour, and before a ruling or the grower's next declaration.
+- Only an entrant protests, and only a latest weight, within 24 hours of its being entered or corrected. An attempt is protested once at most, and nobody protests rivals three times in a season. A weighing from before there were protests never is.
+- Only the grower replies, once, and only to a rival's open protest.
+- Only an organizer who hasn't entered that season rules, once, and only on an open protest. Whoever has ruled in a season never enters it.
+- A protest, a reply or a ruling stays on record as it was made.
+- Each of those, and a declaration, a weighing or a correction, is saved with the time of the change that made it.
+- From closing on, a season and its entries don't change, and its attempts take only protests, replies and rulings. So an unweighed attempt stays zero. Nor does the name change that it shows for any of its growers, its stewards or the organizers who have ruled in it. Closing doesn't move once anyone has declared.
 - Nobody enters a season while they're an organizer.
 - Only an organizer opens or edits a season, and a new one opens only after the last has closed.
 - Each attempt belongs to an entrant, and theirs are numbered from 1 with no gap. A start checks this of the saved rows too.
 
-These are proved of each call that a grower or a steward makes (src/entries.stet and src/weighing.stet):
-- Entering is accepted just when the season is open, and the caller isn't an organizer or has already entered.
+These are proved of each call that plays the contest (src/entries.stet, weighing.stet, protests.stet and rulings.stet):
+- Entering is accepted just when the season is open, and the caller has already entered, or isn't an organizer and hasn't ruled in it.
 - A declaration is accepted just when the grower may declare, and their screen had the right time of closing, attempt, figure and best rival.
 - A weight is accepted just when a steward enters it for someone else's waiting attempt, before closing.
-- A correction is accepted just when it's the first, changes the figure, and comes from the steward who weighed, while they still have the role, within the hour, and before closing or the next declaration.
-- A declaration, a weight or a correction is saved as given. The rest of that attempt, and every other attempt, entry, season and name, is left alone.
+- A correction is accepted just when it's the first, changes the figure, and comes from the steward who weighed, while they still have the role, within the hour, and before closing, a ruling or the next declaration.
+- A protest or a reply is accepted whenever the rules above allow it, even after closing.
+- So is a ruling, just if the organizer's screen had the current figure, and they let it stand or give a different one.
+- A declaration, a weight, a correction, a protest, a reply or a ruling is saved as given. The rest of that attempt, and every other attempt, entry, season and name, is left alone.
 
 These are proved of what the server sends, against the saved rows as src/ledger.stet reads them:
-- A season's board has each entrant once, heaviest first, with their own attempts in that season.
+- A season's board has each entrant once, heaviest first, with their own attempts in that season. Each has all of its figures, and any protest, reply and ending, with who and when.
 - The board and the list of seasons give people's current names while a season is open, and afterward the names that it has kept.
-- A row's figure is the weight of that grower's latest attempt, after any correction, or zero if it's unweighed.
-- Its place, attempts left, best rival, offer to declare, and the marks Leader, Stuck and Could pass are right. Nobody is marked Could pass unless some weight would pass every rival.
-- It's marked Can't win just when its figure is final, and is zero or lighter than another that's final. No call can change a final figure, so someone who has been marked never leads afterward.
+- A row's figure is the weight of that grower's latest attempt, after any correction or ruling, or zero if it's unweighed.
+- Its place, attempts left, best rival, offer to declare, and the marks Leader, Stuck, Could pass and Under protest are right. Nobody is marked Could pass unless some weight would pass every rival.
+- It's marked Can't win just when its figure is final, and is zero or lighter than another that's final. A figure isn't final while it can be corrected or protested, or is under protest. No call can change a final figure, so someone who has been marked never leads afterward.
+- The board and the list of seasons say that a season is provisional just when it has closed and has a figure that isn't final. Final results stay final, with the same winners.
 - The list of seasons has every season, and names all of its leaders or winners and nobody else, with their weight.
 - One gram more than the best rival is the least that would lead alone, unless that's over 20,000 g.
 
@@ -55,20 +64,24 @@ The proofs trust Stet's store and its accounts, and that the server's clock does
 These aren't proved, but a change that breaks one isn't saved:
 - No two people have the same name, and a new name doesn't look like another, hide a character or mix alphabets. Which names look alike is only tested.
 - Only an organizer sets someone else's name.
+- A reason or a reply has 1 to 200 characters, and isn't blank. That's checked as a call arrives.
 - An entrant of the open season isn't made an organizer.
 
 ## What's only tested
-src/drawn_seasons.tests plays drawn seasons on the real server, with five people, changes of role and name, closings and restarts, and compares each step with a plain model. It and the other tests cover:
+src/drawn_seasons.tests plays drawn seasons on the real server, with five people, protests, changes of role and name, closings and restarts, and compares each step with a plain model. It and the other tests cover:
 - That everyone who isn't marked Can't win really could win.
-- All that the page shows, including the "what if" and the sentence about a grower's prospects.
+- All that the page shows, including the "what if", the sentence about a grower's prospects, the warnings of protests, and that no winner is named while a season is provisional.
+- Whom a record offers a protest or a reply, and its deadline, and what's in an organizer's list of protests.
+- That an organizer who first appears after closing is shown by the name that they had at that ruling. That it never changes afterward is proved.
+- Starting on a data folder that the last build without protests saved, which is in src/data_before_protests/.
 - That the first screen has the newest season, the order of equal figures, the countdown, and a season's count of growers.
 - What the stewards' screen lists, and that a fair request to open or edit a season is accepted.
 - Races, such as entering while being made an organizer, and lost replies, crashes and restarts.
 - That an organizer who had already entered can play that season out.
-- That the board and the list of seasons cope with 50,000 entrants, if few have been weighed.
-- Accounts, who can give out a role, the stewards' mail, and that only organizers see email addresses.
+- That the board and the list of seasons cope with 50,000 entrants, if few have been weighed, and an organizer's list with 25,000 protests.
+- Accounts, who can give out a role, who is mailed what, and that only organizers see email addresses.
 
-The app can't tell whether a tomato was still on the vine when it was declared, or whether two accounts are one person. So everyone can see who weighed each attempt. Nor can it stop an organizer from competing under a second account, or from using the role just before giving it up to enter.
+The app can't tell whether a tomato was still on the vine when it was declared, or whether two accounts are one person. So everyone can see who weighed each attempt. Nor can it stop an organizer from competing under a second account, or from using the role, other than to rule, just before giving it up to enter.
 
 ## Finding your way
 - src/ is the server. Start at state.stet and rules.stet, then access.stet for who may do what, and scorecard.stet and standing.stet for the scoring. ledger.stet states the scoring a second time, for the claims. No table is private, since everyone who is signed in may see the whole contest.
@@ -82,4 +95,5 @@ For a hosting service, run `stet release --verify --target x86_64-linux-gnu` and
 - DATA is the folder that it saves in, which has to be on a disk that lasts. After the first start, set DATA_THERE=1, so that it won't start empty if that disk is missing. Back it up with `out/backup --from FOLDER --to NEW_FOLDER`, and never with cp.
 - ADMIN_EMAIL and ADMIN_PASSWORD add an organizer. Use an address that's yours, since its mail can reset the password. Any organizer can demote or disable the others, and if none can sign in, a new address adds another.
 - Back up before upgrading from a release that didn't keep a closed season's names. Once someone in such a season has renamed, that release won't start on the data.
-- SMTP is the mail relay's HOST:PORT, and SMTP_LOGIN is user:password@HOST if it needs a login. MAIL_FROM is the sender's address, and SITE_URL is where a mail's links lead.
+- Back up before upgrading from a release without protests, too. Once a weight has been entered, that release won't start on the data. Weights that it saved can't be protested.
+- SMTP is the mail relay's HOST:PORT, and SMTP_LOGIN is user:password@HOST if it needs a login. MAIL_FROM is the sender's address, and SITE_URL is where a mail's links lead. Mail gives deadlines in UTC.
