@@ -139,7 +139,7 @@ fn row_of(
 }
 
 pub fn shown_attempt(db: State, key: AttemptKey, saved: Attempt, now: Moment) -> ShownAttempt {
-  claim if key.2 >= 1 { result.shows(db, key, saved, now) }
+  claim result.shows(db, key, saved, now)
 
   (season, grower_id, number) = key
   ShownAttempt {

@@ -35,10 +35,11 @@ pub spec fn latest(db: State, season: Int, grower_id: Text) -> Attempt? {
 }
 
 pub spec fn next_declared_at(db: State, key: AttemptKey) -> Moment? {
-  match key.2 {
-    1 => db.attempts.row((key.0, key.1, 2))?.declaration.at
-    2 => db.attempts.row((key.0, key.1, 3))?.declaration.at
-    else => none
+  (season, grower_id, number) = key
+  if number < 3 {
+    db.attempts.row((season, grower_id, number + 1))?.declaration.at
+  } else {
+    none
   }
 }
 
