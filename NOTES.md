@@ -1,8 +1,7 @@
 # Notes
 
 ## Open questions
-- **Should an entrant be kept from becoming an organizer until the results are final?** Today they can be made one at closing, as the ticket on protests has it. They can't rule in that season, but could disable a protester, or demote whoever could rule, until a protest lapses.
-- **Should a grower get a second protest after a correction?** Today each attempt has one. So a steward who competes could protest a weight that they entered, and correct it later. The protest stays open and the grower can reply, but nobody can make another.
+- **Should prize cards be printable while a season is Provisional?** The ticket on cards gives them once a season has closed, but rule 25 lets no page name a winner until the results are final, and a ruling could still change any place. So today the link appears at closing, and its page has no card until then. That can take up to four days, so leave that long before the prize-giving.
 
 ## Rules that must always hold
 
@@ -33,7 +32,7 @@
 
 ### Protests
 18. Only an entrant of that season protests, and only the weight of someone's latest attempt, within 24 hours of its being entered or corrected. The moment of any deadline is too late.
-19. An attempt is protested once at most. An entrant protests rivals' weights twice a season at most, however those protests end. Their own don't count.
+19. An attempt is protested once at most, even if it's corrected afterward. An entrant protests rivals' weights twice a season at most, however those protests end. Their own don't count.
 20. A protest is open until a ruling, the grower's next declaration, or 72 hours after it was made, when it lapses. The figure counts meanwhile, and stands if it lapses. A correction leaves the protest open.
 21. Only the grower replies, once, and only to a rival's open protest.
 22. Only an organizer who hasn't entered that season rules, and only on an open protest. Whoever has ruled in a season can't enter it. A ruling never gives back an attempt.
@@ -41,6 +40,10 @@
 24. A figure is final when its grower is stuck or the season has closed, and it can't be corrected or protested, and isn't under protest. A final figure never changes.
 25. A closed season is Provisional until all its figures are final, and no page names a winner until then. Final results stay final.
 26. A weighing that was saved before there were protests can't be protested, even if it's corrected later.
+
+### Prize cards
+27. A card's grower, place and weight agree with that season's board.
+28. Nobody gets two cards in a season, and nobody below third gets one.
 
 ## Other rules that a user would notice
 - Anyone may join. A grower can enter at any time before closing, and is on the board from then on.
@@ -57,6 +60,7 @@
 - The dialog for declaring warns while the best rival's figure is above zero and can still be corrected, and says until when: the end of its hour, or closing if that's sooner. If rivals share that figure, it gives the latest of their times.
 - While the grower's own figure can still be corrected, even a 0 g, that dialog says that declaring ends the chance.
 - That dialog also warns if any rival who has the best rival's figure, even a 0 g, is under protest, and that declaring ends an open protest of the grower's own weight, whoever made it. No warning refuses anything.
+- That dialog never breaks a line between a weight and its "g".
 - A weight counts as correctable for its whole hour even if its steward is demoted or disabled, since that can be undone.
 - Each declaration is mailed to the stewards who could weigh it, unless it has been weighed before the mail goes.
 - A reason or a reply has 1 to 200 characters. One that has only spaces or invisible characters is blank, and is refused.
@@ -72,3 +76,7 @@
 - A name is refused if it has an invisible character, or mixes alphabets such as Latin and Cyrillic. Accents count, so Jose and José are two names.
 - The look-alikes that are refused are a list, in src/name_looks.stet. Those that an earlier release let in stay until their owners change them.
 - A disabled account's attempts stay on the board, and still count.
+- From closing, a season's board links to its prize cards, which anyone who is signed in may open. That page has no card while the season is open or Provisional, and says which. It says so too if the final results give no prizes.
+- Each grower who finished 1st, 2nd or 3rd has a card, in the board's order: Winner or Joint winner, Second prize or Third prize. Shared places can make more than three cards, or leave a prize that nobody gets.
+- A card gives the season's name and date of closing, the prize, the grower's name and weight, and the variety of the attempt that counts. The name is the board's, and the date is in the reader's time zone, as the board's is. A variety with only spaces or invisible characters gets no line.
+- Each card prints on one sheet, with no menus or buttons, and reads in black and white.
