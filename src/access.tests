@@ -21,6 +21,7 @@ test "each route keeps users apart" with scenarios {
     :shared("/_calls/reset/*"),
     :shared("/_calls/seasons/list"),
     :shared("/_calls/board/*"),
+    :shared("/_calls/prizes/of_season"),
 
     // Any entrant may protest any weight in their season.
     :shared("/_calls/protests/offer"),

@@ -5,6 +5,7 @@ import ./account { joined, signed_in }
 import ./attempt { Declaration, Protest, Weighing }
 import ./entries { declaring, enter_latest, entered, own_row }
 import ./main { play }
+import ./prizes
 import ./protests { protesting }
 import ./roles { Role }
 import ./rulings { ruling }
@@ -280,11 +281,17 @@ fn flooded_state(weighed_count: Int, closes_at: Moment) -> State {
   db
 }
 
-test "a flood of entries doesn't stop the board or the list of seasons" {
+test "a flood of entries doesn't stop the board, the list of seasons or the prize cards" {
   now = Moment.epoch() + 2h
-  db = flooded_state(each(0, 100), now + each(-1h, 1h))
+  (weighed_count, time_left) = (each(0, 100), each(-1h, 1h))
+  db = flooded_state(weighed_count, now + time_left)
   expect latest(db, now)?.rows.size == 50_000
   expect seasons.list(db, now).map(it => it.grower_count) == [50_000]
+  expect match prizes.of_season(db, now, 1).results {
+    :final(cards) => time_left < 0s and cards.size == weighed_count / 2
+    :open => time_left > 0s
+    :provisional => false
+  }
 }
 
 test "a flooded season keeps the name of each entrant who gives it up after closing" {

@@ -13,6 +13,7 @@ import ./rulings { Disputed }
 import ./seasons { Details }
 import ./shown_protest { ShownProtest }
 import ./weighing { AttemptId }
+import ./prizes
 import ./protests
 
 with scenarios
@@ -43,6 +44,7 @@ test "drawn seasons reach every kind of action, refusal and mark" {
     "an organizer tries to promote an entrant",
     "a winner's name is someone else's now",
     "provisional",
+    "several prize cards",
     "a ruling after closing",
     "a correction under protest",
     "protest open",
@@ -397,6 +399,7 @@ fn Game.compare(edit self, viewer: Int) {
       == if listing.is_open { some(saved.closes_at - @model.now - 1) } else { none }
     expect shown.rows.map(row => row.grower_id) == @in_board_order(season).map(it => @ids[it])
     for place, grower in @in_board_order(season) { @compare_row(season, grower, shown.rows[place]) }
+    @compare_prizes(client, season, is_provisional)
 
     // This doesn't rest on the model: nothing on a final board ever changes.
     if @results.has(season) or not (listing.is_open or shown.is_provisional) {
@@ -473,6 +476,18 @@ fn Game.compare_protest(edit self, shown: ShownProtest?, made: Protest?, names: 
   }
 
   @reached.add("protest {outcome.name}")
+}
+
+fn Game.compare_prizes(edit self, client: TestClient, season: Int, is_provisional: Bool) {
+  model = copy @model
+  results = client.send(Server.prizes.of_season(season)).results
+  expect (results is :open, results is :provisional) == (model.is_open(season), is_provisional)
+  :final(cards) = results else return
+  placed = @in_board_order(season).filter(it => model.prize(season, it) is not none)
+  expect cards.map(card => (card.name, some(Text(card.prize.title)), card.grams)) == placed.map(
+    it => (model.season(season).names[it], model.prize(season, it), model.figure(season, it))
+  )
+  if cards.size > 1 { @reached.add("several prize cards") }
 }
 
 // A record offers the viewer just what the model would let them do.

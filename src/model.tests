@@ -252,6 +252,18 @@ pub fn Model.place(self, season: Int, grower: Int) -> Int? {
   1 + @rivals(season, grower).count(rival => @figure(season, rival) > own)
 }
 
+// Returns what a grower's card reads, once the results are final.
+pub fn Model.prize(self, season: Int, grower: Int) -> Text? {
+  own = @figure(season, grower)
+  is_tied = @rivals(season, grower).any(rival => @figure(season, rival) == own)
+  titles: List<Text> = [
+    if is_tied { "Joint winner" } else { "Winner" },
+    "Second prize",
+    "Third prize",
+  ]
+  copy titles.get(try @place(season, grower) - 1)
+}
+
 pub fn Model.is_stuck(self, season: Int, grower: Int) -> Bool {
   not @may_declare(season, grower) and not @awaits_weight(@latest(season, grower))
 }

@@ -6,6 +6,7 @@ import ./account_mail
 import ./board
 import ./entries
 import ./people
+import ./prizes
 import ./protests
 import ./reset
 import ./rulings
@@ -29,6 +30,7 @@ pub fn add(edit router: backend.Router) {
   board.add_routes(edit router)
   entries.add_routes(edit router)
   people.add_routes(edit router)
+  prizes.add_routes(edit router)
   protests.add_routes(edit router)
   reset.add_routes(edit router)
   rulings.add_routes(edit router)
