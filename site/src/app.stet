@@ -6,6 +6,7 @@ import ./layout { Layout }
 import ./account_screen
 import ./board_screen
 import ./people_screen
+import ./prizes_screen
 import ./protests_screen
 import ./reset_screens
 import ./scale_screen

@@ -5,6 +5,7 @@ dl { display: grid; grid-template-columns: repeat(2, minmax(0, 13rem)); gap: 1re
 dt, dd { margin: 0; color: #cfe0cb; font-size: 0.875rem; overflow-wrap: anywhere }
 .figure { color: #fff; font: 700 clamp(1.6rem, 3.2vw, 2.4rem) / 1.15 var(--font-heading) }
 .lead .figure { color: #ffd479 }
+.prizes { justify-self: start }
 
 .bench { display: grid; flex: 1.3 1 30rem; grid-auto-columns: minmax(0, 9rem); grid-auto-flow: column; grid-template-rows: auto auto; justify-content: center; min-width: 0; margin: 0; padding: 0; list-style: none }
 .bench li { display: grid; grid-row: span 2; grid-template-rows: subgrid; grid-template-columns: minmax(0, 1fr); margin: 0 }

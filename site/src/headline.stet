@@ -1,4 +1,5 @@
 // The top of a board: the time left, the weight to beat, and the heaviest few on a bench.
+import icons { Icon }
 import locale
 import ../../share/contest { grams_text }
 import ../../share/ranking { ordinal }
@@ -17,6 +18,11 @@ pub view Headline(board: Board) {
         <Closing board={board}/>
         <Lead rows={board.rows} phase={phase_of(board)}/>
       </dl>
+      if board.minutes_left is none {
+        <a class="button prizes" href="/seasons/{board.season}/prizes">
+          <Icon name={icons.award}/>"Prize cards"
+        </a>
+      }
     </div>
     <Bench placed={board.rows.filter(row => row.standing.place is not none)}/>
   </div>

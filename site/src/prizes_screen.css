@@ -1,0 +1,2 @@
+hgroup { min-width: 0; overflow-wrap: anywhere }
+.sheets { display: grid; grid-template-columns: repeat(auto-fill, minmax(min(19rem, 100%), 1fr)); gap: 1.5rem }
