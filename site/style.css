@@ -22,6 +22,15 @@ form > p { margin: 0 }
 .marks { display: inline-flex; flex-wrap: wrap; gap: 0.25rem 0.5rem; align-items: center }
 tr:has(.is-you) { --row-background: color-mix(in oklab, var(--primary) 7%, var(--background)) }
 
+/* Prize cards print alone. With no margin, the browser has no room for its own header and footer. */
+@page prize-card { margin: 0 }
+
+@media print {
+  :root:has(.sheets) { page: prize-card }
+  .shell:has(.sheets) { display: block }
+  .shell:has(.sheets) > header { display: none }
+}
+
 .sign-in { width: 100%; max-width: 24rem; margin-inline: auto }
 .signed-out { visibility: hidden }
 .sign-in-again { width: 26rem; border: 0; background: none; box-shadow: none }

@@ -178,6 +178,19 @@ test "a provisional season has the link, and its cards appear once the results a
   })
 }
 
+test "on paper there's nothing but the cards, each as large as the sheet" {
+  play_a_season(() => {
+    tab = after_summer().open_tab(summers_cards)
+    tab.click("Print")
+    tab.resize(794, 1_123)
+    tab.set_printing(true)
+    expect tab.texts(css("header, nav, a, button, h1")) == []
+    expect tab.bounding_boxes(css(".sheet")).map(box => (box.x, box.y, box.width, box.height)) == [
+      (0.0, 0.0, 794.0, 1_123.0), (0.0, 1_123.0, 794.0, 1_123.0), (0.0, 2_246.0, 794.0, 1_123.0),
+    ]
+  })
+}
+
 // Every text is as long as it can be, in the widest of letters, with nowhere to break.
 fn longest_card() -> BrowserTab {
   organizer = signed_in("admin")
@@ -219,5 +232,18 @@ test "the longest card fits a phone" {
         "Closed March 1, 2027",
       ],
     ]
+  })
+}
+
+// These are A4, US Letter and A5 in pixels, and then Letter on its side.
+test "the longest card fits a sheet" {
+  play(() => {
+    tab = longest_card()
+    tab.set_printing(true)
+    for (width, height) in [(794, 1_123), (816, 1_056), (559, 794), (1_056, 816)] {
+      tab.resize(width, height)
+      expect tab.bounding_box(css(".sheet")).height == F64(height)
+      expect_nothing_cut_off(tab)
+    }
   })
 }

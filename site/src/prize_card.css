@@ -2,7 +2,7 @@
 
 /* The type scales with the sheet, and all else is in ems, so a card fits paper of any size or shape. */
 .frame { display: flex; flex-direction: column; gap: 1.1em; justify-content: space-between; height: 100%; padding: 2.6em 2.3em 2.3em; border: 0.33em solid; outline: 0.08em solid; outline-offset: -0.8em; font: min(3cqw, 2.1cqh) / 1.15 var(--font-heading); text-align: center; overflow-wrap: anywhere }
-h2, p { margin: 0; color: inherit; text-wrap: balance }
+h2, p { max-width: none; margin: 0; color: inherit; text-wrap: balance }
 
 .contest, .closed { letter-spacing: 0.14em; text-transform: uppercase }
 .season { margin-top: 0.25em; font-size: 2.2em; font-weight: 700 }
@@ -21,3 +21,11 @@ h2 { font-size: 4.2em; line-height: 1.05 }
 .ribbon { fill: #17382a }
 .stitches { stroke-width: 0.5; stroke-dasharray: 1.5 1.5 }
 .center { --tomato-size: 100%; position: absolute; top: 22%; left: 28%; width: 44% }
+
+/* The usual green prints as the same gray as the skin. */
+.center :global(.tomato) { --leaf: #17382a }
+
+@media print {
+  .sheet { height: 100vh; aspect-ratio: auto; padding: 12mm; box-shadow: none; break-inside: avoid }
+  .sheet + .sheet { break-before: page }
+}

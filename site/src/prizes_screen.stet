@@ -1,4 +1,5 @@
 // A season's prize cards, to print for the prize-giving.
+import icons { Icon }
 import ./layout { Shell }
 import ./prize_card { PrizeCard }
 import ../../src/prizes
@@ -7,12 +8,15 @@ view PrizesScreen(season: Int) at "/seasons/{season}/prizes" in Shell {
   live giving = await Server.prizes.of_season(season)
 
   <title>"Prize cards · {@giving.season_name} · Three Weighings"</title>
-  <main class="flow prize-giving">
+  <main class="flow">
     <header>
       <hgroup>
         <h1>"Prize cards"</h1>
         <p><a href="/seasons/{season}">{@giving.season_name}</a></p>
       </hgroup>
+      if @giving.results is :final([_, ..]) {
+        <button class="primary" on.click={Window.print()}><Icon name={icons.printer}/>"Print"</button>
+      }
     </header>
     match @giving.results {
       :open => <p class="empty">"This season hasn't closed, so it has no prize cards yet."</p>
