@@ -170,3 +170,23 @@ test "there's no warning of a lighter rival's protest, or about a weight that's 
     expect warnings_to(entered("Cy")) == []
   })
 }
+
+// Where a line breaks depends on the font, so this tries narrower and wider phones too.
+test "no weight in the dialog is split from its g on a phone" {
+  play_a_season(() => {
+    Dispute { ann, bob, .. } = protested_at(2_000)
+    bob.send(protesting(ann))
+    tab = open_dialog(bob)
+    weights = tab.texts(css("dialog .grams"))
+    expect weights == ["2,000 g", "1,500 g", "1,500 g", "1,500 g", "2,000 g", "2,000 g", "2,000 g"]
+
+    // The dialog has no weight but those.
+    expect tab.texts(css("dialog"))[0].split_text("00 g").list().size == weights.size + 1
+
+    for width in 320..=430 by 10 {
+      tab.resize(width, 800)
+      expect tab.bounding_boxes(css("dialog .grams")).all(box => box.height < 30.0)
+      expect not tab.overflows_horizontally(css("dialog"))
+    }
+  })
+}

@@ -2,11 +2,12 @@
 import calls
 import locale
 import widgets/dialog
-import ../../share/contest { grams_text, max_attempts }
+import ../../share/contest { max_attempts }
 import ../../src/board { Row }
 import ../../src/entries { Stake }
 import ./layout { Field }
 import ./slip_warnings { SlipWarnings }
+import ./weight { Weight }
 import ../../src/stewards
 
 pub view DeclareDialog(stake: Stake, own: Row, rivals: List<Row>, on.close) {
@@ -21,8 +22,8 @@ pub view DeclareDialog(stake: Stake, own: Row, rivals: List<Row>, on.close) {
     >
       <h2>"Declare attempt {stake.attempt_number} of {max_attempts}?"</h2>
       <dl class="stats">
-        <div><dt>"You give up"</dt><dd>{grams_or(stake.grams, "Nothing")}</dd></div>
-        <div><dt>"Best rival"</dt><dd>{grams_or(stake.best_rival, "None")}</dd></div>
+        <div><dt>"You give up"</dt><dd><WeightOr grams={stake.grams} if_zero="Nothing"/></dd></div>
+        <div><dt>"Best rival"</dt><dd><WeightOr grams={stake.best_rival} if_zero="None"/></dd></div>
         <div><dt>"Attempts after"</dt><dd>"{max_attempts - stake.attempt_number}"</dd></div>
       </dl>
       if stake.grams > 0 and stake.grams >= stake.best_rival {
@@ -39,15 +40,19 @@ pub view DeclareDialog(stake: Stake, own: Row, rivals: List<Row>, on.close) {
         // A stray Enter mustn't spend an attempt, so the focus starts here.
         <button type="button" autofocus on.click={on.close()}>"Not yet"</button>
         <button class="primary">
-          if stake.grams > 0 { "Give up {grams_text(stake.grams)} and declare" } else { "Declare" }
+          if stake.grams > 0 {
+            <span>"Give up "<Weight grams={stake.grams}/>" and declare"</span>
+          } else {
+            "Declare"
+          }
         </button>
       </footer>
     </form>
   </dialog.AlertDialog>
 }
 
-fn grams_or(grams: Int, if_zero: Str) -> Text {
-  if grams > 0 { grams_text(grams) } else { if_zero }
+view WeightOr(grams: Int, if_zero: Str) {
+  if grams > 0 { <Weight grams={grams}/> } else { {if_zero} }
 }
 
 // Says whom the viewer can take a tomato to.

@@ -15,7 +15,9 @@ view PrizesScreen(season: Int) at "/seasons/{season}/prizes" in Shell {
         <p><a href="/seasons/{season}">{@giving.season_name}</a></p>
       </hgroup>
       if @giving.results is :final([_, ..]) {
-        <button class="primary" on.click={Window.print()}><Icon name={icons.printer}/>"Print"</button>
+        <button class="primary" on.click={Window.print()}>
+          <Icon name={icons.printer}/>"Print"
+        </button>
       }
     </header>
     match @giving.results {

@@ -2,30 +2,35 @@
 // or are under protest. This isn't part of their Stake, since a warning that comes or goes mustn't
 // refuse a declaration.
 import locale
-import ../../share/contest { correction_window, grams_text }
+import ../../share/contest { correction_window }
 import ../../src/board { Row }
+import ./weight { Weight }
 
 pub view SlipWarnings(own: Row, rivals: List<Row>, closes_at: Moment) {
   if correctable_until(rivals, own.standing.best_rival, closes_at) is some(until) {
     <p class="alert warning slip">
-      "Your best rival's {grams_text(own.standing.best_rival)} can still be corrected until {locale.moment_time(until)}."
+      "Your best rival's "
+      <Weight grams={own.standing.best_rival}/>
+      " can still be corrected until {locale.moment_time(until)}."
     </p>
   }
   if rivals.any(
     it => it.standing.grams == own.standing.best_rival and it.standing.is_under_protest
   ) {
     <p class="alert warning slip">
-      "Your best rival's {grams_text(own.standing.best_rival)} is under protest, and a ruling could change it."
+      "Your best rival's "
+      <Weight grams={own.standing.best_rival}/>
+      " is under protest, and a ruling could change it."
     </p>
   }
   if own.standing.is_correctable {
     <p class="alert warning slip">
-      "Declaring ends the chance to correct your {grams_text(own.standing.grams)}."
+      "Declaring ends the chance to correct your "<Weight grams={own.standing.grams}/>"."
     </p>
   }
   if own.standing.is_under_protest {
     <p class="alert warning slip">
-      "Declaring ends the protest of your {grams_text(own.standing.grams)}, with no ruling."
+      "Declaring ends the protest of your "<Weight grams={own.standing.grams}/>", with no ruling."
     </p>
   }
 }

@@ -1,0 +1,1 @@
+.grams { white-space: nowrap }
