@@ -181,7 +181,7 @@ spec fn lists_each_entrant_once(rows: [Row], db: State, season: Int) -> Bool {
   }
 }
 
-spec fn is_ranked(rows: [Row]) -> Bool {
+pub spec fn is_ranked(rows: [Row]) -> Bool {
   is_heaviest_first = every i in 0..rows.size {
     every j in 0..i { rows[j].standing.grams >= rows[i].standing.grams }
   }

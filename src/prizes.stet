@@ -44,8 +44,18 @@ fn results_of(shown: Board) -> Results {
 }
 
 fn cards_of(rows: [Row]) -> List<Card> {
+  claim if board.is_ranked(rows) { are_for_the_top_three(result, rows) }
+
   is_win_shared = rows.count(row => row.standing.place == 1) > 1
-  rows.filter_map(row => card_of(row, is_win_shared))
+  var cards = List<Card>()
+  for done, row in rows {
+    invariant cards.size == done and every i in 0..done { cards[i].shows(rows[i], rows) }
+
+    // The heaviest come first, so nobody after this has a prize either.
+    cards.push(card_of(row, is_win_shared) else break)
+  }
+
+  cards
 }
 
 fn card_of(row: Row, is_win_shared: Bool) -> Card? {
@@ -97,7 +107,7 @@ spec fn Card.shows(self, row: Row, rows: [Row]) -> Bool {
     and @grower_id == row.grower_id
     and @name == row.name
     and @grams == row.standing.grams
-    and row.attempts.last()?.variety == @variety
+    and (if row.attempts.last() is some(latest) { @variety == latest.variety })
 }
 
 // By the saved rows, nobody has two cards or one for a zero, and nobody is passed over for a
