@@ -1,7 +1,7 @@
 # Notes
 
 ## Open questions
-- **Should prize cards be printable while a season is Provisional?** The ticket on cards gives them once a season has closed, but rule 25 lets no page name a winner until the results are final, and a ruling could still change any place. So today the link appears at closing, and its page has no card until then. That can take up to four days, so leave that long before the prize-giving.
+- **Should prize cards be printable while a season is Provisional?** The ticket on cards gives them once a season has closed, but rule 25 lets no page name a winner until the results are final, and a ruling could still change any place. So today the link appears at closing, and its page has no card until then. That can take up to four days.
 
 ## Rules that must always hold
 

@@ -1,6 +1,6 @@
 # Three Weighings
 
-A heaviest tomato contest. Each grower gets three official weighings a season, and every new one wipes out the last. A live board shows the weights, the attempts left, the time until closing, who is stuck and who could still pass the leader. A grower can protest a weight, and an organizer with no stake rules on it. [NOTES.md](NOTES.md) has the rules.
+A heaviest tomato contest. Each grower gets three official weighings a season, and every new one wipes out the last. A live board shows the weights, the attempts left, the time until closing, who is stuck and who could still pass the leader. A grower can protest a weight, and an organizer with no stake rules on it. The top three get prize cards to print. [NOTES.md](NOTES.md) has the rules.
 
 ## Starting it
     ADMIN_EMAIL=you@example.com ADMIN_PASSWORD=a-long-password stet run --watch
@@ -8,13 +8,14 @@ A heaviest tomato contest. Each grower gets three official weighings a season, a
 Open http://127.0.0.1:8081 and sign in with those. You're the organizer, so set your name, open a season, and appoint stewards under People. Organizers can weigh and rule on protests, but can't compete. Growers create their own accounts. `stet run` prints codes and invitations instead of mailing them. The built server does that only with SMTP=log. It needs Node 22.15 or later.
 
     stet prove --thorough             # proves the claims
-    stet test --thorough --scripts    # runs the tests, and opens the built app in Chromium
+    stet test --thorough --scripts    # runs the tests, and opens and prints from the built app in Chromium
 
 ## Running a contest
 Know these limits before you open a season.
 - **A correction needs nobody's approval.** The steward who weighed has one, within the hour, even if they compete. The remedy is a protest, within 24 hours, even after closing. Someone who declares to chase a figure is warned if it could be corrected or is under protest, and doesn't get their weight back if it changes.
 - **A protest needs an organizer who hasn't entered that season.** If none rules within 72 hours, the figure stands, so watch Protests in the menu. An entrant who is made an organizer after closing can't rule, but could disable a protester or demote whoever could. So wait for final results before you promote one.
 - **Each attempt has one protest, whoever makes it.** If that comes before a correction, the corrected figure can't be protested again, though the open protest covers it.
+- **Prize cards wait for final results.** A closed season's board links to them, but there are none while it's Provisional. That can last four days after closing, so leave that long before the prize-giving.
 - **Anyone may join, and entries are never removed.** Someone with many email addresses could fill a board for good. Disabling an account leaves its row there, and its weight still counts. Only people who are signed in see the board, but that's anyone who joins, and spectators need an account too.
 - **Look-alike names are a list,** in src/name_looks.stet, and no list is complete. It lets in Torn beside Tom, AnnLee or "Ann Lee." beside Ann Lee, and Latin shapes from a script that it doesn't have. Look-alikes that are already saved stay until their owners change them. An organizer can tell them apart by address, under People.
 - **The server's clock is trusted,** so keep it right. If it runs fast, a season closes early. If it's set back by over a minute, to before closing, that season opens again, even if the next has begun. An attempt that counted as zero can then be weighed, a deadline for a protest or a ruling can come back, an entrant who has been made an organizer plays on, and anyone who renamed in between has their earlier name in the results.
@@ -54,6 +55,8 @@ These are proved of what the server sends, against the saved rows as src/ledger.
 - It's marked Can't win just when its figure is final, and is zero or lighter than another that's final. A figure isn't final while it can be corrected or protested, or is under protest. No call can change a final figure, so someone who has been marked never leads afterward.
 - The board and the list of seasons say that a season is provisional just when it has closed and has a figure that isn't final. Final results stay final, with the same winners.
 - The list of seasons has every season, and names all of its leaders or winners and nobody else, with their weight.
+- A season has prize cards only once its results are final. There's then one for each grower whom its board has in 1st, 2nd or 3rd, in the board's order, and none for anyone else. Nobody has two, or one for a zero.
+- A card has the board's name and weight for its grower, the prize for their place, and the variety of their latest attempt. A win is joint just when 1st is shared. The cards come with the season's name and time of closing.
 - One gram more than the best rival is the least that would lead alone, unless that's over 20,000 g.
 
 One thing is proved of the page (site/src/slip_warnings.stet). From a board's rows, it works out the right time until which a rival's figure can be corrected: the latest among those who share it, and never past closing. That the dialog for declaring shows this for the best rival, and warns about the grower's own figure, is only tested.
@@ -71,6 +74,7 @@ These aren't proved, but a change that breaks one isn't saved:
 src/drawn_seasons.tests plays drawn seasons on the real server, with five people, protests, changes of role and name, closings and restarts, and compares each step with a plain model. It and the other tests cover:
 - That everyone who isn't marked Can't win really could win.
 - All that the page shows, including the "what if", the sentence about a grower's prospects, the warnings of protests, and that no winner is named while a season is provisional.
+- The wording of a prize card, and that it fits a phone and prints alone on one sheet. test/print.mjs counts the sheets on A4, A5 and US Letter. Printing has only been tried in Chromium.
 - Whom a record offers a protest or a reply, and its deadline, and what's in an organizer's list of protests.
 - That an organizer who first appears after closing is shown by the name that they had at that ruling. That it never changes afterward is proved.
 - Starting on a data folder that the last build without protests saved, which is in src/data_before_protests/.
@@ -78,7 +82,7 @@ src/drawn_seasons.tests plays drawn seasons on the real server, with five people
 - What the stewards' screen lists, and that a fair request to open or edit a season is accepted.
 - Races, such as entering while being made an organizer, and lost replies, crashes and restarts.
 - That an organizer who had already entered can play that season out.
-- That the board and the list of seasons cope with 50,000 entrants, if few have been weighed, and an organizer's list with 25,000 protests.
+- That the board, the list of seasons and the prize cards cope with 50,000 entrants, if few have been weighed, and an organizer's list with 25,000 protests.
 - Accounts, who can give out a role, who is mailed what, and that only organizers see email addresses.
 
 The app can't tell whether a tomato was still on the vine when it was declared, or whether two accounts are one person. So everyone can see who weighed each attempt. Nor can it stop an organizer from competing under a second account, or from using the role, other than to rule, just before giving it up to enter.
