@@ -28,12 +28,14 @@ No call to the server can break these, and each is checked again as a change is 
 - Only the grower declares, and a declaration is never withdrawn or rewritten.
 - Only a steward other than the grower enters a weight, and only for a declared attempt.
 - A weighing stays on record. Only its steward can correct it: once, within an hour, and before a ruling or the grower's next declaration.
-- Only an entrant protests, and only a latest weight, within 24 hours of its being entered or corrected. An attempt is protested once at most, and nobody protests rivals three times in a season. A weighing from before there were protests never is.
+- Only an entrant protests, and only a latest weight, within 24 hours of its being entered or corrected. An attempt is protested once at most, and never if it was weighed before the app had protests. Nobody protests rivals' weights more than twice in a season.
 - Only the grower replies, once, and only to a rival's open protest.
 - Only an organizer who hasn't entered that season rules, once, and only on an open protest. Whoever has ruled in a season never enters it.
 - A protest, a reply or a ruling stays on record as it was made.
-- Each of those, and a declaration, a weighing or a correction, is saved with the time of the change that made it.
-- From closing on, a season and its entries don't change, and its attempts take only protests, replies and rulings. So an unweighed attempt stays zero. Nor does the name change that it shows for any of its growers, its stewards or the organizers who have ruled in it. Closing doesn't move once anyone has declared.
+- Every declaration, weighing, correction, protest, reply and ruling is saved with the time at which it was made.
+- From closing on, a season and its entries don't change, and its attempts take only protests, replies and rulings. So an unweighed attempt stays zero.
+- A closed season keeps the names of its growers, its stewards and the organizers who have ruled in it, even if they rename.
+- Closing doesn't move once anyone has declared.
 - Nobody enters a season while they're an organizer.
 - Only an organizer opens or edits a season, and a new one opens only after the last has closed.
 - Each attempt belongs to an entrant, and theirs are numbered from 1 with no gap. A start checks this of the saved rows too.
@@ -43,31 +45,36 @@ These are proved of each call that plays the contest (src/entries.stet, weighing
 - A declaration is accepted just when the grower may declare, and their screen had the right time of closing, attempt, figure and best rival.
 - A weight is accepted just when a steward enters it for someone else's waiting attempt, before closing.
 - A correction is accepted just when it's the first, changes the figure, and comes from the steward who weighed, while they still have the role, within the hour, and before closing, a ruling or the next declaration.
-- A protest or a reply is accepted whenever the rules above allow it, even after closing.
-- So is a ruling, just if the organizer's screen had the current figure, and they let it stand or give a different one.
+- A protest, a reply or a ruling is accepted whenever the rules above allow it, even after closing. For a ruling, the organizer's screen must also have had the current figure, and any new figure must differ from it.
 - A declaration, a weight, a correction, a protest, a reply or a ruling is saved as given. The rest of that attempt, and every other attempt, entry, season and name, is left alone.
 
 These are proved of what the server sends, against the saved rows as src/ledger.stet reads them:
 - A season's board has each entrant once, heaviest first, with their own attempts in that season. Each has all of its figures, and any protest, reply and ending, with who and when.
 - The board and the list of seasons give people's current names while a season is open, and afterward the names that it has kept.
 - A row's figure is the weight of that grower's latest attempt, after any correction or ruling, or zero if it's unweighed.
-- Its place, attempts left, best rival, offer to declare, and the marks Leader, Stuck, Could pass and Under protest are right. Nobody is marked Could pass unless some weight would pass every rival.
-- It's marked Can't win just when its figure is final, and is zero or lighter than another that's final. A figure isn't final while it can be corrected or protested, or is under protest. No call can change a final figure, so someone who has been marked never leads afterward.
+- A row's place, attempts left, best rival, offer to declare, and the marks Leader, Stuck, Could pass and Under protest are right. Nobody is marked Could pass unless some weight would pass every rival.
+- A final figure never changes. A figure is final once its grower has had all three weighings or the season has closed, and it can't be corrected or protested, and isn't under protest.
+- A grower is marked Can't win just when their figure is final, and is zero or lighter than another that's final. They never lead afterward.
 - The board and the list of seasons say that a season is provisional just when it has closed and has a figure that isn't final. Final results stay final, with the same winners.
 - The list of seasons has every season, and names all of its leaders or winners and nobody else, with their weight.
 - A season has prize cards only once its results are final. There's then one for each grower whom its board has in 1st, 2nd or 3rd, in the board's order, and none for anyone else. Nobody has two, or one for a zero.
 - A card has the board's name and weight for its grower, the prize for their place, and the variety of their latest attempt. A win is joint just when 1st is shared. The cards come with the season's name and time of closing.
-- One gram more than the best rival is the least that would lead alone, unless that's over 20,000 g.
 
-One thing is proved of the page (site/src/slip_warnings.stet). From a board's rows, it works out the right time until which a rival's figure can be corrected: the latest among those who share it, and never past closing. That the dialog for declaring shows this for the best rival, and warns about the grower's own figure, is only tested.
+Two things that the page works out are proved (share/ranking.stet and site/src/slip_warnings.stet):
+- The weight that it would take to lead is the least that passes every rival. There's none if a rival has 20,000 g.
+- The time until which a rival's figure can be corrected is right. If rivals share that figure, it's the latest of their times, and it's never past closing.
 
-The proofs trust Stet's store and its accounts, and that the server's clock doesn't go back. The rest stop at the server's reply, and say nothing of a call that panics or is lost, or that meets a full disk.
+All of these proofs have the same limits:
+- They don't say what the page shows, or that it lets someone do what the server would accept. That's only tested, and [REVIEWS.md](REVIEWS.md) has a case in which a rival can't open the form for a protest.
+- They're about accounts, and not people. They don't stop a steward from weighing for a second account of their own, or from mistaking one grower for another.
+- They trust Stet's store and its accounts, and that the server's clock doesn't go back.
+- They say nothing of a call that panics, is lost or meets a full disk.
 
 ## What's checked as each change is saved
 These aren't proved, but a change that breaks one isn't saved:
-- No two people have the same name, and a new name doesn't look like another, hide a character or mix alphabets. Which names look alike is only tested.
+- No two people have the same name, and a new name doesn't look like another, hide a character or mix alphabets. Which names look alike, and which characters are invisible, is only tested. REVIEWS.md has an invisible one that gets through.
 - Only an organizer sets someone else's name.
-- A reason or a reply has 1 to 200 characters, and isn't blank. That's checked as a call arrives.
+- A reason or a reply has 1 to 200 characters, and isn't blank. That's checked as a call arrives. REVIEWS.md has two invisible characters that don't count as blank.
 - An entrant of the open season isn't made an organizer.
 
 ## What's only tested
