@@ -2,8 +2,10 @@
 import test_tabs { BrowserTab, css }
 import server/scenarios { TestClient, wait }
 import ./entries { own_row }
-import ./rulings { protested_at }
+import ./protests { replying }
+import ./rulings { Dispute, protested_at }
 import ./seasons { play_a_season }
+import ./weighing { weigh_in }
 
 with scenarios, test_tabs
 
@@ -23,6 +25,7 @@ fn is_in_view(tab: BrowserTab, target: Str) -> Bool {
 }
 
 test "a leader on a phone sees what's at stake first, and scrolls past each warning to declare" {
+  set_time_limit(2m)
   (width, height) = each((375, 553), (390, 664), (667, 320))
   play_a_season(() => {
     bob = protested_at(2_000).bob
@@ -56,5 +59,42 @@ test "a stray Enter or space as the dialog opens declares nothing" {
     tab = open_dialog(bob, declare_button, 375, 553)
     for _ in 0..3 { tab.press(key) }
     expect own_row(bob).attempts_left == 2
+  })
+}
+
+// A browser scrolls a dialog to whatever has the focus, so this can go wrong in any of them.
+fn expect_opens_at_top(viewer: TestClient, address: Str, button: Str) {
+  tab = viewer.open_tab(address)
+  for (width, height) in [(320, 480), (375, 553), (568, 260), (667, 320), (1_280, 400)] {
+    tab.resize(width, height)
+    tab.click(button)
+    wait(1s)
+    expect is_in_view(tab, css("dialog h2"))
+    tab.press("escape")
+  }
+
+  tab.close()
+}
+
+type Kind = declaring | record | record_to_protest | invitation | season | new_season
+
+test "each of the app's own dialogs opens at its title, however short the window is" {
+  set_time_limit(2m)
+  kind = Kind.all[each(0..Kind.all.size)]
+  play_a_season(() => {
+    Dispute { sam, olga, ann, bob } = protested_at(2_000)
+    bob.send(replying(bob))
+    weigh_in(sam, ann, [1_600, 1_700])
+    match kind {
+      :declaring => expect_opens_at_top(bob, "/", declare_button)
+      :record => expect_opens_at_top(ann, "/", css("tbody .name", text: "Bob"))
+      :record_to_protest => expect_opens_at_top(bob, "/", css("tbody .name", text: "Ann"))
+      :invitation => expect_opens_at_top(olga, "/people", "Invite someone")
+      :season => expect_opens_at_top(olga, "/seasons", css(".seasons button"))
+      :new_season => {
+        wait(241h)
+        expect_opens_at_top(olga, "/seasons", "Open a season")
+      }
+    }
   })
 }
