@@ -60,7 +60,8 @@
 - The dialog for declaring warns while the best rival's figure is above zero and can still be corrected, and says until when: the end of its hour, or closing if that's sooner. If rivals share that figure, it gives the latest of their times.
 - While the grower's own figure can still be corrected, even a 0 g, that dialog says that declaring ends the chance.
 - That dialog also warns if any rival who has the best rival's figure, even a 0 g, is under protest, and that declaring ends an open protest of the grower's own weight, whoever made it. No warning refuses anything.
-- That dialog never breaks a line between a weight and its "g".
+- That dialog opens at its top in a window of any size, with every warning ahead of the button that declares. A grower's record opens at its top too. As either opens, Enter and space press nothing.
+- The dialog for declaring never breaks a line between a weight and its "g".
 - A weight counts as correctable for its whole hour even if its steward is demoted or disabled, since that can be undone.
 - Each declaration is mailed to the stewards who could weigh it, unless it has been weighed before the mail goes.
 - A reason or a reply has 1 to 200 characters. One that has only spaces or invisible characters is blank, and is refused.

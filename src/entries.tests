@@ -145,6 +145,7 @@ test "the leader is shown what they'd give up, and can think better of it" with 
     expect tab.texts(css("dialog dd")) == ["1,600 g", "1,250 g", "0"]
     expect tab.is_visible("You're in the lead, and this gives it up.")
     tab.press("enter")
+    tab.click("Not yet")
     expect own_row(ann).standing.grams == 1_600 and tab.count(css("dialog")) == 0
 
     tab.click("Declare attempt 3 of 3")

@@ -5,6 +5,7 @@ import widgets/dialog
 import ../../share/contest { max_attempts }
 import ../../src/board { Row }
 import ../../src/entries { Stake }
+import ./dialog_title { DialogTitle }
 import ./layout { Field }
 import ./slip_warnings { SlipWarnings }
 import ./weight { Weight }
@@ -20,7 +21,7 @@ pub view DeclareDialog(stake: Stake, own: Row, rivals: List<Row>, on.close) {
         await on.close()
       }
     >
-      <h2>"Declare attempt {stake.attempt_number} of {max_attempts}?"</h2>
+      <DialogTitle>"Declare attempt {stake.attempt_number} of {max_attempts}?"</DialogTitle>
       <dl class="stats">
         <div><dt>"You give up"</dt><dd><WeightOr grams={stake.grams} if_zero="Nothing"/></dd></div>
         <div><dt>"Best rival"</dt><dd><WeightOr grams={stake.best_rival} if_zero="None"/></dd></div>
@@ -37,8 +38,7 @@ pub view DeclareDialog(stake: Stake, own: Row, rivals: List<Row>, on.close) {
       <Stewards/>
       <Field label="Variety (optional)" name="variety" autocomplete="off"/>
       <footer>
-        // A stray Enter mustn't spend an attempt, so the focus starts here.
-        <button type="button" autofocus on.click={on.close()}>"Not yet"</button>
+        <button type="button" on.click={on.close()}>"Not yet"</button>
         <button class="primary">
           if stake.grams > 0 {
             <span>"Give up "<Weight grams={stake.grams}/>" and declare"</span>

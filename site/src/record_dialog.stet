@@ -4,6 +4,7 @@ import widgets/dialog
 import ../../share/contest { grams_text }
 import ../../src/board { Row, ShownAttempt }
 import ../../src/weighing { AttemptId }
+import ./dialog_title { DialogTitle }
 import ./protest_forms { ProtestForms }
 import ./tomato { Tomato }
 import ./weight_history { WeightHistory }
@@ -11,7 +12,7 @@ import ./weight_history { WeightHistory }
 pub view RecordDialog(season: Int, row: Row, on.close) {
   <dialog.Dialog aria-label="{row.name}'s record" on.close={on.close()}>
     <div class="stack record">
-      <h2>{row.name}</h2>
+      <DialogTitle>{row.name}</DialogTitle>
       if row.attempts.is_empty() { <p class="muted">"No attempts have been declared."</p> }
       for attempt in row.attempts {
         <AttemptRecord attempt={attempt} counts={attempt.number == row.attempts.size}/>
