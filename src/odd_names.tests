@@ -1,0 +1,57 @@
+// Starts on a data folder that a build with a looser rule for names saved, in a scene on March 1.
+// At 9:00 Sam weighed everyone in `saved_names`, whose mailboxes are Gil, Hal, Ida, Jo, Ann and
+// Bob. Ida protested Bob's 2,000 g, and Sam then corrected it to 200 g.
+import test_tabs { BrowserTab, css }
+import server/scenarios { move_clock, start, write_file }
+import ./account { signed_in }
+import ./entries { latest_board, own_row }
+import ./main { play }
+
+with scenarios, test_tabs
+
+const old_files = embed "data_with_odd_names/"
+const saved_names: List<Text> = ["\u{301}", "\u{FFFC}", "I", "Ann\u{FFFC}", "Ann", "Bob"]
+
+fn play_from_eleven(scene: fn()) {
+  play(autostart: false, () => {
+    for (name, bytes) in old_files { write_file("data/{name}", bytes) }
+    move_clock(2h)
+    start([])
+    scene()
+  })
+}
+
+test "saved names and protests are as they were" {
+  play_from_eleven(() => {
+    bob = signed_in("Bob")
+    expect latest_board(bob).rows.map(row => row.name) == saved_names
+    expect own_row(bob).attempts[0].protest is some(made)
+      and (made.protester, made.grams, made.reason) == ("I", 2_000, "It was 200")
+      and made.outcome is :open
+  })
+}
+
+fn expect_room_to_press(tab: BrowserTab, row_count: Int) {
+  boxes = tab.bounding_boxes(css("tbody .name"))
+  expect boxes.filter(it => it.width < 24.0 or it.height < 24.0) == [] and boxes.size == row_count
+}
+
+test "a grower whose name draws nothing can be protested, and can take another name" {
+  set_time_limit(2m)
+  width = each(390, 1_280)
+  play_from_eleven(() => {
+    (gil, tab) = (signed_in("Gil"), signed_in("Ann").open_tab("/"))
+    tab.resize(width, 800)
+    expect_room_to_press(tab, saved_names.size)
+    tab.click(css("tbody tr:first-child .name"))
+    tab.click("Protest this weight")
+    tab.type(css("textarea"), "No tomato weighs that.")
+    tab.click("Send protest")
+    expect own_row(gil).standing.is_under_protest
+
+    own = gil.open_tab("/account")
+    own.type("Your name on the board", "Gil")
+    own.click("Change name")
+    expect own_row(gil).name == "Gil"
+  })
+}
