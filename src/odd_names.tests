@@ -3,9 +3,10 @@
 // Bob. Ida protested Bob's 2,000 g, and Sam then corrected it to 200 g.
 import test_tabs { BrowserTab, css }
 import server/scenarios { move_clock, start, write_file }
-import ./account { signed_in }
+import ./account { UserName, rename_to, signed_in }
 import ./entries { latest_board, own_row }
 import ./main { play }
+import ./upgrade { with_new_key }
 
 with scenarios, test_tabs
 
@@ -53,5 +54,40 @@ test "a grower whose name draws nothing can be protested, and can take another n
     own.type("Your name on the board", "Gil")
     own.click("Change name")
     expect own_row(gil).name == "Gil"
+  })
+}
+
+// The narrowest, the widest, the tallest, one that can't wrap, and one that runs right to left.
+const extreme_names: List<Text> = [
+  ".",
+  "\u{FDFD}".repeat(40),
+  "i{"\u{301}\u{316}".repeat(19)}",
+  "\u{915}{"\u{93E}".repeat(39)}",
+  "\u{627}",
+]
+
+test "whatever its name or its neighbor's, each row has 24 by 24 pixels that open its record" {
+  set_time_limit(3m)
+  width = each(320, 1_280)
+  play_from_eleven(() => {
+    (ida, tab) = (signed_in("Ida"), signed_in("Ann").open_tab("/"))
+    tab.resize(width, 2_400)
+    for name in extreme_names {
+      rename_to(with_new_key(ida), UserName.of(name) else panic("it's short enough"))
+      tab.reload()
+      expect_room_to_press(tab, saved_names.size)
+
+      // This fails if anything else is in the way.
+      for row in 1..=saved_names.size {
+        for (x, y) in [(1.0, 12.0), (23.0, 12.0), (12.0, 1.0), (12.0, 23.0)] {
+          tab.point_at(css("tbody tr:nth-child({row}) .name"), x, y)
+        }
+      }
+
+      tab.click(css("tbody tr:nth-child(3) .name"))
+      tab.click("Protest this weight")
+      expect tab.is_visible("Attempt 1: 7,000 g")
+      tab.click("Close")
+    }
   })
 }

@@ -25,7 +25,7 @@ fn play_from_eleven(scene: fn()) {
 }
 
 // Every scene gives its calls the same idempotency keys, and the folder has the old scene's.
-fn with_new_key(client: TestClient) -> TestClient {
+pub fn with_new_key(client: TestClient) -> TestClient {
   client.with_header("idempotency-key", "at-{checkpoint().at}")
 }
 
