@@ -40,10 +40,11 @@
 24. A figure is final when its grower is stuck or the season has closed, and it can't be corrected or protested, and isn't under protest. A final figure never changes.
 25. A closed season is Provisional until all its figures are final, and no page names a winner until then. Final results stay final.
 26. A weighing that was saved before there were protests can't be protested, even if it's corrected later.
+27. No choice of name keeps a weight from being protested. Each row of a board has a place to press that opens its record, of at least 24 pixels each way: the name, and an arrow after it.
 
 ### Prize cards
-27. A card's grower, place and weight agree with that season's board.
-28. Nobody gets two cards in a season, and nobody below third gets one.
+28. A card's grower, place and weight agree with that season's board.
+29. Nobody gets two cards in a season, and nobody below third gets one.
 
 ## Other rules that a user would notice
 - Anyone may join. A grower can enter at any time before closing, and is on the board from then on.

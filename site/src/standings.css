@@ -1,5 +1,8 @@
 .grower { display: flex; gap: 0.6rem; align-items: center }
-.name { flex: 0 1 auto; min-width: 0; height: auto; color: inherit; text-decoration-color: var(--border); font-weight: 600; text-align: start; white-space: normal; overflow-wrap: anywhere }
+
+/* This is the only way to a protest, so no name may make it too small to press. */
+.name { flex: 0 1 auto; min-width: 24px; min-height: 24px; height: auto; color: inherit; text-decoration-color: var(--border); font-weight: 600; text-align: start; white-space: normal; overflow-wrap: anywhere }
+
 .place { display: grid; flex: none; place-items: center; width: 1.9rem; height: 1.9rem; border-radius: 50%; background: var(--muted); font-weight: 600; font-variant-numeric: tabular-nums }
 .place.first { background: #ffd479; color: #4a3200 }
 .weight { font-size: 1.1rem; font-variant-numeric: tabular-nums }

@@ -72,7 +72,10 @@ view Grower(row: Row, is_you: Bool, on.open) {
     <span class="place" class.first={row.standing.is_leading}>
       if row.standing.place is some(place) { "{place}" } else { "–" }
     </span>
-    <button class="link name" aria-haspopup="dialog" on.click={on.open()}>{row.name}</button>
+    // A name may draw nothing, so the arrow shows where to press.
+    <button class="link name" aria-haspopup="dialog" on.click={on.open()}>
+      {row.name}<Icon name={icons.chevron_right}/>
+    </button>
     if is_you { <small class="muted">"you"</small> }
   </span>
 }
