@@ -106,6 +106,23 @@ test "nobody can join, be invited or be renamed as a look-alike" with scenarios 
     ("\u{FF21}nn", "That looks too much like someone else's name. Add an initial or a place."),
     ("\u{412}\u{43E}", "That looks too much like someone else's name. Add an initial or a place."),
   )
+  expect_refused_everywhere(name, reason)
+}
+
+test "nobody can take a name that hides a character" with scenarios {
+  name: UserName = each("Ann\u{FFFC}", "A\u{FFFC}nn", "Ann\u{1D159}", "Zed\u{FFFC}", "\u{FFFC}")
+  expect_refused_everywhere(
+    name,
+    "That name has an invisible character in it. Try typing it by hand.",
+  )
+}
+
+test "nobody can take a name that's only an accent" with scenarios {
+  expect_refused_everywhere("\u{301}", "A name needs more than an accent.")
+}
+
+// Tries the name in joining, renaming and inviting, once Ann, Bo and Cy have joined.
+fn expect_refused_everywhere(name: UserName, reason: Str) {
   play(() => {
     (_, _, cy) = (joined("Ann"), joined("Bo"), joined("Cy"))
     expect rename_to(cy, name) fails e and e.field == "name" and e.message == reason
@@ -121,6 +138,30 @@ test "nobody can join, be invited or be renamed as a look-alike" with scenarios 
 
     expect signed_in("admin").send(Server.people.list()).map(it => it.name).sorted()
       == ["Ann", "Bo", "Cy", "Organizer"]
+  })
+}
+
+// Each has a mailbox of their own, since a name may not suit an address.
+fn join_as(name: UserName, mailbox: Str) {
+  address: Text = "{mailbox}@example.com"
+  if not anyone_may_join {
+    return signed_in("admin").send(Server.people.invite(name, address, :grower))
+  }
+
+  since = checkpoint()
+  _ = post_join(mailbox, none)
+  anonymous().send(Server.account.join(name, address, "a-password", mailed_code(mailbox, since)))
+}
+
+test "people with real names join beside each other, and keep their spelling" with scenarios {
+  names: List<UserName> = [
+    "Ann", "Jose", "José", "O’Brien", "Mary-Jo", "Ann & Bob", "Ann (No. 2)", "Tom 🍅", "李明",
+    "प्रिया", "محمد",
+  ]
+  play(() => {
+    for i, name in names { join_as(name, "user{i}") }
+    saved = signed_in("admin").send(Server.people.list()).map(it => it.name)
+    expect names.filter(it => not saved.has(it)) == []
   })
 }
 
