@@ -55,6 +55,12 @@ test "ordinary names are allowed, in any script" {
     "김민준",
     "अनिल",
     "Ann 🍅",
+    "🍅",
+    "☆さくら♪",
+    "佐々木",
+    "Kaʻiulani",
+    "D´Arcy",
+    "สมศักดิ์",
     "\u{639}\u{644}\u{6CC}\u{200C}\u{631}\u{636}\u{627}",
   )
   expect refusal(name) is none
@@ -78,4 +84,30 @@ test "letters that are alike have the same outline, in either case" {
 test "an invisible character never makes a new name" (before: Text, after: Text) {
   hidden = each("\u{200B}", "\u{200D}", "\u{AD}", "\u{2060}", "\u{FEFF}")
   expect look_alike("{before}a{after}", "{before}{hidden}a{after}")
+}
+
+// Returns the first and the last character of each run that Unicode gives this property.
+fn ends_of(property: Str) -> List<Char> {
+  (unicode.property_ranges(property) else panic("Unicode has it")).filter_map(it => Char.of(it))
+}
+
+test "nothing that a font may leave blank gets into a name, or sets a saved one apart" {
+  // Chromium drew nothing for the first six, and Unicode's charts show the rest as blank.
+  seen_blank = "\u{FB37}\u{FB3D}\u{FB3F}\u{FB42}\u{FB45}\u{FFFC}"
+    + "\u{2800}\u{303F}\u{13441}\u{13442}\u{16FE4}\u{1D159}"
+  shapeless = ["Default_Ignorable_Code_Point", "Format", "Private_Use", "Unassigned"]
+  blank = seen_blank.chars.list() + shapeless.flat_map(it => ends_of(it))
+  (before, after) = each(("Ann", ""), ("A", "nn"), ("", "Ann"), ("李", "明"), ("", ""))
+  expect blank.filter(it => refusal("{before}{it}{after}") is none) == []
+  expect blank.filter(it => not look_alike("{before}{after}", "{before}{it}{after}")) == []
+}
+
+test "no accent is a name, even with another or with spaces" {
+  accents = ends_of("Mark") + "´`^¨ˆˇ˘¸".chars.list()
+  expect accents.filter(it => refusal("{it}") is none or refusal(" {it} {it}") is none) == []
+}
+
+test "an accent can't hide on top of the same accent" {
+  expect look_alike("José", "José\u{301}")
+  expect ends_of("Nonspacing_Mark").filter(it => not look_alike("Bo{it}", "Bo{it}{it}")) == []
 }
