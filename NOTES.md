@@ -75,8 +75,8 @@
 - The time until closing is rounded down, and comes from the server's clock, which is trusted.
 - A season closes within 366 days of being opened or edited, so that a mistyped year can't block the next one.
 - An open season shows a rename at once, and a name that's given up is free at once. So a name in a closed season may be someone else's today. A season that closed before names were kept has those that it showed at the upgrade.
-- A name is refused if it has an invisible character, or mixes alphabets such as Latin and Cyrillic. Accents count, so Jose and José are two names.
-- The look-alikes that are refused are a list, in src/name_looks.stet. Those that an earlier release let in stay until their owners change them.
+- A new name is refused if it has an invisible character, as README.md defines that, is only accents, or mixes alphabets such as Latin and Cyrillic. Accents count, so Jose and José are two names, but the same accent twice on a letter counts once.
+- The look-alikes that are refused are a list, in src/name_looks.stet. Any name that an earlier release let in stays until its owner changes it, and is compared without its invisible characters.
 - A disabled account's attempts stay on the board, and still count.
 - From closing, a season's board links to its prize cards, which anyone who is signed in may open. That page has no card while the season is open or Provisional, and says which. It says so too if the final results give no prizes.
 - Each grower who finished 1st, 2nd or 3rd has a card, in the board's order: Winner or Joint winner, Second prize or Third prize. Shared places can make more than three cards, or leave a prize that nobody gets.

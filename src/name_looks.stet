@@ -6,12 +6,45 @@ import server/account { is_visible_name }
 // Returns why a name could mislead, whatever other names there are, or none if it couldn't.
 pub fn refusal(name: Str) -> Literal? {
   trimmed = unicode.trim_where(name, letter => letter == ' ')
-  if trimmed.is_empty() or not is_visible_name(trimmed) {
+  if trimmed.is_empty() or hides_a_character(trimmed) {
     return "That name has an invisible character in it. Try typing it by hand."
+  }
+
+  if letters_of(trimmed).all(letter => letter == ' ' or is_accent(letter)) {
+    return "A name needs more than an accent."
   }
 
   if mixes_alphabets(trimmed) { return "Write the name in just one alphabet." }
   none
+}
+
+// `is_visible_name` judges the ignorable characters, since some scripts need a joiner in a word.
+fn hides_a_character(name: Str) -> Bool {
+  not is_visible_name(name)
+    or name.chars.any(letter => is_shapeless(letter) and not unicode.is_default_ignorable(letter))
+}
+
+// Unicode gives these no shape, so a font may draw nothing for them.
+fn is_shapeless(letter: Char) -> Bool {
+  unicode.is_default_ignorable(letter)
+    or unicode.category(letter) is :format | :private_use | :unassigned
+    or blanks.has(letter)
+}
+
+// These count as symbols, letters or marks, so no category tells that they're blank.
+const blanks: List<Char> = [
+  '\u{2800}',   // Braille pattern blank
+  '\u{303F}',   // ideographic half fill space
+  '\u{FFFC}',   // object replacement character
+  '\u{13441}',  // Egyptian hieroglyph full blank
+  '\u{13442}',  // Egyptian hieroglyph half blank
+  '\u{16FE4}',  // Khitan small script filler
+  '\u{1D159}',  // musical symbol null notehead
+]
+
+fn is_accent(letter: Char) -> Bool {
+  unicode.mark_category(letter) is not none
+    or unicode.category(letter) is :modifier_symbol | :modifier_letter
 }
 
 // Many scripts share the first two. The rest are often written together, or beside Latin letters.
@@ -75,12 +108,29 @@ fn outline_of(letter: Char) -> Char {
 fn letters_of(name: Str) -> List<Char> {
   var visible = ""
   for letter in name.chars {
-    if not unicode.is_default_ignorable(letter) { visible.push_char(letter) }
+    if not is_shapeless(letter) { visible.push_char(letter) }
   }
 
-  var spelled_out = unicode.nfkd(visible)
+  var spelled_out = without_doubled_accents(unicode.nfkd(visible))
   for (written, read_as) in respellings { spelled_out = spelled_out.replace(written, read_as) }
   unicode.words(spelled_out).join(" ").chars.list()
+}
+
+// If a letter has the same accent twice, a font may draw one right on top of the other.
+fn without_doubled_accents(name: Str) -> Text {
+  var kept = "", accents = List<Char>()
+  for letter in name.chars {
+    if accents.has(letter) { continue }
+    if unicode.category(letter) is :nonspacing_mark {
+      accents.push(letter)
+    } else {
+      accents.clear()
+    }
+
+    kept.push_char(letter)
+  }
+
+  kept
 }
 
 // A dot above an i or a j takes the place of its own, and İ is the Turkish capital of i.
