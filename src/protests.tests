@@ -8,6 +8,8 @@ import ./account { joined, signed_in }
 import ./entries { declaring, enter_latest, entered, own_row }
 import ./seasons { closing_in, play_a_season }
 import ./weighing { latest_attempt, steward, weigh_in }
+import ./weight_mail { once_mail_has_gone }
+import ./rulings
 
 with scenarios
 
@@ -273,5 +275,54 @@ test "a reason that was typed for one rival isn't offered for another" with test
     tab.click(css("tbody .name", text: "Cy"))
     tab.click("Protest this weight")
     expect tab.value(css("textarea")) == ""
+  })
+}
+
+// ## A correction while a protest is being written
+
+const now_900: Text = "That weight has been corrected, and is now 900 g, so nothing was protested. Send it again if that's wrong too."
+
+// Sam enters 9,000 g for Bob, and Ann types a protest of it. This returns her tab.
+fn begin_protest_of_a_slip(sam: TestClient, ann: TestClient, bob: TestClient) -> BrowserTab {
+  weigh_in(sam, bob, [9_000])
+  wait(5m)
+  tab = open_record(ann, "Bob")
+  tab.click("Protest this weight")
+  tab.type(css("textarea"), "It was 900")
+  wait(1m)
+  tab
+}
+
+fn protests_left(viewer: TestClient, rival: TestClient) -> Int? {
+  viewer.send(Server.protests.offer(latest_attempt(rival))).rival_protests_left
+}
+
+test "a protest that was begun before a correction is refused, and uses up nothing" with test_tabs {
+  is_sent_again = each(true, false)
+  play_a_season(() => {
+    (sam, ann, bob, cy) = (steward("Sam"), entered("Ann"), entered("Bob"), entered("Cy"))
+    tab = begin_protest_of_a_slip(sam, ann, bob)
+    sam.send(Server.weighing.correct(latest_attempt(bob), 900))
+    since = once_mail_has_gone()
+    wait(1m)
+    expect tab.is_visible("Attempt 1: 900 g")
+    tab.click("Send protest")
+    wait(1m)
+    expect not own_row(bob).standing.is_under_protest and protests_left(ann, bob) == 2
+    expect tab.is_visible(now_900) and tab.value(css("textarea")) == "It was 900"
+    expect since.outgoing_calls("MAIL ").is_empty()
+    expect signed_in("admin").send(Server.rulings.docket()).is_empty()
+
+    if is_sent_again {
+      tab.click("Send protest")
+    } else {
+      tab.click("Cancel")
+      cy.send(protesting(bob, "It was 90"))
+    }
+
+    made = own_row(bob).attempts[0].protest else panic("one of them has protested")
+    expect (made.grams, made.reason)
+      == (900, if is_sent_again { "It was 900" } else { "It was 90" })
+    expect protests_left(ann, bob) == if is_sent_again { 1 } else { 2 }
   })
 }
