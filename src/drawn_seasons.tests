@@ -51,6 +51,7 @@ test "drawn seasons reach every kind of action, refusal and mark" {
     "protest ruled",
     "protest declared",
     "protest lapsed",
+    "a protest of another figure",
     "a third protest of a rival",
     "an entrant who is an organizer tries to rule",
     "someone who has ruled tries to enter",
@@ -96,6 +97,7 @@ fn play_drawn(seed: u32) -> Set<Text> {
       else => {
         (by, action) = game.draw(edit rng)
         if action is :declare(_) and rng.below(2) == 0 { game.overtake(edit rng) }
+        if action is :protest(which, meant) { game.act(by, :protest(which, meant + 1)) }
         game.act(by, action)
       }
     }
@@ -220,7 +222,7 @@ fn Game.try_with_other_roles(edit self, edit rng: random.Rng) {
 
   for which in @model.latest_attempts().filter(it => @model.season(it.season).entrants.has(by)) {
     if @model.is_protestable(which) and @model.rival_protests(which.season, by) > 0 {
-      @act(by, :protest(which))
+      @act(by, :protest(which, @model.figure(which.season, which.grower)))
     }
 
     if @model.open_protest(which) is not none and not @model.is_competing(by) {
@@ -253,7 +255,7 @@ fn Game.draw_blindly(self, edit rng: random.Rng, kind: Int) -> (Int, Action) {
     // These two lean toward a full field, with people to weigh it.
     37..=38 => :set_role(other, pick(edit rng, [Role.grower, :steward, :steward, :organizer]))
     39 => :set_disabled(other, @model.people.all(it => not it.is_disabled))
-    40..=46 => :protest(which)
+    40..=46 => :protest(which, @model.figure(season, other))
     47..=49 => :reply(which)
     50..=53 => {
       shown = pick(edit rng, [@model.figure(season, other), @model.figure(season, other), 900])
@@ -316,7 +318,11 @@ fn Game.note_protest_cases(edit self, by: Int, action: Action, is_allowed: Bool)
           "an entrant who is an organizer tries to rule"
     :correct(which, _) if is_allowed and model.open_protest(which) is not none =>
       "a correction under protest"
-    :protest(which)
+    :protest(which, _)
+      if not is_allowed
+        and model.allows(by, :protest(which, model.figure(which.season, which.grower))) =>
+          "a protest of another figure"
+    :protest(which, _)
       if not is_allowed
         and model.is_protestable(which)
         and model.rival_protests(which.season, by) == 2 => "a third protest of a rival"
@@ -339,7 +345,10 @@ fn Game.send(self, by: Int, action: Action) -> Int {
     :declare(screen) => client.post_call(Server.entries.declare(Seen.of(@stake_on(screen)), ""))
     :weigh(which, grams) => client.post_call(Server.weighing.weigh(@id_of(which), grams))
     :correct(which, grams) => client.post_call(Server.weighing.correct(@id_of(which), grams))
-    :protest(which) => client.post_call(Server.protests.protest(@id_of(which), "Look again"))
+    :protest(which, meant) => {
+      seen = Seen.of(Disputed { id: @id_of(which), grams: meant })
+      client.post_call(Server.protests.protest(seen, "Look again"))
+    }
     :reply(which) => client.post_call(Server.protests.reply(@id_of(which), "It's right"))
     :rule(which, shown, new_grams) => {
       seen = Seen.of(Disputed { id: @id_of(which), grams: shown })
@@ -495,8 +504,9 @@ fn Game.compare_offers(self, viewer: Int) {
   for which in @model.latest_attempts() {
     if which.number == 0 or @results.has(which.season) { continue }
     offer = @clients[viewer].send(Server.protests.offer(@id_of(which)))
+    figure = @model.figure(which.season, which.grower)
     expect (offer.protest_until is not none, offer.may_reply)
-      == (@model.allows(viewer, :protest(which)), @model.allows(viewer, :reply(which)))
+      == (@model.allows(viewer, :protest(which, figure)), @model.allows(viewer, :reply(which)))
   }
 }
 

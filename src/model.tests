@@ -38,7 +38,7 @@ pub type Action =
   | declare(screen: Screen)
   | weigh(which: Which, grams: Int)
   | correct(which: Which, grams: Int)
-  | protest(Which)
+  | protest(which: Which, meant: Int)
   | reply(Which)
   | rule(which: Which, shown: Int, new_grams: Int?)
   | set_role(person: Int, role: Role)
@@ -62,8 +62,9 @@ pub fn Model.allows(self, by: Int, action: Action) -> Bool {
       and @correctable(which) is some(weight)
       and weight.steward == by
       and weight.grams != grams
-    :protest(which) => @season(which.season).entrants.has(by)
+    :protest(which, meant) => @season(which.season).entrants.has(by)
       and @is_protestable(which)
+      and meant == @figure(which.season, which.grower)
       and (by == which.grower or @rival_protests(which.season, by) < 2)
     :reply(which) => by == which.grower
       and @open_protest(which) is some(protest)
@@ -95,7 +96,7 @@ pub fn Model.apply(edit self, by: Int, action: Action) {
     :weigh(which, grams) => @set_weight(which, Weight { grams, steward: by, at: @now })
     :correct(which, grams) =>
       @set_weight(which, Weight { ..@weight(which), grams, at: @now, is_corrected: true })
-    :protest(which) => @set_protest(which, Protest { by, at: @now })
+    :protest(which, _) => @set_protest(which, Protest { by, at: @now })
     :reply(which) => if @open_protest(which) is some(protest) {
       @set_protest(which, Protest { ..protest, has_reply: true })
     }

@@ -1,10 +1,12 @@
 // What entrants do about a weight that's in doubt: protesting it, and replying. Nothing takes
 // either back.
+import calls { Seen }
 import server/backend { Now, Tx, User }
 import ../share/contest { Remark }
 import ./access
 import ./attempt { Attempt, Protest, Reply }
 import ./ledger
+import ./rulings { Disputed }
 import ./state { State }
 import ./weighing { AttemptId }
 import ./weight_mail
@@ -30,7 +32,8 @@ export query offer(user: User, db: State, now: Now, id: AttemptId) -> Offer {
   }
 }
 
-export mutation protest(edit db: State, edit tx: Tx, id: AttemptId, reason: Remark) {
+export mutation protest(edit db: State, edit tx: Tx, seen: Seen<Disputed>, reason: Remark) {
+  spec id = seen.value.id
   spec user_id = old tx.user_id
 
   // The rules would all hold if every protest were refused, and a wrong weight would then stand.
@@ -39,6 +42,7 @@ export mutation protest(edit db: State, edit tx: Tx, id: AttemptId, reason: Rema
       == (ledger.has_entered(old db, id.season, user_id)
         and id.number == ledger.attempts_used(old db, id.season, id.grower_id)
         and ledger.is_protestable(old db, id.season, id.grower_id, old tx.now)
+        and seen.value.grams == ledger.figure(old db, id.season, id.grower_id)
         and (id.grower_id == user_id
           or not ledger.has_protested_two_rivals(old db, id.season, user_id)))
   }
@@ -53,11 +57,17 @@ export mutation protest(edit db: State, edit tx: Tx, id: AttemptId, reason: Rema
       }
   }
 
-  var saved = access.attempt_to_protest(db, tx, id.key())
+  // Nobody spends a protest on a figure that they didn't mean.
+  claim if succeeds {
+    db.attempts.get(id.key())?.protest is some(made) and made.grams == seen.value.grams
+  }
+
+  key = seen.value.id.key()
+  var saved = access.attempt_to_protest(db, tx, key)
   grams = saved.grams() else panic("only a weight can be protested")
   saved.protest = Protest { protester_id: tx.user_id, grams, reason, at: tx.now }
-  db.attempts.put(id.key(), saved)
-  weight_mail.announce_protest(db, edit tx, id.key())
+  db.attempts.put(key, saved)
+  weight_mail.announce_protest(db, edit tx, key)
 }
 
 export mutation reply(edit db: State, edit tx: Tx, id: AttemptId, text: Remark) {

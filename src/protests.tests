@@ -9,16 +9,16 @@ import ./entries { declaring, enter_latest, entered, own_row }
 import ./seasons { closing_in, play_a_season }
 import ./weighing { latest_attempt, steward, weigh_in }
 import ./weight_mail { once_mail_has_gone }
-import ./rulings
 
 with scenarios
 
-// Makes the call to protest this grower's latest attempt in the newest season.
+// Makes the call to protest this grower's figure in the newest season, as it is now.
 pub fn protesting(
   grower: TestClient,
   reason: Remark = "That's not what the scale said.",
 ) -> ExportCall<()> {
-  Server.protests.protest(latest_attempt(grower), reason)
+  shown = Disputed { id: latest_attempt(grower), grams: own_row(grower).standing.grams }
+  Server.protests.protest(Seen.of(shown), reason)
 }
 
 test "a weight can be protested for 24 hours from when it was entered or corrected" {
@@ -108,7 +108,8 @@ test "the server itself refuses a reason that's blank or too long" {
   play_a_season(() => {
     ann = entered("Ann")
     weigh_in(steward("Sam"), ann, [160])
-    body: Text = "\{\"id\": {first_attempt_as_json(ann)}, \"reason\": ?}"
+    body: Text =
+      "\{\"seen\": \{\"id\": {first_attempt_as_json(ann)}, \"grams\": 160}, \"reason\": ?}"
     expect statuses_for_remarks(ann, "/_calls/protests/protest", body)
       == [400, 400, 400, 400, 400, 200]
   })
@@ -324,5 +325,25 @@ test "a protest that was begun before a correction is refused, and uses up nothi
     expect (made.grams, made.reason)
       == (900, if is_sent_again { "It was 900" } else { "It was 90" })
     expect protests_left(ann, bob) == if is_sent_again { 1 } else { 2 }
+  })
+}
+
+test "a protest that races a correction is saved against the first figure, or not at all" {
+  is_own = each(false, true)
+  play_a_season(() => {
+    (sam, ann, bob) = (steward("Sam"), entered("Ann"), entered("Bob"))
+    weigh_in(sam, bob, [9_000])
+    protester = if is_own { bob } else { ann }
+    sent = [
+      protester.new_call(protesting(bob)),
+      sam.new_call(Server.weighing.correct(latest_attempt(bob), 900)),
+    ]
+    simulate(only: [], () => {
+      statuses = tasks.map_index(2, i => sent[i].send().status())
+      row = own_row(bob)
+      expect statuses[0] is 200 | 400 and statuses[1] == 200 and row.standing.grams == 900
+      expect row.standing.is_under_protest == (statuses[0] == 200)
+      expect row.attempts[0].protest?.grams == if statuses[0] == 200 { some(9_000) } else { none }
+    })
   })
 }

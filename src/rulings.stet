@@ -12,8 +12,8 @@ import ./state { State }
 import ./weighing { AttemptId }
 import ./weight_mail
 
-// What a ruling depends on. The page sends back the one that it showed, so nobody rules on a figure
-// that has been corrected since.
+// What a protest or a ruling depends on. The page sends back the one that it showed, so nobody
+// protests or rules on a figure that has been corrected since.
 pub data Disputed { id: AttemptId, grams: Int }
 
 pub data OpenProtest {

@@ -1,12 +1,14 @@
 // Starts on a data folder that the last build without protests saved, in a scene on March 1:
 // - At 9:00 Sam entered 1,500 g for Ann in Summer, which closed at 10:00.
 // - At 10:50 he entered 160 g for her in Autumn, and Bob declared.
+import calls { Seen }
 import test_tabs
 import server/scenarios { TestClient, checkpoint, move_clock, start, wait, write_file }
 import ./account { signed_in }
 import ./entries { own_row }
 import ./main { play }
 import ./protests { protesting }
+import ./rulings { Disputed }
 import ./shown_protest { shown_at }
 import ./weighing { AttemptId, latest_attempt }
 import ./weight_mail { mail_to, once_mail_has_gone }
@@ -37,7 +39,7 @@ test "a season that closed before the upgrade stays final" {
     expect shown_at(ann, "/seasons", ".seasons li:last-child p")
       == ["Closed Mar 1, 2027 · 2 growers", "1,500 g Won by Ann"]
     expect shown_at(ann, "/seasons/1", ".prospects") == ["You won!"]
-    in_summer = AttemptId { ..latest_attempt(ann), season: 1 }
+    in_summer = Seen.of(Disputed { id: AttemptId { ..latest_attempt(ann), season: 1 }, grams: 1_500 })
     expect with_new_key(signed_in("Bob"))
         .send(Server.protests.protest(in_summer, "Too heavy")) fails e
       and e.message == too_old

@@ -82,7 +82,7 @@ for (const [grower, grams, variety] of field) {
   const seen = rows.find(row => row.grower_id === id.grower_id).stake
   await grower("entries/declare", { seen, variety })
   await organizer("weighing/weigh", { id, grams })
-  await grower("protests/protest", { id, reason: "Look again" })
+  await grower("protests/protest", { seen: { id, grams }, reason: "Look again" })
   await organizer("rulings/rule", { seen: { id, grams }, new_grams: null, reason: "It's right" })
 }
 

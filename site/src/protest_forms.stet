@@ -1,14 +1,16 @@
 // Offers a protest of a weight, or a reply to one, if the server would accept it from the viewer.
+import calls { Seen }
 import locale
 import ../../src/protests
+import ../../src/rulings { Disputed }
 import ../../src/weighing { AttemptId }
 import ./layout { RemarkField }
 
-pub view ProtestForms(id: AttemptId) {
+pub view ProtestForms(id: AttemptId, grams: Int) {
   live offer = Server.protests.offer(id)
 
   if @offer?.protest_until is some(deadline) {
-    <ProtestForm id={id} deadline={deadline} rival_protests_left={@offer?.rival_protests_left}/>
+    <ProtestForm id={id} grams={grams} deadline={deadline} rival_protests_left={@offer?.rival_protests_left}/>
   }
   if @offer?.may_reply == true {
     <form on.submit={await Server.protests.reply(id, form)}>
@@ -19,13 +21,13 @@ pub view ProtestForms(id: AttemptId) {
   }
 }
 
-view ProtestForm(id: AttemptId, deadline: Moment, rival_protests_left: Int?) {
+view ProtestForm(id: AttemptId, grams: Int, deadline: Moment, rival_protests_left: Int?) {
   var is_writing = false
 
   <div class="offer stack">
     <p>"You can protest this weight until {locale.date_time(deadline)}."</p>
     if @is_writing {
-      <form on.submit={await Server.protests.protest(id, form)}>
+      <form on.submit={await Server.protests.protest(Seen.of(Disputed { id, grams }), form)}>
         <RemarkField label="What's wrong with it?" name="reason" autofocus/>
         <p class="muted cost">
           "Everyone will see your protest, and it can't be withdrawn. "

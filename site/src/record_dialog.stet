@@ -17,9 +17,10 @@ pub view RecordDialog(season: Int, row: Row, on.close) {
       for attempt in row.attempts {
         <AttemptRecord attempt={attempt} counts={attempt.number == row.attempts.size}/>
       }
-      if row.attempts.last() is some(latest) and latest.weighing is not none {
+      if row.attempts.last() is some(latest) and latest.weighing is some(weighing) {
         <ProtestForms
           id={AttemptId { season, grower_id: row.grower_id, number: latest.number }}
+          grams={weighing.grams}
           key={latest.number}
         />
       }
