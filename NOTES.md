@@ -41,10 +41,11 @@
 25. A closed season is Provisional until all its figures are final, and no page names a winner until then. Final results stay final.
 26. A weighing that was saved before there were protests can't be protested, even if it's corrected later.
 27. No choice of name keeps a weight from being protested. Each row of a board has a place to press that opens its record, of at least 24 pixels each way: the name, and an arrow after it.
+28. A protest is saved only against the figure that its sender meant. One that's refused changes nothing, and mails nobody.
 
 ### Prize cards
-28. A card's grower, place and weight agree with that season's board.
-29. Nobody gets two cards in a season, and nobody below third gets one.
+29. A card's grower, place and weight agree with that season's board.
+30. Nobody gets two cards in a season, and nobody below third gets one.
 
 ## Other rules that a user would notice
 - Anyone may join. A grower can enter at any time before closing, and is on the board from then on.
@@ -66,7 +67,7 @@
 - A weight counts as correctable for its whole hour even if its steward is demoted or disabled, since that can be undone.
 - Each declaration is mailed to the stewards who could weigh it, unless it has been weighed before the mail goes.
 - A reason or a reply has 1 to 200 characters. One that has only spaces or invisible characters is blank, and is refused.
-- A protest is of the figure as it is when the protest arrives, even if it has just been corrected.
+- A protest is refused if the figure has changed since its sender pressed Protest this weight, even if their board has caught up. The page gives the new figure and keeps their reason, and sending it again protests that figure.
 - A ruling lets the figure stand, or changes it to a different one from 0 to 20,000 g. It's refused if the figure has changed since the organizer's screen showed it, but not if a reply has come.
 - An organizer may rule on a weight that they entered. Their list has the open protests that they could rule on, in any season, soonest to lapse first.
 - A grower is mailed when their weight is entered or corrected, with any deadline to protest, and when a rival protests it. Organizers who could rule are mailed each protest. The grower and the protester are mailed the ruling, once each. Nobody is mailed a reply or a lapse, and a disabled account gets no mail.

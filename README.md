@@ -46,7 +46,8 @@ These are proved of each call that plays the contest (src/entries.stet, weighing
 - A declaration is accepted just when the grower may declare, and their screen had the right time of closing, attempt, figure and best rival.
 - A weight is accepted just when a steward enters it for someone else's waiting attempt, before closing.
 - A correction is accepted just when it's the first, changes the figure, and comes from the steward who weighed, while they still have the role, within the hour, and before closing, a ruling or the next declaration.
-- A protest, a reply or a ruling is accepted whenever the rules above allow it, even after closing. For a ruling, the organizer's screen must also have had the current figure, and any new figure must differ from it.
+- A protest, a reply or a ruling is accepted whenever the rules above allow it, even after closing. A protest or a ruling must also name the current figure, and a ruling's new figure must differ from it.
+- A protest is saved only against the figure that it names. That the page names the one that its sender began with is only tested.
 - A declaration, a weight, a correction, a protest, a reply or a ruling is saved as given. The rest of that attempt, and every other attempt, entry, season and name, is left alone.
 
 These are proved of what the server sends, against the saved rows as src/ledger.stet reads them:
@@ -83,6 +84,7 @@ src/drawn_seasons.tests plays drawn seasons on the real server, with five people
 - That everyone who isn't marked Can't win really could win.
 - All that the page shows, including the "what if", the sentence about a grower's prospects, the warnings of protests, and that no winner is named while a season is provisional.
 - The wording of a prize card, and that it fits a phone and prints alone on one sheet. test/print.mjs counts the sheets on A4, A5 and US Letter. Printing has only been tried in Chromium.
+- That a refused protest uses up nothing and mails nobody, and that its page gives the new figure and keeps the reason.
 - Whom a record offers a protest or a reply, and its deadline, and what's in an organizer's list of protests.
 - That an organizer who first appears after closing is shown by the name that they had at that ruling. That it never changes afterward is proved.
 - Starting on a data folder that the last build without protests saved, which is in src/data_before_protests/.

@@ -2,7 +2,7 @@
 // either back.
 import calls { Seen }
 import server/backend { Now, Tx, User }
-import ../share/contest { Remark }
+import ../share/contest { Remark, grams_text }
 import ./access
 import ./attempt { Attempt, Protest, Reply }
 import ./ledger
@@ -65,6 +65,11 @@ export mutation protest(edit db: State, edit tx: Tx, seen: Seen<Disputed>, reaso
   key = seen.value.id.key()
   var saved = access.attempt_to_protest(db, tx, key)
   grams = saved.grams() else panic("only a weight can be protested")
+  seen.check_unchanged(
+    Disputed { id: seen.value.id, grams },
+    message: "That weight has been corrected, and is now {grams_text(grams)}, so nothing was protested. Send it again if that's wrong too.",
+  )
+
   saved.protest = Protest { protester_id: tx.user_id, grams, reason, at: tx.now }
   db.attempts.put(key, saved)
   weight_mail.announce_protest(db, edit tx, key)

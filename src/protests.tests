@@ -347,3 +347,78 @@ test "a protest that races a correction is saved against the first figure, or no
     })
   })
 }
+
+test "nothing but being told the new figure moves a protest on to it" with test_tabs {
+  mishap = each("none", "lost reply", "too long", "outage", "double click")
+  play_a_season(() => {
+    (sam, ann, bob) = (steward("Sam"), entered("Ann"), entered("Bob"))
+    tab = begin_protest_of_a_slip(sam, ann, bob)
+    sam.send(Server.weighing.correct(latest_attempt(bob), 900))
+    wait(5s)
+    expect tab.is_visible("Attempt 1: 900 g")
+    match mishap {
+      "lost reply" => tab.set_network(:lost_reply(1), only: "/_calls/protests/protest")
+      "too long" => {
+        tab.type(css("textarea"), "x".repeat(201))
+        tab.click("Send protest")
+        tab.type(css("textarea"), "It was 900")
+      }
+      "outage" => {
+        tab.set_network(:offline)
+        tab.click("Send protest")
+        wait(1m)
+        tab.set_network(:ok)
+      }
+      else => {}
+    }
+
+    if mishap == "double click" {
+      tab.double_click("Send protest")
+    } else {
+      tab.click("Send protest")
+    }
+
+    wait(10s)
+    expect not own_row(bob).standing.is_under_protest and tab.is_visible(now_900)
+    tab.click("Send protest")
+    expect own_row(bob).attempts[0].protest?.grams == 900
+  })
+}
+
+test "a protest from a board that's behind is refused too, and can be sent again" with test_tabs {
+  play_a_season(() => {
+    (sam, ann, bob) = (steward("Sam"), entered("Ann"), entered("Bob"))
+    tab = begin_protest_of_a_slip(sam, ann, bob)
+    tab.set_network(:offline)
+    sam.send(Server.weighing.correct(latest_attempt(bob), 900))
+    expect tab.is_visible("Attempt 1: 9,000 g")
+    tab.click("Send protest")
+    tab.set_network(:ok)
+    expect becomes_true(30s, () => tab.is_visible(now_900))
+    expect not own_row(bob).standing.is_under_protest
+    wait(2s)
+    tab.click("Send protest")
+    expect own_row(bob).attempts[0].protest?.grams == 900
+  })
+}
+
+test "a protest that's begun after the correction has shown is of the new figure" with test_tabs {
+  play_a_season(() => {
+    (sam, ann, bob) = (steward("Sam"), entered("Ann"), entered("Bob"))
+    tab = begin_protest_of_a_slip(sam, ann, bob)
+    sam.send(Server.weighing.correct(latest_attempt(bob), 900))
+    wait(5s)
+    if each(true, false) {
+      tab.click("Cancel")
+    } else {
+      tab.reload()
+      tab.click(css("tbody .name", text: "Bob"))
+    }
+
+    tab.click("Protest this weight")
+    expect tab.value(css("textarea")) == ""
+    tab.type(css("textarea"), "It was 90")
+    tab.click("Send protest")
+    expect own_row(bob).attempts[0].protest?.grams == 900
+  })
+}

@@ -39,7 +39,8 @@ test "a season that closed before the upgrade stays final" {
     expect shown_at(ann, "/seasons", ".seasons li:last-child p")
       == ["Closed Mar 1, 2027 · 2 growers", "1,500 g Won by Ann"]
     expect shown_at(ann, "/seasons/1", ".prospects") == ["You won!"]
-    in_summer = Seen.of(Disputed { id: AttemptId { ..latest_attempt(ann), season: 1 }, grams: 1_500 })
+    in_summer =
+      Seen.of(Disputed { id: AttemptId { ..latest_attempt(ann), season: 1 }, grams: 1_500 })
     expect with_new_key(signed_in("Bob"))
         .send(Server.protests.protest(in_summer, "Too heavy")) fails e
       and e.message == too_old

@@ -1,6 +1,7 @@
 // Offers a protest of a weight, or a reply to one, if the server would accept it from the viewer.
 import calls { Seen }
 import locale
+import ../../share/contest { Remark }
 import ../../src/protests
 import ../../src/rulings { Disputed }
 import ../../src/weighing { AttemptId }
@@ -10,7 +11,12 @@ pub view ProtestForms(id: AttemptId, grams: Int) {
   live offer = Server.protests.offer(id)
 
   if @offer?.protest_until is some(deadline) {
-    <ProtestForm id={id} grams={grams} deadline={deadline} rival_protests_left={@offer?.rival_protests_left}/>
+    <ProtestForm
+      id={id}
+      grams={grams}
+      deadline={deadline}
+      rival_protests_left={@offer?.rival_protests_left}
+    />
   }
   if @offer?.may_reply == true {
     <form on.submit={await Server.protests.reply(id, form)}>
@@ -24,10 +30,23 @@ pub view ProtestForms(id: AttemptId, grams: Int) {
 view ProtestForm(id: AttemptId, grams: Int, deadline: Moment, rival_protests_left: Int?) {
   var is_writing = false
 
+  // The figure as they began to write. Someone who is typing may not notice a correction, so the
+  // protest is of this one until a refusal has told them the new one.
+  var first_grams: Int? = none
+
+  fn send(reason: Remark) {
+    // allow(unchecked-edit): a refresh doesn't change first_grams.
+    seen = Seen.of(Disputed { id, grams: @first_grams else grams })
+    await Server.protests.protest(seen, reason) catch refusal {
+      if refusal.code == "changed_elsewhere" { @first_grams = none }
+      fail refusal
+    }
+  }
+
   <div class="offer stack">
     <p>"You can protest this weight until {locale.date_time(deadline)}."</p>
     if @is_writing {
-      <form on.submit={await Server.protests.protest(Seen.of(Disputed { id, grams }), form)}>
+      <form on.submit={await send(form)}>
         <RemarkField label="What's wrong with it?" name="reason" autofocus/>
         <p class="muted cost">
           "Everyone will see your protest, and it can't be withdrawn. "
@@ -39,7 +58,14 @@ view ProtestForm(id: AttemptId, grams: Int, deadline: Moment, rival_protests_lef
         </footer>
       </form>
     } else {
-      <button on.click={@is_writing = true}>"Protest this weight"</button>
+      <button
+        on.click={
+          @is_writing = true
+          @first_grams = grams
+        }
+      >
+        "Protest this weight"
+      </button>
     }
   </div>
 }
