@@ -99,9 +99,11 @@ test "nobody can take a name that someone else has, however it's spelled" with s
   })
 }
 
+const hides_one: Text = "That name has an invisible character in it. Try typing it by hand."
+
 test "nobody can join, be invited or be renamed as a look-alike" with scenarios {
   (name, reason): (UserName, Text) = each(
-    ("A\u{200B}nn", "That name has an invisible character in it. Try typing it by hand."),
+    ("A\u{200B}nn", hides_one),
     ("\u{410}nn", "Write the name in just one alphabet."),
     ("\u{FF21}nn", "That looks too much like someone else's name. Add an initial or a place."),
     ("\u{412}\u{43E}", "That looks too much like someone else's name. Add an initial or a place."),
@@ -111,10 +113,7 @@ test "nobody can join, be invited or be renamed as a look-alike" with scenarios 
 
 test "nobody can take a name that hides a character" with scenarios {
   name: UserName = each("Ann\u{FFFC}", "A\u{FFFC}nn", "Ann\u{1D159}", "Zed\u{FFFC}", "\u{FFFC}")
-  expect_refused_everywhere(
-    name,
-    "That name has an invisible character in it. Try typing it by hand.",
-  )
+  expect_refused_everywhere(name, hides_one)
 }
 
 test "nobody can take a name that's only an accent" with scenarios {
@@ -163,6 +162,31 @@ test "people with real names join beside each other, and keep their spelling" wi
     saved = signed_in("admin").send(Server.people.list()).map(it => it.name)
     expect names.filter(it => not saved.has(it)) == []
   })
+}
+
+test "a name may have a wide space or an emoji's U+FE0F, and neither makes it a new name"
+    with scenarios {
+  (first, second): (UserName, UserName) = each(
+    ("山田\u{3000}太郎", "山田 太郎"),
+    ("山田 太郎", "山田\u{3000}太郎"),
+    ("Ann \u{2764}\u{FE0F}", "Ann \u{2764}"),
+    ("Ann \u{2764}", "Ann \u{2764}\u{FE0F}"),
+    ("Bob \u{1F336}\u{FE0F}", "Bob \u{1F336}"),
+  )
+  play(() => {
+    _ = joined("Ann")
+    join_as(first, "first")
+    expect signed_in("admin").send(Server.people.list()).any(it => it.name == first)
+    expect join_as(second, "second") fails e and e.message.starts_with("That looks too much like")
+  })
+}
+
+test "a wide space isn't a name" {
+  expect UserName.of("\u{3000}") is none and name_refusal(State {}, "", "\u{3000}") is not none
+}
+
+test "U+FE0F can't hide behind a letter" with scenarios {
+  expect_refused_everywhere("Ann\u{FE0F}", hides_one)
 }
 
 test "a look-alike isn't let in by changing the case of a letter too" with scenarios {
