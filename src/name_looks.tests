@@ -111,3 +111,25 @@ test "an accent can't hide on top of the same accent" {
   expect look_alike("José", "José\u{301}")
   expect ends_of("Nonspacing_Mark").filter(it => not look_alike("Bo{it}", "Bo{it}{it}")) == []
 }
+
+test "a wide space is taken wherever an ordinary one is" (before: Text, after: Text) {
+  for (left, right) in [(before, after), ("山田", "太郎"), ("", "Ann"), ("Ann", ""), ("", "")] {
+    expect refusal("{left}\u{3000}{right}") == refusal("{left} {right}")
+    expect look_alike("{left}\u{3000}{right}", "{left} {right}")
+  }
+}
+
+test "an emoji is taken with or without one U+FE0F, and is the same either way" {
+  pictures = ends_of("Emoji").filter(it => Int(it) > 127).map(it => (Text("{it}"), Text("")))
+  keycaps = "#*0123456789".chars.list().map(it => (Text("{it}"), Text("\u{20E3}")))
+  for (base, cap) in pictures + keycaps {
+    expect refusal("Ann {base}{cap}") is none and refusal("Ann {base}\u{FE0F}{cap}") is none
+    expect look_alike("Ann {base}{cap}", "Ann {base}\u{FE0F}{cap}")
+    expect refusal("Ann {base}\u{FE0F}\u{FE0F}{cap}") is not none
+  }
+}
+
+test "U+FE0F is a hidden character anywhere else" {
+  before = each("", "Ann", "Ann ", "Ann 2", "Ann #", "Ann.", "José", "李", "🍅 ")
+  expect refusal("{before}\u{FE0F}{each("", "B", "🍅")}") is not none
+}
