@@ -77,6 +77,7 @@
 - A season closes within 366 days of being opened or edited, so that a mistyped year can't block the next one.
 - An open season shows a rename at once, and a name that's given up is free at once. So a name in a closed season may be someone else's today. A season that closed before names were kept has those that it showed at the upgrade.
 - A new name is refused if it has an invisible character, as README.md defines that, is only accents, or mixes alphabets such as Latin and Cyrillic. Accents count, so Jose and José are two names, but the same accent twice on a letter counts once.
+- A name may have wide spaces (U+3000), and one U+FE0F after an emoji. It's saved as typed. When names are compared, a wide space is a space, and an emoji is the same with or without U+FE0F.
 - The look-alikes that are refused are a list, in src/name_looks.stet. Any name that an earlier release let in stays until its owner changes it, and is compared without its invisible characters.
 - A disabled account's attempts stay on the board, and still count.
 - From closing, a season's board links to its prize cards, which anyone who is signed in may open. That page has no card while the season is open or Provisional, and says which. It says so too if the final results give no prizes.

@@ -18,7 +18,7 @@ Know these limits before you open a season.
 - **Prize cards wait for final results.** A closed season's board links to them, but there are none while it's Provisional. That can last four days after closing, so leave that long before the prize-giving.
 - **Anyone may join, and entries are never removed.** Someone with many email addresses could fill a board for good. Disabling an account leaves its row there, and its weight still counts. Only people who are signed in see the board, but that's anyone who joins, and spectators need an account too.
 - **Look-alike names are a list,** in src/name_looks.stet, and no list is complete. It lets in Torn beside Tom, AnnLee or "Ann Lee." beside Ann Lee, and Latin shapes from a script that it doesn't have. Look-alikes that are already saved stay until their owners change them. An organizer can tell them apart by address, under People.
-- **A character counts as invisible if Unicode gives it no shape.** That's any control, format, ignorable, private-use or unassigned character, any space but the ordinary one, and seven blanks that src/name_looks.stet lists, such as U+FFFC. A new name can't have one, apart from a joiner inside a word of a script such as Persian. The rule doesn't look at fonts, so a character that has a shape gets in even if some font draws little or nothing for it. It also refuses anything that's newer than Unicode 17.
+- **A character counts as invisible if Unicode gives it no shape.** That's any control, format, ignorable, private-use or unassigned character, any space but the ordinary one and the wide Japanese one, and seven blanks that src/name_looks.stet lists, such as U+FFFC. A new name can't have one, apart from a joiner inside a word of a script such as Persian, and a U+FE0F that colors an emoji. The rule doesn't look at fonts, so a character that has a shape gets in even if some font draws little or nothing for it. It also refuses emoji that are built with invisible joiners or tags, such as the farmer or the flag of Wales, and anything that's newer than Unicode 17.
 - **The server's clock is trusted,** so keep it right. If it runs fast, a season closes early. If it's set back by over a minute, to before closing, that season opens again, even if the next has begun. An attempt that counted as zero can then be weighed, a deadline for a protest or a ruling can come back, an entrant who has been made an organizer plays on, and anyone who renamed in between has their earlier name in the results.
 
 **To allow invitations only,** set `anyone_may_join` to `false` in share/joining.stet, and then build and deploy again. Organizers then add everyone with Invite someone, under People. Existing accounts stay, so disable any that you don't want.

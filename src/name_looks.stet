@@ -5,7 +5,7 @@ import server/account { is_visible_name }
 
 // Returns why a name could mislead, whatever other names there are, or none if it couldn't.
 pub fn refusal(name: Str) -> Literal? {
-  trimmed = unicode.trim_where(name, letter => letter == ' ')
+  trimmed = unicode.trim_where(in_plain_form(name), letter => letter == ' ')
   if trimmed.is_empty() or hides_a_character(trimmed) {
     return "That name has an invisible character in it. Try typing it by hand."
   }
@@ -16,6 +16,28 @@ pub fn refusal(name: Str) -> Literal? {
 
   if mixes_alphabets(trimmed) { return "Write the name in just one alphabet." }
   none
+}
+
+// Keyboards type a wide space in Japanese, and U+FE0F to show an emoji in color. Neither hides
+// anything, so this gives the same name with ordinary spaces and plain emoji.
+fn in_plain_form(name: Str) -> Text {
+  letters = name.chars.list()
+  var plain = ""
+  for i, letter in letters {
+    if letter == '\u{FE0F}' and i > 0 and is_emoji(letters[i - 1], letters.get(i + 1)) { continue }
+    plain.push_char(if letter == '\u{3000}' { ' ' } else { letter })
+  }
+
+  plain
+}
+
+// The first and the last code point of each run.
+const emoji_runs: List<Int> = unicode.property_ranges("Emoji") else panic("Unicode has it")
+
+// Unicode lists the digits, # and * too, but they're only emoji with a keycap around them.
+fn is_emoji(letter: Char, next: Char?) -> Bool {
+  code = Int(letter)
+  emoji_runs.chunks(2).any(run => run[0] <= code <= run[1]) and (code > 127 or next == '\u{20E3}')
 }
 
 // `is_visible_name` judges the ignorable characters, since some scripts need a joiner in a word.
