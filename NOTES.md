@@ -1,7 +1,7 @@
 # Notes
 
 ## Open questions
-- **Should prize cards be printable while a season is Provisional?** The ticket on cards gives them once a season has closed, but rule 25 lets no page name a winner until the results are final, and a ruling could still change any place. So today the link appears at closing, and its page has no card until then. That can take up to four days.
+None.
 
 ## Rules that must always hold
 
@@ -71,7 +71,7 @@
 - A ruling lets the figure stand, or changes it to a different one from 0 to 20,000 g. It's refused if the figure has changed since the organizer's screen showed it, but not if a reply has come.
 - An organizer may rule on a weight that they entered. Their list has the open protests that they could rule on, in any season, soonest to lapse first.
 - A grower is mailed when their weight is entered or corrected, with any deadline to protest, and when a rival protests it. Organizers who could rule are mailed each protest. The grower and the protester are mailed the ruling, once each. Nobody is mailed a reply or a lapse, and a disabled account gets no mail.
-- Mail gives times in UTC, rounded down to the minute. One that was held up still goes, and says how things stand by then.
+- Mail gives times in UTC, rounded down to the minute. One that was held up says how things stand when it goes. Mail that can't be sent for three days is given up.
 - The list of protests and the mail about a season use the names that its board shows.
 - The time until closing is rounded down, and comes from the server's clock, which is trusted.
 - A season closes within 366 days of being opened or edited, so that a mistyped year can't block the next one.

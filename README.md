@@ -19,6 +19,7 @@ Know these limits before you open a season.
 - **Anyone may join, and entries are never removed.** Someone with many email addresses could fill a board for good. Disabling an account leaves its row there, and its weight still counts. Only people who are signed in see the board, but that's anyone who joins, and spectators need an account too.
 - **Look-alike names are a list,** in src/name_looks.stet, and no list is complete. It lets in Torn beside Tom, AnnLee or "Ann Lee." beside Ann Lee, and Latin shapes from a script that it doesn't have. Look-alikes that are already saved stay until their owners change them. An organizer can tell them apart by address, under People.
 - **A character counts as invisible if Unicode gives it no shape.** That's any control, format, ignorable, private-use or unassigned character, any space but the ordinary one and the wide Japanese one, and seven blanks that src/name_looks.stet lists, such as U+FFFC. A new name can't have one, apart from a joiner inside a word of a script such as Persian, and a U+FE0F that colors an emoji. The rule doesn't look at fonts, so a character that has a shape gets in even if some font draws little or nothing for it. It also refuses emoji that are built with invisible joiners or tags, such as the farmer or the flag of Wales, and anything that's newer than Unicode 17.
+- **Mail that can't be sent for three days is given up,** and only the server's log says so. The board still has everything that it would have told.
 - **The server's clock is trusted,** so keep it right. If it runs fast, a season closes early. If it's set back by over a minute, to before closing, that season opens again, even if the next has begun. An attempt that counted as zero can then be weighed, a deadline for a protest or a ruling can come back, an entrant who has been made an organizer plays on, and anyone who renamed in between has their earlier name in the results.
 
 **To allow invitations only,** set `anyone_may_join` to `false` in share/joining.stet, and then build and deploy again. Organizers then add everyone with Invite someone, under People. Existing accounts stay, so disable any that you don't want.
@@ -83,11 +84,12 @@ These aren't proved, but a change that breaks one isn't saved:
 src/drawn_seasons.tests plays drawn seasons on the real server, with five people, protests, changes of role and name, closings and restarts, and compares each step with a plain model. It and the other tests cover:
 - That everyone who isn't marked Can't win really could win.
 - All that the page shows, including the "what if", the sentence about a grower's prospects, the warnings of protests, and that no winner is named while a season is provisional.
+- That the dialogs open at their top in a short window, and that each row of a board has 24 by 24 pixels to press, whatever its name. These are measured only in Chromium.
 - The wording of a prize card, and that it fits a phone and prints alone on one sheet. test/print.mjs counts the sheets on A4, A5 and US Letter. Printing has only been tried in Chromium.
 - That a refused protest uses up nothing and mails nobody, and that its page gives the new figure and keeps the reason.
 - Whom a record offers a protest or a reply, and its deadline, and what's in an organizer's list of protests.
 - That an organizer who first appears after closing is shown by the name that they had at that ruling. That it never changes afterward is proved.
-- Starting on a data folder that the last build without protests saved, which is in src/data_before_protests/.
+- Starting on a data folder that the last build without protests saved, which is in src/data_before_protests/, and on one with names that are now refused, in src/data_with_odd_names/.
 - That the first screen has the newest season, the order of equal figures, the countdown, and a season's count of growers.
 - What the stewards' screen lists, and that a fair request to open or edit a season is accepted.
 - Races, such as entering while being made an organizer, and lost replies, crashes and restarts.
