@@ -3,7 +3,7 @@ import server/scenarios { TestClient, becomes_true, kill, start, wait }
 import ../share/contest
 import ./account { joined, signed_in }
 import ./attempt { Declaration, Protest, Weighing }
-import ./entries { declaring, enter_latest, entered, own_row }
+import ./entries { declaring, entered }
 import ./main { play }
 import ./prizes
 import ./protests { protesting }

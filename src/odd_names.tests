@@ -2,28 +2,18 @@
 // At 9:00 Sam weighed everyone in `saved_names`, whose mailboxes are Gil, Hal, Ida, Jo, Ann and
 // Bob. Ida protested Bob's 2,000 g, and Sam then corrected it to 200 g.
 import test_tabs { BrowserTab, css }
-import server/scenarios { move_clock, start, write_file }
+import server/scenarios
 import ./account { UserName, rename_to, signed_in }
 import ./entries { latest_board, own_row }
-import ./main { play }
-import ./upgrade { with_new_key }
+import ./helpers/saved_data { play_from_eleven, with_new_key }
 
 with scenarios, test_tabs
 
 const old_files = embed "data_with_odd_names/"
 const saved_names: List<Text> = ["\u{301}", "\u{FFFC}", "I", "Ann\u{FFFC}", "Ann", "Bob"]
 
-fn play_from_eleven(scene: fn()) {
-  play(autostart: false, () => {
-    for (name, bytes) in old_files { write_file("data/{name}", bytes) }
-    move_clock(2h)
-    start([])
-    scene()
-  })
-}
-
 test "saved names and protests are as they were" {
-  play_from_eleven(() => {
+  play_from_eleven(old_files, () => {
     bob = signed_in("Bob")
     expect latest_board(bob).rows.map(row => row.name) == saved_names
     expect own_row(bob).attempts[0].protest is some(made)
@@ -40,7 +30,7 @@ fn expect_room_to_press(tab: BrowserTab, row_count: Int) {
 test "a grower whose name draws nothing can be protested, and can take another name" {
   set_time_limit(2m)
   width = each(390, 1_280)
-  play_from_eleven(() => {
+  play_from_eleven(old_files, () => {
     (gil, tab) = (signed_in("Gil"), signed_in("Ann").open_tab("/"))
     tab.resize(width, 800)
     expect_room_to_press(tab, saved_names.size)
@@ -69,7 +59,7 @@ const extreme_names: List<Text> = [
 test "whatever its name or its neighbor's, each row has 24 by 24 pixels that open its record" {
   set_time_limit(3m)
   width = each(320, 1_280)
-  play_from_eleven(() => {
+  play_from_eleven(old_files, () => {
     (ida, tab) = (signed_in("Ida"), signed_in("Ann").open_tab("/"))
     tab.resize(width, 2_400)
     for name in extreme_names {

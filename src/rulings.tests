@@ -2,7 +2,7 @@
 import calls { ExportCall }
 import tasks
 import test_tabs { css }
-import server/scenarios { TestClient, becomes_true, kill, start, wait }
+import server/scenarios { TestClient, kill, start, wait }
 import ./account { signed_in }
 import ./entries { declaring, enter_latest, entered, own_row }
 import ./organizers { organizer_who_entered }

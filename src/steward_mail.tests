@@ -1,4 +1,4 @@
-import server/scenarios { Checkpoint, becomes_true, checkpoint, last_as_reply, set_peer, wait }
+import server/scenarios { Checkpoint, checkpoint, last_as_reply, set_peer, wait }
 import ./entries { declaring, enter_latest, entered }
 import ./seasons { play_a_season }
 import ./weighing { steward, weigh_in }

@@ -3,10 +3,10 @@
 // - At 10:50 he entered 160 g for her in Autumn, and Bob declared.
 import calls { Seen }
 import test_tabs
-import server/scenarios { TestClient, checkpoint, move_clock, start, wait, write_file }
+import server/scenarios { wait }
 import ./account { signed_in }
 import ./entries { own_row }
-import ./main { play }
+import ./helpers/saved_data { play_from_eleven, with_new_key }
 import ./protests { protesting }
 import ./rulings { Disputed }
 import ./shown_protest { shown_at }
@@ -17,24 +17,10 @@ with scenarios, test_tabs
 
 const old_files = embed "data_before_protests/"
 
-fn play_from_eleven(scene: fn()) {
-  play(autostart: false, () => {
-    for (name, bytes) in old_files { write_file("data/{name}", bytes) }
-    move_clock(2h)
-    start([])
-    scene()
-  })
-}
-
-// Every scene gives its calls the same idempotency keys, and the folder has the old scene's.
-pub fn with_new_key(client: TestClient) -> TestClient {
-  client.with_header("idempotency-key", "at-{checkpoint().at}")
-}
-
 const too_old = "That weight was entered before there were protests."
 
 test "a season that closed before the upgrade stays final" {
-  play_from_eleven(() => {
+  play_from_eleven(old_files, () => {
     ann = signed_in("Ann")
     expect shown_at(ann, "/seasons", ".seasons li:last-child p")
       == ["Closed Mar 1, 2027 · 2 growers", "1,500 g Won by Ann"]
@@ -48,7 +34,7 @@ test "a season that closed before the upgrade stays final" {
 }
 
 test "a weight from before the upgrade can be corrected, but never protested" {
-  play_from_eleven(() => {
+  play_from_eleven(old_files, () => {
     (sam, ann) = (signed_in("sam"), signed_in("Ann"))
     expect with_new_key(ann).send(protesting(ann)) fails e and e.message == too_old
     since = once_mail_has_gone()
@@ -66,7 +52,7 @@ test "a weight from before the upgrade can be corrected, but never protested" {
 }
 
 test "an attempt that was waiting at the upgrade can be protested once it's weighed" {
-  play_from_eleven(() => {
+  play_from_eleven(old_files, () => {
     bob = signed_in("Bob")
     with_new_key(signed_in("sam")).send(Server.weighing.weigh(latest_attempt(bob), 900))
     with_new_key(signed_in("Ann")).send(protesting(bob))
