@@ -1,10 +1,12 @@
 import server/access_test { Customer }
 import server/scenarios { Reply, TestClient, anonymous, checkpoint, wait }
 import server/two_worlds
-import ./account { joined, mailed_code, signed_in }
+import ./account
 import ./entries { declaring, enter_latest, entered }
+import ./helpers/accounts { invited, joined, signed_in }
+import ./helpers/inbox { mailed_code }
 import ./main { play }
-import ./people { invited }
+import ./people
 import ./protests { protesting, replying }
 import ./rulings { ruling }
 import ./seasons { play_a_season }

@@ -1,9 +1,9 @@
 import test_tabs { BrowserTab, css }
 import server/scenarios { TestClient, becomes_true, kill, start, wait }
 import ../share/contest
-import ./account { joined, signed_in }
 import ./attempt { Declaration, Protest, Weighing }
 import ./entries { declaring, entered }
+import ./helpers/accounts { joined, signed_in, steward }
 import ./main { play }
 import ./prizes
 import ./protests { protesting }
@@ -11,7 +11,7 @@ import ./roles { Role }
 import ./rulings { ruling }
 import ./seasons { play_a_season }
 import ./shown_protest { shown_at }
-import ./weighing { latest_attempt, steward, weigh_in }
+import ./weighing { latest_attempt, weigh_in }
 
 with scenarios, test_tabs
 

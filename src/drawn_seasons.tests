@@ -2,12 +2,13 @@
 import calls { Edit, Seen }
 import random
 import server/scenarios { TestClient, checkpoint, kill, move_clock, start }
-import ./account { UserName, signed_in }
+import ./account { UserName }
 import ./board { Board, Row }
 import ./entries { Stake }
+import ./helpers/accounts { id_of, invited, signed_in }
 import ./main { play }
 import ./model { Action, Model, Person, Protest, Screen, Which }
-import ./people { invited }
+import ./people
 import ./roles { Role }
 import ./rulings { Disputed }
 import ./seasons { Details }

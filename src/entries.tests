@@ -2,13 +2,14 @@ import calls { ExportCall }
 import tasks
 import test_tabs { BrowserTab, css }
 import server/scenarios { TestClient, anonymous, becomes_true, kill, start, wait }
-import ./account { joined, signed_in }
+import ./account
 import ./board { Board, Row, mid_season }
+import ./helpers/accounts { joined, signed_in, steward }
 import ./organizers { organizer_who_entered }
 import ./people
 import ./protests { protesting }
 import ./seasons { play_a_season }
-import ./weighing { latest_attempt, steward, weigh_in }
+import ./weighing { latest_attempt, weigh_in }
 
 with scenarios
 

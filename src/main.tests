@@ -1,7 +1,7 @@
 // Scenes run the real main on a simulated network, disk and clock. They start on Monday, March 1,
 // 2027, at 9:00. The tests' other helpers are in helpers/.
 import server/scenarios
-import ./account { joined, signed_in }  // so that stet eval has them
+import ./helpers/accounts { joined, signed_in }  // so that stet eval has them
 
 // Starts the server and runs a scene. `stet eval` runs its lines in this, so long as it's the only
 // function here that takes nothing but a scene.

@@ -3,8 +3,9 @@
 // Bob. Ida protested Bob's 2,000 g, and Sam then corrected it to 200 g.
 import test_tabs { BrowserTab, css }
 import server/scenarios
-import ./account { UserName, rename_to, signed_in }
+import ./account { UserName }
 import ./entries { latest_board, own_row }
+import ./helpers/accounts { rename_to, signed_in }
 import ./helpers/saved_data { play_from_eleven, with_new_key }
 
 with scenarios, test_tabs

@@ -2,9 +2,10 @@
 import tasks
 import test_tabs { css }
 import server/scenarios { TestClient, becomes_true, kill, move_clock, start_build, wait }
-import ./account { signed_in }
+import ./account
 import ./entries { enter_latest, entered, latest_board, own_row }
-import ./people { invited }
+import ./helpers/accounts { invited, signed_in }
+import ./people
 import ./rulings { protested_at, ruling }
 import ./seasons { closing_in, play_a_season }
 import ./weighing { weigh_in }

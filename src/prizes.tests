@@ -2,14 +2,15 @@
 import test_tabs { BoundingBox, BrowserTab, css }
 import server/scenarios { TestClient, anonymous, becomes_true, wait }
 import ../share/contest { Grams }
-import ./account { UserName, joined, rename_to, sign_in_by_form, signed_in }
+import ./account { UserName }
 import ./entries { Variety, declaring, enter_latest, entered }
+import ./helpers/accounts { joined, rename_to, sign_in_by_form, signed_in, steward }
 import ./main { play }
 import ./protests { protesting }
 import ./rulings { ruling }
 import ./seasons { SeasonName, closing_in, play_a_season }
 import ./shown_protest { shown_at }
-import ./weighing { latest_attempt, steward, weigh_in }
+import ./weighing { latest_attempt, weigh_in }
 
 with scenarios, test_tabs
 

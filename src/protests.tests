@@ -4,11 +4,11 @@ import json
 import tasks
 import test_tabs { BrowserTab, css }
 import server/scenarios { TestClient, becomes_true, kill, start, wait }
-import ./account { joined, signed_in }
 import ./entries { declaring, enter_latest, entered, own_row }
+import ./helpers/accounts { joined, signed_in, steward }
+import ./helpers/inbox { once_mail_has_gone }
 import ./seasons { closing_in, play_a_season }
-import ./weighing { latest_attempt, steward, weigh_in }
-import ./weight_mail { once_mail_has_gone }
+import ./weighing { latest_attempt, weigh_in }
 
 with scenarios
 

@@ -2,14 +2,15 @@
 // closing is a week later, at 18:00.
 import test_tabs
 import server/scenarios { TestClient, wait }
-import ./account { signed_in }
+import ./account
 import ./entries { declaring, enter_latest, entered }
+import ./helpers/accounts { signed_in, steward }
 import ./main { play }
 import ./protests { protesting }
 import ./rulings { ruling }
 import ./seasons { closing_in }
 import ./shown_protest { shown_at }
-import ./weighing { latest_attempt, steward, weigh_in }
+import ./weighing { latest_attempt, weigh_in }
 import ./people
 
 with scenarios, test_tabs

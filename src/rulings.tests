@@ -3,18 +3,17 @@ import calls { ExportCall }
 import tasks
 import test_tabs { css }
 import server/scenarios { TestClient, kill, start, wait }
-import ./account { signed_in }
+import ./account
 import ./entries { declaring, enter_latest, entered, own_row }
+import ./helpers/accounts { organizer, signed_in, steward }
 import ./organizers { organizer_who_entered }
-import ./people { invited }
+import ./people
 import ./protests { first_attempt_as_json, protesting, replying, statuses_for_remarks }
 import ./seasons { closing_in, play_a_season }
 import ./shown_protest { shown_at }
-import ./weighing { latest_attempt, steward, weigh_in }
+import ./weighing { latest_attempt, weigh_in }
 
 with scenarios
-
-pub fn organizer(name: Str) -> TestClient { invited(name, :organizer).0 }
 
 // Makes the call to rule on this grower's figure in the newest season, as it is now.
 pub fn ruling(

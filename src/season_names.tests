@@ -1,12 +1,13 @@
 import test_tabs { css }
 import server/scenarios { TestClient, kill, start, wait }
-import ./account { rename_to, signed_in }
+import ./account
 import ./board
 import ./entries { enter_latest, entered }
+import ./helpers/accounts { rename_to, signed_in, steward }
 import ./people
 import ./seasons { closing_in, play_a_season }
 import ./state { Entry, Season }
-import ./weighing { steward, weigh_in }
+import ./weighing { weigh_in }
 
 test "a closed season shows the names that people had at closing" with scenarios, test_tabs {
   play_a_season(() => {

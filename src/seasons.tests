@@ -1,11 +1,10 @@
 import test_tabs { css, open_blank_tab }
 import time
 import server/scenarios { TestClient, becomes_true, checkpoint, wait }
-import ./account { joined, sign_in_by_form, signed_in }
 import ./board { mid_season }
 import ./entries { declaring, entered, latest_board, own_row }
+import ./helpers/accounts { joined, sign_in_by_form, signed_in, steward }
 import ./main { play }
-import ./weighing { steward }
 
 pub fn closing_in(length: Duration, name: SeasonName = "Summer") -> Details {
   Details { name, closes_at: Moment.from_ms(checkpoint().at) + length }

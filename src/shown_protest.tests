@@ -1,12 +1,12 @@
 // What everyone sees of a protest. A scene starts on Monday, March 1, at 9:00.
 import test_tabs { css }
 import server/scenarios { TestClient, kill, start, wait }
-import ./account { joined, rename_to }
 import ./entries { declaring, entered }
+import ./helpers/accounts { joined, organizer, rename_to, steward }
 import ./protests { protesting, replying }
-import ./rulings { Dispute, organizer, protested_at, ruling }
+import ./rulings { Dispute, protested_at, ruling }
 import ./seasons { play_a_season }
-import ./weighing { latest_attempt, steward, weigh_in }
+import ./weighing { latest_attempt, weigh_in }
 
 with scenarios, test_tabs
 

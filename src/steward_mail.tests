@@ -1,8 +1,9 @@
 import server/scenarios { Checkpoint, checkpoint, last_as_reply, set_peer, wait }
 import ./entries { declaring, enter_latest, entered }
+import ./helpers/accounts { steward }
+import ./helpers/inbox { mail_to }
 import ./seasons { play_a_season }
-import ./weighing { steward, weigh_in }
-import ./weight_mail { mail_to }
+import ./weighing { weigh_in }
 
 with scenarios
 

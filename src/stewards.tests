@@ -1,8 +1,7 @@
 import server/scenarios
-import ./account { joined, signed_in }
+import ./helpers/accounts { invited, joined, signed_in, steward }
 import ./main { play }
-import ./people { invited }
-import ./weighing { steward }
+import ./people
 
 test "a grower is sent to the other stewards who can sign in" with scenarios {
   play(() => {

@@ -2,15 +2,14 @@ import json
 import tasks
 import test_tabs { css }
 import server/scenarios { TestClient, becomes_true, kill, start, wait }
-import ./account { UserName, rename_to, signed_in }
+import ./account { UserName }
 import ./entries { Variety, declaring, enter_latest, entered, latest_board, own_row }
+import ./helpers/accounts { invited, rename_to, signed_in, steward }
 import ./organizers { organizer_who_entered }
-import ./people { invited }
+import ./people
 import ./seasons { closing_in, play_a_season }
 
 with scenarios
-
-pub fn steward(name: Str) -> TestClient { invited(name, :steward).0 }
 
 pub fn latest_attempt(grower: TestClient) -> AttemptId {
   row = own_row(grower)

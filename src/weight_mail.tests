@@ -1,29 +1,17 @@
 // A scene starts on Monday 2027-03-01 at 9:00.
-import server/scenarios { Checkpoint, checkpoint, set_peer, wait }
-import ./account { signed_in }
+import server/scenarios { checkpoint, set_peer, wait }
+import ./account
 import ./entries { entered, own_row }
+import ./helpers/accounts { invited, organizer, signed_in, steward }
+import ./helpers/inbox { mail_to, once_mail_has_gone }
 import ./organizers { organizer_who_entered }
-import ./people { invited }
+import ./people
 import ./protests { protesting, replying }
-import ./rulings { Dispute, organizer, protested_at, ruling }
+import ./rulings { Dispute, protested_at, ruling }
 import ./seasons { play_a_season }
-import ./weighing { latest_attempt, steward, weigh_in }
+import ./weighing { latest_attempt, weigh_in }
 
 with scenarios
-
-// Returns the lines of each mail that they've had, apart from blank ones.
-pub fn mail_to(name: Str, since: Checkpoint) -> List<List<Text>> {
-  // Someone who joined has the address as they typed it, with its capital.
-  sent = since.outgoing_calls("MAIL ")
-    .filter(it => it.text.lower_ascii().starts_with("mail {name}@example.com"))
-  sent.map(it => it.body.lines().filter(line => not line.is_blank()).map(line => Text(line)))
-}
-
-// Returns a checkpoint that's after all the mail so far.
-pub fn once_mail_has_gone() -> Checkpoint {
-  wait(5s)
-  checkpoint()
-}
 
 const board_link: Text = "https://app.example/seasons/1"
 
