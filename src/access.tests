@@ -2,15 +2,15 @@ import server/access_test { Customer }
 import server/scenarios { Reply, TestClient, anonymous, checkpoint, wait }
 import server/two_worlds
 import ./account
-import ./entries { declaring, enter_latest, entered }
 import ./helpers/accounts { invited, joined, signed_in }
 import ./helpers/inbox { mailed_code }
+import ./helpers/moves {
+  declaring, enter_latest, entered, latest_attempt, protesting, replying, ruling, weigh_in,
+}
+import ./helpers/open_season { play_a_season }
 import ./main { play }
 import ./people
-import ./protests { protesting, replying }
-import ./rulings { ruling }
-import ./seasons { play_a_season }
-import ./weighing { latest_attempt, weigh_in }
+import ./weighing
 import ./board
 import ./reset
 

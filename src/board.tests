@@ -2,16 +2,16 @@ import test_tabs { BrowserTab, css }
 import server/scenarios { TestClient, becomes_true, kill, start, wait }
 import ../share/contest
 import ./attempt { Declaration, Protest, Weighing }
-import ./entries { declaring, entered }
 import ./helpers/accounts { joined, signed_in, steward }
+import ./helpers/moves { declaring, entered, latest_attempt, protesting, ruling, weigh_in }
+import ./helpers/open_season { play_a_season }
 import ./main { play }
 import ./prizes
-import ./protests { protesting }
 import ./roles { Role }
-import ./rulings { ruling }
-import ./seasons { play_a_season }
+import ./rulings
+import ./seasons
 import ./shown_protest { shown_at }
-import ./weighing { latest_attempt, weigh_in }
+import ./weighing
 
 with scenarios, test_tabs
 

@@ -1,11 +1,9 @@
 // What's in view as a dialog opens, in windows that are too short for all of it.
 import test_tabs { BrowserTab, css }
 import server/scenarios { TestClient, wait }
-import ./entries { own_row }
-import ./protests { replying }
+import ./helpers/moves { own_row, replying, weigh_in }
+import ./helpers/open_season { play_a_season }
 import ./rulings { Dispute, protested_at }
-import ./seasons { play_a_season }
-import ./weighing { weigh_in }
 
 with scenarios, test_tabs
 

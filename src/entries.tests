@@ -1,44 +1,18 @@
-import calls { ExportCall }
 import tasks
 import test_tabs { BrowserTab, css }
-import server/scenarios { TestClient, anonymous, becomes_true, kill, start, wait }
+import server/scenarios { anonymous, becomes_true, kill, start, wait }
 import ./account
-import ./board { Board, Row, mid_season }
+import ./board { mid_season }
 import ./helpers/accounts { joined, signed_in, steward }
+import ./helpers/moves {
+  declaring, enter_latest, entered, latest_attempt, latest_board, own_row, protesting, weigh_in,
+}
+import ./helpers/open_season { play_a_season }
 import ./organizers { organizer_who_entered }
 import ./people
-import ./protests { protesting }
-import ./seasons { play_a_season }
-import ./weighing { latest_attempt, weigh_in }
+import ./weighing
 
 with scenarios
-
-pub fn latest_board(viewer: TestClient) -> Board {
-  viewer.send(Server.board.latest()) else panic("there's a season")
-}
-
-// Has someone join, and enter the newest season.
-pub fn entered(name: Str) -> TestClient {
-  grower = joined(name)
-  enter_latest(grower)
-  grower
-}
-
-pub fn enter_latest(grower: TestClient) {
-  grower.send(Server.entries.enter(latest_board(grower).season))
-}
-
-pub fn own_row(grower: TestClient) -> Row {
-  id = grower.send(Server.account.me()).id
-  copy (latest_board(grower).rows.first_where(row => row.grower_id == id) else panic("not entered"))
-}
-
-// Makes the call that their page would, with the stake as it is now, whether or not it's offered.
-pub fn declaring(grower: TestClient, variety: Variety = "") -> ExportCall<()> {
-  (shown, row) = (latest_board(grower), own_row(grower))
-  stake = stake_of(shown.season, shown.closes_at, row.attempts.size, row.standing)
-  Server.entries.declare(Seen.of(stake), variety)
-}
 
 test "a grower is on the board once, with three attempts, however often they enter" {
   play_a_season(() => {

@@ -4,8 +4,8 @@
 import test_tabs { BrowserTab, css }
 import server/scenarios
 import ./account { UserName }
-import ./entries { latest_board, own_row }
 import ./helpers/accounts { rename_to, signed_in }
+import ./helpers/moves { latest_board, own_row }
 import ./helpers/saved_data { play_from_eleven, with_new_key }
 
 with scenarios, test_tabs

@@ -3,12 +3,13 @@ import tasks
 import test_tabs { css }
 import server/scenarios { TestClient, becomes_true, kill, move_clock, start_build, wait }
 import ./account
-import ./entries { enter_latest, entered, latest_board, own_row }
+import ./entries
 import ./helpers/accounts { invited, signed_in }
+import ./helpers/moves { enter_latest, entered, latest_board, own_row, ruling, weigh_in }
+import ./helpers/open_season { closing_in, play_a_season }
 import ./people
-import ./rulings { protested_at, ruling }
-import ./seasons { closing_in, play_a_season }
-import ./weighing { weigh_in }
+import ./rulings { protested_at }
+import ./seasons
 
 with scenarios
 

@@ -3,21 +3,18 @@ import test_tabs { BoundingBox, BrowserTab, css }
 import server/scenarios { TestClient, anonymous, becomes_true, wait }
 import ../share/contest { Grams }
 import ./account { UserName }
-import ./entries { Variety, declaring, enter_latest, entered }
+import ./entries { Variety }
 import ./helpers/accounts { joined, rename_to, sign_in_by_form, signed_in, steward }
+import ./helpers/moves {
+  declaring, enter_latest, entered, latest_attempt, protesting, ruling, weigh_in,
+}
+import ./helpers/open_season { closing_in, play_a_season }
 import ./main { play }
-import ./protests { protesting }
-import ./rulings { ruling }
-import ./seasons { SeasonName, closing_in, play_a_season }
+import ./seasons { SeasonName }
 import ./shown_protest { shown_at }
-import ./weighing { latest_attempt, weigh_in }
+import ./weighing
 
 with scenarios, test_tabs
-
-fn weigh_variety(by: TestClient, grower: TestClient, grams: Grams, variety: Variety) {
-  grower.send(declaring(grower, variety))
-  by.send(Server.weighing.weigh(latest_attempt(grower), grams))
-}
 
 // Returns Summer's cards, each as its prize, name, weight and variety.
 fn cards_sent_to(viewer: TestClient) -> List<(Prize, Text, Int, Text)> {
@@ -46,8 +43,8 @@ test "a card has the attempt that counts, and the name that the board has kept" 
   play_a_season(() => {
     (sam, ann, bob, cy) = (steward("Sam"), entered("Ann"), entered("Bob"), entered("Cy"))
     _ = entered("Di")
-    weigh_variety(sam, ann, 2_000, "Big Zac")
-    weigh_variety(sam, ann, 1_100, "Domingo")
+    weigh_in(sam, ann, [2_000], "Big Zac")
+    weigh_in(sam, ann, [1_100], "Domingo")
     weigh_in(sam, bob, [9_000])
     sam.send(Server.weighing.correct(latest_attempt(bob), 1_300))
     weigh_in(sam, cy, [1_800])
@@ -61,7 +58,7 @@ test "a card has the attempt that counts, and the name that the board has kept" 
 test "there are no cards until the results are final, and then they follow a ruling" {
   play_a_season(() => {
     (sam, ann, bob) = (steward("Sam"), entered("Ann"), entered("Bob"))
-    weigh_variety(sam, ann, 1_500, "Domingo")
+    weigh_in(sam, ann, [1_500], "Domingo")
     weigh_in(sam, ann, [1_400])
     wait(240h)
     weigh_in(sam, bob, [9_000])
@@ -95,9 +92,9 @@ fn cards_on(tab: BrowserTab) -> List<List<Text>> {
 fn after_summer() -> TestClient {
   sam = steward("Sam")
   weigh_in(sam, entered("Di"), [800])
-  weigh_variety(sam, entered("Cy"), 900, " \u{a0}\u{200b}")
+  weigh_in(sam, entered("Cy"), [900], " \u{a0}\u{200b}")
   weigh_in(sam, entered("Bob"), [1_200])
-  weigh_variety(sam, entered("Ann"), 1_500, "Domingo")
+  weigh_in(sam, entered("Ann"), [1_500], "Domingo")
   wait(32 * 24h)
   signed_in("Di")
 }
@@ -199,7 +196,7 @@ fn longest_card() -> BrowserTab {
   organizer.send(Server.seasons.open(closing_in(1h, name)))
   ann = entered("Ann")
   rename_to(ann, UserName.of("W".repeat(40)) else panic("that's the longest"))
-  weigh_variety(organizer, ann, 20_000, Variety.of("W".repeat(40)) else panic("that's the longest"))
+  weigh_in(organizer, ann, [20_000], Variety.of("W".repeat(40)) else panic("that's the longest"))
   wait(24h)
   ann.open_tab(summers_cards)
 }

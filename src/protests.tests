@@ -1,25 +1,18 @@
 // A scene starts on Monday at 9:00.
-import calls { ExportCall }
-import json
 import tasks
 import test_tabs { BrowserTab, css }
 import server/scenarios { TestClient, becomes_true, kill, start, wait }
-import ./entries { declaring, enter_latest, entered, own_row }
 import ./helpers/accounts { joined, signed_in, steward }
 import ./helpers/inbox { once_mail_has_gone }
-import ./seasons { closing_in, play_a_season }
-import ./weighing { latest_attempt, weigh_in }
+import ./helpers/moves {
+  declaring, enter_latest, entered, latest_attempt, own_row, protesting, replying, weigh_in,
+}
+import ./helpers/open_season { closing_in, play_a_season }
+import ./helpers/raw_calls { first_attempt_as_json, statuses_for_remarks }
+import ./seasons
+import ./weighing
 
 with scenarios
-
-// Makes the call to protest this grower's figure in the newest season, as it is now.
-pub fn protesting(
-  grower: TestClient,
-  reason: Remark = "That's not what the scale said.",
-) -> ExportCall<()> {
-  shown = Disputed { id: latest_attempt(grower), grams: own_row(grower).standing.grams }
-  Server.protests.protest(Seen.of(shown), reason)
-}
 
 test "a weight can be protested for 24 hours from when it was entered or corrected" {
   (is_corrected, is_in_time) = (each(false, true), each(true, false))
@@ -86,24 +79,6 @@ test "only an entrant protests, only a latest attempt that's been weighed, and o
   })
 }
 
-// Returns the statuses of calls that each have a remark that's blank or too long, and then of one
-// that's as long as can be. `body` has a ? for the remark.
-pub fn statuses_for_remarks(client: TestClient, path: Str, body: Str) -> List<Int> {
-  remarks: List<Text> = [
-    "",
-    " \n",
-    "\u{A0}\u{3000}",
-    "\u{200B} \u{2060}",
-    "é".repeat(201),
-    "é".repeat(200),
-  ]
-  remarks.map(remark => client.post(path, body.replace("?", json.fill("?", remark))).status())
-}
-
-pub fn first_attempt_as_json(grower: TestClient) -> Text {
-  json.fill(`{"season": 1, "grower_id": ?, "number": 1}`, own_row(grower).grower_id)
-}
-
 test "the server itself refuses a reason that's blank or too long" {
   play_a_season(() => {
     ann = entered("Ann")
@@ -148,10 +123,6 @@ test "of three protests of rivals at once, two are heard" {
 }
 
 // ## Replies
-
-pub fn replying(grower: TestClient, text: Remark = "It was weighed twice.") -> ExportCall<()> {
-  Server.protests.reply(latest_attempt(grower), text)
-}
 
 test "only the grower replies, once, and only to a rival's protest" {
   play_a_season(() => {

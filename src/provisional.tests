@@ -3,14 +3,15 @@
 import test_tabs
 import server/scenarios { TestClient, wait }
 import ./account
-import ./entries { declaring, enter_latest, entered }
 import ./helpers/accounts { signed_in, steward }
+import ./helpers/moves {
+  declaring, enter_latest, entered, latest_attempt, protesting, ruling, weigh_in,
+}
+import ./helpers/open_season { closing_in }
 import ./main { play }
-import ./protests { protesting }
-import ./rulings { ruling }
-import ./seasons { closing_in }
+import ./seasons
 import ./shown_protest { shown_at }
-import ./weighing { latest_attempt, weigh_in }
+import ./weighing
 import ./people
 
 with scenarios, test_tabs

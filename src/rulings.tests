@@ -1,29 +1,21 @@
 // A scene starts on Monday at 9:00.
-import calls { ExportCall }
 import tasks
 import test_tabs { css }
 import server/scenarios { TestClient, kill, start, wait }
 import ./account
-import ./entries { declaring, enter_latest, entered, own_row }
 import ./helpers/accounts { organizer, signed_in, steward }
+import ./helpers/moves {
+  declaring, enter_latest, entered, latest_attempt, own_row, protesting, replying, ruling, weigh_in,
+}
+import ./helpers/open_season { closing_in, play_a_season }
+import ./helpers/raw_calls { first_attempt_as_json, statuses_for_remarks }
 import ./organizers { organizer_who_entered }
 import ./people
-import ./protests { first_attempt_as_json, protesting, replying, statuses_for_remarks }
-import ./seasons { closing_in, play_a_season }
+import ./seasons
 import ./shown_protest { shown_at }
-import ./weighing { latest_attempt, weigh_in }
+import ./weighing
 
 with scenarios
-
-// Makes the call to rule on this grower's figure in the newest season, as it is now.
-pub fn ruling(
-  grower: TestClient,
-  new_grams: Grams?,
-  reason: Remark = "I checked the slip.",
-) -> ExportCall<()> {
-  shown = Disputed { id: latest_attempt(grower), grams: own_row(grower).standing.grams }
-  Server.rulings.rule(Seen.of(shown), new_grams, reason)
-}
 
 pub data Dispute { sam: TestClient, olga: TestClient, ann: TestClient, bob: TestClient }
 

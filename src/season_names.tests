@@ -2,12 +2,12 @@ import test_tabs { css }
 import server/scenarios { TestClient, kill, start, wait }
 import ./account
 import ./board
-import ./entries { enter_latest, entered }
 import ./helpers/accounts { rename_to, signed_in, steward }
+import ./helpers/moves { enter_latest, entered, weigh_in }
+import ./helpers/open_season { closing_in, play_a_season }
 import ./people
-import ./seasons { closing_in, play_a_season }
+import ./seasons
 import ./state { Entry, Season }
-import ./weighing { weigh_in }
 
 test "a closed season shows the names that people had at closing" with scenarios, test_tabs {
   play_a_season(() => {

@@ -1,22 +1,11 @@
 import test_tabs { css, open_blank_tab }
 import time
-import server/scenarios { TestClient, becomes_true, checkpoint, wait }
+import server/scenarios { TestClient, becomes_true, wait }
 import ./board { mid_season }
-import ./entries { declaring, entered, latest_board, own_row }
 import ./helpers/accounts { joined, sign_in_by_form, signed_in, steward }
+import ./helpers/moves { declaring, entered, latest_board, own_row }
+import ./helpers/open_season { closing_in, play_a_season }
 import ./main { play }
-
-pub fn closing_in(length: Duration, name: SeasonName = "Summer") -> Details {
-  Details { name, closes_at: Moment.from_ms(checkpoint().at) + length }
-}
-
-// Runs a scene in which season 1, Summer, has just opened, and closes in ten days and an hour.
-pub fn play_a_season(scene: fn()) {
-  play(() => {
-    signed_in("admin").send(Server.seasons.open(closing_in(241h)))
-    scene()
-  })
-}
 
 test "the next season can open only once the last has closed" with scenarios {
   play(() => {

@@ -1,12 +1,13 @@
 // What everyone sees of a protest. A scene starts on Monday, March 1, at 9:00.
 import test_tabs { css }
 import server/scenarios { TestClient, kill, start, wait }
-import ./entries { declaring, entered }
 import ./helpers/accounts { joined, organizer, rename_to, steward }
-import ./protests { protesting, replying }
-import ./rulings { Dispute, protested_at, ruling }
-import ./seasons { play_a_season }
-import ./weighing { latest_attempt, weigh_in }
+import ./helpers/moves {
+  declaring, entered, latest_attempt, protesting, replying, ruling, weigh_in,
+}
+import ./helpers/open_season { play_a_season }
+import ./rulings { Dispute, protested_at }
+import ./weighing
 
 with scenarios, test_tabs
 

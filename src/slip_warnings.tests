@@ -1,13 +1,13 @@
 // What the dialog for declaring says about corrections and protests. A scene starts at 9:00.
 import test_tabs { BrowserTab, css }
 import server/scenarios { TestClient, becomes_true, wait }
-import ./entries { declaring, entered, own_row }
 import ./helpers/accounts { signed_in, steward }
+import ./helpers/moves { declaring, entered, latest_attempt, own_row, protesting, ruling, weigh_in }
+import ./helpers/open_season { closing_in, play_a_season }
 import ./main { play }
-import ./protests { protesting }
-import ./rulings { Dispute, protested_at, ruling }
-import ./seasons { closing_in, play_a_season }
-import ./weighing { latest_attempt, weigh_in }
+import ./rulings { Dispute, protested_at }
+import ./seasons
+import ./weighing
 
 with scenarios, test_tabs
 

@@ -1,9 +1,8 @@
 import server/scenarios { Checkpoint, checkpoint, last_as_reply, set_peer, wait }
-import ./entries { declaring, enter_latest, entered }
 import ./helpers/accounts { steward }
 import ./helpers/inbox { mail_to }
-import ./seasons { play_a_season }
-import ./weighing { weigh_in }
+import ./helpers/moves { declaring, enter_latest, entered, weigh_in }
+import ./helpers/open_season { play_a_season }
 
 with scenarios
 

@@ -4,14 +4,14 @@
 import calls { Seen }
 import test_tabs
 import server/scenarios { wait }
-import ./entries { own_row }
 import ./helpers/accounts { signed_in }
 import ./helpers/inbox { mail_to, once_mail_has_gone }
+import ./helpers/moves { latest_attempt, own_row, protesting }
 import ./helpers/saved_data { play_from_eleven, with_new_key }
-import ./protests { protesting }
+import ./protests
 import ./rulings { Disputed }
 import ./shown_protest { shown_at }
-import ./weighing { AttemptId, latest_attempt }
+import ./weighing { AttemptId }
 
 with scenarios, test_tabs
 

@@ -1,32 +1,19 @@
-import json
 import tasks
 import test_tabs { css }
-import server/scenarios { TestClient, becomes_true, kill, start, wait }
+import server/scenarios { becomes_true, kill, start, wait }
 import ./account { UserName }
-import ./entries { Variety, declaring, enter_latest, entered, latest_board, own_row }
+import ./entries { Variety }
 import ./helpers/accounts { invited, rename_to, signed_in, steward }
+import ./helpers/moves {
+  declaring, enter_latest, entered, latest_attempt, latest_board, own_row, weigh_in,
+}
+import ./helpers/open_season { closing_in, play_a_season }
+import ./helpers/raw_calls { first_attempt_as_json }
 import ./organizers { organizer_who_entered }
 import ./people
-import ./seasons { closing_in, play_a_season }
+import ./seasons
 
 with scenarios
-
-pub fn latest_attempt(grower: TestClient) -> AttemptId {
-  row = own_row(grower)
-  AttemptId {
-    season: latest_board(grower).season,
-    grower_id: row.grower_id,
-    number: row.attempts.size,
-  }
-}
-
-// Has the grower declare an attempt for each weight in turn, and the steward enter it.
-pub fn weigh_in(by: TestClient, grower: TestClient, weights: [Grams]) {
-  for grams in weights {
-    grower.send(declaring(grower))
-    by.send(Server.weighing.weigh(latest_attempt(grower), grams))
-  }
-}
 
 test "each attempt wipes out the last, and a fourth is refused until next season" {
   play_a_season(() => {
@@ -70,7 +57,7 @@ test "the server itself refuses a weight that's out of range" {
   play_a_season(() => {
     (sam, ann) = (steward("sam"), entered("ann"))
     ann.send(declaring(ann))
-    id = json.fill(`{"season": 1, "grower_id": ?, "number": 1}`, own_row(ann).grower_id)
+    id = first_attempt_as_json(ann)
     statuses = ["-1", "20001", "1.5", "20000"].map(grams => {
       sam.post("/_calls/weighing/weigh", "\{\"id\": {id}, \"grams\": {grams}}").status()
     })

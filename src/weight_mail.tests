@@ -1,15 +1,14 @@
 // A scene starts on Monday 2027-03-01 at 9:00.
 import server/scenarios { checkpoint, set_peer, wait }
 import ./account
-import ./entries { entered, own_row }
 import ./helpers/accounts { invited, organizer, signed_in, steward }
 import ./helpers/inbox { mail_to, once_mail_has_gone }
+import ./helpers/moves { entered, latest_attempt, own_row, protesting, replying, ruling, weigh_in }
+import ./helpers/open_season { play_a_season }
 import ./organizers { organizer_who_entered }
 import ./people
-import ./protests { protesting, replying }
-import ./rulings { Dispute, protested_at, ruling }
-import ./seasons { play_a_season }
-import ./weighing { latest_attempt, weigh_in }
+import ./rulings { Dispute, protested_at }
+import ./weighing
 
 with scenarios
 
