@@ -5,32 +5,16 @@ import ./attempt { Declaration, Protest, Weighing }
 import ./helpers/accounts { joined, signed_in, steward }
 import ./helpers/moves { declaring, entered, latest_attempt, protesting, ruling, weigh_in }
 import ./helpers/open_season { play_a_season }
+import ./helpers/screens { shown_at }
+import ./helpers/situations { mid_season }
 import ./main { play }
 import ./prizes
 import ./roles { Role }
 import ./rulings
 import ./seasons
-import ./shown_protest { shown_at }
 import ./weighing
 
 with scenarios, test_tabs
-
-pub data Club { sam: TestClient, ann: TestClient, bo: TestClient, cy: TestClient }
-
-// Ann leads with an attempt left. Cy is stuck behind her, and Di behind Cy. Bo has given up the
-// heaviest weight so far and is waiting for a steward. Ed trails, and Flo hasn't begun. Every
-// weight can still be corrected for an hour, and protested for a day.
-pub fn mid_season() -> Club {
-  club = Club { sam: steward("Sam"), ann: entered("Ann"), bo: entered("Bo"), cy: entered("Cy") }
-  weigh_in(club.sam, club.cy, [1_100, 1_480, 1_250])
-  weigh_in(club.sam, entered("Di"), [700, 990, 400])
-  weigh_in(club.sam, entered("Ed"), [900])
-  weigh_in(club.sam, club.bo, [1_720])
-  weigh_in(club.sam, club.ann, [1_020, 1_600])
-  club.bo.send(declaring(club.bo, "Domingo"))
-  _ = entered("Flo")
-  club
-}
 
 fn column(tab: BrowserTab, selector: Str) -> List<Text> { tab.texts(css("tbody {selector}")) }
 

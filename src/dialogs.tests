@@ -3,19 +3,10 @@ import test_tabs { BrowserTab, css }
 import server/scenarios { TestClient, wait }
 import ./helpers/moves { own_row, replying, weigh_in }
 import ./helpers/open_season { play_a_season }
-import ./rulings { Dispute, protested_at }
+import ./helpers/screens { declare_button, open_declare_dialog }
+import ./helpers/situations { Dispute, protested_at }
 
 with scenarios, test_tabs
-
-const declare_button = css(".own > button")
-
-fn open_dialog(viewer: TestClient, button: Str, width: Int, height: Int) -> BrowserTab {
-  tab = viewer.open_tab("/")
-  tab.resize(width, height)
-  tab.click(button)
-  wait(1s)
-  tab
-}
 
 fn is_in_view(tab: BrowserTab, target: Str) -> Bool {
   (frame, box) = (tab.bounding_box(css("dialog")), tab.bounding_box(target))
@@ -27,7 +18,7 @@ test "a leader on a phone sees what's at stake first, and scrolls past each warn
   (width, height) = each((375, 553), (390, 664), (667, 320))
   play_a_season(() => {
     bob = protested_at(2_000).bob
-    tab = open_dialog(bob, declare_button, width, height)
+    tab = open_declare_dialog(bob, window: (width, height))
     expect is_in_view(tab, css("dialog h2")) and is_in_view(tab, css("dialog .stats"))
     expect height == 320 or is_in_view(tab, css("dialog .alert", showing: "You're in the lead"))
 
@@ -44,7 +35,7 @@ test "a leader on a phone sees what's at stake first, and scrolls past each warn
 
 test "a chaser on a phone sees at once that their rival's figure can be corrected" {
   play_a_season(() => {
-    tab = open_dialog(protested_at(2_000).ann, declare_button, 375, 553)
+    tab = open_declare_dialog(protested_at(2_000).ann, window: (375, 553))
     warning = css("dialog .alert", showing: "Your best rival's 2,000 g can still be corrected")
     expect is_in_view(tab, warning)
   })
@@ -54,7 +45,7 @@ test "a stray Enter or space as the dialog opens declares nothing" {
   key = each("enter", "space")
   play_a_season(() => {
     bob = protested_at(2_000).bob
-    tab = open_dialog(bob, declare_button, 375, 553)
+    tab = open_declare_dialog(bob, window: (375, 553))
     for _ in 0..3 { tab.press(key) }
     expect own_row(bob).attempts_left == 2
   })

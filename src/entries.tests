@@ -2,13 +2,14 @@ import tasks
 import test_tabs { BrowserTab, css }
 import server/scenarios { anonymous, becomes_true, kill, start, wait }
 import ./account
-import ./board { mid_season }
+import ./board
 import ./helpers/accounts { joined, signed_in, steward }
 import ./helpers/moves {
   declaring, enter_latest, entered, latest_attempt, latest_board, own_row, protesting, weigh_in,
 }
 import ./helpers/open_season { play_a_season }
-import ./organizers { organizer_who_entered }
+import ./helpers/screens { told_to }
+import ./helpers/situations { mid_season, organizer_who_entered }
 import ./people
 import ./weighing
 
@@ -145,22 +146,14 @@ test "a guess is placed among the rivals, without the weight that it would repla
   })
 }
 
-// This closes the tab, which would otherwise follow the board through a long wait.
-fn told_to(name: Str) -> Text {
-  tab = signed_in(name).open_tab("/")
-  told = prospects(tab)
-  tab.close()
-  told
-}
-
 test "each grower is told their prospects, and then their result" with test_tabs {
   play_a_season(() => {
     _ = mid_season()
-    expect told_to("Di")
+    expect told_to(signed_in("Di"))
       == "You have no attempts left. You can only win if a correction or a protest changes a weight."
 
     wait(24h)
-    told = ["Cy", "Di", "Ed"].map(name => told_to(name))
+    told = ["Cy", "Di", "Ed"].map(name => told_to(signed_in(name)))
     expect told == [
       "You're stuck with this figure. You can still win if everyone ahead gambles and comes in lighter.",
       "You're stuck with this figure. So is someone ahead of you, which means that you can't win.",
@@ -168,7 +161,7 @@ test "each grower is told their prospects, and then their result" with test_tabs
     ]
 
     wait(241h)
-    results = ["Ann", "Ed", "Bo", "Flo"].map(name => told_to(name))
+    results = ["Ann", "Ed", "Bo", "Flo"].map(name => told_to(signed_in(name)))
     expect results == [
       "You won!",
       "You finished 3rd.",
@@ -185,17 +178,18 @@ test "joint leaders are told that they share the lead, and then the win" with te
     weigh_in(sam, entered("Ann"), [900])
     weigh_in(sam, entered("Bo"), [1, 2, 900])
     wait(24h)
-    expect told_to("Ann") == "You share the lead, and nobody who has entered so far can pass you."
-    expect told_to("Bo")
+    expect told_to(signed_in("Ann"))
+      == "You share the lead, and nobody who has entered so far can pass you."
+    expect told_to(signed_in("Bo"))
       == "You're stuck with this figure. You share the lead, and 1 rival could still pass you."
     wait(241h)
-    expect told_to("Bo") == "You shared the win!"
+    expect told_to(signed_in("Bo")) == "You shared the win!"
   })
 }
 
 fn expect_hope_in(lead: Str, remedy: Str) {
-  expect told_to("Ann") == "{lead} unless {remedy} changes a weight."
-  expect told_to("Bo")
+  expect told_to(signed_in("Ann")) == "{lead} unless {remedy} changes a weight."
+  expect told_to(signed_in("Bo"))
     == "You have no attempts left. You can only win if {remedy} changes a weight."
 }
 
@@ -214,8 +208,8 @@ test "nobody is told that they're safe, or beaten, while a correction or a prote
     wait(71h)
     expect_hope_in(lead, "a protest")
     wait(1h)
-    expect told_to("Ann") == "{lead}."
-    expect told_to("Bo") == "You're stuck with this figure. A zero can't win."
+    expect told_to(signed_in("Ann")) == "{lead}."
+    expect told_to(signed_in("Bo")) == "You're stuck with this figure. A zero can't win."
   })
 }
 
@@ -225,10 +219,10 @@ test "a leader is warned while a change to their own weight could cost the lead"
     weigh_in(sam, entered("Bo"), [1, 2, 800])
     wait(24h)
     weigh_in(sam, entered("Ann"), [900])
-    expect told_to("Ann")
+    expect told_to(signed_in("Ann"))
       .ends_with("can pass you unless a correction or a protest changes a weight.")
     wait(1h)
-    expect told_to("Ann").ends_with("can pass you unless a protest changes a weight.")
+    expect told_to(signed_in("Ann")).ends_with("can pass you unless a protest changes a weight.")
   })
 }
 
@@ -236,9 +230,9 @@ test "a grower isn't told to beat the most that a steward can enter" with test_t
   play_a_season(() => {
     (sam, _, bo) = (steward("Sam"), entered("Ann"), entered("Bo"))
     weigh_in(sam, bo, [19_999])
-    expect told_to("Ann") == "It would take 20,000 g to lead."
+    expect told_to(signed_in("Ann")) == "It would take 20,000 g to lead."
     weigh_in(sam, bo, [20_000])
-    expect told_to("Ann") == "It would take 20,000 g to share the lead."
+    expect told_to(signed_in("Ann")) == "It would take 20,000 g to share the lead."
   })
 }
 
@@ -250,9 +244,9 @@ test "nobody is marked as able to pass the most that a steward can enter" with t
     weigh_in(sam, bo, [20_000])
     expect not own_row(ann).standing.could_pass
     lead = "You lead by 20,000 g, and nobody who has entered so far can pass you"
-    expect told_to("Bo") == "{lead} unless a correction or a protest changes a weight."
+    expect told_to(signed_in("Bo")) == "{lead} unless a correction or a protest changes a weight."
     wait(24h)
-    expect told_to("Bo") == "{lead}."
+    expect told_to(signed_in("Bo")) == "{lead}."
   })
 }
 

@@ -1,14 +1,14 @@
 // Organizers don't compete.
 import tasks
 import test_tabs { css }
-import server/scenarios { TestClient, becomes_true, kill, move_clock, start_build, wait }
+import server/scenarios { becomes_true, wait }
 import ./account
 import ./entries
 import ./helpers/accounts { invited, signed_in }
 import ./helpers/moves { enter_latest, entered, latest_board, own_row, ruling, weigh_in }
 import ./helpers/open_season { closing_in, play_a_season }
+import ./helpers/situations { organizer_who_entered, protested_at }
 import ./people
-import ./rulings { protested_at }
 import ./seasons
 
 with scenarios
@@ -122,19 +122,6 @@ test "a call to enter is refused if its sender was made an organizer while it wa
 }
 
 // ## Data from a release that let organizers enter
-
-// Returns an organizer who has entered `play_a_season`'s season, as in data from such a release.
-// The only way to save that now is to promote her after closing, and then set the clock back.
-pub fn organizer_who_entered() -> TestClient {
-  ((olga, olga_id), organizer) = (invited("Olga"), signed_in("admin"))
-  enter_latest(olga)
-  move_clock(241h)
-  organizer.send(Server.people.set_role(olga_id, :organizer))
-  kill()
-  move_clock(-241h)
-  start_build(1, [])
-  olga
-}
 
 test "an organizer who had already entered plays that season out, and can't enter the next" {
   play_a_season(() => {

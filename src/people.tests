@@ -4,7 +4,6 @@ import ./account
 import ./helpers/accounts { id_of, invited, signed_in }
 import ./helpers/inbox { mailed_code }
 import ./main { play }
-import ./people
 import ./reset
 
 test "an organizer invites a steward, demotes them, and disables them" with scenarios, test_tabs {

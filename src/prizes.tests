@@ -9,9 +9,9 @@ import ./helpers/moves {
   declaring, enter_latest, entered, latest_attempt, protesting, ruling, weigh_in,
 }
 import ./helpers/open_season { closing_in, play_a_season }
+import ./helpers/screens { shown_at }
 import ./main { play }
 import ./seasons { SeasonName }
-import ./shown_protest { shown_at }
 import ./weighing
 
 with scenarios, test_tabs

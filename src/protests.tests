@@ -9,6 +9,7 @@ import ./helpers/moves {
 }
 import ./helpers/open_season { closing_in, play_a_season }
 import ./helpers/raw_calls { first_attempt_as_json, statuses_for_remarks }
+import ./helpers/screens { open_record }
 import ./seasons
 import ./weighing
 
@@ -159,12 +160,6 @@ test "a protest that has ended takes no reply" {
 }
 
 // ## Through the page
-
-fn open_record(viewer: TestClient, name: Str) -> BrowserTab {
-  tab = viewer.open_tab("/")
-  tab.click(css("tbody .name", text: name))
-  tab
-}
 
 // Returns what that grower's record invites the viewer to do.
 fn offered_to(viewer: TestClient, name: Str) -> List<Text> {

@@ -8,23 +8,25 @@ import ./helpers/moves {
   declaring, enter_latest, entered, latest_attempt, protesting, ruling, weigh_in,
 }
 import ./helpers/open_season { closing_in }
+import ./helpers/screens { shown_at, told_to }
 import ./main { play }
 import ./seasons
-import ./shown_protest { shown_at }
 import ./weighing
 import ./people
 
 with scenarios, test_tabs
 
-data Club { olga: TestClient, sam: TestClient, ann: TestClient, cy: TestClient }
+const summer = "/seasons/1"
+
+data AtClosing { olga: TestClient, sam: TestClient, ann: TestClient, cy: TestClient }
 
 // Sam competes, with 1,400 g from last week. He enters Ann's 1,500 g at 17:10, and corrects it to
 // 1,300 g at 17:59. Cy's attempt is unweighed. The scene then starts, at closing.
-fn play_from_closing(scene: fn(Club)) {
+fn play_from_closing(scene: fn(AtClosing)) {
   play(() => {
     olga = signed_in("admin")
     olga.send(Server.seasons.open(closing_in(177h)))
-    club = Club { olga, sam: steward("Sam"), ann: entered("Ann"), cy: entered("Cy") }
+    club = AtClosing { olga, sam: steward("Sam"), ann: entered("Ann"), cy: entered("Cy") }
     enter_latest(club.sam)
     weigh_in(olga, club.sam, [1_400])
     club.cy.send(declaring(club.cy))
@@ -39,22 +41,20 @@ fn play_from_closing(scene: fn(Club)) {
 
 // Returns what the first season's headline says, and then the top row's marks.
 fn verdict(viewer: TestClient) -> List<Text> {
-  shown_at(viewer, "/seasons/1", ".closing dd:last-child, .lead > *, tbody tr:first-child .marks")
+  shown_at(viewer, summer, ".closing dd:last-child, .lead > *, tbody tr:first-child .marks")
 }
 
 fn listing(viewer: TestClient) -> List<Text> {
   shown_at(viewer, "/seasons", ".seasons li:last-child p")
 }
 
-fn told_to(grower: TestClient) -> Text { shown_at(grower, "/seasons/1", ".prospects").join("") }
-
 test "a late correction leaves the results provisional, and a ruling after closing puts them right" {
   play_from_closing(club => {
-    Club { olga, sam, ann, cy } = club
+    AtClosing { olga, sam, ann, cy } = club
     expect verdict(cy) == ["Provisional", "Leading weight", "1,400 g", "Sam", "Leader"]
     expect listing(cy) == ["Closed Mar 8, 2027 · 3 growers · Provisional", "1,400 g Led by Sam"]
     expect shown_at(cy, "/", "tbody .marks") == ["Leader", "", "Can't win Unweighed at closing"]
-    expect [copy sam, copy ann, copy cy].map(it => told_to(it)) == [
+    expect [copy sam, copy ann, copy cy].map(it => told_to(it, summer)) == [
       "The results are provisional. You lead by 100 g, but a protest could still change a weight.",
       "The results are provisional. You can only win if a protest changes a weight.",
       "Your last attempt wasn't weighed by closing, so it counted as zero.",
@@ -74,7 +74,7 @@ test "a late correction leaves the results provisional, and a ruling after closi
     olga.send(changed)
     expect verdict(cy) == ["The results are final", "Winning weight", "1,500 g", "Ann", "Winner"]
     expect listing(cy) == ["Closed Mar 8, 2027 · 3 growers", "1,500 g Won by Ann"]
-    expect (told_to(ann), told_to(sam)) == ("You won!", "You finished 2nd.")
+    expect (told_to(ann, summer), told_to(sam, summer)) == ("You won!", "You finished 2nd.")
   })
 }
 
@@ -114,9 +114,9 @@ test "a grower behind a final figure is told that they can't win, while another'
     wait(47h)
     weigh_in(sam, cy, [0])
     wait(1h)
-    expect told_to(bob)
+    expect told_to(bob, summer)
       == "The results are provisional. Someone ahead of you has a final figure, so you can't win."
-    expect told_to(cy)
+    expect told_to(cy, summer)
       == "The results are provisional. You can only win if a protest changes a weight."
   })
 }
@@ -136,7 +136,7 @@ test "a season with no weight has no verdict until its protests are settled" {
     expect verdict(ann)[3] == if grams == 0 { "Nobody has a weight" } else { "Ann" }
     ann.send(protesting(ann))
     olga.send(ruling(ann, new_grams))
-    expect (verdict(ann)[3], told_to(ann)) == (headline, told)
+    expect (verdict(ann)[3], told_to(ann, summer)) == (headline, told)
     expect listing(ann)[1] == "No winner"
   })
 }

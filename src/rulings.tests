@@ -3,30 +3,19 @@ import tasks
 import test_tabs { css }
 import server/scenarios { TestClient, kill, start, wait }
 import ./account
-import ./helpers/accounts { organizer, signed_in, steward }
+import ./helpers/accounts { signed_in, steward }
 import ./helpers/moves {
   declaring, enter_latest, entered, latest_attempt, own_row, protesting, replying, ruling, weigh_in,
 }
 import ./helpers/open_season { closing_in, play_a_season }
 import ./helpers/raw_calls { first_attempt_as_json, statuses_for_remarks }
-import ./organizers { organizer_who_entered }
+import ./helpers/screens { shown_at }
+import ./helpers/situations { Dispute, organizer_who_entered, protested_at }
 import ./people
 import ./seasons
-import ./shown_protest { shown_at }
 import ./weighing
 
 with scenarios
-
-pub data Dispute { sam: TestClient, olga: TestClient, ann: TestClient, bob: TestClient }
-
-// Sam has just entered 1,500 g for Ann and this for Bob, and Ann has protested his.
-pub fn protested_at(grams: Grams) -> Dispute {
-  (sam, olga, ann, bob) = (steward("Sam"), organizer("Olga"), entered("Ann"), entered("Bob"))
-  weigh_in(sam, ann, [1_500])
-  weigh_in(sam, bob, [grams])
-  ann.send(protesting(bob))
-  Dispute { sam, olga, ann, bob }
-}
 
 const last_word = "An organizer has ruled on that weight, and that's the last word."
 

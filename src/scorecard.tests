@@ -1,16 +1,5 @@
-import ./attempt { Correction, Declaration, Weighing }
-
-// Makes a card from each attempt's weight, which is none for one that hasn't been weighed. They
-// can't be protested, like those from before there were protests.
-pub fn card(weights: [Grams?]) -> Scorecard {
-  at = Moment.epoch()
-  attempts = weights.map(weight => Attempt {
-    declaration: Declaration { variety: "", at },
-    weighing: weight.map(grams => Weighing { grams, steward_id: "sam", at }),
-  })
-
-  Scorecard { attempts }
-}
+import ./attempt { Correction }
+import ./helpers/scorecards { card }
 
 test "the latest attempt counts, even when it's lighter" {
   expect card([900, 1_200]).figure() == 1_200

@@ -1,10 +1,10 @@
 import test_tabs { css, open_blank_tab }
 import time
 import server/scenarios { TestClient, becomes_true, wait }
-import ./board { mid_season }
 import ./helpers/accounts { joined, sign_in_by_form, signed_in, steward }
 import ./helpers/moves { declaring, entered, latest_board, own_row }
 import ./helpers/open_season { closing_in, play_a_season }
+import ./helpers/situations { mid_season }
 import ./main { play }
 
 test "the next season can open only once the last has closed" with scenarios {

@@ -6,24 +6,15 @@ import ./helpers/moves {
   declaring, entered, latest_attempt, protesting, replying, ruling, weigh_in,
 }
 import ./helpers/open_season { play_a_season }
-import ./rulings { Dispute, protested_at }
+import ./helpers/screens { open_record, shown_at }
+import ./helpers/situations { Dispute, protested_at }
 import ./weighing
 
 with scenarios, test_tabs
 
-// Returns the text of what matches on that screen, and closes the tab, which would otherwise follow
-// the board through a long wait.
-pub fn shown_at(viewer: TestClient, address: Str, selector: Str) -> List<Text> {
-  tab = viewer.open_tab(address)
-  found = tab.texts(css(selector))
-  tab.close()
-  found
-}
-
 // Returns each line of that grower's record in the newest season.
-fn record_of(name: Str, viewer: TestClient) -> List<Text> {
-  tab = viewer.open_tab("/")
-  tab.click(css("tbody .name", text: name))
+fn record_lines(viewer: TestClient, name: Str) -> List<Text> {
+  tab = open_record(viewer, name)
   lines = tab.texts(css("dialog article :is(h3, p, blockquote)"))
   tab.close()
   lines
@@ -38,14 +29,14 @@ test "a typing slip is protested and put right, and everyone sees both figures a
     ann.send(protesting(ann, "It was 1,600 g."))
     expect shown_at(bob, "/", "tbody :is(.name, .weight, .marks)")
       == ["Bob", "900 g", "Leader", "Ann", "160 g", "Could pass Under protest"]
-    expect record_of("Ann", bob).last()
+    expect record_lines(bob, "Ann").last()
       == "Waiting for a ruling, and lapses on Mar 4, 2027, 2:00 PM"
 
     wait(1h)
     olga.send(ruling(ann, 1_600, "A zero was dropped."))
     expect shown_at(bob, "/", "tbody tr:first-child :is(.name, .weight, .left, .marks)")
       == ["Ann", "1,600 g", "2 left", "Leader"]
-    expect record_of("Ann", bob) == [
+    expect record_lines(bob, "Ann") == [
       "Attempt 1: 1,600 g",
       "Declared Mar 1, 2027, 9:00 AM",
       "Weighed by Sam, Mar 1, 2027, 9:00 AM",
@@ -76,7 +67,7 @@ test "the record and the news keep each figure of a weight that was protested, c
     wait(10m)
     olga.send(ruling(bob, new_grams))
     spectator = joined("Cy")
-    expect record_of("Bob", spectator)[3..] == [
+    expect record_lines(spectator, "Bob")[3..] == [
       "Corrected from 9,000 g {corrected}at 9:10 AM",
       "9,000 g protested by Ann, Mar 1, 2027, 9:00 AM",
       "That's not what the scale said.",
@@ -105,7 +96,7 @@ test "a protest is ended by the grower's declaration, unless it has already laps
     bob.send(declaring(bob))
     expect shown_at(ann, "/", "tbody .marks") == ["Leader", "Could pass Awaiting a steward"]
     wait(24h)
-    expect record_of("Bob", ann)[5] == ending
+    expect record_lines(ann, "Bob")[5] == ending
   })
 }
 
@@ -124,7 +115,7 @@ test "a closed season shows a protester's name at closing, and a new organizer's
     kill()
     start([])
     for name in ["Ann", "Bob"] {
-      lines = record_of(name, bob)
+      lines = record_lines(bob, name)
       expect lines[3].starts_with("900 g protested by Ann,")
       expect lines[5].starts_with("900 g left standing by Patricia,")
     }

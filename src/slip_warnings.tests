@@ -4,23 +4,18 @@ import server/scenarios { TestClient, becomes_true, wait }
 import ./helpers/accounts { signed_in, steward }
 import ./helpers/moves { declaring, entered, latest_attempt, own_row, protesting, ruling, weigh_in }
 import ./helpers/open_season { closing_in, play_a_season }
+import ./helpers/screens { open_declare_dialog }
+import ./helpers/situations { Dispute, protested_at }
 import ./main { play }
-import ./rulings { Dispute, protested_at }
 import ./seasons
 import ./weighing
 
 with scenarios, test_tabs
 
-fn open_dialog(grower: TestClient) -> BrowserTab {
-  tab = grower.open_tab("/")
-  tab.click(css(".own > button"))
-  tab
-}
-
 fn warnings(tab: BrowserTab) -> List<Text> { tab.texts(css("dialog .slip")) }
 
 fn warnings_to(grower: TestClient) -> List<Text> {
-  tab = open_dialog(grower)
+  tab = open_declare_dialog(grower)
   shown = warnings(tab)
   tab.close()
   shown
@@ -42,7 +37,7 @@ test "a grower is told until when the best rival's figure can be corrected, and 
   play(() => {
     signed_in("admin").send(Server.seasons.open(closing_in(length)))
     (_, ann, _) = after_a_slip()
-    tab = open_dialog(ann)
+    tab = open_declare_dialog(ann)
     expect warnings(tab) == ["Your best rival's 9,000 g can still be corrected until {until}."]
     tab.click("Give up 1,500 g and declare")
     expect own_row(ann).is_waiting
@@ -53,7 +48,7 @@ test "a warning leaves an open dialog when its hour is up, and that stops no dec
   play_a_season(() => {
     (_, ann, _) = after_a_slip()
     wait(49m)
-    tab = open_dialog(ann)
+    tab = open_declare_dialog(ann)
     expect warnings(tab).size == 1
     expect becomes_true(65s, () => warnings(tab).is_empty())
     wait(1s)
@@ -141,7 +136,7 @@ test "both sides of a protest are warned of it, and either may declare" {
     Dispute { ann, bob, .. } = protested_at(2_000)
     grower = if is_bob { bob } else { ann }
     wait(1h)
-    tab = open_dialog(grower)
+    tab = open_declare_dialog(grower)
     expect warnings(tab) == [warning]
     tab.click(button)
     expect own_row(grower).is_waiting
@@ -153,7 +148,7 @@ test "a protest that comes while the dialog is open stops no declaration" {
     (sam, ann, bob, cy) = (steward("Sam"), entered("Ann"), entered("Bob"), entered("Cy"))
     for rival in [copy bob, copy cy] { weigh_in(sam, rival, [2_000]) }
     wait(1h)
-    tab = open_dialog(ann)
+    tab = open_declare_dialog(ann)
     bob.send(protesting(if each(true, false) { bob } else { cy }))
     expect becomes_true(5s, () => warnings(tab) == [rivals_protest])
     wait(1s)
@@ -176,7 +171,7 @@ test "no weight in the dialog is split from its g on a phone" {
   play_a_season(() => {
     Dispute { ann, bob, .. } = protested_at(2_000)
     bob.send(protesting(ann))
-    tab = open_dialog(bob)
+    tab = open_declare_dialog(bob)
     weights = tab.texts(css("dialog .grams"))
     expect weights == ["2,000 g", "1,500 g", "1,500 g", "1,500 g", "2,000 g", "2,000 g", "2,000 g"]
 

@@ -1,5 +1,5 @@
 import ./attempt { Correction, Protest }
-import ./scorecard { card }
+import ./helpers/scorecards { card }
 
 // `card` has everything weighed at the epoch.
 const just_in_time = Moment.epoch() + 1h - 1ms

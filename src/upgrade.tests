@@ -8,9 +8,9 @@ import ./helpers/accounts { signed_in }
 import ./helpers/inbox { mail_to, once_mail_has_gone }
 import ./helpers/moves { latest_attempt, own_row, protesting }
 import ./helpers/saved_data { play_from_eleven, with_new_key }
+import ./helpers/screens { shown_at }
 import ./protests
 import ./rulings { Disputed }
-import ./shown_protest { shown_at }
 import ./weighing { AttemptId }
 
 with scenarios, test_tabs

@@ -9,7 +9,7 @@ import ./helpers/moves {
 }
 import ./helpers/open_season { closing_in, play_a_season }
 import ./helpers/raw_calls { first_attempt_as_json }
-import ./organizers { organizer_who_entered }
+import ./helpers/situations { organizer_who_entered }
 import ./people
 import ./seasons
 

@@ -5,9 +5,8 @@ import ./helpers/accounts { invited, organizer, signed_in, steward }
 import ./helpers/inbox { mail_to, once_mail_has_gone }
 import ./helpers/moves { entered, latest_attempt, own_row, protesting, replying, ruling, weigh_in }
 import ./helpers/open_season { play_a_season }
-import ./organizers { organizer_who_entered }
+import ./helpers/situations { Dispute, organizer_who_entered, protested_at }
 import ./people
-import ./rulings { Dispute, protested_at }
 import ./weighing
 
 with scenarios
