@@ -126,6 +126,39 @@ test "a name may have a wide space or an emoji's U+FE0F, and neither makes it a 
   })
 }
 
+test "a name can have 40 characters and no more, however many bytes they take"
+    with scenarios, test_tabs {
+  play(() => {
+    ann = joined("Ann")
+    tab = ann.open_tab("/account")
+    for (length, told) in [
+      (41, "Enter a name of up to 40 characters."),
+      (40, "Your name has been changed."),
+    ] {
+      tab.type("Your name on the board", "é".repeat(length))
+      tab.click("Change name")
+      expect tab.is_visible(told)
+    }
+
+    expect ann.send(Server.account.me()).name == "é".repeat(40)
+    expect UserName.of("é".repeat(41)) is none
+  })
+}
+
+test "a name may have an emoji with a skin tone or a flag, but not one with a joiner"
+    with scenarios {
+  play(() => {
+    ann = joined("Ann")
+    accepted: List<UserName> = ["Ann \u{1F44D}\u{1F3FD}", "Ann \u{1F1EC}\u{1F1E7}"]
+    for name in accepted {
+      rename_to(ann, name)
+      expect ann.send(Server.account.me()).name == name
+    }
+
+    expect rename_to(ann, "Ann \u{1F468}\u{200D}\u{1F33E}") fails e and e.message == hides_one
+  })
+}
+
 test "a wide space isn't a name" {
   expect UserName.of("\u{3000}") is none and name_refusal(State {}, "", "\u{3000}") is not none
 }

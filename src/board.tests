@@ -214,6 +214,20 @@ test "among the zeros, those who are waiting for a steward come first" {
   })
 }
 
+test "equal weights share a place and go by name, whatever its case, and the bench holds five" {
+  play_a_season(() => {
+    sam = steward("Sam")
+    weigh_in(sam, entered("Fay"), [1_000])
+    for name in ["Cy", "bob", "Ann"] { weigh_in(sam, entered(name), [900]) }
+    for name in ["Ed", "Di"] { weigh_in(sam, entered(name), [800]) }
+    tab = sam.open_tab("/")
+    expect column(tab, ".name") == ["Fay", "Ann", "bob", "Cy", "Di", "Ed"]
+    expect column(tab, ".place") == ["1", "2", "2", "2", "5", "5"]
+    expect tab.texts(css(".bench span"))
+      == ["1st · Fay", "2nd · Ann", "2nd · bob", "2nd · Cy", "5th · Di"]
+  })
+}
+
 test "joint leaders are both named" {
   play_a_season(() => {
     sam = steward("Sam")

@@ -59,6 +59,22 @@ test "a visitor can't see the board, enter or declare" {
   })
 }
 
+test "the server itself refuses a variety of over 40 characters, and spends no attempt on it" {
+  play_a_season(() => {
+    ann = entered("Ann")
+    weigh_in(steward("Sam"), ann, [900])
+    stake = ann.post_call(Server.board.latest()).json_at("rows.0.stake")
+    body: Text = "\{\"seen\": {stake}, \"variety\": \"{"é".repeat(41)}\"}"
+    refusal = ann.post("/_calls/entries/declare", body)
+    expect refusal.status() == 400
+      and refusal.text_at("message") == "Keep the variety to 40 characters."
+    expect (own_row(ann).standing.grams, own_row(ann).attempts_left) == (900, 2)
+
+    ann.send(declaring(ann, Variety.of("é".repeat(40)) else panic("that's the longest")))
+    expect (own_row(ann).standing.grams, own_row(ann).attempts_left) == (0, 1)
+  })
+}
+
 test "declaring from four devices at once spends one attempt" {
   play_a_season(() => {
     ann = entered("ann")

@@ -1,8 +1,11 @@
 import test_tabs { css }
-import server/scenarios { anonymous, checkpoint }
+import server/scenarios { anonymous, checkpoint, wait }
 import ./account
-import ./helpers/accounts { id_of, invited, signed_in }
+import ./helpers/accounts { id_of, invited, rename_to, signed_in, steward }
 import ./helpers/inbox { mailed_code }
+import ./helpers/moves { entered, own_row, weigh_in }
+import ./helpers/open_season { play_a_season }
+import ./helpers/screens { shown_at }
 import ./main { play }
 import ./reset
 
@@ -25,6 +28,50 @@ test "an organizer invites a steward, demotes them, and disables them" with scen
     office.click("Change ann")
     office.click("Disable account")
     expect ann.send(Server.account.me()) fails e and e.kind is :signed_out
+  })
+}
+
+test "withdrawing an invitation ends its link and frees its name, but only until it's accepted"
+    with scenarios, test_tabs {
+  play(() => {
+    ((ann, ann_id), admin, since) = (invited("Ann"), signed_in("admin"), checkpoint())
+    admin.send(Server.people.invite("Di", "di@example.com", :steward))
+    code = mailed_code("di", since)
+    expect rename_to(ann, "Di") fails e and e.field == "name"
+
+    office = admin.open_tab("/people")
+    expect office.is_visible("di@example.com")
+    office.click("Change Di")
+    office.click("Withdraw invitation")
+    expect not office.is_visible("di@example.com")
+    expect admin.send(Server.people.list()).map(it => it.name).sorted() == ["Ann", "Organizer"]
+    expect anonymous().send(Server.reset.set_password(code, "a-password")) fails e
+      and e.message == "This link has been used or has expired."
+    rename_to(ann, "Di")
+
+    expect admin.send(Server.people.withdraw(ann_id)) fails e and e.kind is :invalid
+    expect ann.send(Server.account.me()).name == "Di"
+  })
+}
+
+test "a disabled grower can't sign in until they're enabled, and still wins"
+    with scenarios, test_tabs {
+  play_a_season(() => {
+    (admin, sam, ann, bob) = (signed_in("admin"), steward("Sam"), entered("Ann"), entered("Bob"))
+    weigh_in(sam, ann, [1_500])
+    weigh_in(sam, bob, [2_000])
+    admin.send(Server.people.set_disabled(own_row(bob).grower_id, true))
+    expect anonymous().send(Server.account.sign_in("bob@example.com", "a-password")) fails e
+      and e.message == "That account has been disabled."
+
+    wait(241h)
+    expect shown_at(ann, "/seasons/1/prizes", ".sheet :is(h2, .grower, .weight)")
+      == ["Winner", "Bob", "2,000 g", "Second prize", "Ann", "1,500 g"]
+
+    office = admin.open_tab("/people")
+    office.click("Change Bob")
+    office.click("Enable account")
+    expect signed_in("Bob").send(Server.account.me()).name == "Bob"
   })
 }
 

@@ -1,3 +1,4 @@
+import json
 import test_tabs { css, open_blank_tab }
 import time
 import server/scenarios { TestClient, becomes_true, wait }
@@ -29,6 +30,20 @@ test "a season can't close in the past, or over a year from now" with scenarios 
     }
 
     organizer.send(Server.seasons.open(closing_in(366 * 24h)))
+  })
+}
+
+test "a season's name can have 60 characters and no more, however many bytes they take"
+    with scenarios {
+  play(() => {
+    admin = signed_in("admin")
+    statuses = [61, 60].map(length => {
+      name = "é".repeat(length)
+      body = json.fill(`{"details": {"name": ?, "closes_at": "2027-04-01T00:00:00Z"}}`, name)
+      admin.post("/_calls/seasons/open", body).status()
+    })
+
+    expect statuses == [400, 200] and latest_board(admin).name == "é".repeat(60)
   })
 }
 

@@ -4,9 +4,11 @@ import ./account
 import ./helpers/accounts { invited, organizer, signed_in, steward }
 import ./helpers/inbox { mail_to, once_mail_has_gone }
 import ./helpers/moves { entered, latest_attempt, own_row, protesting, replying, ruling, weigh_in }
-import ./helpers/open_season { play_a_season }
+import ./helpers/open_season { closing_in, play_a_season }
 import ./helpers/situations { Dispute, organizer_who_entered, protested_at }
+import ./main { play }
 import ./people
+import ./seasons
 import ./weighing
 
 with scenarios
@@ -141,6 +143,23 @@ test "after an outage, each mail still goes, and says how things stand" {
       `Their reason: "I checked the slip."`,
     ]
     expect mail_to("olga", since).size == 1 and mail_to("admin", since) == []
+  })
+}
+
+test "mail that can't be sent for three days is given up, and the weight stays on the board" {
+  (outage, expected): (Duration, List<List<Text>>) =
+    each((70h, [["Sam entered 900 g for your attempt 1 in Summer.", board_link]]), (74h, []))
+  play(() => {
+    signed_in("admin").send(Server.seasons.open(closing_in(30 * 24h)))
+    (sam, bob) = (steward("Sam"), entered("Bob"))
+    set_peer("smtp", :down)
+    weigh_in(sam, bob, [900])
+    wait(outage)
+    since = checkpoint()
+    set_peer("smtp", :ok)
+    wait(24h)
+    expect mail_to("bob", since) == expected
+    expect own_row(bob).standing.grams == 900
   })
 }
 
