@@ -4,7 +4,7 @@ import calls
 import server/backend { Tx }
 import ../share/contest { correction_window, grams_text, max_rival_protests }
 import ./account
-import ./attempt { Attempt, AttemptKey }
+import ./attempt { Attempt, AttemptId }
 import ./ledger
 import ./roles { Role }
 import ./scorecard { Scorecard, field_of, is_unsettled, scorecard_of }
@@ -115,8 +115,8 @@ pub fn next_attempt(db: State, tx: Tx, season_number: Int) -> Int {
 // ## Weighing
 // The steward's desk asks for these refusals too, so it offers only what the server would allow.
 
-pub fn weighing_refusal(db: State, steward_id: Str, key: AttemptKey, saved: Attempt) -> Text? {
-  if key.1 == steward_id { return "Another steward has to weigh yours." }
+pub fn weighing_refusal(db: State, steward_id: Str, id: AttemptId, saved: Attempt) -> Text? {
+  if id.grower_id == steward_id { return "Another steward has to weigh yours." }
   weighing = try saved.weighing
   weight = grams_text(saved.stewards_grams() else weighing.grams)
   "{account.name_of(db, weighing.steward_id)} has already entered {weight} for that attempt."
@@ -128,12 +128,12 @@ const given_up = "The grower has declared again, so that weight no longer counts
 pub fn correction_refusal(
   db: State,
   steward_id: Str,
-  key: AttemptKey,
+  id: AttemptId,
   saved: Attempt,
   now: Moment,
 ) -> Str? {
   weighing = saved.weighing else return "That attempt hasn't been weighed yet."
-  if weighing.steward_id != steward_id or key.1 == steward_id {
+  if weighing.steward_id != steward_id or id.grower_id == steward_id {
     return "Only the steward who entered a weight can correct it."
   }
 
@@ -143,33 +143,33 @@ pub fn correction_refusal(
     return "A weight can only be corrected within an hour."
   }
 
-  if db.is_given_up(key) { return given_up }
+  if db.is_given_up(id) { return given_up }
   none
 }
 
-pub fn attempt_to_weigh(db: State, tx: Tx, key: AttemptKey) -> Attempt {
-  saved = attempt_for_steward(db, tx, key)
-  if weighing_refusal(db, tx.user_id, key, saved) is some(reason) { fail calls.forbidden(reason) }
+pub fn attempt_to_weigh(db: State, tx: Tx, id: AttemptId) -> Attempt {
+  saved = attempt_for_steward(db, tx, id)
+  if weighing_refusal(db, tx.user_id, id, saved) is some(reason) { fail calls.forbidden(reason) }
   saved
 }
 
-pub fn attempt_to_correct(db: State, tx: Tx, key: AttemptKey) -> Attempt {
-  saved = attempt_for_steward(db, tx, key)
-  if correction_refusal(db, tx.user_id, key, saved, tx.now) is some(reason) {
+pub fn attempt_to_correct(db: State, tx: Tx, id: AttemptId) -> Attempt {
+  saved = attempt_for_steward(db, tx, id)
+  if correction_refusal(db, tx.user_id, id, saved, tx.now) is some(reason) {
     fail calls.forbidden(reason)
   }
 
   saved
 }
 
-fn attempt_for_steward(db: State, tx: Tx, key: AttemptKey) -> Attempt {
+fn attempt_for_steward(db: State, tx: Tx, id: AttemptId) -> Attempt {
   check_steward(tx.role)
-  _ = open_season(db, key.0, tx.now)
-  declared(db, key)
+  _ = open_season(db, id.season, tx.now)
+  declared(db, id)
 }
 
-pub fn declared(db: State, key: AttemptKey) -> Attempt {
-  db.attempts.get(key) else fail calls.not_found("That attempt hasn't been declared.")
+pub fn declared(db: State, id: AttemptId) -> Attempt {
+  db.attempts.get(id.key()) else fail calls.not_found("That attempt hasn't been declared.")
 }
 
 // ## Protests
@@ -182,33 +182,32 @@ pub fn rival_protests_left(db: State, season_number: Int, user_id: Str) -> Int {
 pub fn protest_refusal(
   db: State,
   user_id: Str,
-  key: AttemptKey,
+  id: AttemptId,
   saved: Attempt,
   now: Moment,
 ) -> Str? {
-  (season_number, grower_id, _) = key
-  if not db.entries.has((season_number, user_id)) {
+  if not db.entries.has((id.season, user_id)) {
     return "Only an entrant of that season can protest."
   }
 
   weighing = saved.weighing else return "That attempt hasn't been weighed."
-  if db.is_given_up(key) { return given_up }
+  if db.is_given_up(id) { return given_up }
   if saved.protest is not none { return "That weight has already been protested once." }
   if not weighing.allows_protest { return "That weight was entered before there were protests." }
   if saved.protestable_until(now) is none {
     return "A weight can only be protested within 24 hours."
   }
 
-  if grower_id != user_id and rival_protests_left(db, season_number, user_id) <= 0 {
+  if id.grower_id != user_id and rival_protests_left(db, id.season, user_id) <= 0 {
     return "You've already protested two rivals' weights this season."
   }
 
   none
 }
 
-pub fn attempt_to_protest(db: State, tx: Tx, key: AttemptKey) -> Attempt {
-  saved = declared(db, key)
-  if protest_refusal(db, tx.user_id, key, saved, tx.now) is some(reason) {
+pub fn attempt_to_protest(db: State, tx: Tx, id: AttemptId) -> Attempt {
+  saved = declared(db, id)
+  if protest_refusal(db, tx.user_id, id, saved, tx.now) is some(reason) {
     fail calls.forbidden(reason)
   }
 
@@ -216,30 +215,24 @@ pub fn attempt_to_protest(db: State, tx: Tx, key: AttemptKey) -> Attempt {
 }
 
 // Returns why the attempt has no open protest, or none if it has one.
-pub fn why_not_open(db: State, key: AttemptKey, saved: Attempt, now: Moment) -> Str? {
+pub fn why_not_open(db: State, id: AttemptId, saved: Attempt, now: Moment) -> Str? {
   if saved.protest is none { return "That weight hasn't been protested." }
   if saved.protest?.ruling is not none { return ruled_on }
-  if db.is_given_up(key) { return given_up }
+  if db.is_given_up(id) { return given_up }
   if not saved.is_under_protest(now) { return "That protest has lapsed." }
   none
 }
 
-pub fn reply_refusal(
-  db: State,
-  user_id: Str,
-  key: AttemptKey,
-  saved: Attempt,
-  now: Moment,
-) -> Str? {
-  if key.1 != user_id { return "Only the grower can reply." }
+pub fn reply_refusal(db: State, user_id: Str, id: AttemptId, saved: Attempt, now: Moment) -> Str? {
+  if id.grower_id != user_id { return "Only the grower can reply." }
   if saved.protest?.protester_id == user_id { return "You can't reply to your own protest." }
   if saved.protest?.reply is not none { return "You've already replied." }
-  why_not_open(db, key, saved, now)
+  why_not_open(db, id, saved, now)
 }
 
-pub fn attempt_to_reply_for(db: State, tx: Tx, key: AttemptKey) -> Attempt {
-  saved = declared(db, key)
-  if reply_refusal(db, tx.user_id, key, saved, tx.now) is some(reason) {
+pub fn attempt_to_reply_for(db: State, tx: Tx, id: AttemptId) -> Attempt {
+  saved = declared(db, id)
+  if reply_refusal(db, tx.user_id, id, saved, tx.now) is some(reason) {
     fail calls.forbidden(reason)
   }
 
@@ -264,12 +257,12 @@ pub fn ruling_refusal(db: State, season_number: Int, user_id: Str, rank: Int) ->
   none
 }
 
-pub fn attempt_to_rule_on(db: State, tx: Tx, key: AttemptKey) -> Attempt {
-  if ruling_refusal(db, key.0, tx.user_id, current_rank(tx)) is some(reason) {
+pub fn attempt_to_rule_on(db: State, tx: Tx, id: AttemptId) -> Attempt {
+  if ruling_refusal(db, id.season, tx.user_id, current_rank(tx)) is some(reason) {
     fail calls.forbidden(reason)
   }
 
-  saved = declared(db, key)
-  if why_not_open(db, key, saved, tx.now) is some(reason) { fail calls.forbidden(reason) }
+  saved = declared(db, id)
+  if why_not_open(db, id, saved, tx.now) is some(reason) { fail calls.forbidden(reason) }
   saved
 }

@@ -2,8 +2,19 @@
 // correction and a protest, in either order.
 import ../share/contest { Grams, Remark, protest_window, ruling_window }
 
-// The season's number, the grower's id, and which of their attempts it is, counting from 1.
+// `number` says which of the grower's attempts in that season it is, counting from 1.
+pub data AttemptId { season: Int, grower_id: Text, number: Int }
+
+// The same three, as the table of attempts is keyed. That has to be a tuple, so that a season's
+// rows can be walked and counted. Only code that reads or writes the table has a use for it.
 pub type AttemptKey = (Int, Text, Int)
+
+pub fn AttemptId.key(self) -> AttemptKey { (@season, @grower_id, @number) }
+
+pub fn AttemptId.from_key(take key: AttemptKey) -> AttemptId {
+  (season, grower_id, number) = take key
+  AttemptId { season, grower_id, number }
+}
 
 // This may be blank.
 pub type Variety = Text where it.char_count() <= 40, "Keep the variety to 40 characters."

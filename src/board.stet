@@ -2,7 +2,7 @@
 import fields
 import server/backend { Now }
 import ./access
-import ./attempt { Attempt, AttemptKey }
+import ./attempt { Attempt, AttemptId }
 import ./entries { Stake }
 import ./ledger
 import ./scorecard { Scorecard, entrants, is_unsettled, scorecard_of }
@@ -126,7 +126,7 @@ fn row_of(
     name: name_in(db, season, grower_id, now),
     standing: current,
     attempts: List.filled_by(card.attempts.size, i => {
-      shown_attempt(db, (season, grower_id, i + 1), card.attempts[i], now)
+      shown_attempt(db, AttemptId { season, grower_id, number: i + 1 }, card.attempts[i], now)
     }),
     attempts_left: card.attempts_left(),
     is_waiting: card.is_waiting(),
@@ -138,10 +138,10 @@ fn row_of(
   }
 }
 
-pub fn shown_attempt(db: State, key: AttemptKey, saved: Attempt, now: Moment) -> ShownAttempt {
-  claim result.shows(db, key, saved, now)
+pub fn shown_attempt(db: State, id: AttemptId, saved: Attempt, now: Moment) -> ShownAttempt {
+  claim result.shows(db, id, saved, now)
 
-  (season, grower_id, number) = key
+  AttemptId { season, grower_id, number } = id
   ShownAttempt {
     number,
     variety: saved.declaration.variety,
@@ -154,7 +154,7 @@ pub fn shown_attempt(db: State, key: AttemptKey, saved: Attempt, now: Moment) ->
       correction: saved.correction.map(it => ShownCorrection { grams: it.grams, at: it.at }),
     }),
     protest: saved.protest.map(
-      it => shown_protest(db, season, grower_id, it, db.given_up_at(key), now)
+      it => shown_protest(db, season, grower_id, it, db.given_up_at(id), now)
     ),
   }
 }
@@ -205,13 +205,14 @@ spec fn Row.is_true_of(self, db: State, season: Int, now: Moment) -> Bool {
     and (if @stake is some(stake) { stake.season == season and stake.is_true_of(db, @grower_id) })
     and @attempts.size == ledger.attempts_used(db, season, @grower_id)
     and every i in 0..@attempts.size {
+      id = AttemptId { season, grower_id: @grower_id, number: i + 1 }
       db.attempts.row((season, @grower_id, i + 1)) is some(saved)
-        and @attempts[i].shows(db, (season, @grower_id, i + 1), saved, now)
+        and @attempts[i].shows(db, id, saved, now)
     }
 }
 
-spec fn ShownAttempt.shows(self, db: State, key: AttemptKey, saved: Attempt, now: Moment) -> Bool {
-  (season, grower_id, number) = key
+spec fn ShownAttempt.shows(self, db: State, id: AttemptId, saved: Attempt, now: Moment) -> Bool {
+  AttemptId { season, grower_id, number } = id
   shows_weighing = match (@weighing, saved.weighing) {
     (some(shown), some(first)) => shown.grams == ledger.weight(saved)
       and shown.steward == ledger.name(db, season, first.steward_id, now)
@@ -225,7 +226,7 @@ spec fn ShownAttempt.shows(self, db: State, key: AttemptKey, saved: Attempt, now
 
   shows_protest = match (@protest, saved.protest) {
     (some(shown), some(made)) =>
-      shown.shows(db, season, grower_id, made, ledger.next_declared_at(db, key), now)
+      shown.shows(db, season, grower_id, made, ledger.next_declared_at(db, id), now)
     (none, none) => true
     else => false
   }

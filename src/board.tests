@@ -309,7 +309,8 @@ test "a flood of protests doesn't stop an organizer's list, or a refusal after c
   var db = flooded_state(50_000, now)
   reason = contest.Remark.of("é".repeat(200)) else panic("that's the longest")
   for key in db.attempts.all().keys() {
-    protest = Protest { protester_id: key.1, grams: 900, reason, at: Moment.epoch() }
+    (_, grower_id, _) = key
+    protest = Protest { protester_id: grower_id, grams: 900, reason, at: Moment.epoch() }
     _ = db.attempts.update(key, saved => { saved.protest = protest })
   }
 

@@ -3,6 +3,7 @@ import calls { Edit, Seen }
 import random
 import server/scenarios { TestClient, checkpoint, kill, move_clock, start }
 import ./account { UserName }
+import ./attempt { AttemptId }
 import ./board { Board, Row }
 import ./entries { Stake }
 import ./helpers/accounts { id_of, invited, signed_in }
@@ -13,7 +14,7 @@ import ./roles { Role }
 import ./rulings { Disputed }
 import ./seasons { Details }
 import ./shown_protest { ShownProtest }
-import ./weighing { AttemptId }
+import ./weighing
 import ./prizes
 import ./protests
 

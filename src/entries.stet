@@ -2,7 +2,7 @@
 import calls { Seen }
 import server/backend { Tx }
 import ./access
-import ./attempt { Attempt, Declaration }
+import ./attempt { Attempt, AttemptId, Declaration }
 import ./ledger
 import ./roles { Role }
 import ./scorecard { entrants, scorecard_of }
@@ -74,9 +74,9 @@ export mutation declare(edit db: State, edit tx: Tx, seen: Seen<Stake>, variety:
     message: "The board has changed, so nothing was declared. Look again before you decide.",
   )
 
-  declaration = Declaration { variety, at: tx.now }
-  db.attempts.insert((season, tx.user_id, number), Attempt { declaration })
-  steward_mail.announce(edit tx, season, number)
+  id = AttemptId { season, grower_id: tx.user_id, number }
+  db.attempts.insert(id.key(), Attempt { declaration: Declaration { variety, at: tx.now } })
+  steward_mail.announce(edit tx, id)
 }
 
 fn current_stake(db: State, season: Int, grower_id: Str, now: Moment) -> Stake {

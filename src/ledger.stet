@@ -1,6 +1,6 @@
 // What the saved rows say about a grower in a season, for the claims on what people are shown.
 // These are written from the brief, and call none of the code that they judge.
-import ./attempt { Attempt, AttemptKey }
+import ./attempt { Attempt, AttemptId, AttemptKey }
 import ./state { State }
 
 // What a season calls someone. `keeps_closed_names` says that it stays as it was at closing.
@@ -34,8 +34,8 @@ pub spec fn latest(db: State, season: Int, grower_id: Text) -> Attempt? {
     else db.attempts.row((season, grower_id, 1))
 }
 
-pub spec fn next_declared_at(db: State, key: AttemptKey) -> Moment? {
-  (season, grower_id, number) = key
+pub spec fn next_declared_at(db: State, id: AttemptId) -> Moment? {
+  AttemptId { season, grower_id, number } = id
   if number < 3 {
     db.attempts.row((season, grower_id, number + 1))?.declaration.at
   } else {
@@ -108,7 +108,10 @@ pub spec fn has_protested_two_rivals(db: State, season: Int, user_id: Text) -> B
 }
 
 pub spec fn is_rival_protest(db: State, season: Int, user_id: Text, key: AttemptKey) -> Bool {
-  key.0 == season and key.1 != user_id and db.attempts.row(key)?.protest?.protester_id == user_id
+  (its_season, grower_id, _) = key
+  its_season == season
+    and grower_id != user_id
+    and db.attempts.row(key)?.protest?.protester_id == user_id
 }
 
 // ## Against the other entrants
@@ -170,13 +173,15 @@ pub spec fn is_provisional(db: State, season: Int, now: Moment) -> Bool {
 
 pub spec fn has_ruled(db: State, season: Int, user_id: Text) -> Bool {
   any key: AttemptKey {
-    key.0 == season and db.attempts.row(key)?.protest?.ruling?.organizer_id == user_id
+    (its_season, _, _) = key
+    its_season == season and db.attempts.row(key)?.protest?.ruling?.organizer_id == user_id
   }
 }
 
 pub spec fn took_part(db: State, season: Int, user_id: Text) -> Bool {
   has_entered(db, season, user_id) or has_ruled(db, season, user_id) or any key: AttemptKey {
-    key.0 == season and db.attempts.row(key)?.weighing?.steward_id == user_id
+    (its_season, _, _) = key
+    its_season == season and db.attempts.row(key)?.weighing?.steward_id == user_id
   }
 }
 
@@ -282,11 +287,12 @@ pub spec fn changes_weights_fairly(
   now: Moment,
 ) -> Bool {
   every key: AttemptKey {
+    (season, _, _) = key
     if before.attempts.row(key) is some(was)
-        and (was.weighing is not none or not is_open(before, key.0, now)) {
+        and (was.weighing is not none or not is_open(before, season, now)) {
       after.attempts.row(key) is some(saved)
         and (weight(saved) == weight(was)
-          or (is_open(before, key.0, now)
+          or (is_open(before, season, now)
             and was.weighing?.steward_id == user_id
             and was.correction is none
             and saved.correction is not none)
@@ -294,15 +300,16 @@ pub spec fn changes_weights_fairly(
             and protest.ruling is none
             and now < protest.at + 72h
             and saved.protest?.ruling?.organizer_id == user_id
-            and not has_entered(after, key.0, user_id)))
+            and not has_entered(after, season, user_id)))
     }
   }
 }
 
 pub spec fn no_entrant_has_ruled(db: State) -> Bool {
   every key: AttemptKey {
+    (season, _, _) = key
     if db.attempts.row(key)?.protest?.ruling is some(ruling) {
-      not has_entered(db, key.0, ruling.organizer_id)
+      not has_entered(db, season, ruling.organizer_id)
     }
   }
 }

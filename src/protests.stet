@@ -4,11 +4,10 @@ import calls { Seen }
 import server/backend { Now, Tx, User }
 import ../share/contest { Remark, grams_text }
 import ./access
-import ./attempt { Attempt, Protest, Reply }
+import ./attempt { Attempt, AttemptId, Protest, Reply }
 import ./ledger
 import ./rulings { Disputed }
 import ./state { State }
-import ./weighing { AttemptId }
 import ./weight_mail
 
 // What the viewer may do about one weight.
@@ -19,8 +18,8 @@ pub data Offer {
 }
 
 export query offer(user: User, db: State, now: Now, id: AttemptId) -> Offer {
-  saved = access.declared(db, id.key())
-  may_protest = access.protest_refusal(db, user.id, id.key(), saved, now) is none
+  saved = access.declared(db, id)
+  may_protest = access.protest_refusal(db, user.id, id, saved, now) is none
   Offer {
     protest_until: if may_protest { saved.protestable_until(now) } else { none },
     rival_protests_left: if id.grower_id == user.id {
@@ -28,7 +27,7 @@ export query offer(user: User, db: State, now: Now, id: AttemptId) -> Offer {
     } else {
       access.rival_protests_left(db, id.season, user.id)
     },
-    may_reply: access.reply_refusal(db, user.id, id.key(), saved, now) is none,
+    may_reply: access.reply_refusal(db, user.id, id, saved, now) is none,
   }
 }
 
@@ -62,8 +61,7 @@ export mutation protest(edit db: State, edit tx: Tx, seen: Seen<Disputed>, reaso
     db.attempts.get(id.key())?.protest is some(made) and made.grams == seen.value.grams
   }
 
-  key = seen.value.id.key()
-  var saved = access.attempt_to_protest(db, tx, key)
+  var saved = access.attempt_to_protest(db, tx, seen.value.id)
   grams = saved.grams() else panic("only a weight can be protested")
   seen.check_unchanged(
     Disputed { id: seen.value.id, grams },
@@ -71,8 +69,8 @@ export mutation protest(edit db: State, edit tx: Tx, seen: Seen<Disputed>, reaso
   )
 
   saved.protest = Protest { protester_id: tx.user_id, grams, reason, at: tx.now }
-  db.attempts.put(key, saved)
-  weight_mail.announce_protest(db, edit tx, key)
+  db.attempts.put(seen.value.id.key(), saved)
+  weight_mail.announce_protest(db, edit tx, seen.value.id)
 }
 
 export mutation reply(edit db: State, edit tx: Tx, id: AttemptId, text: Remark) {
@@ -94,7 +92,7 @@ export mutation reply(edit db: State, edit tx: Tx, id: AttemptId, text: Remark) 
         == Attempt { ..protested, protest: Protest { ..made, reply: Reply { text, at: tx.now } } }
   }
 
-  var saved = access.attempt_to_reply_for(db, tx, id.key())
+  var saved = access.attempt_to_reply_for(db, tx, id)
   if edit saved.protest is some(open) { open.reply = Reply { text, at: tx.now } }
   db.attempts.put(id.key(), saved)
 }

@@ -37,7 +37,8 @@ pub fn closed_is_final(before: State, after: State, tx: Tx) -> Bool {
   })
 
   weighings_stay = after.attempts.all_changes(before.attempts, (key, old_attempt, new_attempt) => {
-    before.is_open(key.0, tx.now)
+    (season, _, _) = key
+    before.is_open(season, tx.now)
       or (old_attempt?.declaration == new_attempt?.declaration
         and old_attempt?.weighing == new_attempt?.weighing
         and old_attempt?.correction == new_attempt?.correction)
@@ -45,7 +46,10 @@ pub fn closed_is_final(before: State, after: State, tx: Tx) -> Bool {
 
   seasons_stay
     and weighings_stay
-    and after.entries.all_changes(before.entries, (key, _, _) => before.is_open(key.0, tx.now))
+    and after.entries.all_changes(
+      before.entries,
+      ((season, _), _, _) => before.is_open(season, tx.now),
+    )
 }
 
 pub fn closed_seasons_keep_names(before: State, after: State, tx: Tx) -> Bool {
@@ -184,8 +188,9 @@ pub fn entrants_protest_fresh_weights(before: State, after: State, tx: Tx) -> Bo
     if old_attempt?.protest is not none { return true }
     protest = new_attempt?.protest else return true
     weighing = old_attempt?.weighing else return false
+    (season, _, _) = key
     protest.protester_id == tx.user_id
-      and before.entries.has((key.0, tx.user_id))
+      and before.entries.has((season, tx.user_id))
       and weighing.allows_protest
       and is_latest(after, key)
       and tx.now < (old_attempt?.correction?.at else weighing.at) + 24h
@@ -209,8 +214,9 @@ pub fn growers_reply(before: State, after: State, tx: Tx) -> Bool {
   after.attempts.all_changes(before.attempts, (key, old_attempt, new_attempt) => {
     if old_attempt?.protest?.reply == new_attempt?.protest?.reply { return true }
     protest = old_attempt?.protest else return false
+    (_, grower_id, _) = key
     protest.reply is none
-      and tx.user_id == key.1
+      and tx.user_id == grower_id
       and tx.user_id != protest.protester_id
       and is_still_open(after, key, protest, tx.now)
   })
@@ -220,9 +226,10 @@ pub fn neutral_organizers_rule(before: State, after: State, tx: Tx) -> Bool {
   after.attempts.all_changes(before.attempts, (key, old_attempt, new_attempt) => {
     if old_attempt?.protest?.ruling == new_attempt?.protest?.ruling { return true }
     protest = old_attempt?.protest else return false
+    (season, _, _) = key
     new_attempt?.protest?.ruling?.organizer_id == tx.user_id
       and rank_of(tx.user_id, tx) >= Role.organizer.rank()
-      and not after.entries.has((key.0, tx.user_id))
+      and not after.entries.has((season, tx.user_id))
       and is_still_open(after, key, protest, tx.now)
   })
 }

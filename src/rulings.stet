@@ -3,13 +3,12 @@ import calls { Seen }
 import server/backend { Now, Tx, User }
 import ../share/contest { Grams, Remark }
 import ./access
-import ./attempt { Attempt, Protest, Ruling }
+import ./attempt { Attempt, AttemptId, Protest, Ruling }
 import ./board { ShownAttempt }
 import ./ledger
 import ./roles { Role }
 import ./season_names { name_in }
 import ./state { State }
-import ./weighing { AttemptId }
 import ./weight_mail
 
 // What a protest or a ruling depends on. The page sends back the one that it showed, so nobody
@@ -33,15 +32,15 @@ export query docket(user: User, db: State, now: Now) -> List<OpenProtest> {
 pub fn open_protests(db: State, user_id: Str, rank: Int, now: Moment) -> List<OpenProtest> {
   var found = List<OpenProtest>()
   for (key, saved) in db.attempts.all_by(it => it.unruled).after(now).to_list() {
-    (season, grower_id, number) = key
-    if access.ruling_refusal(db, season, user_id, rank) is not none { continue }
-    if access.why_not_open(db, key, saved, now) is not none { continue }
+    id = AttemptId.from_key(key)
+    if access.ruling_refusal(db, id.season, user_id, rank) is not none { continue }
+    if access.why_not_open(db, id, saved, now) is not none { continue }
     found.push(OpenProtest {
-      id: AttemptId { season, grower_id, number },
-      season: access.season(db, season).name,
-      grower: name_in(db, season, grower_id, now),
+      id,
+      season: access.season(db, id.season).name,
+      grower: name_in(db, id.season, id.grower_id, now),
       grams: saved.grams() else panic("only a weight can be protested"),
-      attempt: board.shown_attempt(db, key, saved, now),
+      attempt: board.shown_attempt(db, id, saved, now),
     })
   }
 
@@ -84,8 +83,7 @@ export mutation rule(
     ledger.figure(db, id.season, id.grower_id) == (new_grams else seen.value.grams)
   }
 
-  key = seen.value.id.key()
-  saved = access.attempt_to_rule_on(db, tx, key)
+  saved = access.attempt_to_rule_on(db, tx, seen.value.id)
   grams = saved.grams() else panic("only a weight can be protested")
   seen.check_unchanged(
     Disputed { id: seen.value.id, grams },
@@ -101,6 +99,6 @@ export mutation rule(
 
   var protest = copy (saved.protest else panic("its protest is open"))
   protest.ruling = Ruling { new_grams, organizer_id: tx.user_id, reason, at: tx.now }
-  db.attempts.put(key, Attempt { ..saved, protest })
-  weight_mail.announce_ruling(edit tx, key, protest.protester_id)
+  db.attempts.put(seen.value.id.key(), Attempt { ..saved, protest })
+  weight_mail.announce_ruling(edit tx, seen.value.id, protest.protester_id)
 }

@@ -5,7 +5,7 @@ import server/members
 import server/saved_state
 import server/store
 import ../share/contest { max_attempts }
-import ./attempt { Attempt, AttemptKey }
+import ./attempt { Attempt, AttemptId, AttemptKey }
 import ./ledger
 import ./name_looks
 import ./roles { Role }
@@ -52,11 +52,12 @@ pub data AttemptIndexes {
 
 pub AttemptIndexes is store.Indexes<AttemptKey, Attempt> {
   fn add_keys(edit self, key: AttemptKey, saved: Attempt) {
-    if saved.weighing is some(weighing) { @weighed_by.add((key.0, weighing.steward_id)) }
+    (season, grower_id, _) = key
+    if saved.weighing is some(weighing) { @weighed_by.add((season, weighing.steward_id)) }
     protest = saved.protest else return
-    if protest.protester_id != key.1 { @protested_by_rival.add((key.0, protest.protester_id)) }
+    if protest.protester_id != grower_id { @protested_by_rival.add((season, protest.protester_id)) }
     match protest.ruling {
-      some(ruling) => @ruled_by.add((key.0, ruling.organizer_id))
+      some(ruling) => @ruled_by.add((season, ruling.organizer_id))
       none => @unruled.add(protest.lapses_at())
     }
   }
@@ -84,12 +85,12 @@ pub fn State.is_open(self, season: Int, now: Moment) -> Bool {
 }
 
 // Returns when the attempt's grower declared their next, or none if they haven't.
-pub fn State.given_up_at(self, key: AttemptKey) -> Moment? {
-  if key.2 >= max_attempts { return none }
-  @attempts.get((key.0, key.1, key.2 + 1))?.declaration.at
+pub fn State.given_up_at(self, id: AttemptId) -> Moment? {
+  if id.number >= max_attempts { return none }
+  @attempts.get((id.season, id.grower_id, id.number + 1))?.declaration.at
 }
 
-pub fn State.is_given_up(self, key: AttemptKey) -> Bool { @given_up_at(key) is not none }
+pub fn State.is_given_up(self, id: AttemptId) -> Bool { @given_up_at(id) is not none }
 
 pub fn State.has_ruled(self, season: Int, user_id: Str) -> Bool {
   claim result == ledger.has_ruled(self, season, user_id)

@@ -4,11 +4,13 @@ import json { Json }
 import server/backend { Tx }
 import server/jobs
 import ./account
+import ./attempt { AttemptId }
 import ./mail_settings
 import ./member_mail
 import ./state { database }
 import ./stewards
 
+// Mail that's waiting is saved in this shape, so it spells out its AttemptId.
 data Notice { steward_id: Text, season: Int, grower_id: Text, number: Int }
 Notice is Json { is_saved = true }
 
@@ -19,9 +21,9 @@ Notices is jobs.Queue {
   Value = Notice
 }
 
-// Call this in the change that saves the caller's declaration.
-pub fn announce(edit tx: Tx, season: Int, number: Int) {
-  grower_id = copy tx.user_id
+// Call this in the change that saves the declaration.
+pub fn announce(edit tx: Tx, id: AttemptId) {
+  AttemptId { season, grower_id, number } = id
   for member in tx.members.list().items.filter(it => stewards.can_weigh_for(it, grower_id)) {
     Notices {}.add(edit tx, member.id, Notice { steward_id: member.id, season, grower_id, number })
   }

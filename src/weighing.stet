@@ -4,17 +4,11 @@ import server/backend { Now, Tx, User }
 import ../share/contest { Grams, correction_window }
 import ./access
 import ./account
-import ./attempt { Attempt, AttemptKey, Correction, Weighing }
+import ./attempt { Attempt, AttemptId, Correction, Weighing }
 import ./board { ShownAttempt }
 import ./roles { Role }
 import ./state { State }
 import ./weight_mail
-
-// A declaration never changes and is weighed only once, so this is all that a steward need have
-// seen. A screen that's out of date can't put its weight on a later attempt.
-pub data AttemptId { season: Int, grower_id: Text, number: Int }
-
-pub fn AttemptId.key(self) -> AttemptKey { (@season, @grower_id, @number) }
 
 pub data Waiting { key id: AttemptId, grower: Text, attempt: ShownAttempt, refusal: Text? }
 pub data Correctable { key id: AttemptId, grower: Text, grams: Int, until: Moment }
@@ -35,15 +29,15 @@ export query desk(user: User, db: State, now: Now) -> Desk {
 
   var found = Desk { closes_at: latest.closes_at }
   for (key, saved) in db.attempts.all().under(season).to_list() {
-    id = AttemptId { season, grower_id: key.1, number: key.2 }
+    id = AttemptId.from_key(key)
     grower = account.name_of(db, id.grower_id)
     match saved.weighing {
       none => {
-        refusal = access.weighing_refusal(db, user.id, key, saved)
-        attempt = board.shown_attempt(db, key, saved, now)
+        refusal = access.weighing_refusal(db, user.id, id, saved)
+        attempt = board.shown_attempt(db, id, saved, now)
         found.waiting.push(Waiting { id, grower, attempt, refusal })
       }
-      some(weighing) if access.correction_refusal(db, user.id, key, saved, now) is none => {
+      some(weighing) if access.correction_refusal(db, user.id, id, saved, now) is none => {
         until = min(weighing.at + correction_window, latest.closes_at)
         found.correctable.push(Correctable { id, grower, grams: weighing.grams, until })
       }
@@ -56,6 +50,8 @@ export query desk(user: User, db: State, now: Now) -> Desk {
   found
 }
 
+// A declaration never changes and is weighed only once, so its id is all that a steward need have
+// seen. A screen that's out of date can't put its weight on a later attempt.
 export mutation weigh(edit db: State, edit tx: Tx, id: AttemptId, grams: Grams) {
   // The rules would all hold if every weight were refused, or another were saved in its place.
   claim succeeds
@@ -74,10 +70,10 @@ export mutation weigh(edit db: State, edit tx: Tx, id: AttemptId, grams: Grams) 
     db.changes_only_attempt(old db, (id.season, id.grower_id, id.number))
   }
 
-  var saved = access.attempt_to_weigh(db, tx, id.key())
+  var saved = access.attempt_to_weigh(db, tx, id)
   saved.weighing = Weighing { grams, steward_id: tx.user_id, at: tx.now, allows_protest: true }
   db.attempts.put(id.key(), saved)
-  weight_mail.tell_grower(edit tx, id.key(), :weighed)
+  weight_mail.tell_grower(edit tx, id, :weighed)
 }
 
 export mutation correct(edit db: State, edit tx: Tx, id: AttemptId, grams: Grams) {
@@ -105,12 +101,12 @@ export mutation correct(edit db: State, edit tx: Tx, id: AttemptId, grams: Grams
     db.changes_only_attempt(old db, (id.season, id.grower_id, id.number))
   }
 
-  var saved = access.attempt_to_correct(db, tx, id.key())
+  var saved = access.attempt_to_correct(db, tx, id)
   if saved.grams() == grams {
     fail calls.invalid("That's the weight that you entered.", field: "grams")
   }
 
   saved.correction = Correction { grams, at: tx.now }
   db.attempts.put(id.key(), saved)
-  weight_mail.tell_grower(edit tx, id.key(), :corrected)
+  weight_mail.tell_grower(edit tx, id, :corrected)
 }

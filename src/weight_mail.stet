@@ -7,7 +7,7 @@ import server/jobs
 import server/members { Member }
 import ../share/contest { grams_text }
 import ./access
-import ./attempt { Attempt, AttemptKey, Protest }
+import ./attempt { Attempt, AttemptId, Protest }
 import ./mail_settings
 import ./member_mail
 import ./season_names { name_in }
@@ -16,6 +16,7 @@ import ./state { State, database }
 // The first three go to the grower, and `ruling_wanted` to an organizer.
 pub type Event = weighed | corrected | protested | ruling_wanted | ruled
 
+// Mail that's waiting is saved in this shape, so it spells out its AttemptId.
 data Notice { recipient_id: Text, event: Event, season: Int, grower_id: Text, number: Int }
 Notice is Json { is_saved = true }
 
@@ -29,22 +30,24 @@ Notices is jobs.Queue {
 // ## Queueing
 // Call each of these in the change that saves what it tells of.
 
-pub fn tell_grower(edit tx: Tx, key: AttemptKey, event: Event) { tell(edit tx, key.1, key, event) }
+pub fn tell_grower(edit tx: Tx, id: AttemptId, event: Event) {
+  tell(edit tx, id.grower_id, id, event)
+}
 
-pub fn announce_protest(db: State, edit tx: Tx, key: AttemptKey) {
-  if tx.user_id != key.1 { tell_grower(edit tx, key, :protested) }
-  for member in tx.members.list().items.filter(it => could_rule(db, it, key.0)) {
-    tell(edit tx, member.id, key, :ruling_wanted)
+pub fn announce_protest(db: State, edit tx: Tx, id: AttemptId) {
+  if tx.user_id != id.grower_id { tell_grower(edit tx, id, :protested) }
+  for member in tx.members.list().items.filter(it => could_rule(db, it, id.season)) {
+    tell(edit tx, member.id, id, :ruling_wanted)
   }
 }
 
-pub fn announce_ruling(edit tx: Tx, key: AttemptKey, protester_id: Str) {
-  tell_grower(edit tx, key, :ruled)
-  if protester_id != key.1 { tell(edit tx, protester_id, key, :ruled) }
+pub fn announce_ruling(edit tx: Tx, id: AttemptId, protester_id: Str) {
+  tell_grower(edit tx, id, :ruled)
+  if protester_id != id.grower_id { tell(edit tx, protester_id, id, :ruled) }
 }
 
-fn tell(edit tx: Tx, recipient_id: Str, key: AttemptKey, event: Event) {
-  (season, grower_id, number) = key
+fn tell(edit tx: Tx, recipient_id: Str, id: AttemptId, event: Event) {
+  AttemptId { season, grower_id, number } = id
   Notices {}.add(edit tx, recipient_id, Notice { recipient_id, event, season, grower_id, number })
 }
 
@@ -86,28 +89,29 @@ table subject_of(event: Event) -> Str {
 }
 
 fn lines_of(db: State, notice: Notice, now: Moment) -> List<Text> {
-  key: AttemptKey = (notice.season, notice.grower_id, notice.number)
-  saved = db.attempts.get(key) else panic("an attempt is never removed")
-  whose = if notice.recipient_id == key.1 { "your" } else { "{name_in(db, key.0, key.1, now)}'s" }
-  season = db.seasons.get(key.0) else panic("a season is never removed")
-  which: Text = "{whose} attempt {key.2} in {season.name}"
+  id = AttemptId { season: notice.season, grower_id: notice.grower_id, number: notice.number }
+  saved = db.attempts.get(id.key()) else panic("an attempt is never removed")
+  is_own = notice.recipient_id == id.grower_id
+  whose = if is_own { "your" } else { "{name_in(db, id.season, id.grower_id, now)}'s" }
+  season = db.seasons.get(id.season) else panic("a season is never removed")
+  which: Text = "{whose} attempt {id.number} in {season.name}"
   match notice.event {
-    :weighed | :corrected => weight_lines(db, key, saved, notice.event, which, now)
-    :protested | :ruling_wanted => protest_lines(db, key, saved, notice.event, which, now)
-    :ruled => ruling_lines(db, key.0, saved, which, now)
+    :weighed | :corrected => weight_lines(db, id, saved, notice.event, which, now)
+    :protested | :ruling_wanted => protest_lines(db, id, saved, notice.event, which, now)
+    :ruled => ruling_lines(db, id.season, saved, which, now)
   }
 }
 
 fn weight_lines(
   db: State,
-  key: AttemptKey,
+  id: AttemptId,
   saved: Attempt,
   event: Event,
   which: Str,
   now: Moment,
 ) -> List<Text> {
   weighing = saved.weighing else panic("it has been weighed")
-  steward = name_in(db, key.0, weighing.steward_id, now)
+  steward = name_in(db, id.season, weighing.steward_id, now)
   var told = weighing.grams
   var lines: List<Text> = ["{steward} entered {grams_text(told)} for {which}."]
   if event is :corrected and saved.correction is some(correction) {
@@ -119,7 +123,7 @@ fn weight_lines(
     lines.push("It has since been changed to {grams_text(current)}.")
   }
 
-  if saved.protestable_until(now) is some(deadline) and not db.is_given_up(key) {
+  if saved.protestable_until(now) is some(deadline) and not db.is_given_up(id) {
     lines.push(
       "If that's wrong, press your name on the board and protest before {time_text(deadline)}."
     )
@@ -130,19 +134,19 @@ fn weight_lines(
 
 fn protest_lines(
   db: State,
-  key: AttemptKey,
+  id: AttemptId,
   saved: Attempt,
   event: Event,
   which: Str,
   now: Moment,
 ) -> List<Text> {
   protest = protest_of(saved)
-  protester = name_in(db, key.0, protest.protester_id, now)
+  protester = name_in(db, id.season, protest.protester_id, now)
   var lines: List<Text> = [
     "{protester} protested the {grams_text(protest.grams)} of {which}.",
     reason_text(protest.reason),
   ]
-  if access.why_not_open(db, key, saved, now) is not none {
+  if access.why_not_open(db, id, saved, now) is not none {
     return lines + ["That protest has since ended."]
   }
 

@@ -2,9 +2,9 @@
 import calls { Seen }
 import locale
 import ../../share/contest { Remark }
+import ../../src/attempt { AttemptId }
 import ../../src/protests
 import ../../src/rulings { Disputed }
-import ../../src/weighing { AttemptId }
 import ./layout { RemarkField }
 
 pub view ProtestForms(id: AttemptId, grams: Int) {

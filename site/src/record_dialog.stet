@@ -2,8 +2,8 @@
 import locale
 import widgets/dialog
 import ../../share/contest { grams_text }
+import ../../src/attempt { AttemptId }
 import ../../src/board { Row, ShownAttempt }
-import ../../src/weighing { AttemptId }
 import ./dialog_title { DialogTitle }
 import ./protest_forms { ProtestForms }
 import ./tomato { Tomato }

@@ -4,11 +4,12 @@ import calls { ExportCall, Seen }
 import server/scenarios { TestClient }
 import ../../share/contest { Grams, Remark }
 import ../account
+import ../attempt { AttemptId }
 import ../board { Board, Row }
 import ../entries { Variety, stake_of }
 import ../protests
 import ../rulings { Disputed }
-import ../weighing { AttemptId }
+import ../weighing
 import ./accounts { joined }
 
 // ## Looking
