@@ -70,6 +70,11 @@ pub fn Attempt.stewards_grams(self) -> Grams? {
   @correction?.grams else weighing.grams
 }
 
+// Returns the figure that a protest disputes and a ruling judges, which is its steward's last.
+pub fn Attempt.disputed_grams(self) -> Grams {
+  @stewards_grams() else panic("only a weight can be protested")
+}
+
 // These two leave it to the caller to see that the attempt is its grower's latest.
 
 // Returns the deadline if the weight can still be protested.

@@ -5,13 +5,14 @@ import server/scenarios { TestClient, checkpoint, kill, move_clock, start }
 import ./account { UserName }
 import ./attempt { AttemptId }
 import ./board { Board, Row }
+import ./disputed { Disputed }
 import ./entries { Stake }
 import ./helpers/accounts { id_of, invited, signed_in }
 import ./main { play }
 import ./model { Action, Model, Person, Protest, Screen, Which }
 import ./people
 import ./roles { Role }
-import ./rulings { Disputed }
+import ./rulings
 import ./seasons { Details }
 import ./shown_protest { ShownProtest }
 import ./weighing

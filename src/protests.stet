@@ -5,8 +5,8 @@ import server/backend { Now, Tx, User }
 import ../share/contest { Remark, grams_text }
 import ./access
 import ./attempt { Attempt, AttemptId, Protest, Reply }
+import ./disputed { Disputed }
 import ./ledger
-import ./rulings { Disputed }
 import ./state { State }
 import ./weight_mail
 
@@ -62,11 +62,9 @@ export mutation protest(edit db: State, edit tx: Tx, seen: Seen<Disputed>, reaso
   }
 
   var saved = access.attempt_to_protest(db, tx, seen.value.id)
-  grams = saved.grams() else panic("only a weight can be protested")
-  seen.check_unchanged(
-    Disputed { id: seen.value.id, grams },
-    message: "That weight has been corrected, and is now {grams_text(grams)}, so nothing was protested. Send it again if that's wrong too.",
-  )
+  grams = disputed.grams_as_seen(seen, saved, current => {
+    "That weight has been corrected, and is now {grams_text(current)}, so nothing was protested. Send it again if that's wrong too."
+  })
 
   saved.protest = Protest { protester_id: tx.user_id, grams, reason, at: tx.now }
   db.attempts.put(seen.value.id.key(), saved)

@@ -12,6 +12,7 @@ import ./helpers/raw_calls { first_attempt_as_json, statuses_for_remarks }
 import ./helpers/screens { open_record }
 import ./seasons
 import ./weighing
+import ./rulings
 
 with scenarios
 

@@ -5,15 +5,12 @@ import ../share/contest { Grams, Remark }
 import ./access
 import ./attempt { Attempt, AttemptId, Protest, Ruling }
 import ./board { ShownAttempt }
+import ./disputed { Disputed }
 import ./ledger
 import ./roles { Role }
 import ./season_names { name_in }
 import ./state { State }
 import ./weight_mail
-
-// What a protest or a ruling depends on. The page sends back the one that it showed, so nobody
-// protests or rules on a figure that has been corrected since.
-pub data Disputed { id: AttemptId, grams: Int }
 
 pub data OpenProtest {
   key id: AttemptId,
@@ -39,7 +36,7 @@ pub fn open_protests(db: State, user_id: Str, rank: Int, now: Moment) -> List<Op
       id,
       season: access.season(db, id.season).name,
       grower: name_in(db, id.season, id.grower_id, now),
-      grams: saved.grams() else panic("only a weight can be protested"),
+      grams: saved.disputed_grams(),
       attempt: board.shown_attempt(db, id, saved, now),
     })
   }
@@ -84,11 +81,9 @@ export mutation rule(
   }
 
   saved = access.attempt_to_rule_on(db, tx, seen.value.id)
-  grams = saved.grams() else panic("only a weight can be protested")
-  seen.check_unchanged(
-    Disputed { id: seen.value.id, grams },
-    message: "That weight has been corrected, so nothing was ruled. Look again before you decide.",
-  )
+  grams = disputed.grams_as_seen(seen, saved, _ => {
+    "That weight has been corrected, so nothing was ruled. Look again before you decide."
+  })
 
   if new_grams == grams {
     fail calls.invalid(

@@ -5,13 +5,13 @@ import calls { Seen }
 import test_tabs
 import server/scenarios { wait }
 import ./attempt { AttemptId }
+import ./disputed { Disputed }
 import ./helpers/accounts { signed_in }
 import ./helpers/inbox { mail_to, once_mail_has_gone }
 import ./helpers/moves { latest_attempt, own_row, protesting }
 import ./helpers/saved_data { play_from_eleven, with_new_key }
 import ./helpers/screens { shown_at }
 import ./protests
-import ./rulings { Disputed }
 import ./weighing
 
 with scenarios, test_tabs

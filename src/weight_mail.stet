@@ -163,7 +163,7 @@ fn protest_lines(
 fn ruling_lines(db: State, season: Int, saved: Attempt, which: Str, now: Moment) -> List<Text> {
   ruling = protest_of(saved).ruling else panic("it has been ruled on")
   organizer = name_in(db, season, ruling.organizer_id, now)
-  weight = grams_text(saved.stewards_grams() else panic("only a weight can be protested"))
+  weight = grams_text(saved.disputed_grams())
   decision: Text = match ruling.new_grams {
     some(grams) => "{organizer} changed {which} from {weight} to {grams_text(grams)}."
     none => "{organizer} let {weight} stand for {which}."

@@ -3,8 +3,8 @@ import calls { Seen }
 import locale
 import ../../share/contest { Remark }
 import ../../src/attempt { AttemptId }
+import ../../src/disputed { Disputed }
 import ../../src/protests
-import ../../src/rulings { Disputed }
 import ./layout { RemarkField }
 
 pub view ProtestForms(id: AttemptId, grams: Int) {

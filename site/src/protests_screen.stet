@@ -3,7 +3,8 @@ import calls
 import widgets/dialog
 import widgets/toasts
 import ../../share/contest { Grams, Remark, grams_text }
-import ../../src/rulings { Disputed, OpenProtest }
+import ../../src/disputed { Disputed }
+import ../../src/rulings { OpenProtest }
 import ./layout { Field, RemarkField, Shell }
 import ./tomato { Tomato }
 import ./weight_history { WeightHistory }

@@ -6,9 +6,10 @@ import ../../share/contest { Grams, Remark }
 import ../account
 import ../attempt { AttemptId }
 import ../board { Board, Row }
+import ../disputed { Disputed }
 import ../entries { Variety, stake_of }
 import ../protests
-import ../rulings { Disputed }
+import ../rulings
 import ../weighing
 import ./accounts { joined }
 
