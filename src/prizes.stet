@@ -1,5 +1,6 @@
 // A season's prize cards, which are read off its board.
 import server/backend { Now }
+import ../share/phase { phase_of_board }
 import ./board { Board, Row }
 import ./ledger
 import ./state { State }
@@ -39,8 +40,11 @@ export query of_season(db: State, now: Now, season: Int) -> PrizeGiving {
 }
 
 fn results_of(shown: Board) -> Results {
-  if shown.minutes_left is not none { return :open }
-  if shown.is_provisional { :provisional } else { :final(cards_of(shown.rows)) }
+  match phase_of_board(shown.minutes_left, shown.is_provisional) {
+    :open => :open
+    :provisional => :provisional
+    :final => :final(cards_of(shown.rows))
+  }
 }
 
 fn cards_of(rows: [Row]) -> List<Card> {

@@ -140,3 +140,32 @@ test "a season with no weight has no verdict until its protests are settled" {
     expect listing(ann)[1] == "No winner"
   })
 }
+
+test "each part of a board, and a season's card, follows it from open to provisional to final" {
+  play(() => {
+    olga = signed_in("admin")
+    olga.send(Server.seasons.open(closing_in(1h)))
+    weigh_in(olga, entered("Ann"), [900])
+    (on_board, on_card) =
+      (".prizes, .own h2, .standings hgroup > *, .left", ".top > :is(p, button)")
+    expect shown_at(olga, summer, on_board) == [
+      "You're organizing",
+      "Standings",
+      "1 grower · 0 could still pass the leader · 0 stuck",
+      "2 left",
+    ]
+    expect shown_at(olga, "/seasons", on_card) == ["900 g Led by Ann", "Edit"]
+
+    wait(1h)
+    expect shown_at(olga, summer, on_board) == [
+      "Prize cards",
+      "Provisional results",
+      "They'll be final once no weight can be protested or is under protest.",
+    ]
+    expect shown_at(olga, "/seasons", on_card) == ["900 g Led by Ann"]
+
+    wait(24h)
+    expect shown_at(olga, summer, on_board) == ["Prize cards", "Results"]
+    expect shown_at(olga, "/seasons", on_card) == ["900 g Won by Ann"]
+  })
+}

@@ -1,4 +1,5 @@
 // A season's board. The first screen shows the newest season's.
+import ../../share/phase { phase_of_board }
 import ../../src/account { Me }
 import ../../src/board { Board }
 import ./headline { Headline }
@@ -29,12 +30,14 @@ view SeasonScreen(season: Int) at "/seasons/{season}" in Shell {
 }
 
 view BoardView(board: Board, me: Me) {
+  live phase = phase_of_board(board.minutes_left, board.is_provisional)
+
   <title>"{board.name} · Three Weighings"</title>
   <main class="flow">
-    <Headline board={board}/>
+    <Headline board={board} phase={@phase}/>
     <div class="panels">
-      <OwnSeason board={board} me={me}/>
-      <div class="standings stack"><Standings board={board} own_id={me.id}/></div>
+      <OwnSeason board={board} phase={@phase} me={me}/>
+      <div class="standings stack"><Standings board={board} phase={@phase} own_id={me.id}/></div>
       <aside class="stack"><News rows={board.rows}/></aside>
     </div>
     <section><h2>"How it works"</h2><HowItWorks/></section>

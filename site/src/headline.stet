@@ -2,23 +2,23 @@
 import icons { Icon }
 import locale
 import ../../share/contest { grams_text }
+import ../../share/phase { Phase }
 import ../../share/ranking { ordinal }
 import ../../src/board { Board, Row }
 import ./prospects { is_ruled_figure }
-import ./phase { Phase, phase_of }
 import ./tomato { Tomato }
 
 const bench_size = 5
 
-pub view Headline(board: Board) {
+pub view Headline(board: Board, phase: Phase) {
   <div class="headline glasshouse">
     <div class="facts">
       <h1>{board.name}</h1>
       <dl>
-        <Closing board={board}/>
-        <Lead rows={board.rows} phase={phase_of(board)}/>
+        <Closing board={board} phase={phase}/>
+        <Lead rows={board.rows} phase={phase}/>
       </dl>
-      if board.minutes_left is none {
+      if phase is not :open {
         <a class="button prizes" href="/seasons/{board.season}/prizes">
           <Icon name={icons.award}/>"Prize cards"
         </a>
@@ -28,7 +28,7 @@ pub view Headline(board: Board) {
   </div>
 }
 
-view Closing(board: Board) {
+view Closing(board: Board, phase: Phase) {
   <div class="closing">
     if board.minutes_left is some(minutes) {
       <dt>"Closes in"</dt>
@@ -38,7 +38,7 @@ view Closing(board: Board) {
       <dt>"Closed"</dt>
       <dd class="figure">{locale.moment_date(board.closes_at, :month_and_day)}</dd>
       <dd>
-        if board.is_provisional {
+        if phase is :provisional {
           <span class="badge warning">"Provisional"</span>
         } else {
           "The results are final"

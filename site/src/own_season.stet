@@ -1,21 +1,21 @@
 // The viewer's own part in a season: where they stand, and the choice that they have.
 import ../../share/contest { Grams, change_text, max_attempts }
+import ../../share/phase { Phase }
 import ../../share/ranking { ordinal, place_among }
 import ../../src/account { Me }
 import ../../src/board { Board, Row }
 import ./declare_dialog { DeclareDialog, Stewards }
-import ./phase { phase_of }
 import ./prospects
 import ./standings { weight_text }
 import ../../src/entries
 
-pub view OwnSeason(board: Board, me: Me) {
+pub view OwnSeason(board: Board, phase: Phase, me: Me) {
   live own = board.rows.first_where(row => row.grower_id == me.id)
   live rivals = board.rows.filter(row => row.grower_id != me.id)
 
   if @own is some(row) {
-    <OwnCard board={board} row={row} rivals={@rivals}/>
-  } else if board.minutes_left is not none {
+    <OwnCard board={board} phase={phase} row={row} rivals={@rivals}/>
+  } else if phase is :open {
     <div class="card stack own">
       if me.entry_refusal is some(reason) {
         <h2>
@@ -33,7 +33,7 @@ pub view OwnSeason(board: Board, me: Me) {
   }
 }
 
-view OwnCard(board: Board, row: Row, rivals: List<Row>) {
+view OwnCard(board: Board, phase: Phase, row: Row, rivals: List<Row>) {
   // This is a number, so that the dialog for one attempt never turns into the dialog for the next.
   var confirming: Int? = none
 
@@ -47,7 +47,7 @@ view OwnCard(board: Board, row: Row, rivals: List<Row>) {
         }
       </p>
     }
-    <p class="prospects" role="status">{prospects.describe(row, rivals, phase_of(board))}</p>
+    <p class="prospects" role="status">{prospects.describe(row, rivals, phase)}</p>
     if row.is_waiting and not row.standing.is_stuck { <Stewards/> }
     if row.stake is some(stake) {
       <WhatIf own_grams={stake.grams} figures={rivals.map(rival => Int(rival.standing.grams))}/>

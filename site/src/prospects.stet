@@ -1,9 +1,9 @@
 // Puts a grower's position into words.
 import ../../share/contest { grams_text }
+import ../../share/phase { Phase }
 import ../../share/ranking { grams_to_lead, ordinal }
 import ../../src/board { Row }
 import ../../src/standing { Standing }
-import ./phase { Phase }
 
 pub fn describe(own: Row, rivals: [Row], phase: Phase) -> Text {
   standing = own.standing

@@ -2,8 +2,8 @@
 import icons { Icon }
 import extra/data_table { Query }
 import ../../share/contest { grams_text, max_attempts }
+import ../../share/phase { Phase }
 import ../../src/board { Board, Row, ShownAttempt }
-import ./phase { Phase, phase_of }
 import ./record_dialog { RecordDialog }
 import ./tomato { Tomato }
 
@@ -17,23 +17,22 @@ const columns = [
 
 const first_page = Query {}
 
-pub view Standings(board: Board, own_id: Str) {
-  live is_open = board.minutes_left is not none
+pub view Standings(board: Board, phase: Phase, own_id: Str) {
   live table = data_table.table(board.rows, row => row.grower_id, columns)
   var opened_id: Text? = none
 
   <hgroup>
     <h2>
-      if @is_open {
-        "Standings"
-      } else if board.is_provisional {
-        "Provisional results"
-      } else {
-        "Results"
+      match phase {
+        :open => "Standings"
+        :provisional => "Provisional results"
+        :final => "Results"
       }
     </h2>
-    if @is_open and not board.rows.is_empty() { <p class="tally">{tally_text(board.rows)}</p> }
-    if board.is_provisional {
+    if phase is :open and not board.rows.is_empty() {
+      <p class="tally">{tally_text(board.rows)}</p>
+    }
+    if phase is :provisional {
       <p>"They'll be final once no weight can be protested or is under protest."</p>
     }
   </hgroup>
@@ -46,8 +45,8 @@ pub view Standings(board: Board, own_id: Str) {
           on.open={@opened_id = row.grower_id}
         />
         "weight" => <strong class="weight">{weight_text(row)}</strong>
-        "attempts" => <Attempts row={row} is_open={@is_open}/>
-        else => <Marks row={row} phase={phase_of(board)}/>
+        "attempts" => <Attempts row={row} is_open={phase is :open}/>
+        else => <Marks row={row} phase={phase}/>
       }
     }
   </data_table.Table>
