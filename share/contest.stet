@@ -1,5 +1,5 @@
 // The contest's numbers, which the server and the page both use.
-import unicode
+import ./invisible { shows_something }
 
 pub const max_attempts = 3
 
@@ -21,12 +21,6 @@ pub const max_rival_protests = 2
 // A reason or a reply.
 pub type Remark = Text
   where it.char_count() <= 200 and shows_something(it), "Write 1 to 200 characters."
-
-// `is_blank` knows only ASCII's spaces.
-fn shows_something(text: Str) -> Bool {
-  unicode.words(text)
-    .any(word => not unicode.trim_where(word, unicode.is_default_ignorable).is_empty())
-}
 
 pub type Grams = Int where 0 <= it <= max_grams, "Enter whole grams, from 0 to 20,000."
 

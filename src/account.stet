@@ -6,7 +6,7 @@ import server/backend { Now, Password, Session, User }
 import ../share/joining { anyone_may_join }
 import ./access
 import ./account_mail
-import ./name_looks
+import ./name_characters
 import ./roles { Role }
 import ./season_names
 import ./state { database, State }
@@ -21,7 +21,7 @@ fn own_name(db: State, user: User) -> UserName {
 
 // Returns why this user can't have the name, or none if they can.
 pub fn name_refusal(db: State, user_id: Str, name: Str) -> Literal? {
-  if name_looks.refusal(name) is some(reason) { return reason }
+  if name_characters.refusal(name) is some(reason) { return reason }
   if db.names.find(it => it.spelling, unicode.name_key(name)) is some((owner, _))
       and owner != user_id {
     return "Someone already has that name. Add an initial or a place."

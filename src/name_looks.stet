@@ -1,85 +1,7 @@
-// How a name reads to a steward, who sees its shapes and not its code points.
+// Which names look alike to a steward, who sees their shapes and not their code points. This takes
+// any name, even one that an earlier release let in and name_characters.stet would now refuse.
 import unicode
-import unicode { Script }
-import server/account { is_visible_name }
-
-// Returns why a name could mislead, whatever other names there are, or none if it couldn't.
-pub fn refusal(name: Str) -> Literal? {
-  trimmed = unicode.trim_where(in_plain_form(name), letter => letter == ' ')
-  if trimmed.is_empty() or hides_a_character(trimmed) {
-    return "That name has an invisible character in it. Try typing it by hand."
-  }
-
-  if letters_of(trimmed).all(letter => letter == ' ' or is_accent(letter)) {
-    return "A name needs more than an accent."
-  }
-
-  if mixes_alphabets(trimmed) { return "Write the name in just one alphabet." }
-  none
-}
-
-// Keyboards type a wide space in Japanese, and U+FE0F to show an emoji in color. Neither hides
-// anything, so this gives the same name with ordinary spaces and plain emoji.
-fn in_plain_form(name: Str) -> Text {
-  letters = name.chars.list()
-  var plain = ""
-  for i, letter in letters {
-    if letter == '\u{FE0F}' and i > 0 and is_emoji(letters[i - 1], letters.get(i + 1)) { continue }
-    plain.push_char(if letter == '\u{3000}' { ' ' } else { letter })
-  }
-
-  plain
-}
-
-// The first and the last code point of each run.
-const emoji_runs: List<Int> = unicode.property_ranges("Emoji") else panic("Unicode has it")
-
-// Unicode lists the digits, # and * too, but they're only emoji with a keycap around them.
-fn is_emoji(letter: Char, next: Char?) -> Bool {
-  code = Int(letter)
-  emoji_runs.chunks(2).any(run => run[0] <= code <= run[1]) and (code > 127 or next == '\u{20E3}')
-}
-
-// `is_visible_name` judges the ignorable characters, since some scripts need a joiner in a word.
-fn hides_a_character(name: Str) -> Bool {
-  not is_visible_name(name)
-    or name.chars.any(letter => is_shapeless(letter) and not unicode.is_default_ignorable(letter))
-}
-
-// Unicode gives these no shape, so a font may draw nothing for them.
-fn is_shapeless(letter: Char) -> Bool {
-  unicode.is_default_ignorable(letter)
-    or unicode.category(letter) is :format | :private_use | :unassigned
-    or blanks.has(letter)
-}
-
-// These count as symbols, letters or marks, so no category tells that they're blank.
-const blanks: List<Char> = [
-  '\u{2800}',   // Braille pattern blank
-  '\u{303F}',   // ideographic half fill space
-  '\u{FFFC}',   // object replacement character
-  '\u{13441}',  // Egyptian hieroglyph full blank
-  '\u{13442}',  // Egyptian hieroglyph half blank
-  '\u{16FE4}',  // Khitan small script filler
-  '\u{1D159}',  // musical symbol null notehead
-]
-
-fn is_accent(letter: Char) -> Bool {
-  unicode.mark_category(letter) is not none
-    or unicode.category(letter) is :modifier_symbol | :modifier_letter
-}
-
-// Many scripts share the first two. The rest are often written together, or beside Latin letters.
-const mixable: List<Script> = [:common, :inherited, :han, :hiragana, :katakana, :hangul, :bopomofo]
-
-fn mixes_alphabets(name: Str) -> Bool {
-  var alphabets = Set<Script>()
-  for letter in unicode.nfkd(name).chars {
-    if not mixable.has(unicode.script(letter)) { alphabets.add(unicode.script(letter)) }
-  }
-
-  alphabets.size > 1
-}
+import ../share/invisible { visibility_of }
 
 // This goes letter by letter, since looking alike doesn't carry over: i is like I, and I is like l,
 // but Ali isn't like All.
@@ -126,11 +48,12 @@ fn outline_of(letter: Char) -> Char {
   }
 }
 
-// An accent comes as a letter of its own, and a run of spaces as one, which is how a page draws it.
-fn letters_of(name: Str) -> List<Char> {
+// Returns what a reader sees of a name. An accent comes as a letter of its own, and a run of spaces
+// as one, which is how a page draws it.
+pub fn letters_of(name: Str) -> List<Char> {
   var visible = ""
   for letter in name.chars {
-    if not is_shapeless(letter) { visible.push_char(letter) }
+    if visibility_of(letter) is :ordinary { visible.push_char(letter) }
   }
 
   var spelled_out = without_doubled_accents(unicode.nfkd(visible))

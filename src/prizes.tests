@@ -9,7 +9,7 @@ import ./helpers/moves {
   declaring, enter_latest, entered, latest_attempt, protesting, ruling, weigh_in,
 }
 import ./helpers/open_season { closing_in, play_a_season }
-import ./helpers/screens { shown_at }
+import ./helpers/screens { open_record, shown_at }
 import ./main { play }
 import ./seasons { SeasonName }
 import ./weighing
@@ -110,6 +110,18 @@ test "a closed season's board leads to a card for each of the top three" {
       ["Summer", "Third prize", "Cy", "900 g", "Closed March 11, 2027"],
     ]
     expect tab.count(css(".variety")) == 1
+  })
+}
+
+test "a variety that's only a soft hyphen gets no line on a card, though it does in the record" {
+  (variety, card_lines, record_lines): (Variety, Int, Int) =
+    each(("\u{200B}", 0, 0), ("\u{AD}", 0, 1), ("\u{2800}", 1, 1))
+  play_a_season(() => {
+    ann = entered("Ann")
+    weigh_in(steward("Sam"), ann, [900], variety)
+    wait(241h)
+    expect ann.open_tab(summers_cards).count(css(".variety")) == card_lines
+    expect open_record(ann, "Ann").count(css("dialog article p:not(.muted)")) == record_lines
   })
 }
 

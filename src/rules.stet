@@ -2,7 +2,7 @@
 // call access.stet, so that a slip in a mutation's checks can't also loosen its rule.
 import server/saved_state { Tx }
 import ./attempt { AttemptKey, Protest }
-import ./name_looks
+import ./name_characters
 import ./roles { Role }
 import ./state { State }
 
@@ -13,7 +13,7 @@ fn rank_of(user_id: Str, tx: Tx) -> Int { tx.members.get(user_id)?.role else tx.
 pub fn new_names_are_distinct(before: State, after: State) -> Bool {
   after.names.all_changes(before.names, (user_id, _, new_name) => {
     name = new_name else return true
-    name_looks.refusal(name) is none and not after.has_look_alike(user_id, name)
+    name_characters.refusal(name) is none and not after.has_look_alike(user_id, name)
   })
 }
 

@@ -1,6 +1,7 @@
 // One prize card. Its words are all black on white, so nothing rests on color.
 import locale
-import ../../share/contest { Remark, grams_text }
+import ../../share/contest { grams_text }
+import ../../share/invisible { shows_something }
 import ../../src/prizes { Card }
 import ./tomato { Tomato }
 
@@ -18,7 +19,7 @@ pub view PrizeCard(card: Card, season_name: Str, closes_at: Moment) {
       </div>
       <div class="entry">
         <p class="weight">{grams_text(card.grams)}</p>
-        if is_given(card.variety) {
+        if shows_something(card.variety) {
           <p class="variety" class.long={is_long(card.variety)} dir="auto">{card.variety}</p>
         }
       </div>
@@ -26,9 +27,6 @@ pub view PrizeCard(card: Card, season_name: Str, closes_at: Moment) {
     </div>
   </article>
 }
-
-// A variety is blank just when a reason would be: if it has only spaces or invisible characters.
-fn is_given(variety: Str) -> Bool { Remark.of(variety) is not none }
 
 // Such a text is set smaller, so that the longest still fits the sheet.
 fn is_long(text: Str) -> Bool { text.char_count() > 20 }
