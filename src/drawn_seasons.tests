@@ -1,15 +1,15 @@
 // Plays drawn seasons on the real server and on model.tests, and compares them after every step.
 import calls { Edit, Seen }
-import random
 import server/scenarios { TestClient, checkpoint, kill, move_clock, start }
 import ./account { UserName }
 import ./attempt { AttemptId }
 import ./board { Board, Row }
 import ./disputed { Disputed }
+import ./drawn_seasons/drawing { draw_steps }
+import ./drawn_seasons/model { Action, Model, Person, Protest, Screen, Which }
 import ./entries { Stake }
 import ./helpers/accounts { id_of, invited, signed_in }
 import ./main { play }
-import ./model { Action, Model, Person, Protest, Screen, Which }
 import ./people
 import ./roles { Role }
 import ./rulings
@@ -20,9 +20,6 @@ import ./prizes
 import ./protests
 
 with scenarios
-
-const step_count = 360
-const kind_count = 62  // `draw_blindly` shares these among the actions.
 
 test "the server agrees with a plain model of the rules" (seed: u32) {
   set_time_limit(5m)
@@ -61,7 +58,9 @@ test "drawn seasons reach every kind of action, refusal and mark" {
   ]
   wanted = actions.flat_map(name => ["{name} accepted", "{name} refused"]) + sights
   var reached = Set<Text>()
-  for seed in 1..=3 {
+
+  // About one seed in five reaches each of the rarest, so a new draw may need other seeds.
+  for seed in [29, 50, 96] {
     play(() => {
       for word in play_drawn(u32(seed)) { reached.add(word) }
     })
@@ -77,7 +76,6 @@ data Game {
   mailboxes: List<Text>,
   began_at: Moment,
   signed_in_at: Int = 0,
-  old_screens: List<Screen>,          // What each person saw when they last declared.
   ever_out: Set<(Int, Int)> = Set(),  // by season and grower
   results: Map<Int, Board> = Map(),   // Each season's board, as it was first seen to be final.
   reached: Set<Text> = Set(),
@@ -85,31 +83,19 @@ data Game {
 
 // Returns a word for each kind of thing that happened.
 fn play_drawn(seed: u32) -> Set<Text> {
-  var game = new_game(), rng = random.new(seed)
-  for _ in 0..step_count {
-    match rng.below(100) {
-      0 => {
+  var game = new_game()
+  for step in draw_steps(seed, game.model) {
+    match step {
+      :act(by, action) => game.act(by, action)
+      :pass(minutes) => game.pass(minutes)
+      :restart => {
         kill()
         start([])
       }
-      1..=9 =>
-        game.pass(pick(edit rng, [1, 1, 1, 29, 29, 30, 30, 59, 60, 1_380, 1_439, 1_440, 2_880]))
-      10..=11 => game.try_promoting_an_entrant(edit rng)
-      12..=17 => game.try_despite_a_stake(edit rng)
-      18..=19 => game.close_on_a_protest()
-      else => {
-        (by, action) = game.draw(edit rng)
-        if action is :declare(_) and rng.below(2) == 0 { game.overtake(edit rng) }
-        if action is :protest(which, meant) { game.act(by, :protest(which, meant + 1)) }
-        game.act(by, action)
-      }
+      :look(viewer) => game.compare(viewer)
     }
-
-    game.compare(viewer: pick(edit rng, game.signed_in_people()))
   }
 
-  game.pass(10_000)
-  game.compare(viewer: game.signed_in_people()[0])
   game.reached
 }
 
@@ -129,15 +115,8 @@ fn new_game() -> Game {
   model = Model { people }
   ids = clients.map(client => client.send(Server.account.me()).id)
   mailboxes: List<Text> = ["admin"] + people[1..].map(it => it.name)
-  old_screens = List.filled(ids.size, model.screen(1, 0))
-  Game { model, clients, ids, mailboxes, began_at: Moment.from_ms(checkpoint().at), old_screens }
+  Game { model, clients, ids, mailboxes, began_at: Moment.from_ms(checkpoint().at) }
 }
-
-fn Game.signed_in_people(self) -> List<Int> {
-  @everyone().filter(it => not @model.people[it].is_disabled)
-}
-
-fn Game.everyone(self) -> List<Int> { List.filled_by(@ids.size, person => person) }
 
 // The calls of a whole game take under a minute, so the server is in the same minute as the model.
 fn Game.pass(edit self, minutes: Int) {
@@ -146,18 +125,8 @@ fn Game.pass(edit self, minutes: Int) {
 
   // A game lasts longer than a session does.
   if @model.now - @signed_in_at >= 7 * 24 * 60 {
-    for person in @signed_in_people() { @clients[person] = signed_in(@mailboxes[person]) }
+    for person in @model.enabled_people() { @clients[person] = signed_in(@mailboxes[person]) }
     @signed_in_at = @model.now
-  }
-}
-
-// A wait of drawn length seldom ends a season while it has an open protest.
-fn Game.close_on_a_protest(edit self) {
-  for which in @model.latest_attempts() {
-    if @model.is_open(which.season) and @model.open_protest(which) is some(protest) {
-      closing = @model.season(which.season).closes_at
-      if closing < protest.at + 72 * 60 { @pass(closing - @model.now) }
-    }
   }
 }
 
@@ -166,112 +135,6 @@ fn Game.moment_of(self, minute: Int) -> Moment { @began_at + minute * 1m }
 fn Game.closing_in(self, minutes: Int) -> Details {
   Details { name: "Summer", closes_at: @moment_of(@model.now + minutes) }
 }
-
-// ## Drawing
-
-fn pick<T: Copy>(edit rng: random.Rng, choices: [T]) -> T { copy choices[rng.below(choices.size)] }
-
-// Most blind draws would be refused, so this usually keeps drawing until one is allowed. It stays
-// with a kind of action for a while, since few people can make a correction.
-fn Game.draw(self, edit rng: random.Rng) -> (Int, Action) {
-  for _ in 0..pick(edit rng, [0, 5, 5]) {
-    kind = rng.below(kind_count)
-    for _ in 0..20 {
-      (by, action) = @draw_blindly(edit rng, kind)
-      if @model.allows(by, action) { return (by, action) }
-    }
-  }
-
-  kind = rng.below(kind_count)
-  @draw_blindly(edit rng, kind)
-}
-
-// Changes the contest, if it can, while a grower is confirming a declaration.
-fn Game.overtake(edit self, edit rng: random.Rng) {
-  for _ in 0..100 {
-    kind = pick(edit rng, [3, 9, 19, 29])  // move_closing, declare, weigh or correct
-    (by, action) = @draw_blindly(edit rng, kind)
-    if @model.allows(by, action) { return @act(by, action) }
-  }
-}
-
-// A blind draw seldom has both an organizer and an entrant.
-fn Game.try_promoting_an_entrant(edit self, edit rng: random.Rng) {
-  entrants = @everyone().filter(it => @model.is_competing(it))
-  if entrants.is_empty() { return }
-  by = pick(edit rng, @signed_in_people().filter(it => @model.people[it].role is :organizer))
-  @act(by, :set_role(pick(edit rng, entrants), :organizer))
-}
-
-// Nor does it often have someone who is refused only for their own part in the season. So this
-// gives a drawn person the role that they'd need, if anyone can, and has them try.
-fn Game.try_despite_a_stake(edit self, edit rng: random.Rng) {
-  roles_before = @model.people.map(it => it.role)
-  @try_with_other_roles(edit rng)
-
-  // Otherwise everyone would end up an organizer, and nobody could enter.
-  for person, role in roles_before {
-    if @model.people[person].role != role { @give_role(person, role) }
-  }
-}
-
-fn Game.try_with_other_roles(edit self, edit rng: random.Rng) {
-  (by, newest) = (pick(edit rng, @signed_in_people()), @model.seasons.size)
-  if @model.is_open(newest) and @model.has_ruled(newest, by) {
-    @give_role(pick(edit rng, @everyone()), :organizer)
-    @give_role(by, :steward)
-    return @act(by, :enter(newest))
-  }
-
-  for which in @model.latest_attempts().filter(it => @model.season(it.season).entrants.has(by)) {
-    if @model.is_protestable(which) and @model.rival_protests(which.season, by) > 0 {
-      @act(by, :protest(which, @model.figure(which.season, which.grower)))
-    }
-
-    if @model.open_protest(which) is not none and not @model.is_competing(by) {
-      @give_role(by, :organizer)
-      @act(by, :rule(which, @model.figure(which.season, which.grower), none))
-    }
-  }
-}
-
-fn Game.give_role(edit self, person: Int, role: Role) {
-  giver = @everyone().first_where(it => @model.allows(it, :set_role(person, role))) else return
-  @act(giver, :set_role(person, role))
-}
-
-fn Game.draw_blindly(self, edit rng: random.Rng, kind: Int) -> (Int, Action) {
-  (by, other) = (rng.below(@ids.size), rng.below(@ids.size))
-  season = @model.seasons.size + rarely_off(edit rng)
-  latest = @model.latest(season, other)
-  which = Which { ..latest, number: latest.number + rarely_off(edit rng) }
-  grams = pick(edit rng, [0, 900, 900, 901, 1_200, 20_000])
-  action: Action = match kind {
-    0..=2 => :open(pick(edit rng, [240, 4_500, 9_000]))
-    3..=4 => :move_closing(season, pick(edit rng, [31, 6_000, 6_000]))
-    5..=8 => :enter(season)
-    9..=16 => :declare(@model.screen(season, by))
-    17..=18 => :declare(copy @old_screens[by])
-    19..=28 => :weigh(which, grams)
-    29..=36 => :correct(which, grams)
-
-    // These two lean toward a full field, with people to weigh it.
-    37..=38 => :set_role(other, pick(edit rng, [Role.grower, :steward, :steward, :organizer]))
-    39 => :set_disabled(other, @model.people.all(it => not it.is_disabled))
-    40..=46 => :protest(which, @model.figure(season, other))
-    47..=49 => :reply(which)
-    50..=53 => {
-      shown = pick(edit rng, [@model.figure(season, other), @model.figure(season, other), 900])
-      :rule(which, shown, pick(edit rng, [none, some(grams)]))
-    }
-    54..=57 => :enter(season)
-    else => :rename(pick(edit rng, ["Sam", "Tess", "Ann", "Bo", "Cy", "Zed"]))
-  }
-
-  (by, action)
-}
-
-fn rarely_off(edit rng: random.Rng) -> Int { pick(edit rng, [-1, 0, 0, 0, 0, 0, 0, 1]) }
 
 // ## Acting
 
@@ -303,7 +166,6 @@ fn Game.act(edit self, by: Int, action: Action) {
   if not is_allowed { return }
 
   @model.apply(by, action)
-  if action is :declare(screen) { @old_screens[by] = screen }
   if action is :set_disabled(person, false) { @clients[person] = signed_in(@mailboxes[person]) }
 }
 
@@ -340,7 +202,7 @@ fn Game.send(self, by: Int, action: Action) -> Int {
   reply = match action {
     :open(minutes) => client.post_call(Server.seasons.open(@closing_in(minutes)))
     :move_closing(season, minutes) => {
-      listed = @clients[@signed_in_people()[0]].send(Server.seasons.list())
+      listed = @clients[@model.enabled_people()[0]].send(Server.seasons.list())
       shown = listed.first_where(it => it.number == season)?.details else @closing_in(60)
       client.post_call(Server.seasons.update(season, Edit.of(shown, @closing_in(minutes))))
     }
@@ -421,7 +283,8 @@ fn Game.compare(edit self, viewer: Int) {
     if is_provisional { @reached.add("provisional") }
     if winners.size > 1 { @reached.add("joint leaders") }
     if season > 1 and not saved.tries.is_empty() { @reached.add("a later season") }
-    if @everyone().any(it => not winners.has(it) and listing.leaders.has(@model.people[it].name)) {
+    if @model.everyone()
+        .any(it => not winners.has(it) and listing.leaders.has(@model.people[it].name)) {
       @reached.add("a winner's name is someone else's now")
     }
   }
@@ -549,7 +412,7 @@ fn Game.compare_desk(self, viewer: Int) {
       .filter(it => @model.awaits_weight(it))
       .map(it => (@id_of(it), @model.allows(viewer, :weigh(it, 1))))
 
-  correctable = @everyone()
+  correctable = @model.everyone()
     .map(it => @model.latest(season, it))
     .filter(it => @model.allows(viewer, :correct(it, 1)))
   expect desk.correctable.size == correctable.size

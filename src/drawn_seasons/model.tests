@@ -1,6 +1,6 @@
 // The contest as SPEC.md and NOTES.md give it, written plainly for drawn_seasons.tests. It calls
 // none of the server's code. People are numbered from 0, seasons from 1, and time is in minutes.
-import ./roles { Role }
+import ../roles { Role }
 
 pub data Person { name: Text, role: Role, is_disabled: Bool = false }
 pub type Ending = ruled(by: Int) | declared | lapsed
@@ -44,6 +44,12 @@ pub type Action =
   | set_role(person: Int, role: Role)
   | set_disabled(person: Int, is_disabled: Bool)
   | rename(Text)
+
+pub fn Model.everyone(self) -> List<Int> { List.filled_by(@people.size, person => person) }
+
+pub fn Model.enabled_people(self) -> List<Int> {
+  @everyone().filter(it => not @people[it].is_disabled)
+}
 
 // ## What may be done
 
