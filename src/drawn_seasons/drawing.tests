@@ -203,6 +203,7 @@ fn Script.try_with_other_roles(edit self, edit rng: random.Rng) {
 }
 
 fn Script.give_role(edit self, person: Int, role: Role) {
-  giver = @model.everyone().first_where(it => @model.allows(it, :set_role(person, role))) else return
+  giver =
+    @model.everyone().first_where(it => @model.allows(it, :set_role(person, role))) else return
   @act(giver, :set_role(person, role))
 }
