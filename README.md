@@ -63,7 +63,7 @@ These are proved of what the server sends, against the saved rows as src/ledger.
 - A season has prize cards only once its results are final. There's then one for each grower whom its board has in 1st, 2nd or 3rd, in the board's order, and none for anyone else. Nobody has two, or one for a zero.
 - A card has the board's name and weight for its grower, the prize for their place, and the variety of their latest attempt. A win is joint just when 1st is shared. The cards come with the season's name and time of closing.
 
-Two things that the page works out are proved (share/ranking.stet and site/src/slip_warnings.stet):
+Two things that the page works out are proved (share/ranking.stet and site/src/figure_warnings.stet):
 - The weight that it would take to lead is the least that passes every rival. There's none if a rival has 20,000 g.
 - The time until which a rival's figure can be corrected is right. If rivals share that figure, it's the latest of their times, and it's never past closing.
 

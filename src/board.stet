@@ -14,8 +14,8 @@ import ./state { Season, State }
 pub data ShownCorrection { grams: Int, at: Moment }
 
 pub data ShownWeighing {
-  grams: Int,  // The official weight, after any correction or ruling.
-  first_grams: Int,
+  grams: Int,        // The official weight, after any correction or ruling.
+  first_grams: Int,  // What its steward first entered.
   steward: Text,
   at: Moment,
   correction: ShownCorrection?,

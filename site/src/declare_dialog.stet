@@ -6,8 +6,8 @@ import ../../share/contest { max_attempts }
 import ../../src/board { Row }
 import ../../src/entries { Stake }
 import ./dialog_title { DialogTitle }
+import ./figure_warnings { FigureWarnings }
 import ./layout { Field }
-import ./slip_warnings { SlipWarnings }
 import ./weight { Weight }
 import ../../src/stewards
 
@@ -30,7 +30,7 @@ pub view DeclareDialog(stake: Stake, own: Row, rivals: List<Row>, on.close) {
       if stake.grams > 0 and stake.grams >= stake.best_rival {
         <p class="alert warning">"You're in the lead, and this gives it up."</p>
       }
-      <SlipWarnings own={own} rivals={rivals} closes_at={stake.closes_at}/>
+      <FigureWarnings own={own} rivals={rivals} closes_at={stake.closes_at}/>
       <p>
         <strong>"A declaration can't be withdrawn. "</strong>
         "The new weight counts even if it's lighter, and it's zero unless a steward enters it before {locale.date_time(stake.closes_at)}."

@@ -4,6 +4,7 @@ import ../../share/contest { change_text, grams_text }
 import ../../src/board { Row, ShownAttempt }
 import ../../src/shown_protest { ShownProtest, ShownRuling }
 import ./tomato { Ripeness, Tomato }
+import ./weight_history { stewards_grams }
 
 const most_shown = 6
 
@@ -58,7 +59,7 @@ fn items_of(row: Row) -> List<Item> {
       })
 
       if protest.outcome is :ruled(ruling) {
-        ruled = ruling_text(ruling, weighing.correction?.grams else entered)
+        ruled = ruling_text(ruling, stewards_grams(weighing))
         items.push(Item { at: ruling.at, grower: row.name, deed: ruled, ripeness: :ripe })
       }
     }

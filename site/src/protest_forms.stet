@@ -27,25 +27,29 @@ pub view ProtestForms(id: AttemptId, grams: Int) {
   }
 }
 
-view ProtestForm(id: AttemptId, grams: Int, deadline: Moment, rival_protests_left: Int?) {
-  var is_writing = false
+// Someone who is typing may not notice a correction. So a protest is of the figure that they began
+// with, until a refusal has told them the new one.
+type Stage = not_begun | begun(grams_then: Int) | told_of_correction
 
-  // The figure as they began to write. Someone who is typing may not notice a correction, so the
-  // protest is of this one until a refusal has told them the new one.
-  var first_grams: Int? = none
+view ProtestForm(id: AttemptId, grams: Int, deadline: Moment, rival_protests_left: Int?) {
+  var stage = Stage.not_begun
 
   fn send(reason: Remark) {
-    // allow(unchecked-edit): a refresh doesn't change first_grams.
-    seen = Seen.of(Disputed { id, grams: @first_grams else grams })
+    meant = if @stage is :begun(grams_then) { grams_then } else { grams }
+
+    // allow(unchecked-edit): a refresh doesn't change the figure that they began with.
+    seen = Seen.of(Disputed { id, grams: meant })
     await Server.protests.protest(seen, reason) catch refusal {
-      if refusal.code == "changed_elsewhere" { @first_grams = none }
+      if refusal.code == "changed_elsewhere" { @stage = :told_of_correction }
       fail refusal
     }
   }
 
   <div class="offer stack">
     <p>"You can protest this weight until {locale.date_time(deadline)}."</p>
-    if @is_writing {
+    if @stage is :not_begun {
+      <button on.click={@stage = :begun(grams)}>"Protest this weight"</button>
+    } else {
       <form on.submit={await send(form)}>
         <RemarkField label="What's wrong with it?" name="reason" autofocus/>
         <p class="muted cost">
@@ -53,19 +57,10 @@ view ProtestForm(id: AttemptId, grams: Int, deadline: Moment, rival_protests_lef
           {cost_text(rival_protests_left)}
         </p>
         <footer>
-          <button type="button" on.click={@is_writing = false}>"Cancel"</button>
+          <button type="button" on.click={@stage = :not_begun}>"Cancel"</button>
           <button class="primary">"Send protest"</button>
         </footer>
       </form>
-    } else {
-      <button
-        on.click={
-          @is_writing = true
-          @first_grams = grams
-        }
-      >
-        "Protest this weight"
-      </button>
     }
   </div>
 }

@@ -1,8 +1,13 @@
 // Each figure that an attempt has had, and any protest of it, with who and when.
 import locale
 import ../../share/contest { grams_text }
-import ../../src/board { ShownAttempt }
+import ../../src/board { ShownAttempt, ShownWeighing }
 import ../../src/shown_protest { ShownProtest }
+
+// Returns the weight that its steward last gave, which is the one that a ruling judges.
+pub fn stewards_grams(weighing: ShownWeighing) -> Int {
+  weighing.correction?.grams else weighing.first_grams
+}
 
 pub view WeightHistory(attempt: ShownAttempt) {
   weighing = attempt.weighing else return
@@ -17,14 +22,11 @@ pub view WeightHistory(attempt: ShownAttempt) {
     </p>
   }
   if attempt.protest is some(protest) {
-    <ProtestHistory
-      protest={protest}
-      stewards_grams={weighing.correction?.grams else weighing.first_grams}
-    />
+    <ProtestHistory protest={protest} judged_grams={stewards_grams(weighing)}/>
   }
 }
 
-view ProtestHistory(protest: ShownProtest, stewards_grams: Int) {
+view ProtestHistory(protest: ShownProtest, judged_grams: Int) {
   <div class="protest">
     <p class="muted">
       "{grams_text(protest.grams)} protested by "
@@ -41,9 +43,9 @@ view ProtestHistory(protest: ShownProtest, stewards_grams: Int) {
       :ruled(ruling) => {
         <p>
           if ruling.new_grams is some(grams) {
-            "Changed from {grams_text(stewards_grams)} to {grams_text(grams)} by "
+            "Changed from {grams_text(judged_grams)} to {grams_text(grams)} by "
           } else {
-            "{grams_text(stewards_grams)} left standing by "
+            "{grams_text(judged_grams)} left standing by "
           }
           <bdi>{ruling.organizer}</bdi>", {locale.date_time(ruling.at)}"
         </p>

@@ -6,9 +6,9 @@ import ../../share/contest { correction_window }
 import ../../src/board { Row }
 import ./weight { Weight }
 
-pub view SlipWarnings(own: Row, rivals: List<Row>, closes_at: Moment) {
+pub view FigureWarnings(own: Row, rivals: List<Row>, closes_at: Moment) {
   if correctable_until(rivals, own.standing.best_rival, closes_at) is some(until) {
-    <p class="alert warning slip">
+    <p class="alert warning of-figure">
       "Your best rival's "
       <Weight grams={own.standing.best_rival}/>
       " can still be corrected until {locale.moment_time(until)}."
@@ -17,19 +17,19 @@ pub view SlipWarnings(own: Row, rivals: List<Row>, closes_at: Moment) {
   if rivals.any(
     it => it.standing.grams == own.standing.best_rival and it.standing.is_under_protest
   ) {
-    <p class="alert warning slip">
+    <p class="alert warning of-figure">
       "Your best rival's "
       <Weight grams={own.standing.best_rival}/>
       " is under protest, and a ruling could change it."
     </p>
   }
   if own.standing.is_correctable {
-    <p class="alert warning slip">
+    <p class="alert warning of-figure">
       "Declaring ends the chance to correct your "<Weight grams={own.standing.grams}/>"."
     </p>
   }
   if own.standing.is_under_protest {
-    <p class="alert warning slip">
+    <p class="alert warning of-figure">
       "Declaring ends the protest of your "<Weight grams={own.standing.grams}/>", with no ruling."
     </p>
   }

@@ -1,2 +1,2 @@
 /* An alert would otherwise put a weight in a column of its own. */
-.slip { display: block }
+.of-figure { display: block }

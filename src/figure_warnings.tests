@@ -12,7 +12,7 @@ import ./weighing
 
 with scenarios, test_tabs
 
-fn warnings(tab: BrowserTab) -> List<Text> { tab.texts(css("dialog .slip")) }
+fn warnings(tab: BrowserTab) -> List<Text> { tab.texts(css("dialog .of-figure")) }
 
 fn warnings_to(grower: TestClient) -> List<Text> {
   tab = open_declare_dialog(grower)
