@@ -17,7 +17,7 @@
 6. Only one season is open at a time, and its closing doesn't move once anyone has declared.
 7. From the moment of closing, a season takes only protests, replies and rulings. It shows each person by the name that they had at closing, and a rename at that moment is too late. An organizer who first appears in it later keeps the name that they had at that ruling.
 8. Nobody becomes both an organizer and an entrant of the open season, in either order or at the same moment. Whoever has ruled in a season can't enter it.
-9. A grower is marked Stuck just when all three of their attempts have been weighed. They're marked Could pass just when they have a weighing to come, and a rival leads, alone or jointly, with less than 20,000 g.
+9. While a season is open, a grower is marked Stuck just when all three of their attempts have been weighed. They're marked Could pass just when they have a weighing to come, and a rival leads, alone or jointly, with less than 20,000 g.
 10. A figure is final when its grower is stuck or the season has closed, and it can't be corrected or protested, and isn't under protest. A final figure never changes.
 11. Until the results are final, a grower is marked Can't win just when no gamble, correction or ruling could make them a winner. That's when their figure is final, and is zero or lighter than another that's final.
 12. A closed season is Provisional until all its figures are final, and no page names a winner or has a prize card until then. Final results stay final.
@@ -42,7 +42,7 @@
 
 ### Declaring and weighing
 - A declaration is refused if the time of closing, the grower's own figure or their best rival's has changed since their screen showed it. They can look and press again.
-- The dialog for declaring has these warnings, all ahead of its button, and never breaks a line between a weight and its "g":
+- The dialog for declaring never breaks a line between a weight and its "g". It has these warnings ahead of its button, and none of them stops a declaration:
   - The best rival's figure is above zero and can be corrected, until the end of its hour or closing if that's sooner. If rivals share that figure, it gives the latest of their times.
   - A rival who has that figure, even a 0 g, is under protest.
   - Declaring ends the chance to correct the grower's own figure, even a 0 g, or ends an open protest of it.
